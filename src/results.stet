@@ -1,0 +1,41 @@
+// What one build says about its tests, whatever format it came in.
+
+// `kind` is the exception's type. The runner may have left any of these empty.
+pub data Failure { kind: Text = "", message: Text = "", trace: Text = "" }
+
+pub type Attempt = passed | failed(Failure) | skipped(reason: Text)
+
+// Where a test is. `suites` starts with the outermost, and `file` is empty if it wasn't reported.
+pub data Place { suites: List<Text>, file: Text = "" }
+
+// A test that was retried has several attempts.
+pub data Test { place: Place, name: Text, attempts: List<Attempt> }
+
+// What a test's attempts add up to. It's absent from a build that doesn't list it.
+pub type Status = passed | failed | flaky | skipped | absent
+
+pub fn Test.has_passed(self) -> Bool { @attempts.any(attempt => attempt is :passed) }
+
+pub fn Test.has_failed(self) -> Bool { @attempts.any(attempt => attempt is :failed(_)) }
+
+pub fn Test.status(self) -> Status { status_of(@has_passed(), @has_failed()) }
+
+table status_of(has_passed: Bool, has_failed: Bool) -> Status {
+  true  | true  => :flaky
+  true  | false => :passed
+  false | true  => :failed
+  false | false => :skipped
+}
+
+pub fn Test.full_name(self) -> Text { (@place.suites + [@name]).join(" > ") }
+
+// Makes one test of all the runs that have the same place and name, since those are retries.
+pub fn merge_retries(take runs: List<Test>) -> List<Test> {
+  var tests = List<Test>(), positions = Map<(Place, Text), Size>()
+  for run in take runs {
+    position = positions.get_or_insert((run.place, run.name), tests.size)
+    if position == tests.size { tests.push(run) } else { tests[position].attempts += run.attempts }
+  }
+
+  tests
+}

@@ -1,0 +1,11 @@
+// Short ways to write tests' results.
+import ./results { Attempt, Failure, Place, Test }
+
+// `path` is the suites and then the name, as in "shop > cart > adds an item".
+pub fn sample(path: Str, attempts: List<Attempt> = [:passed]) -> Test {
+  var suites = path.split_text(" > ").map(part => "{part}")
+  name = suites.pop() else panic("a split has at least one part")
+  Test { place: Place { suites }, name, attempts }
+}
+
+pub fn failed(message: Str = "boom") -> Attempt { :failed(Failure { message }) }
