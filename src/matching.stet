@@ -1,0 +1,44 @@
+// Pairs items from main's side with items from yours, each at most once. Only this module can make
+// a pair, so no guess about a rename can use a test twice.
+
+pub type Matching { pub readonly to_yours: List<Size?>, pub readonly to_main: List<Size?> }
+  // Each item's partner has that item as its own partner.
+  claim every main, partner in @to_yours {
+    if partner is some(yours) { yours < @to_main.size and @to_main[yours] == main }
+  }
+  claim every yours, partner in @to_main {
+    if partner is some(main) { main < @to_yours.size and @to_yours[main] == yours }
+  }
+
+pub fn Matching.new(main_count: Size, your_count: Size) -> Matching {
+  Matching { to_yours: List.filled(main_count, none), to_main: List.filled(your_count, none) }
+}
+
+pub fn Matching.link(edit self, main: Size, yours: Size) {
+  require main < @to_yours.size and @to_yours[main] is none
+  require yours < @to_main.size and @to_main[yours] is none
+
+  @to_yours[main] = yours
+  @to_main[yours] = main
+}
+
+// Pairs two free items if they have the same key, and no other item on either side has it. Each
+// list has a key for every item of its side.
+pub fn Matching.link_by_key<K: Key + Copy>(edit self, main_keys: [K], your_keys: [K]) {
+  your_owners = sole_owners(your_keys)
+  for key, owner in sole_owners(main_keys) {
+    main = owner else continue
+    some(some(yours)) = your_owners.get(key) else continue
+    if @to_yours[main] is none and @to_main[yours] is none { @link(main, yours) }
+  }
+}
+
+// Maps each key to its position, or to none if it appears more than once.
+fn sole_owners<K: Key + Copy>(keys: [K]) -> Map<K, Size?> {
+  var owners = Map<K, Size?>()
+  for position, key in keys {
+    owners[key] = if owners.has(key) { none } else { position }
+  }
+
+  owners
+}
