@@ -1,0 +1,140 @@
+// Reads JUnit XML. It has no standard, so this accepts the common runners' dialects.
+import ./results { Attempt, Failure, Place, Test }
+import ./xml_reader { Reader, Tag }
+
+// The name of a failure that the runner reports for a whole suite, and not for a test in it.
+pub const suite_setup_name = "(suite setup)"
+
+// Returns each run of a test in the report, or none if it's some other kind of XML.
+pub fn read(contents: [u8]) -> List<Test>? {
+  text = decode(contents)
+  var reader = Reader(text), runs = List<Test>()
+  var places = List<Place>()  // There's one for each element that's open.
+  var has_root = false
+  while reader.next() is some(event) {
+    match event {
+      :open(tag) => {
+        if places.is_empty() and tag.name != "testsuite" and tag.name != "testsuites" {
+          return none
+        }
+
+        has_root = true
+        place = places.last() else Place { suites: [] }
+        match tag.name {
+          "testcase" => runs.push(read_case(edit reader, tag, place))
+          "failure" | "error" => {
+            failure = read_failure(edit reader, tag)
+            runs.push(Test { place, name: suite_setup_name, attempts: [:failed(failure)] })
+          }
+          "testsuite" => places.push(inside(place, tag.attribute("name"), tag.attribute("file")))
+          else => places.push(place)
+        }
+      }
+      :close => _ = places.pop()
+      :text(_) => {}
+    }
+  }
+
+  if not has_root { fail NoXml {} }
+  runs
+}
+
+// The file has no element at all, as when a runner dies before it writes its report.
+pub type NoXml {}
+
+NoXml is Shown {
+  fn text(self) -> LogLine { "the file is empty, or isn't XML" }
+}
+
+// Bytes that aren't valid are replaced, since runners copy them from a test's output.
+fn decode(contents: [u8]) -> Text {
+  if contents.starts_with([0xff, 0xfe]) {  // PowerShell's `>` writes UTF-16.
+    return Text.from_utf16(contents[2..].chunks(2).filter_map(unit => unit.le16(0)))
+  }
+
+  declaration = contents.cut('>').0.lower_ascii()
+  if declaration.contains("iso-8859-1") and declaration.starts_with("<?xml") {
+    return Text.from_latin1(contents)
+  }
+
+  contents.utf8_lossy()
+}
+
+// Many runners repeat the suite's name as each test's class, which adds no level.
+fn inside(outer: Place, suite: Str, file: Str) -> Place {
+  var place = outer
+  name = suite.trim()
+  if not name.is_empty() and place.suites.last() != name { place.suites.push(name) }
+  if not file.is_empty() { place.file = file }
+  place
+}
+
+fn read_case(edit reader: Reader, tag: Tag, suite: Place) -> Test {
+  name = tag.attribute("name").trim()
+  class = tag.attribute("classname").trim()
+  attempts = read_attempts(edit reader, tag)
+
+  // pytest gives the name of the module that it couldn't import, in place of a test's.
+  if attempts is [:failed(failure)] and failure.message == "collection failure" {
+    module = if class.is_empty() { "{name}" } else { "{class}.{name}" }
+    return Test { place: inside(suite, module, ""), name: suite_setup_name, attempts }
+  }
+
+  // Jest and Mocha give the test's own title as its class.
+  is_title = name == class or name.ends_with(" {class}")
+  Test {
+    place: inside(suite, if is_title { "" } else { class }, tag.attribute("file")),
+    name: if name.is_empty() { suite_setup_name } else { name },
+    attempts,
+  }
+}
+
+// Reads to the end of a <testcase>. Maven lists a test's retries inside that one element.
+fn read_attempts(edit reader: Reader, case: Tag) -> List<Attempt> {
+  var attempts = List<Attempt>(), has_verdict = false, is_todo = false
+  while reader.next() is some(event) and event is not :close {
+    :open(tag) = event else continue
+    match tag.name {
+      "failure" | "error" | "rerunFailure" | "rerunError" => {
+        attempts.push(:failed(read_failure(edit reader, tag)))
+        has_verdict = true
+      }
+      "flakyFailure" | "flakyError" | "rerun" => {
+        attempts.push(:failed(read_failure(edit reader, tag)))
+      }
+      "skipped" => {
+        details = reader.read_text()
+        attempts.push(:skipped("{tag.attribute("message")}\n{details.trim()}".trim()))
+        has_verdict = true
+        if tag.attribute("type") == "todo" { is_todo = true }
+      }
+      else => _ = reader.read_text()
+    }
+  }
+
+  // Node runs a test that's marked "todo", but doesn't count its failure.
+  if is_todo { return [:skipped("todo")] }
+  if not has_verdict { attempts.push(attempt_from_attributes(case)) }
+  attempts
+}
+
+// GoogleTest, CTest and Ginkgo may say what happened in an attribute alone.
+fn attempt_from_attributes(case: Tag) -> Attempt {
+  for word in [case.attribute("status").lower_ascii(), case.attribute("result").lower_ascii()] {
+    match word {
+      "fail" | "failed" | "failure" | "error" | "panicked" | "timedout" =>
+        return :failed(Failure {})
+      "skip" | "skipped" | "notrun" | "disabled" | "ignored" | "pending" | "suppressed" => {
+        return :skipped(word)
+      }
+      else => {}
+    }
+  }
+
+  :passed
+}
+
+fn read_failure(edit reader: Reader, tag: Tag) -> Failure {
+  trace = reader.read_text()
+  Failure { kind: tag.attribute("type"), message: tag.attribute("message"), trace: trace.trim() }
+}

@@ -1,0 +1,84 @@
+import scan
+import ./results { Status }
+import ./samples { failed, sample }
+
+fn status_of_case(case: Str) -> Status {
+  some([test]) = read("<testsuite>{case}</testsuite>") else panic("expected one test")
+  test.status()
+}
+
+test status_of_case {
+  `<testcase name="a"/>`                                    => :passed
+  `<testcase name="a"><system-out><![CDATA[<failure/>]]></system-out></testcase>` => :passed
+  `<testcase name="a"><failure/></testcase>`                => :failed
+  `<testcase name="a"><error/></testcase>`                  => :failed
+  `<testcase name="a"><failure/><rerunFailure/></testcase>` => :failed
+  `<testcase name="a"><skipped/><error/></testcase>`        => :failed
+  `<testcase name="a" status="fail"/>`                      => :failed
+  `<testcase name="a"><flakyFailure><stackTrace>x</stackTrace></flakyFailure></testcase>` => :flaky
+  `<testcase name="a"><flakyError/></testcase>`             => :flaky
+  `<testcase name="a"><skipped/></testcase>`                => :skipped
+  `<testcase name="a"><skipped type="todo"/><failure/></testcase>` => :skipped
+  `<testcase name="a" status="notrun"/>`                    => :skipped
+  `<testcase name="a" status="run" result="skipped"/>`      => :skipped
+}
+
+test "suites nest, and a class adds a level only if it says something new" {
+  report = """
+    <?xml version="1.0"?>
+    <testsuites name="run 42">
+      <testsuite name="shop">
+        <properties><property name="a" value="b"/></properties>
+        <testsuite name="cart">
+          <testcase classname="cart" name="a"/>
+          <testcase classname="Totals" name="b"><failure message="boom"/></testcase>
+        </testsuite>
+        <testcase classname="pays" name="shop pays"><skipped message="no bank"/></testcase>
+      </testsuite>
+      <testcase name="top"/>
+    </testsuites>
+    """
+  expect read(report) == [
+    sample("shop > cart > a"),
+    sample("shop > cart > Totals > b", [failed("boom")]),
+    sample("shop > shop pays", [:skipped("no bank")]),
+    sample("top"),
+  ]
+}
+
+test "a failure keeps its type, message and trace, and a test takes its suite's file" {
+  report = `<testsuite file="a.js"><testcase name="a">`
+    + `<error type="E" message="m"> at f </error></testcase></testsuite>`
+  some([test]) = read(report) else panic("expected one test")
+  expect test.place.file == "a.js"
+  expect test.attempts == [:failed(Failure { kind: "E", message: "m", trace: "at f" })]
+}
+
+test "a failure of a whole suite is a setup step" {
+  expect read(`<testsuite name="s"><error message="boom"/></testsuite>`)
+    == [sample("s > (suite setup)", [failed()])]
+  expect read(`<testsuite><testcase classname="s"><error message="boom"/></testcase></testsuite>`)
+    == [sample("s > (suite setup)", [failed()])]
+  expect read(
+    `<testsuite><testcase name="a.b"><error message="collection failure"/></testcase></testsuite>`
+  ) == [sample("a.b > (suite setup)", [failed("collection failure")])]
+}
+
+test "UTF-16, Latin-1, a byte-order mark and damaged text are all read" {
+  report = `<testsuite><testcase name="é"/></testsuite>`
+  var utf16: List<u8> = [0xff, 0xfe]
+  for unit in report.to_utf16() { utf16.put_le16(unit) }
+  expect read(utf16) == [sample("é")]
+  expect read("\u{feff}{report}") == [sample("é")]
+
+  odd = concat([`<testsuite><testcase name="`, [0xe9], `"/></testsuite>`])
+  expect read(concat([`<?xml version="1.0" encoding="ISO-8859-1"?>`, odd])) == [sample("é")]
+  expect read(odd) == [sample("\u{fffd}")]
+}
+
+test "other XML is told apart from a report that's damaged" {
+  expect read("<coverage/>") is none
+  expect read("") fails NoXml {}
+  expect read("3 tests passed") fails NoXml {}
+  expect read(`<testsuite><testcase name="a">`) fails scan.ParseError { .. }
+}
