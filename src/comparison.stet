@@ -2,17 +2,17 @@
 import ./pairing
 import ./results { Status, Test }
 
-// The report lists them in this order.
-pub table Category | title: Str {
-  new_failure      | "New failures"
-  disappeared      | "Disappeared"
-  newly_skipped    | "Newly skipped"
-  flaky            | "Flaky"
-  fixed            | "Fixed"
-  still_failing    | "Still failing"
-  newly_passing    | "New or no longer skipped, and passing"
-  still_skipped    | "Still skipped"
-  still_passing    | "Still passing"
+// The report lists them in this order. It only counts the routine ones, unless it's asked for all.
+pub table Category | title: Str      | is_routine: Bool {
+  new_failure      | "New failures"  | false
+  disappeared      | "Disappeared"   | false
+  newly_skipped    | "Newly skipped" | false
+  flaky            | "Flaky"         | false
+  fixed            | "Fixed"         | false
+  still_failing    | "Still failing" | true
+  newly_passing    | "Newly passing" | true
+  still_skipped    | "Still skipped" | true
+  still_passing    | "Still passing" | true
 }
 
 // One test, with its position in each build that has it.
@@ -54,4 +54,33 @@ pub fn compare(take main: List<Test>, take yours: List<Test>) -> Comparison {
   }
 
   Comparison { main, yours, entries }
+}
+
+pub type Verdict = all_well | needs_a_look | broken
+
+// A test that isn't a new failure can still hide one, if it no longer runs or no longer passes.
+table may_hide_a_break(main: Status, yours: Status) -> Bool {
+  _                            | :absent  => true
+  :passed or :failed or :flaky | :skipped => true
+  :flaky                       | :failed  => true
+  _                            | _        => false
+}
+
+pub fn Comparison.needs_a_look(self, entry: Entry) -> Bool {
+  may_hide_a_break(status_at(@main, entry.main), status_at(@yours, entry.yours))
+}
+
+pub fn Comparison.verdict(self) -> Verdict {
+  if @entries.any(entry => entry.category == :new_failure) { return :broken }
+  if @entries.any(entry => @needs_a_look(entry)) { :needs_a_look } else { :all_well }
+}
+
+pub fn Comparison.entries_in(self, category: Category) -> List<Entry> {
+  @entries.filter(entry => entry.category == category)
+}
+
+// Returns the test as your build has it, or else as main does.
+pub fn Comparison.test_of(self, entry: Entry) -> read Test {
+  if entry.yours is some(position) { return @yours[position] }
+  @main[entry.main else panic("an entry has a test from at least one build")]
 }

@@ -38,3 +38,20 @@ test "a test that's flaky in either build is flaky, whatever it did in the other
   expect categories(:flaky, other) == [:flaky]
   expect categories(other, :flaky) == [:flaky]
 }
+
+fn verdict(main: Status, yours: Status) -> Verdict {
+  compare(build_with(main), build_with(yours)).verdict()
+}
+
+test verdict {
+  :passed, :failed  => :broken
+  :absent, :failed  => :broken
+  :passed, :absent  => :needs_a_look
+  :failed, :skipped => :needs_a_look
+  :flaky, :failed   => :needs_a_look
+  :flaky, :absent   => :needs_a_look
+  :passed, :flaky   => :all_well
+  :failed, :failed  => :all_well
+  :failed, :passed  => :all_well
+  :absent, :skipped => :all_well
+}

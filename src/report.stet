@@ -1,0 +1,93 @@
+// Writes a comparison for a person to read.
+import printf
+import ./comparison { Category, Comparison, Entry, status_at }
+import ./results { Status }
+
+const short_list_size = 10
+const title_width = 24
+
+// With `shows_all`, no list is shortened or left out.
+pub fn write(comparison: Comparison, shows_all: Bool) -> Text {
+  var lines: List<Text> = [headline(comparison)]
+  for category in Category.all {
+    entries = comparison.entries_in(category)
+    if entries.is_empty() or (category.is_routine and not shows_all) { continue }
+    lines += ["", "{category.title.upper_ascii()} ({entries.size.with_commas()})"]
+    lines += test_lines(comparison, entries, "  ", shows_all)
+  }
+
+  lines += [""] + totals(comparison)
+
+  // Names and messages are other people's text, and mustn't control the terminal.
+  lines.map(line => printf.replace_control_chars(line)).join("\n") + "\n"
+}
+
+fn headline(comparison: Comparison) -> Text {
+  match comparison.verdict() {
+    :broken => "Your build has {comparison.entries_in(:new_failure).size.with_noun("new failure")}."
+    :needs_a_look => {
+      count = comparison.entries.count(entry => comparison.needs_a_look(entry))
+      "No new failures, but {count.with_noun("test needs", "tests need")} a look."
+    }
+    :all_well => "No new failures."
+  }
+}
+
+fn test_lines(
+  comparison: Comparison,
+  entries: [Entry],
+  indent: Str,
+  shows_all: Bool,
+) -> List<Text> {
+  shown = if shows_all { entries } else { entries.first_items(short_list_size) }
+  var lines = shown.map(entry => "{indent}- {describe(comparison, entry)}")
+  if shown.size < entries.size {
+    lines.push("{indent}  and {(entries.size - shown.size).with_commas()} more (--all lists them)")
+  }
+
+  lines
+}
+
+fn describe(comparison: Comparison, entry: Entry) -> Text {
+  name = comparison.test_of(entry).full_name()
+  main = status_at(comparison.main, entry.main)
+  yours = status_at(comparison.yours, entry.yours)
+  note = history(entry.category, main, yours) else return name
+  "{name}  ({note})"
+}
+
+// Says what the test did, where its category doesn't make that plain.
+fn history(category: Category, main: Status, yours: Status) -> Text? {
+  if category == :flaky { return "{phrase(main)} on main, {phrase(yours)} in yours" }
+  is_plain = match category {
+    :fixed | :still_failing | :still_skipped => true
+    else => main == :passed
+  }
+
+  if is_plain { none } else { "{phrase(main)} on main" }
+}
+
+table phrase(status: Status) -> Str {
+  :passed  => "passed"
+  :failed  => "failed"
+  :flaky   => "flaky"
+  :skipped => "skipped"
+  :absent  => "not"
+}
+
+fn totals(comparison: Comparison) -> List<Text> {
+  total = comparison.entries.size.with_commas()
+  on_main = comparison.main.size.with_commas()
+  in_yours = comparison.yours.size.with_commas()
+  var lines: List<Text> = ["ALL TESTS ({total}: {on_main} on main, {in_yours} in yours)"]
+  for category in Category.all {
+    count = comparison.entries.count(entry => entry.category == category)
+    if count > 0 {
+      lines.push(
+        "  {category.title.pad_end(title_width)}{count.with_commas().pad_start(total.size)}"
+      )
+    }
+  }
+
+  lines
+}

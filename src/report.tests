@@ -1,0 +1,62 @@
+import ./comparison { compare }
+import ./samples { failed, sample }
+
+test "each section says what its tests did on main, and the totals count every test" {
+  main = [
+    sample("s > breaks"),
+    sample("s > deleted", [failed()]),
+    sample("s > mended", [failed()]),
+    sample("s > muted", [failed()]),
+    sample("s > shaky", [failed(), :passed]),
+    sample("s > steady"),
+  ]
+  yours = [
+    sample("s > breaks", [failed()]),
+    sample("s > mended"),
+    sample("s > muted", [:skipped("")]),
+    sample("s > shaky", [failed()]),
+    sample("s > steady"),
+  ]
+  expect write(compare(main, yours), shows_all: false) == """
+    Your build has 1 new failure.
+
+    NEW FAILURES (1)
+      - s > breaks
+
+    DISAPPEARED (1)
+      - s > deleted  (failed on main)
+
+    NEWLY SKIPPED (1)
+      - s > muted  (failed on main)
+
+    FLAKY (1)
+      - s > shaky  (flaky on main, failed in yours)
+
+    FIXED (1)
+      - s > mended
+
+    ALL TESTS (6: 6 on main, 5 in yours)
+      New failures            1
+      Disappeared             1
+      Newly skipped           1
+      Flaky                   1
+      Fixed                   1
+      Still passing           1
+
+    """
+}
+
+test "a long list is shortened, and routine tests are left out, unless all are asked for" {
+  main = List.filled_by(13, number => sample("case{number}"))
+  comparison = compare(main, [sample("case0")])
+  short = write(comparison, shows_all: false)
+  expect short.starts_with("No new failures, but 12 tests need a look.\n")
+  expect short.contains("  - case10\n    and 2 more (--all lists them)\n")
+  expect not short.contains("case0")
+  expect write(comparison, shows_all: true).count("  - case") == 13
+}
+
+test "a name can't control the terminal or forge a line" {
+  report = write(compare([sample("a\u{1b}[2J\nFIXED")], []), shows_all: false)
+  expect report.contains("  - a\u{fffd}[2J\u{fffd}FIXED\n")
+}
