@@ -39,3 +39,9 @@ pub fn merge_retries(take runs: List<Test>) -> List<Test> {
 
   tests
 }
+
+// The path may come from another system, so both kinds of slash separate folders.
+pub fn file_name(path: Str) -> Str {
+  after_slash = path.cut_last('/').1 else path
+  after_slash.cut_last('\\').1 else after_slash
+}

@@ -23,6 +23,63 @@ fn starts_camel_word(text: Str, at: Size) -> Bool {
     and (text.get(at - 1) is not some('A'..='Z') or text.get(at + 1) is some('a'..='z'))
 }
 
+// A text with its values taken out. Those are its numbers, and what's in quotes or brackets.
+pub data Template { pattern: Text, values: List<Text> }
+
+// Each value is replaced by `placeholder`, and listed without its quotes or brackets.
+pub fn template_of(text: Str, placeholder: Str) -> Template {
+  var template = Template { pattern: "", values: [] }, copied = 0, at = 0
+  while at < text.size {
+    end = value_end(text, at) else {
+      at += 1
+      continue
+    }
+
+    template.pattern.add("{text[copied..at]}{placeholder}")
+    template.values.push(text[at..end].trim_chars(enclosing_marks))
+    copied = end
+    at = end
+  }
+
+  template.pattern.add(text[copied..])
+  template
+}
+
+const enclosing_marks = ascii_set("\"'`()[]\{}<>")
+const digits = ascii_set("0123456789")
+
+// Returns where the value that starts at `at` ends, if one starts there.
+fn value_end(text: Str, at: Size) -> Size? {
+  follows_word = text.get(at - 1) is some(byte) and is_word_byte(byte)
+  match text[at] {
+    '(' => bracket_end(text, at, ')')
+    '[' => bracket_end(text, at, ']')
+    '{' => bracket_end(text, at, '}')
+    '<' if text.get(at + 1) != ' ' => bracket_end(text, at, '>')
+    '"' | '\'' | '`' if not follows_word => at + 2 + (try text.bytes[at + 1..].find(text[at]))
+    '0'..='9' if not follows_word => text.bytes.skip(at, digits)
+    else => none
+  }
+}
+
+// A bracket that's never closed runs to the end, since runners cut long names short.
+fn bracket_end(text: Str, start: Size, closer: u8) -> Size {
+  var depth = 0
+  for at in start..text.size {
+    if text[at] == text[start] { depth += 1 }
+    if text[at] == closer { depth -= 1 }
+    if depth == 0 { return at + 1 }
+  }
+
+  text.size
+}
+
+test template_of {
+  "f[a[0]-é] of 12", "_" => Template { pattern: "f_ of _", values: ["a[0]-é", "12"] }
+  "can't see 'it's", "_" => Template { pattern: "can't see _s", values: ["it"] }
+  "utf8 < \"x (cut", "_" => Template { pattern: "utf8 < \"x _", values: ["cut"] }
+}
+
 test words_of {
   "test_adds two-items" => ["test", "adds", "two", "items"]
   "parseHTTPHeader2"    => ["parse", "http", "header2"]

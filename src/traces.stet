@@ -1,0 +1,113 @@
+// Finds the line that says what went wrong in a failure, and the file that it went wrong in.
+import ./results { Failure }
+import ./scrubbing
+import ./words { is_word_byte }
+
+// `kind` has no package, and `file` no folder. Any of these may be empty.
+pub data Gist { kind: Text = "", line: Text = "", file: Text = "" }
+
+const library_marks: List<Text> = [
+  "node_modules",
+  "node:",
+  "site-packages",
+  "/lib/python",
+  "/gems/",
+  "/vendor/",
+  "at java.",
+  "at jdk.",
+  "at sun.",
+  "at kotlin.",
+  "at scala.",
+  "at org.junit.",
+  "at junit.",
+  "at org.testng.",
+  "at org.assertj.",
+  "at org.hamcrest.",
+  "at org.mockito.",
+  "at org.springframework.",
+]
+
+const location_ends = ascii_set(" \t()")
+
+pub fn gist_of(failure: Failure) -> Gist {
+  trace = scrubbing.without_colors(failure.trace)
+  lines = nonblank_lines(trace)
+
+  // Different wrappers often hold the same exception, so the innermost one is the cause.
+  if lines.find_last_where(line => line.starts_with("Caused by: ")) is some(at) {
+    return split_kind("", lines[at].trim_prefix("Caused by: "), innermost_file(lines[at..]))
+  }
+
+  message = scrubbing.without_colors(failure.message)
+  said = nonblank_lines(message)
+
+  // Go's reporters give every failure the message "Failed".
+  line = if said.is_empty() or said == ["Failed"] { line_of_trace(lines) } else { opening(said) }
+  split_kind(failure.kind, line, innermost_file(lines))
+}
+
+fn nonblank_lines(text: Str) -> List<Str> {
+  text.lines().map(line => line.trim()).filter(line => not line.is_empty())
+}
+
+// Returns the first line, along with the next if the first only introduces it.
+fn opening(lines: [Str]) -> Text {
+  first = lines.first() else return ""
+  if first.ends_with(":") { lines.first_items(2).join(" ") } else { first }
+}
+
+fn line_of_trace(lines: [Str]) -> Text {
+  if lines is [first, .., last] and first.starts_with("Traceback") { return last }
+  start = lines.find_where(line => not line.starts_with("=== ") and not line.starts_with("--- "))
+    else return ""
+  if lines[start].cut_text(": ") is (location, some(rest))
+      and file_of_location(location) is not none {
+    return rest
+  }
+
+  opening(lines[start..])
+}
+
+// A line such as "java.io.IOException: closed" names its own kind.
+fn split_kind(kind: Str, line: Str, file: Str) -> Gist {
+  (first, rest) = line.cut(':')
+  names_kind = ["Error", "Exception"].any(suffix => first.ends_with(suffix))
+    and first.bytes.all(byte => is_word_byte(byte) or "._$".has(byte))
+  if names_kind {
+    return Gist { kind: unqualified(first), line: (rest else "").trim(), file }
+  }
+
+  Gist { kind: unqualified(kind), line, file }
+}
+
+fn unqualified(name: Str) -> Str { name.cut_last('.').1 else name }
+
+// Python lists the innermost call last, and other languages list it first.
+fn innermost_file(lines: [Str]) -> Text {
+  files = lines.filter_map(line => file_of_frame(line))
+  if files.last() is some(last) and last.ends_with(".py") { return last }
+  files.first() else ""
+}
+
+// Returns none if the line isn't a stack frame, or is in a library.
+fn file_of_frame(line: Str) -> Text? {
+  if library_marks.any(mark => line.contains(mark)) { return none }
+  if line.strip_prefix("File \"") is some(rest) { return results.file_name(rest.cut('"').0) }
+  parts = line.split_in(location_ends)
+  if line.starts_with("at ") {
+    return parts.filter_map(part => file_of_location(part)).last()
+  }
+
+  file_of_location(try parts.first())
+}
+
+// Reads a location such as src/cart.js:12:5.
+fn file_of_location(location: Str) -> Text? {
+  (file, some(position)) = results.file_name(location).cut(':') else return none
+  has_extension = file.cut_last('.').1?.get(0) is some('a'..='z')
+  if has_extension and not file.has(' ') and position.get(0) is some('0'..='9') {
+    file
+  } else {
+    none
+  }
+}
