@@ -31,7 +31,7 @@ fn outcome(arguments: Str) -> Text {
 test "the first line and the exit code give the verdict" with scenarios {
   with_reports(() => {
     expect outcome("fail.xml pass.xml") == "0 No new failures."
-    expect outcome("pass.xml fail.xml") == "1 Your build has 1 new failure."
+    expect outcome("pass.xml fail.xml") == "1 Your build has 1 new failure, from 1 likely cause."
     expect outcome("pass.xml none.xml") == "4 No new failures, but 1 test needs a look."
     expect run_command("--all pass.xml pass.xml").stdout.contains("STILL PASSING (1)\n  - s > a\n")
   })

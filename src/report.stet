@@ -1,19 +1,29 @@
 // Writes a comparison for a person to read.
 import printf
+import unicode
 import ./comparison { Category, Comparison, Entry, status_at }
+import ./groups { Group }
 import ./results { Status }
 
 const short_list_size = 10
+const message_width = 200
 const title_width = 24
 
 // With `shows_all`, no list is shortened or left out.
 pub fn write(comparison: Comparison, shows_all: Bool) -> Text {
-  var lines: List<Text> = [headline(comparison)]
+  grouped = groups.group_new_failures(comparison)
+  var lines: List<Text> = [headline(comparison, grouped)]
   for category in Category.all {
     entries = comparison.entries_in(category)
     if entries.is_empty() or (category.is_routine and not shows_all) { continue }
     lines += ["", "{category.title.upper_ascii()} ({entries.size.with_commas()})"]
-    lines += test_lines(comparison, entries, "  ", shows_all)
+    if category == :new_failure {
+      for index, group in grouped {
+        lines += group_lines(comparison, index + 1, group, shows_all)
+      }
+    } else {
+      lines += test_lines(comparison, entries, "  ", shows_all)
+    }
   }
 
   lines += [""] + totals(comparison)
@@ -22,9 +32,12 @@ pub fn write(comparison: Comparison, shows_all: Bool) -> Text {
   lines.map(line => printf.replace_control_chars(line)).join("\n") + "\n"
 }
 
-fn headline(comparison: Comparison) -> Text {
+fn headline(comparison: Comparison, grouped: [Group]) -> Text {
   match comparison.verdict() {
-    :broken => "Your build has {comparison.entries_in(:new_failure).size.with_noun("new failure")}."
+    :broken => {
+      failures = comparison.entries_in(:new_failure).size.with_noun("new failure")
+      "Your build has {failures}, from {grouped.size.with_noun("likely cause")}."
+    }
     :needs_a_look => {
       count = comparison.entries.count(entry => comparison.needs_a_look(entry))
       "No new failures, but {count.with_noun("test needs", "tests need")} a look."
@@ -32,6 +45,25 @@ fn headline(comparison: Comparison) -> Text {
     :all_well => "No new failures."
   }
 }
+
+fn group_lines(comparison: Comparison, number: Int, group: Group, shows_all: Bool) -> List<Text> {
+  cause = group.cause
+
+  // With one failure, there are no details to hide.
+  message = if group.failures.size == 1 { group.example } else { cause.message }
+  var lines: List<Text> = ["", "  {number}. {title(cause.kind, message)}"]
+  if message != group.example { lines.push("     For example: {shortened(group.example)}") }
+  scope = if cause.scope.is_empty() { "" } else { " in {cause.scope}" }
+  lines.push("     {group.failures.size.with_commas()} failed{scope}:")
+  lines + test_lines(comparison, group.failures, "       ", shows_all)
+}
+
+fn title(kind: Str, message: Str) -> Text {
+  parts = [kind, message].filter(part => not part.is_empty())
+  if parts.is_empty() { "(no message)" } else { shortened(parts.join(": ")) }
+}
+
+fn shortened(message: Str) -> Text { unicode.truncate(message, message_width) }
 
 fn test_lines(
   comparison: Comparison,

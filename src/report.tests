@@ -18,10 +18,13 @@ test "each section says what its tests did on main, and the totals count every t
     sample("s > steady"),
   ]
   expect write(compare(main, yours), shows_all: false) == """
-    Your build has 1 new failure.
+    Your build has 1 new failure, from 1 likely cause.
 
     NEW FAILURES (1)
-      - s > breaks
+
+      1. boom
+         1 failed:
+           - s > breaks
 
     DISAPPEARED (1)
       - s > deleted  (failed on main)
@@ -59,4 +62,34 @@ test "a long list is shortened, and routine tests are left out, unless all are a
 test "a name can't control the terminal or forge a line" {
   report = write(compare([sample("a\u{1b}[2J\nFIXED")], []), shows_all: false)
   expect report.contains("  - a\u{fffd}[2J\u{fffd}FIXED\n")
+}
+
+test "new failures are grouped by cause, with the largest group first" {
+  yours = [
+    sample("tax > rounds", [failed("assert 3 == 4")]),
+    sample("cart > loads", [failed("IOError: port 4001 is closed")]),
+    sample("users > saves", [failed("IOError: port 4002 is closed")]),
+    sample("quiet", [failed("")]),
+  ]
+  report = write(compare(yours.map(test => sample(test.full_name())), yours), shows_all: false)
+  expect report.cut_text("\nALL TESTS").0 == """
+    Your build has 4 new failures, from 3 likely causes.
+
+    NEW FAILURES (4)
+
+      1. IOError: port <n> is closed
+         For example: port 4001 is closed
+         2 failed:
+           - cart > loads
+           - users > saves
+
+      2. assert 3 == 4
+         1 failed in tax:
+           - tax > rounds
+
+      3. (no message)
+         1 failed:
+           - quiet
+
+    """
 }

@@ -1,0 +1,70 @@
+// Decides which failures are likely to have the same cause.
+import ./results { Failure, Test }
+import ./scrubbing
+import ./traces
+import ./words { template_of, words_of }
+
+// Failures with equal causes are grouped. `scope` is empty unless the message says too little by
+// itself, as "expected 3 but was 4" does. Then it's the file or the suite where the test failed.
+pub data Cause { kind: Text, message: Text, scope: Text = "" }
+
+const assertion_words = Set.of(words_of("assert assertion expect expected"))
+
+// A message that has only these words says nothing about what went wrong.
+const empty_words = Set.of(
+  words_of(
+    "assert assertion expect expected expecting actual received got want but was is are be to in not"
+      + " and of equal equals equality eq strict strictly deep deeply object match same these value"
+      + " values left right true false truthy falsy null none nil undefined failed failure"
+  )
+)
+
+const success_statuses: List<Text> = ["200", "201", "202", "204"]
+
+pub fn cause_of(test: Test, failure: Failure) -> Cause {
+  gist = traces.gist_of(failure)
+  scrubbed = scrubbing.scrub(gist.line)
+  if not says_little(scrubbed) { return Cause { kind: gist.kind, message: scrubbed } }
+
+  if compares_http_statuses(gist.line) { return Cause { kind: gist.kind, message: gist.line } }
+  Cause {
+    kind: gist.kind,
+    message: template_of(scrubbed, "<value>").pattern,
+    scope: if gist.file.is_empty() { test.place.suites.join(" > ") } else { gist.file },
+  }
+}
+
+// What's quoted in an assertion is only the data that it compared. In another message, such as
+// KeyError: 'price', it's what went wrong.
+fn says_little(message: Str) -> Bool {
+  template = template_of(message, " ")
+  words = words_of(template.pattern)
+  words.all(word => empty_words.has(word))
+    and (words.any(word => assertion_words.has(word)) or template.values.all(value => value == "n"))
+}
+
+// One broken route gives "expected 200 but was 500" in many suites, so those numbers are the cause.
+fn compares_http_statuses(line: Str) -> Bool {
+  [first, second] = template_of(line, "").values else return false
+  is_error = [first, second].any(value => value.to_int() is some(400..=431 | 500..=504))
+  is_error and (success_statuses.has(first) or success_statuses.has(second))
+}
+
+// A retry may trip over what the first attempt left behind, so the first failure is the one to use.
+pub fn first_failure(test: Test) -> Failure {
+  for attempt in test.attempts {
+    if attempt is :failed(failure) { return failure }
+  }
+
+  panic("only a test that failed has a cause")
+}
+
+// Scopes aren't compared, since they change when a test or its code is moved.
+pub fn fails_the_same_way(main: Test, yours: Test) -> Bool {
+  now = cause_of(yours, first_failure(yours))
+  main.attempts.any(attempt => {
+    :failed(failure) = attempt else return false
+    before = cause_of(main, failure)
+    before.kind == now.kind and before.message == now.message
+  })
+}

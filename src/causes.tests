@@ -1,0 +1,40 @@
+import ./samples { failed, sample }
+
+fn cause(path: Str, message: Str, trace: Str = "") -> Cause {
+  cause_of(sample(path), Failure { message, trace })
+}
+
+test "a telling message is one cause, whatever its details and wherever it's thrown" {
+  expect cause("a > x", "TimeoutError: db:5432 took 31ms", "at f (a.js:1:1)")
+    == Cause { kind: "TimeoutError", message: "db:<n> took <n>" }
+  expect cause("b > y", "TimeoutError: db:6001 took 9ms", "at g (b.js:2:2)")
+    == Cause { kind: "TimeoutError", message: "db:<n> took <n>" }
+}
+
+test "another missing key or exception is another cause" {
+  expect cause("a > x", "KeyError: 'price'") != cause("a > x", "KeyError: 'name'")
+  expect cause("a > x", "KeyError: 'id'") != cause("a > x", "KeyError: 'value'")
+  expect cause("a > x", "IOError: closed") != cause("a > x", "SqlError: closed")
+}
+
+test "bare assertions are only grouped within a suite or a file" {
+  ann = "expected: <Ann> but was: <Bo>"
+  expect cause("a > x", ann)
+    == Cause { kind: "", message: "expected: <value> but was: <value>", scope: "a" }
+  expect cause("a > x", ann) == cause("a > y", "expected: <3> but was: <4>")
+  expect cause("a > x", ann) != cause("b > x", ann)
+  expect cause("a > x", "assert -3.5 == 4") == cause("a > y", "assert 'a' == 'b'")
+  expect cause("a > x", "NullPointerException", "at Tax.rate(Tax.java:3)")
+    == cause("b > y", "NullPointerException", "at Tax.rate(Tax.java:3)")
+}
+
+test "an unexpected HTTP status is one cause across suites" {
+  expect cause("a > x", "assert 500 == 200") == cause("b > y", "assert 500 == 200")
+  expect cause("a > x", "assert 500 == 200") != cause("a > y", "assert 404 == 200")
+}
+
+test "a test fails the same way if any of its attempts on main did" {
+  main = sample("a > x", [:skipped(""), failed("disk full"), failed("row 1 is locked")])
+  expect fails_the_same_way(main, sample("a > x", [failed("row 2 is locked")]))
+  expect not fails_the_same_way(main, sample("a > x", [failed("no such table")]))
+}
