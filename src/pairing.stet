@@ -5,8 +5,8 @@ import ./results { Test }
 pub fn pair_tests(main: [Test], yours: [Test]) -> Matching {
   var tests = Matching(main.size, yours.size)
   tests.link_by_key(
-    main.map(test => (test.place, test.name)),
-    yours.map(test => (test.place, test.name)),
+    main.map(test => some((test.place, test.name))),
+    yours.map(test => some((test.place, test.name))),
   )
   tests
 }
