@@ -1,18 +1,21 @@
 // Puts every test from either build in one category.
+import ./causes
 import ./pairing
 import ./results { Status, Test }
 
 // The report lists them in this order. It only counts the routine ones, unless it's asked for all.
-pub table Category | title: Str      | is_routine: Bool {
-  new_failure      | "New failures"  | false
-  disappeared      | "Disappeared"   | false
-  newly_skipped    | "Newly skipped" | false
-  flaky            | "Flaky"         | false
-  fixed            | "Fixed"         | false
-  still_failing    | "Still failing" | true
-  newly_passing    | "Newly passing" | true
-  still_skipped    | "Still skipped" | true
-  still_passing    | "Still passing" | true
+pub table Category     | title: Str               | is_routine: Bool {
+  new_failure          | "New failures"           | false
+  failing_differently  | "Failing differently"    | false
+  disappeared          | "Disappeared"            | false
+  newly_skipped        | "Newly skipped"          | false
+  flaky                | "Flaky"                  | false
+  fixed                | "Fixed"                  | false
+  passing_after_change | "Passing after a change" | false
+  still_failing        | "Still failing"          | true
+  newly_passing        | "Newly passing"          | true
+  still_skipped        | "Still skipped"          | true
+  still_passing        | "Still passing"          | true
 }
 
 // One test, with its position in each build that has it.
@@ -33,6 +36,19 @@ table category_of(main: Status, yours: Status) -> Category {
   _        | :passed  => :newly_passing
 }
 
+// A pair that isn't plainly the same test is a guess. In case it's wrong, it can't make a removed
+// test count as fixed, or pass off a different failure as an old one.
+fn category_of_pair(main: Test, yours: Test) -> Category {
+  category = category_of(main.status(), yours.status())
+  is_sure = main.is_same_as(yours)
+  if category == :fixed and not is_sure { return :passing_after_change }
+  if category == :still_failing and not causes.fails_the_same_way(main, yours) {
+    return if is_sure { :failing_differently } else { :new_failure }
+  }
+
+  category
+}
+
 pub fn status_at(tests: [Test], position: Size?) -> Status {
   if position is some(at) { tests[at].status() } else { :absent }
 }
@@ -42,7 +58,12 @@ pub fn compare(take main: List<Test>, take yours: List<Test>) -> Comparison {
   pairs = pairing.pair_tests(main, yours)
   var entries = List<Entry>()
   for position, partner in pairs.to_main {
-    category = category_of(status_at(main, partner), yours[position].status())
+    category = if partner is some(at) {
+      category_of_pair(main[at], yours[position])
+    } else {
+      category_of(:absent, yours[position].status())
+    }
+
     entries.push(Entry { main: partner, yours: position, category })
   }
 
@@ -67,7 +88,8 @@ table may_hide_a_break(main: Status, yours: Status) -> Bool {
 }
 
 pub fn Comparison.needs_a_look(self, entry: Entry) -> Bool {
-  may_hide_a_break(status_at(@main, entry.main), status_at(@yours, entry.yours))
+  entry.category == :failing_differently
+    or may_hide_a_break(status_at(@main, entry.main), status_at(@yours, entry.yours))
 }
 
 pub fn Comparison.verdict(self) -> Verdict {

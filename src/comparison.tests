@@ -55,3 +55,21 @@ test verdict {
   :failed, :passed  => :all_well
   :absent, :skipped => :all_well
 }
+
+fn category(main: Test, yours: Test) -> Category {
+  [entry] = compare([main], [yours]).entries else panic("the tests weren't paired")
+  entry.category
+}
+
+test "replacing a failing case with one that passes isn't a fix" {
+  expect category(sample("divides[0]", [failed()]), sample("divides[1]")) == :passing_after_change
+}
+
+test "an old failure doesn't hide a different one" {
+  main = sample("f[1]", [failed("row 1 is locked")])
+  expect category(main, sample("f[1]", [failed("row 2 is locked")])) == :still_failing
+  expect category(main, sample("f[2]", [failed("row 2 is locked")])) == :still_failing
+  expect category(main, sample("f[1]", [failed("no table")])) == :failing_differently
+  expect category(main, sample("f[2]", [failed("no table")])) == :new_failure
+  expect compare([main], [sample("f[1]", [failed("no table")])]).verdict() == :needs_a_look
+}

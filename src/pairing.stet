@@ -1,12 +1,92 @@
-// Works out which of your tests is which of main's.
+// Works out which of your tests is which of main's. It pairs suites first, then the families of
+// tests in them, and then each family's cases. At each level, surer evidence goes first.
 import ./matching { Matching }
-import ./results { Test }
+import ./names
+import ./results { Place, Test }
+import ./words { words_of }
+
+// The tests in a suite whose names differ only in their parameters. Most have just one case.
+data Family { suite: Size, pattern: Text, cases: List<Size> }
+
+data Suite { place: Place, families: List<Size> }
+
+// One build's tests, arranged for pairing.
+data Layout { suites: List<Suite> = [], families: List<Family> = [] }
+
+fn Layout.new(tests: [Test]) -> Layout {
+  var layout = Layout {}
+  var suite_positions = Map<Place, Size>(), family_positions = Map<(Size, Text), Size>()
+  for position, test in tests {
+    suite = suite_positions.get_or_insert(test.place, layout.suites.size)
+    if suite == layout.suites.size {
+      layout.suites.push(Suite { place: test.place, families: [] })
+    }
+
+    pattern = names.split_parameters(test.name).pattern
+    family = family_positions.get_or_insert((suite, pattern), layout.families.size)
+    if family == layout.families.size {
+      layout.families.push(Family { suite, pattern, cases: [] })
+      layout.suites[suite].families.push(family)
+    }
+
+    layout.families[family].cases.push(position)
+  }
+
+  layout
+}
 
 pub fn pair_tests(main: [Test], yours: [Test]) -> Matching {
+  main_layout = Layout(main)
+  your_layout = Layout(yours)
+  suites = pair_suites(main_layout, your_layout)
+  families = pair_families(main_layout, your_layout, suites)
+
   var tests = Matching(main.size, yours.size)
-  tests.link_by_key(
-    main.map(test => some((test.place, test.name))),
-    yours.map(test => some((test.place, test.name))),
-  )
+  for family, partner in families.to_yours {
+    your_cases = your_layout.families[partner else continue].cases
+    main_cases = main_layout.families[family].cases
+    cases = pair_cases(main_cases.map(at => main[at].name), your_cases.map(at => yours[at].name))
+    for case, your_case in cases.to_yours {
+      tests.link(main_cases[case], your_cases[your_case else continue])
+    }
+  }
+
   tests
 }
+
+fn pair_suites(main: Layout, yours: Layout) -> Matching {
+  var suites = Matching(main.suites.size, yours.suites.size)
+  suites.link_by_key(
+    main.suites.map(suite => some(suite.place)),
+    yours.suites.map(suite => some(suite.place)),
+  )
+  suites
+}
+
+fn pair_families(main: Layout, yours: Layout, suites: Matching) -> Matching {
+  var families = Matching(main.families.size, yours.families.size)
+  families.link_by_key(
+    main.families.map(family => suites.to_yours[family.suite].map(home => (home, family.pattern))),
+    yours.families.map(family => some((family.suite, family.pattern))),
+  )
+  families
+}
+
+// Takes the names of two families' cases.
+fn pair_cases(main: [Text], yours: [Text]) -> Matching {
+  var cases = Matching(main.size, yours.size)
+  cases.link_by_key(main.map(name => some(name)), yours.map(name => some(name)))
+  if not cases.to_yours.has(none) { return cases }
+
+  cases.link_by_key(
+    main.map(name => some(parameters(name))),
+    yours.map(name => some(parameters(name))),
+  )
+  cases.link_by_words(at => parameter_words(main[at]), at => parameter_words(yours[at]))
+  cases.link_in_order()
+  cases
+}
+
+fn parameters(name: Str) -> List<Text> { names.split_parameters(name).values }
+
+fn parameter_words(name: Str) -> Set<Text> { Set.of(words_of(parameters(name).join(" "))) }

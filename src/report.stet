@@ -1,9 +1,11 @@
 // Writes a comparison for a person to read.
 import printf
 import unicode
+import ./causes
 import ./comparison { Category, Comparison, Entry, status_at }
 import ./groups { Group }
-import ./results { Status }
+import ./results { Status, Test }
+import ./traces
 
 const short_list_size = 10
 const message_width = 200
@@ -81,18 +83,42 @@ fn test_lines(
 }
 
 fn describe(comparison: Comparison, entry: Entry) -> Text {
-  name = comparison.test_of(entry).full_name()
-  main = status_at(comparison.main, entry.main)
-  yours = status_at(comparison.yours, entry.yours)
-  note = history(entry.category, main, yours) else return name
-  "{name}  ({note})"
+  test = comparison.test_of(entry)
+  main_status = status_at(comparison.main, entry.main)
+  your_status = status_at(comparison.yours, entry.yours)
+  var notes = List<Text>()
+  if history(entry.category, main_status, your_status) is some(note) { notes.push(note) }
+  if entry.main is some(at) {
+    main = comparison.main[at]
+    if not main.is_same_as(test) { notes.push("was {former_name(main, test)}") }
+    if entry.category == :failing_differently {
+      notes += ["now {failure_title(test)}", "before {failure_title(main)}"]
+    }
+  }
+
+  if notes.is_empty() { test.full_name() } else { "{test.full_name()}  ({notes.join("; ")})" }
+}
+
+// Gives only as much of the old name as it takes to show the change.
+fn former_name(main: Test, yours: Test) -> Text {
+  if main.place.is_same_as(yours.place) { return main.name }
+  if main.place.suites != yours.place.suites or main.place.file.is_empty() {
+    return main.full_name()
+  }
+
+  "{main.name} in {main.place.file}"
+}
+
+fn failure_title(test: Test) -> Text {
+  gist = traces.gist_of(causes.first_failure(test))
+  title(gist.kind, gist.line)
 }
 
 // Says what the test did, where its category doesn't make that plain.
 fn history(category: Category, main: Status, yours: Status) -> Text? {
   if category == :flaky { return "{phrase(main)} on main, {phrase(yours)} in yours" }
   is_plain = match category {
-    :fixed | :still_failing | :still_skipped => true
+    :fixed | :failing_differently | :still_failing | :still_skipped => true
     else => main == :passed
   }
 

@@ -93,3 +93,11 @@ test "new failures are grouped by cause, with the largest group first" {
 
     """
 }
+
+test "a test that changed says what it was" {
+  main = [sample("s > f[0]", [failed()]), sample("s > g", [failed("disk full")])]
+  yours = [sample("s > f[1]"), sample("s > g", [failed("no table")])]
+  report = write(compare(main, yours), shows_all: false)
+  expect report.contains("PASSING AFTER A CHANGE (1)\n  - s > f[1]  (failed on main; was f[0])\n")
+  expect report.contains("FAILING DIFFERENTLY (1)\n  - s > g  (now no table; before disk full)\n")
+}

@@ -45,3 +45,21 @@ pub fn file_name(path: Str) -> Str {
   after_slash = path.cut_last('/').1 else path
   after_slash.cut_last('\\').1 else after_slash
 }
+
+// Returns whether two builds list a test in the same place under the same name, so that pairing
+// them takes no guess.
+pub fn Test.is_same_as(self, other: Test) -> Bool {
+  @name == other.name and @place.is_same_as(other.place)
+}
+
+// Two builds are seldom checked out in the same folder, so full paths may differ in their folders.
+pub fn Place.is_same_as(self, other: Place) -> Bool {
+  if @suites != other.suites { return false }
+  if is_absolute(@file) and is_absolute(other.file) {
+    return file_name(@file) == file_name(other.file)
+  }
+
+  @file == other.file
+}
+
+fn is_absolute(path: Str) -> Bool { path.starts_with("/") or path.get(1) == ':' }
