@@ -106,3 +106,10 @@ pub fn Comparison.test_of(self, entry: Entry) -> read Test {
   if entry.yours is some(position) { return @yours[position] }
   @main[entry.main else panic("an entry has a test from at least one build")]
 }
+
+// Returns whether the entry pairs two tests whose places or names differ.
+pub fn Comparison.is_guess(self, entry: Entry) -> Bool {
+  entry.main is some(main)
+    and entry.yours is some(yours)
+    and not @main[main].is_same_as(@yours[yours])
+}

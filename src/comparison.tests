@@ -73,3 +73,11 @@ test "an old failure doesn't hide a different one" {
   expect category(main, sample("f[2]", [failed("no table")])) == :new_failure
   expect compare([main], [sample("f[1]", [failed("no table")])]).verdict() == :needs_a_look
 }
+
+test "a test that was moved or renamed is compared with what it was" {
+  expect category(sample("a > pays by card"), sample("b > pays by card", [failed()]))
+    == :new_failure
+  expect category(sample("pays by card"), sample("pays by credit card")) == :still_passing
+  expect category(sample("a > pays", [failed()]), sample("b > pays", [failed()])) == :still_failing
+  expect category(sample("a > pays", [failed()]), sample("b > pays")) == :passing_after_change
+}

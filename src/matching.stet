@@ -23,6 +23,11 @@ pub fn Matching.link(edit self, main: Size, yours: Size) {
   @to_main[yours] = main
 }
 
+// Adds the pairs that were found among some of the items. The lists give those items' positions.
+pub fn Matching.link_all(edit self, found: Matching, main_items: [Size], your_items: [Size]) {
+  for main, yours in found.to_yours { @link(main_items[main], your_items[yours else continue]) }
+}
+
 // Pairs two free items if they have the same key, and no other item on either side has it. Each
 // list has a key for every item of its side, or none for an item that's to be left alone.
 pub fn Matching.link_by_key<K: Key + Copy>(edit self, main_keys: [K?], your_keys: [K?]) {

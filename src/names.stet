@@ -46,6 +46,21 @@ pub fn split_parameters(name: Str) -> Template {
   Template { ..template, pattern: template.pattern.words().list().join(" ") }
 }
 
+const filler_words = Set.of(words_of("test tests spec it should a an the is with when that"))
+
+// Returns the words that say what a test checks, so that a change of style or tense keeps them.
+pub fn key_words(name: Str) -> List<Text> {
+  words_of(name)
+    .filter(word => not filler_words.has(word))
+    .map(word => if word.size > 3 { "{word.trim_suffix("s")}" } else { word })
+}
+
+test key_words {
+  "test_add_item"      => ["add", "item"]
+  "it adds the items"  => ["add", "item"]
+  "shouldNotAddAnItem" => ["not", "add", "item"]
+}
+
 test is_setup_step {
   "(suite setup)"                           => true
   "setUpClass"                              => true

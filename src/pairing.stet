@@ -46,9 +46,7 @@ pub fn pair_tests(main: [Test], yours: [Test]) -> Matching {
     your_cases = your_layout.families[partner else continue].cases
     main_cases = main_layout.families[family].cases
     cases = pair_cases(main_cases.map(at => main[at].name), your_cases.map(at => yours[at].name))
-    for case, your_case in cases.to_yours {
-      tests.link(main_cases[case], your_cases[your_case else continue])
-    }
+    tests.link_all(cases, main_cases, your_cases)
   }
 
   tests
@@ -60,7 +58,35 @@ fn pair_suites(main: Layout, yours: Layout) -> Matching {
     main.suites.map(suite => some(suite.place)),
     yours.suites.map(suite => some(suite.place)),
   )
+  suites.link_by_key(
+    main.suites.map(suite => some(suite.place.without_checkout())),
+    yours.suites.map(suite => some(suite.place.without_checkout())),
+  )
+  suites.link_by_key(
+    main.suites.map(suite => some(suite.place.suites)),
+    yours.suites.map(suite => some(suite.place.suites)),
+  )
+  suites.link_by_words(at => main.suite_words(at), at => yours.suite_words(at))
   suites
+}
+
+// A suite that was renamed or moved keeps most of its tests, and often much of its path.
+fn Layout.suite_words(self, position: Size) -> Set<Text> {
+  suite = @suites[position]
+  var words = Set.of(names.key_words(suite.place.without_checkout().file))
+  for name in suite.place.suites { words.extend(names.key_words(name)) }
+  for family in suite.families { words.extend(@families[family].key_words()) }
+  words
+}
+
+// A setup step has none. It only makes sense in its own suite, and is no test's new name.
+fn Family.key_words(self) -> List<Text> {
+  if names.is_setup_step(@pattern) { [] } else { names.key_words(@pattern) }
+}
+
+fn Family.movable_name(self) -> List<Text>? {
+  words = @key_words()
+  if words.is_empty() { none } else { words }
 }
 
 fn pair_families(main: Layout, yours: Layout, suites: Matching) -> Matching {
@@ -69,6 +95,25 @@ fn pair_families(main: Layout, yours: Layout, suites: Matching) -> Matching {
     main.families.map(family => suites.to_yours[family.suite].map(home => (home, family.pattern))),
     yours.families.map(family => some((family.suite, family.pattern))),
   )
+
+  // A name can be followed to any suite, but only if nothing else in either build has it.
+  families.link_by_key(
+    main.families.map(family => family.movable_name()),
+    yours.families.map(family => family.movable_name()),
+  )
+
+  // What's left in two paired suites may have been renamed.
+  for suite, home in suites.to_yours {
+    new = yours.suites[home else continue].families.filter(at => families.to_main[at] is none)
+    gone = main.suites[suite].families.filter(at => families.to_yours[at] is none)
+    var renames = Matching(gone.size, new.size)
+    renames.link_by_words(
+      at => Set.of(main.families[gone[at]].key_words()),
+      at => Set.of(yours.families[new[at]].key_words()),
+    )
+    families.link_all(renames, gone, new)
+  }
+
   families
 }
 

@@ -29,3 +29,70 @@ test "cases with nothing in common are paired in order, unless their number chan
 test "a case that was removed isn't paired with one that stayed" {
   expect successors(["f[a-1-x]", "f[a-1-y]"], ["f[a-1-y]"]) == ["-", "f[a-1-y]"]
 }
+
+test "a test with a name of its own is followed to another suite" {
+  expect successors(["cart > rounds tax", "cart > adds"], ["cart > adds", "tax > testRoundsTax"])
+    == ["tax > testRoundsTax", "cart > adds"]
+  expect successors(["cart > f[1]", "cart > g"], ["cart > g", "tax > f[2]", "tax > h"])
+    == ["tax > f[2]", "cart > g"]
+}
+
+test "a common name isn't taken for a move between suites that both stayed" {
+  expect successors(
+    ["a > empty", "a > x", "b > y", "c > empty"],
+    ["a > x", "b > y", "b > empty", "c > empty"],
+  ) == ["-", "a > x", "b > y", "c > empty"]
+}
+
+test "common names follow their suites through a rename" {
+  expect successors(
+    [
+      "shop.CartTest > saves",
+      "shop.CartTest > loads",
+      "shop.UserTest > saves",
+      "shop.UserTest > loads",
+    ],
+    [
+      "mall.UserTest > saves",
+      "mall.UserTest > loads",
+      "mall.CartTest > saves",
+      "mall.CartTest > loads",
+    ],
+  )
+    == [
+      "mall.CartTest > saves",
+      "mall.CartTest > loads",
+      "mall.UserTest > saves",
+      "mall.UserTest > loads",
+    ]
+}
+
+test "a renamed test is paired within its suite, with all of its cases" {
+  expect successors(
+    ["s > rejects old card[visa]", "s > rejects old card[amex]"],
+    ["s > rejects an old credit card[amex]", "s > rejects an old credit card[visa]"],
+  ) == ["s > rejects an old credit card[visa]", "s > rejects an old credit card[amex]"]
+}
+
+test "tests that only share a word, or have two equally likely names, aren't paired" {
+  expect successors(["s > test_add_item"], ["s > test_remove_item"]) == ["-"]
+  expect successors(["s > pays by card"], ["s > pays by red card", "s > pays by blue card"])
+    == ["-"]
+}
+
+test "a setup step isn't followed to another suite" {
+  expect successors(["a > setUp", "a > x", "b > y"], ["a > x", "b > setUp", "b > y"])
+    == ["-", "a > x", "b > y"]
+}
+
+fn in_file(file: Str) -> Test {
+  Test { ..sample("works"), place: Place { suites: [], file } }
+}
+
+test "tests that differ only in their files are paired across two checkouts" {
+  pairs = pair_tests(
+    [in_file("/ci/1/a.js"), in_file("/ci/1/b.js")],
+    [in_file("/me/b.js"), in_file("/me/a.js")],
+  )
+  expect pairs.to_yours == [1, 0]
+}

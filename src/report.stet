@@ -28,6 +28,17 @@ pub fn write(comparison: Comparison, shows_all: Bool) -> Text {
     }
   }
 
+  // A wrong guess at a rename would hide a test that disappeared, so every guess is shown.
+  guesses =
+    comparison.entries.filter(entry => entry.category.is_routine and comparison.is_guess(entry))
+  if not shows_all and not guesses.is_empty() {
+    lines += [
+      "",
+      "OTHERS THAT WERE MOVED, RENAMED OR GIVEN NEW PARAMETERS ({guesses.size.with_commas()})",
+    ]
+    lines += test_lines(comparison, guesses, "  ", shows_all)
+  }
+
   lines += [""] + totals(comparison)
 
   // Names and messages are other people's text, and mustn't control the terminal.

@@ -101,3 +101,8 @@ test "a test that changed says what it was" {
   expect report.contains("PASSING AFTER A CHANGE (1)\n  - s > f[1]  (failed on main; was f[0])\n")
   expect report.contains("FAILING DIFFERENTLY (1)\n  - s > g  (now no table; before disk full)\n")
 }
+
+test "a move is shown even if the test still passes" {
+  report = write(compare([sample("a > pays")], [sample("b > pays")]), shows_all: false)
+  expect report.contains("NEW PARAMETERS (1)\n  - b > pays  (was a > pays)\n")
+}

@@ -52,14 +52,14 @@ pub fn Test.is_same_as(self, other: Test) -> Bool {
   @name == other.name and @place.is_same_as(other.place)
 }
 
-// Two builds are seldom checked out in the same folder, so full paths may differ in their folders.
 pub fn Place.is_same_as(self, other: Place) -> Bool {
-  if @suites != other.suites { return false }
-  if is_absolute(@file) and is_absolute(other.file) {
-    return file_name(@file) == file_name(other.file)
-  }
-
-  @file == other.file
+  @suites == other.suites and portable_path(@file) == portable_path(other.file)
 }
 
-fn is_absolute(path: Str) -> Bool { path.starts_with("/") or path.get(1) == ':' }
+pub fn Place.without_checkout(self) -> Place { Place { ..self, file: portable_path(@file) } }
+
+// Two builds are seldom checked out in the same folder, so only an absolute path's end counts.
+fn portable_path(path: Str) -> Str {
+  is_absolute = path.starts_with("/") or path.get(1) == ':'
+  if is_absolute { file_name(path) } else { path }
+}
