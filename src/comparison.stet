@@ -1,4 +1,5 @@
 // Puts every test from either build in one category.
+import ./blockers { FailedSetups }
 import ./causes
 import ./pairing
 import ./results { Status, Test }
@@ -6,6 +7,7 @@ import ./results { Status, Test }
 // The report lists them in this order. It only counts the routine ones, unless it's asked for all.
 pub table Category     | title: Str               | is_routine: Bool {
   new_failure          | "New failures"           | false
+  blocked              | "Blocked by a failure"   | false
   failing_differently  | "Failing differently"    | false
   disappeared          | "Disappeared"            | false
   newly_skipped        | "Newly skipped"          | false
@@ -18,8 +20,19 @@ pub table Category     | title: Str               | is_routine: Bool {
   still_passing        | "Still passing"          | true
 }
 
-// One test, with its position in each build that has it.
-pub data Entry { main: Size?, yours: Size?, category: Category }
+// One test, with its position in each build that has it. If it's blocked, `blocker` is the position
+// in your build of the failure that kept it from running.
+pub data Entry { main: Size?, yours: Size?, category: Category, blocker: Size? = none }
+
+// Only a test that has stopped running can be blocked.
+fn Entry.blamed_on(self, blocker: Size?) -> Entry {
+  has_stopped = @category is :newly_skipped | :disappeared
+  if has_stopped and blocker is not none {
+    Entry { ..self, category: :blocked, blocker }
+  } else {
+    self
+  }
+}
 
 pub data Comparison { main: List<Test>, yours: List<Test>, entries: List<Entry> }
 
@@ -56,6 +69,8 @@ pub fn status_at(tests: [Test], position: Size?) -> Status {
 // The entries are your tests in order, and then the tests that only main has.
 pub fn compare(take main: List<Test>, take yours: List<Test>) -> Comparison {
   pairs = pairing.pair_tests(main, yours)
+  setups = FailedSetups(yours)
+  skip_blockers = blockers.trace_skips(yours, setups)
   var entries = List<Entry>()
   for position, partner in pairs.to_main {
     category = if partner is some(at) {
@@ -64,13 +79,17 @@ pub fn compare(take main: List<Test>, take yours: List<Test>) -> Comparison {
       category_of(:absent, yours[position].status())
     }
 
-    entries.push(Entry { main: partner, yours: position, category })
+    entry = Entry { main: partner, yours: position, category }
+    entries.push(entry.blamed_on(skip_blockers[position]))
   }
 
   for position, partner in pairs.to_yours {
     if partner is none {
       category = category_of(main[position].status(), :absent)
-      entries.push(Entry { main: position, yours: none, category })
+
+      // Some runners leave out the tests that a failed setup step kept from running.
+      entry = Entry { main: position, yours: none, category }
+      entries.push(entry.blamed_on(setups.around(yours, main[position].place)))
     }
   }
 

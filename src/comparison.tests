@@ -81,3 +81,21 @@ test "a test that was moved or renamed is compared with what it was" {
   expect category(sample("a > pays", [failed()]), sample("b > pays", [failed()])) == :still_failing
   expect category(sample("a > pays", [failed()]), sample("b > pays")) == :passing_after_change
 }
+
+test "tests that stopped running under a failed setup step are blocked, and the rest aren't" {
+  main = [
+    sample("db > skipped now", [failed()]),
+    sample("db > always skipped", [:skipped("")]),
+    sample("db > left out"),
+    sample("ui > removed"),
+  ]
+  yours = [
+    sample("db > beforeAll", [failed()]),
+    sample("db > skipped now", [:skipped("")]),
+    sample("db > always skipped", [:skipped("")]),
+  ]
+  entries = compare(main, yours).entries
+  expect entries.map(entry => entry.category)
+    == [:new_failure, :blocked, :still_skipped, :blocked, :disappeared]
+  expect entries.map(entry => entry.blocker) == [none, 0, none, 0, none]
+}

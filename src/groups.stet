@@ -3,11 +3,13 @@ import ./causes { Cause }
 import ./comparison { Comparison, Entry }
 import ./traces
 
-// `example` is the first test's message, with its details left in.
-pub data Group { cause: Cause, example: Text, failures: List<Entry> }
+// `example` is the first test's message, with its details left in. `blocked_count` is how many
+// more tests these failures kept from running.
+pub data Group { cause: Cause, example: Text, failures: List<Entry>, blocked_count: Int = 0 }
 
 // The groups that explain the most tests come first.
 pub fn group_new_failures(comparison: Comparison) -> List<Group> {
+  blocked = comparison.entries_in(:blocked).group_by(entry => entry.blocker)
   var groups = List<Group>(), positions = Map<Cause, Size>()
   for entry in comparison.entries_in(:new_failure) {
     test = comparison.test_of(entry)
@@ -19,8 +21,9 @@ pub fn group_new_failures(comparison: Comparison) -> List<Group> {
     }
 
     groups[position].failures.push(entry)
+    if blocked.get(entry.yours) is some(tests) { groups[position].blocked_count += tests.size }
   }
 
-  groups.sort_by(group => -group.failures.size)
+  groups.sort_by(group => -(group.failures.size + group.blocked_count))
   groups
 }

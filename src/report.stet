@@ -23,6 +23,8 @@ pub fn write(comparison: Comparison, shows_all: Bool) -> Text {
       for index, group in grouped {
         lines += group_lines(comparison, index + 1, group, shows_all)
       }
+    } else if category == :blocked {
+      lines += blocked_lines(comparison, entries, shows_all)
     } else {
       lines += test_lines(comparison, entries, "  ", shows_all)
     }
@@ -67,8 +69,25 @@ fn group_lines(comparison: Comparison, number: Int, group: Group, shows_all: Boo
   var lines: List<Text> = ["", "  {number}. {title(cause.kind, message)}"]
   if message != group.example { lines.push("     For example: {shortened(group.example)}") }
   scope = if cause.scope.is_empty() { "" } else { " in {cause.scope}" }
-  lines.push("     {group.failures.size.with_commas()} failed{scope}:")
+  blocked = if group.blocked_count == 0 {
+    ""
+  } else {
+    ", blocking {group.blocked_count.with_commas()} more"
+  }
+
+  lines.push("     {group.failures.size.with_commas()} failed{scope}{blocked}:")
   lines + test_lines(comparison, group.failures, "       ", shows_all)
+}
+
+fn blocked_lines(comparison: Comparison, entries: [Entry], shows_all: Bool) -> List<Text> {
+  var lines = List<Text>()
+  for blocker, blocked in entries.group_by(entry => entry.blocker) {
+    test = comparison.yours[blocker else panic("a blocked test has a blocker")]
+    lines.push("  By {test.full_name()}  ({failure_title(test)})")
+    lines += test_lines(comparison, blocked, "    ", shows_all)
+  }
+
+  lines
 }
 
 fn title(kind: Str, message: Str) -> Text {

@@ -106,3 +106,20 @@ test "a move is shown even if the test still passes" {
   report = write(compare([sample("a > pays")], [sample("b > pays")]), shows_all: false)
   expect report.contains("NEW PARAMETERS (1)\n  - b > pays  (was a > pays)\n")
 }
+
+test "a failed setup step counts the tests that it blocked, and comes before smaller groups" {
+  main = [sample("adds"), sample("db > reads"), sample("db > writes")]
+  yours = [
+    sample("adds", [failed("overflow")]),
+    sample("db > beforeAll", [failed("no database")]),
+    sample("db > reads", [:skipped("")]),
+  ]
+  report = write(compare(main, yours), shows_all: false)
+  expect report.contains("  1. no database\n     1 failed, blocking 2 more:\n")
+  expect report.contains("""
+    BLOCKED BY A FAILURE (2)
+      By db > beforeAll  (no database)
+        - db > reads
+        - db > writes
+    """)
+}

@@ -56,6 +56,10 @@ pub fn Place.is_same_as(self, other: Place) -> Bool {
   @suites == other.suites and portable_path(@file) == portable_path(other.file)
 }
 
+pub fn Place.may_share_file(self, other: Place) -> Bool {
+  @file.is_empty() or other.file.is_empty() or portable_path(@file) == portable_path(other.file)
+}
+
 pub fn Place.without_checkout(self) -> Place { Place { ..self, file: portable_path(@file) } }
 
 // Two builds are seldom checked out in the same folder, so only an absolute path's end counts.

@@ -1,0 +1,55 @@
+import ./results { Attempt }
+import ./samples { failed, sample }
+
+fn skipped(path: Str, reason: Str = "") -> Test { sample(path, [Attempt.skipped(reason)]) }
+
+fn blockers_of(tests: [Test]) -> List<Size?> { trace_skips(tests, FailedSetups(tests)) }
+
+test "a skip is traced to the nearest failed setup step around it" {
+  expect blockers_of([
+    sample("db > beforeAll", [failed()]),
+    sample("db > orders > beforeAll", [failed()]),
+    skipped("db > orders > refunds > x"),
+    skipped("db > users > x"),
+    skipped("dbx > x"),
+    sample("db > ran"),
+  ]) == [none, none, 1, 0, none, none]
+}
+
+test "a module's setup covers its classes" {
+  expect blockers_of([sample("shop.db > setUpModule", [failed()]), skipped("shop.db.Orders > x")])
+    == [none, 0]
+}
+
+test "a setup step that passed, another file's step and an ordinary failure block nothing" {
+  var elsewhere = sample("s > beforeAll", [failed()]), here = skipped("s > x")
+  elsewhere.place.file = "a.js"
+  here.place.file = "b.js"
+  other = each(sample("s > beforeAll"), sample("s > adds", [failed()]), elsewhere)
+  expect blockers_of([other, here]) == [none, none]
+}
+
+test "a chain of dependencies is followed to the failure, in any order" {
+  expect blockers_of([
+    skipped("b > test_refund", "test_refund depends on test_pay"),
+    skipped("b > test_pay", "previous test failed (test_login)"),
+    sample("a > test_login()", [failed()]),
+    skipped("c > ships", "depends on makes an order"),
+    sample("c > makes an order", [failed()]),
+  ]) == [2, 2, none, 4, none]
+}
+
+test "a name that several failures have only counts in the test's own suite" {
+  expect blockers_of([
+    sample("a > login", [failed()]),
+    sample("b > login", [failed()]),
+    skipped("b > x", "depends on login"),
+    skipped("c > x", "depends on login"),
+  ]) == [none, none, 1, none]
+}
+
+test "a cycle, or a name that's only mentioned, blames nobody" {
+  expect blockers_of([skipped("x", "depends on y"), skipped("y", "depends on x")]) == [none, none]
+  expect blockers_of([sample("login", [failed()]), skipped("x", "no login on Windows")])
+    == [none, none]
+}
