@@ -1,4 +1,5 @@
 // Decides which failures are likely to have the same cause.
+import ./names
 import ./results { Failure, Test }
 import ./scrubbing
 import ./traces
@@ -48,6 +49,11 @@ fn compares_http_statuses(line: Str) -> Bool {
   [first, second] = template_of(line, "").values else return false
   is_error = [first, second].any(value => value.to_int() is some(400..=431 | 500..=504))
   is_error and (success_statuses.has(first) or success_statuses.has(second))
+}
+
+// A message often repeats the case's own parameters, as in "no rate for EUR" from converts[EUR].
+pub fn Cause.without_parameters(self, test: Test) -> Cause {
+  Cause { ..self, message: scrubbing.hide_parameters(@message, names.parameter_words(test.name)) }
 }
 
 // A retry may trip over what the first attempt left behind, so the first failure is the one to use.

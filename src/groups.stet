@@ -1,6 +1,7 @@
 // Groups the new failures by their likely cause.
 import ./causes { Cause }
 import ./comparison { Comparison, Entry }
+import ./results { Test }
 import ./traces
 
 // `example` is the first test's message, with its details left in. `blocked_count` is how many
@@ -11,13 +12,14 @@ pub data Group { cause: Cause, example: Text, failures: List<Entry>, blocked_cou
 pub fn group_new_failures(comparison: Comparison) -> List<Group> {
   blocked = comparison.entries_in(:blocked).group_by(entry => entry.blocker)
   var groups = List<Group>(), positions = Map<Cause, Size>()
-  for entry in comparison.entries_in(:new_failure) {
-    test = comparison.test_of(entry)
-    failure = causes.first_failure(test)
-    cause = causes.cause_of(test, failure)
+  entries = comparison.entries_in(:new_failure)
+  found = causes_of(entries.map(entry => comparison.test_of(entry)))
+  for index, entry in entries {
+    cause = found[index]
     position = positions.get_or_insert(cause, groups.size)
     if position == groups.size {
-      groups.push(Group { cause, example: traces.gist_of(failure).line, failures: [] })
+      example = traces.gist_of(causes.first_failure(comparison.test_of(entry))).line
+      groups.push(Group { cause, example, failures: [] })
     }
 
     groups[position].failures.push(entry)
@@ -26,4 +28,17 @@ pub fn group_new_failures(comparison: Comparison) -> List<Group> {
 
   groups.sort_by(group => -(group.failures.size + group.blocked_count))
   groups
+}
+
+// A parameter is only hidden in a message that no other test has. If others have it too, as with
+// "postgres is down" from saves[postgres], then that word is part of the cause.
+fn causes_of(tests: [Test]) -> List<Cause> {
+  var found = tests.map(test => causes.cause_of(test, causes.first_failure(test)))
+  var counts = Map<Cause, Int>()
+  for cause in found { counts.increment(cause) }
+  for index, edit cause in found {
+    if counts[cause] == 1 { cause = cause.without_parameters(tests[index]) }
+  }
+
+  found
 }

@@ -46,6 +46,10 @@ pub fn split_parameters(name: Str) -> Template {
   Template { ..template, pattern: template.pattern.words().list().join(" ") }
 }
 
+pub fn parameter_words(name: Str) -> Set<Text> {
+  Set.of(words_of(split_parameters(name).values.join(" ")))
+}
+
 const filler_words = Set.of(words_of("test tests spec it should a an the is with when that"))
 
 // Returns the words that say what a test checks, so that a change of style or tense keeps them.

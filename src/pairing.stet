@@ -3,7 +3,6 @@
 import ./matching { Matching }
 import ./names
 import ./results { Place, Test }
-import ./words { words_of }
 
 // The tests in a suite whose names differ only in their parameters. Most have just one case.
 data Family { suite: Size, pattern: Text, cases: List<Size> }
@@ -127,11 +126,9 @@ fn pair_cases(main: [Text], yours: [Text]) -> Matching {
     main.map(name => some(parameters(name))),
     yours.map(name => some(parameters(name))),
   )
-  cases.link_by_words(at => parameter_words(main[at]), at => parameter_words(yours[at]))
+  cases.link_by_words(at => names.parameter_words(main[at]), at => names.parameter_words(yours[at]))
   cases.link_in_order()
   cases
 }
 
 fn parameters(name: Str) -> List<Text> { names.split_parameters(name).values }
-
-fn parameter_words(name: Str) -> Set<Text> { Set.of(words_of(parameters(name).join(" "))) }

@@ -34,6 +34,21 @@ pub fn scrub(message: Str) -> Text {
   scrubbed.words().list().join(" ")
 }
 
+// Replaces each of these that stands as a whole word in a message.
+pub fn hide_parameters(message: Str, parameters: Set<Text>) -> Text {
+  var input = scan.new(message), hidden = ""
+  while not input.is_at_end() {
+    hidden.add(input.eat_chars_while(char => not is_word_char(char)))
+    word = input.eat_chars_while(is_word_char)
+    is_placeholder = hidden.ends_with("<")
+    hidden.add(
+      if parameters.has(word.lower_ascii()) and not is_placeholder { "<parameter>" } else { word }
+    )
+  }
+
+  hidden
+}
+
 fn scrub_token(token: Str) -> Text {
   if temp_folders.any(folder => token.contains(folder)) { return "<temp path>" }
   var input = scan.new(token), scrubbed = ""
