@@ -65,3 +65,15 @@ test "a reader that goes away doesn't change the verdict" with scenarios {
     expect process.wait_for_exit(1m) == 1
   })
 }
+
+const example_main: [u8] = embed "../example/main.xml"
+const example_yours: [u8] = embed "../example/yours.xml"
+const example_report: [u8] = embed "../example/report.txt"
+
+test "the example gives its whole report" with scenarios {
+  files = [("main.xml", example_main), ("yours.xml", example_yours)]
+  scenarios.run(main, autostart: false, files: files, () => {
+    expect run_command("main.xml yours.xml")
+      == CommandResult { exit_code: 1, stdout: example_report.utf8_lossy() }
+  })
+}

@@ -69,11 +69,12 @@ fn pair_suites(main: Layout, yours: Layout) -> Matching {
   suites
 }
 
-// A suite that was renamed or moved keeps most of its tests, and often much of its path.
+// A suite that was renamed or moved keeps most of its tests, and often much of its path. The path's
+// words are marked, so that they still tell two suites apart when their tests use them too.
 fn Layout.suite_words(self, position: Size) -> Set<Text> {
   suite = @suites[position]
-  var words = Set.of(names.key_words(suite.place.without_checkout().file))
-  for name in suite.place.suites { words.extend(names.key_words(name)) }
+  path = suite.place.suites + [suite.place.without_checkout().file]
+  var words = Set.of(names.key_words(path.join(" ")).map(word => "/{word}"))
   for family in suite.families { words.extend(@families[family].key_words()) }
   words
 }

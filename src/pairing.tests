@@ -96,3 +96,10 @@ test "tests that differ only in their files are paired across two checkouts" {
   )
   expect pairs.to_yours == [1, 0]
 }
+
+test "moved suites are told apart by their names, even if their tests mention each other" {
+  expect successors(
+    ["old.Cart > links a cart to a user", "old.User > links a cart to a user"],
+    ["new.User > links a cart to a user", "new.Cart > links a cart to a user"],
+  ) == ["new.Cart > links a cart to a user", "new.User > links a cart to a user"]
+}

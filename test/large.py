@@ -1,0 +1,79 @@
+#!/usr/bin/env python3
+"""Runs the built program, $PROGRAM, on large builds in the shapes that are hardest to pair."""
+import os
+import re
+import subprocess
+import time
+
+COUNT = 100_000
+
+
+def word(number):
+    """Spells a number in letters, since digits in a name would count as a parameter."""
+    return "x" + "".join("abcdefghij"[int(digit)] for digit in str(number))
+
+
+def case(suite, name, body=""):
+    return f'<testcase classname="{suite}" name="{name}">{body}</testcase>\n'
+
+
+def failure(message):
+    frames = "\n\tat org.junit.Runner.run(Runner.java:10)" * 20
+    return f'<failure message="{message}">{message}{frames}</failure>'
+
+
+def check(title, main, yours, first_line, totals):
+    for path, cases in ("main.xml", main), ("yours.xml", yours):
+        with open(path, "w") as file:
+            file.write("<testsuite>" + "".join(cases) + "</testsuite>")
+    started = time.monotonic()
+    ran = subprocess.run(
+        [os.environ["PROGRAM"], "main.xml", "yours.xml"], capture_output=True, text=True, timeout=120
+    )
+    print(f"{title}: {time.monotonic() - started:.1f} s")
+    assert ran.stdout.startswith(first_line + "\n"), (title, ran.stdout[:500], ran.stderr)
+    rows = re.findall(r"  (\D+?) +([\d,]+)\n", ran.stdout.split("\nALL TESTS")[1])
+    found = {name: int(count.replace(",", "")) for name, count in rows}
+    assert found == totals, (title, found)
+
+
+numbers = range(COUNT)
+check(
+    "every suite moves, and a tenth of the tests fail",
+    [case(f"com.shop.{word(n // 10)}Test", word(n % 10)) for n in numbers],
+    [
+        case(f"org.shop.{word(n // 10)}Test", word(n % 10), failure(f"port {n} is closed") * (n % 10 == 0))
+        for n in numbers
+    ],
+    "Your build has 10,000 new failures, from 1 likely cause.",
+    {"New failures": 10_000, "Still passing": 90_000},
+)
+check(
+    "every test in one suite is renamed",
+    [case("s", f"checks old {word(n)} total") for n in numbers],
+    [case("s", f"checks new {word(n)} total") for n in reversed(numbers)],
+    "No new failures.",
+    {"Still passing": COUNT},
+)
+check(
+    "every case of one test gets another parameter",
+    [case("s", f"f[eur-{n}]") for n in numbers],
+    [case("s", f"f[eur-{n}-net]") for n in range(COUNT + 1)],
+    "No new failures.",
+    {"Newly passing": 1, "Still passing": COUNT},
+)
+check(
+    "each test depends on the next, and the last one fails",
+    [case("s", word(n)) for n in numbers],
+    [case("s", word(n), f'<skipped message="depends on {word(n + 1)}"/>') for n in numbers[:-1]]
+    + [case("s", word(COUNT - 1), failure("no database"))],
+    "Your build has 1 new failure, from 1 likely cause.",
+    {"New failures": 1, "Blocked by a failure": COUNT - 1},
+)
+check(
+    "every test fails in its own way",
+    [case("s", word(n)) for n in numbers],
+    [case("s", word(n), f'<error message="no {word(n)}"/>') for n in numbers],
+    "Your build has 100,000 new failures, from 100,000 likely causes.",
+    {"New failures": COUNT},
+)
