@@ -80,10 +80,10 @@ fn read_case(edit reader: Reader, tag: Tag, suite: Place) -> Test {
     return Test { place: inside(suite, module, ""), name: suite_setup_name, attempts }
   }
 
-  // Jest and Mocha give the test's own title as its class.
-  is_title = name == class or name.ends_with(" {class}")
+  // Jest and Mocha give the test's own title as its class, and Node always gives "test".
+  is_filler = name == class or name.ends_with(" {class}") or class == "test"
   Test {
-    place: inside(suite, if is_title { "" } else { class }, tag.attribute("file")),
+    place: inside(suite, if is_filler { "" } else { class }, tag.attribute("file")),
     name: if name.is_empty() { suite_setup_name } else { name },
     attempts,
   }

@@ -35,7 +35,7 @@ test "suites nest, and a class adds a level only if it says something new" {
         </testsuite>
         <testcase classname="pays" name="shop pays"><skipped message="no bank"/></testcase>
       </testsuite>
-      <testcase name="top"/>
+      <testcase classname="test" name="top"/>
     </testsuites>
     """
   expect read(report) == [

@@ -38,6 +38,12 @@ pub fn gist_of(failure: Failure) -> Gist {
     return split_kind("", lines[at].trim_prefix("Caused by: "), innermost_file(lines[at..]))
   }
 
+  // Node's message only says that a hook failed, and its trace says why.
+  if failure.kind == "hookFailed"
+      and lines.find_where(line => line.starts_with("cause: ")) is some(at) {
+    return split_kind("", lines[at].trim_prefix("cause: "), innermost_file(lines[at..]))
+  }
+
   message = scrubbing.without_colors(failure.message)
   said = nonblank_lines(message)
 

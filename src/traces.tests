@@ -40,6 +40,17 @@ test "Go: the message is in the log" {
     == Gist { line: "no such table", file: "cart_test.go" }
 }
 
+test "Node: a failed hook's cause is in its trace" {
+  trace = """
+    [Error [ERR_TEST_FAILURE]: failed running before hook] \{
+      failureType: 'hookFailed',
+      cause: Error: no database
+          at SuiteContext.<anonymous> (file:///ci/db.test.mjs:5:43)
+    """
+  expect gist_of(Failure { kind: "hookFailed", message: "failed running before hook", trace })
+    == Gist { kind: "Error", line: "no database", file: "db.test.mjs" }
+}
+
 test "a first line that only introduces the next is joined to it" {
   expect gist_of(Failure { message: "\nCan't start:\n\n  port in use\nmore" }).line
     == "Can't start: port in use"
