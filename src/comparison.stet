@@ -24,17 +24,54 @@ pub table Category     | title: Str               | is_routine: Bool {
 // in your build of the failure that kept it from running.
 pub data Entry { main: Size?, yours: Size?, category: Category, blocker: Size? = none }
 
-// Only a test that has stopped running can be blocked.
-fn Entry.blamed_on(self, blocker: Size?) -> Entry {
-  has_stopped = @category is :newly_skipped | :disappeared
-  if has_stopped and blocker is not none {
-    Entry { ..self, category: :blocked, blocker }
-  } else {
-    self
-  }
+pub type Comparison {
+  pub readonly main: List<Test>,
+  pub readonly yours: List<Test>,
+  pub readonly entries: List<Entry>,
+}
+  // Every test from either build lands in exactly one category.
+  claim every at in 0..@main.size { @entries.count(entry => entry.main == at) == 1 }
+  claim every at in 0..@yours.size { @entries.count(entry => entry.yours == at) == 1 }
+  claim every entry in @entries { keeps_the_rules(@main, @yours, entry) }
+
+// These go by the attempts themselves, and share nothing with the code that picks a category.
+spec fn ever_passed(tests: [Test], position: Size?) -> Bool {
+  position is some(at)
+    and at < tests.size
+    and any attempt in tests[at].attempts { attempt is :passed }
 }
 
-pub data Comparison { main: List<Test>, yours: List<Test>, entries: List<Entry> }
+spec fn ever_failed(tests: [Test], position: Size?) -> Bool {
+  position is some(at)
+    and at < tests.size
+    and any attempt in tests[at].attempts { attempt is :failed(_) }
+}
+
+spec fn has_one_name(main: [Test], yours: [Test], entry: Entry) -> Bool {
+  entry.main is some(before)
+    and before < main.size
+    and entry.yours is some(now)
+    and now < yours.size
+    and main[before].name == yours[now].name
+    and main[before].place.suites == yours[now].place.suites
+}
+
+spec fn keeps_the_rules(main: [Test], yours: [Test], entry: Entry) -> Bool {
+  passed_before = ever_passed(main, entry.main)
+  failed_before = ever_failed(main, entry.main)
+  passed_now = ever_passed(yours, entry.yours)
+  failed_now = ever_failed(yours, entry.yours)
+  is_flaky = (passed_before and failed_before) or (passed_now and failed_now)
+
+  // Just the tests that both passed and failed within one build are flaky.
+  (entry.category == :flaky) == is_flaky
+    // A fix has to have run and passed, under the name that failed.
+    and (entry.category != :fixed
+      or (failed_before and passed_now and not failed_now and has_one_name(main, yours, entry)))
+    // A test that only fails now, and never failed on main, is a new failure.
+    and (failed_before or passed_now or not failed_now or entry.category == :new_failure)
+    and (entry.category != :new_failure or (failed_now and not passed_now))
+}
 
 table category_of(main: Status, yours: Status) -> Category {
   :flaky   | _        => :flaky
@@ -66,30 +103,59 @@ pub fn status_at(tests: [Test], position: Size?) -> Status {
   if position is some(at) { tests[at].status() } else { :absent }
 }
 
+// `before` and `now` are a test's positions in main and in your build.
+fn entry_for(main: [Test], yours: [Test], before: Size?, now: Size?, blocker: Size?) -> Entry {
+  claim result.main == before and result.yours == now
+  claim keeps_the_rules(main, yours, result)
+
+  category = if before is some(main_at) and now is some(your_at) {
+    category_of_pair(main[main_at], yours[your_at])
+  } else {
+    category_of(status_at(main, before), status_at(yours, now))
+  }
+
+  // Only a test that has stopped running can be blocked.
+  if category is :newly_skipped | :disappeared and blocker is not none {
+    return Entry { main: before, yours: now, category: :blocked, blocker }
+  }
+
+  Entry { main: before, yours: now, category }
+}
+
 // The entries are your tests in order, and then the tests that only main has.
 pub fn compare(take main: List<Test>, take yours: List<Test>) -> Comparison {
+  claim result.main == old main and result.yours == old yours
+
   pairs = pairing.pair_tests(main, yours)
   setups = FailedSetups(yours)
   skip_blockers = blockers.trace_skips(yours, setups)
   var entries = List<Entry>()
   for position, partner in pairs.to_main {
-    category = if partner is some(at) {
-      category_of_pair(main[at], yours[position])
-    } else {
-      category_of(:absent, yours[position].status())
+    invariant every entry in entries { keeps_the_rules(main, yours, entry) }
+    invariant every at in 0..yours.size {
+      entries.count(entry => entry.yours == at) == Int(at < position)
     }
 
-    entry = Entry { main: partner, yours: position, category }
-    entries.push(entry.blamed_on(skip_blockers[position]))
+    invariant every at in 0..main.size {
+      entries.count(entry => entry.main == at)
+        == Int(pairs.to_yours[at] is some(successor) and successor < position)
+    }
+
+    entries.push(entry_for(main, yours, partner, position, skip_blockers[position]))
   }
 
   for position, partner in pairs.to_yours {
-    if partner is none {
-      category = category_of(main[position].status(), :absent)
+    invariant every entry in entries { keeps_the_rules(main, yours, entry) }
+    invariant every at in 0..yours.size { entries.count(entry => entry.yours == at) == 1 }
+    invariant every at in 0..main.size {
+      entries.count(entry => entry.main == at)
+        == Int(pairs.to_yours[at] is not none or at < position)
+    }
 
+    if partner is none {
       // Some runners leave out the tests that a failed setup step kept from running.
-      entry = Entry { main: position, yours: none, category }
-      entries.push(entry.blamed_on(setups.around(yours, main[position].place)))
+      blocker = setups.around(yours, main[position].place)
+      entries.push(entry_for(main, yours, position, none, blocker))
     }
   }
 
@@ -112,6 +178,16 @@ pub fn Comparison.needs_a_look(self, entry: Entry) -> Bool {
 }
 
 pub fn Comparison.verdict(self) -> Verdict {
+  // All is never well if a test that passed on main didn't pass in your build, or is missing.
+  claim if result == :all_well {
+    every entry in @entries {
+      entry.yours is not none
+        and (ever_passed(@yours, entry.yours) or not ever_passed(@main, entry.main))
+    }
+  }
+
+  claim (result == :broken) == any entry in @entries { entry.category == :new_failure }
+
   if @entries.any(entry => entry.category == :new_failure) { return :broken }
   if @entries.any(entry => @needs_a_look(entry)) { :needs_a_look } else { :all_well }
 }

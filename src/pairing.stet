@@ -35,6 +35,8 @@ fn Layout.new(tests: [Test]) -> Layout {
 }
 
 pub fn pair_tests(main: [Test], yours: [Test]) -> Matching {
+  claim result.to_yours.size == main.size and result.to_main.size == yours.size
+
   main_layout = Layout(main)
   your_layout = Layout(yours)
   suites = pair_suites(main_layout, your_layout)
