@@ -82,3 +82,9 @@ test "other XML is told apart from a report that's damaged" {
   expect read("3 tests passed") fails NoXml {}
   expect read(`<testsuite><testcase name="a">`) fails scan.ParseError { .. }
 }
+
+test "a report that's cut short anywhere is refused" {
+  report = `<?xml version="1.0"?><testsuites><testsuite name="s"><testcase name="a"/>`
+    + `<testcase name="b"><failure>x</failure></testcase></testsuite></testsuites>`
+  for size in 0..report.size { expect read(report.first_bytes(size)) fails _ }
+}

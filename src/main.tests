@@ -1,5 +1,5 @@
 // These tests run the real main on a simulated machine.
-import server/scenarios { CommandResult, run_command, start_command }
+import server/scenarios { CommandResult, run_command, start_command, write_file }
 
 const passing = `<testsuite name="s"><testcase name="a"/></testsuite>`
 
@@ -75,5 +75,97 @@ test "the example gives its whole report" with scenarios {
   scenarios.run(main, autostart: false, files: files, () => {
     expect run_command("main.xml yours.xml")
       == CommandResult { exit_code: 1, stdout: example_report.utf8_lossy() }
+  })
+}
+
+// A few names that resemble each other, so that moves, renames and retries are all common.
+table SuiteName | text: Str {
+  cart          | "shop.Cart"
+  basket        | "shop.Basket"
+}
+
+table CaseName | text: Str {
+  pays         | "pays by card"
+  pays_renamed | "pays by credit card"
+  euros        | "converts[eur]"
+  dollars      | "converts[usd]"
+}
+
+table Outcome | xml: Str {
+  passes      | ""
+  breaks      | `<failure message="no"/>`
+  skips       | "<skipped/>"
+}
+
+data Run { suite: SuiteName, name: CaseName, outcome: Outcome }
+
+fn Run.label(self) -> Text { "{@suite.text} > {@name.text}" }
+
+fn report_of(runs: [Run]) -> Text {
+  cases = runs.map(run => {
+    "<testcase classname='{run.suite.text}' name='{run.name.text}'>{run.outcome.xml}</testcase>"
+  })
+
+  "<testsuite>{cases.join("")}</testsuite>"
+}
+
+fn ever(runs: [Run], label: Str, outcome: Outcome) -> Bool {
+  runs.any(run => run.label() == label and run.outcome == outcome)
+}
+
+// The section for a test that was `before` on main and is `now` in yours. Either may be missing.
+fn expected_section(main: [Run], before: Str, yours: [Run], now: Str) -> Str {
+  passed_before = ever(main, before, :passes)
+  failed_before = ever(main, before, :breaks)
+  passed_now = ever(yours, now, :passes)
+  failed_now = ever(yours, now, :breaks)
+  if (passed_before and failed_before) or (passed_now and failed_now) { return "FLAKY" }
+  if failed_now {
+    return if failed_before { "STILL FAILING" } else { "NEW FAILURES" }
+  }
+
+  if passed_now and failed_before {
+    return if before == now { "FIXED" } else { "PASSING AFTER A CHANGE" }
+  }
+
+  if passed_now {
+    return if passed_before { "STILL PASSING" } else { "NEWLY PASSING" }
+  }
+
+  if not ever(yours, now, :skips) { return "DISAPPEARED" }
+  if passed_before or failed_before or not ever(main, before, :skips) { return "NEWLY SKIPPED" }
+  "STILL SKIPPED"
+}
+
+test "the printed report lists each test once, where a simple model puts it" (
+  main_runs: List<Run>,
+  your_runs: List<Run>,
+) with scenarios {
+  with_reports(() => {
+    write_file("a.xml", report_of(main_runs))
+    write_file("b.xml", report_of(your_runs))
+    ran = run_command("--all a.xml b.xml")
+    main_labels = Set.of(main_runs.map(run => run.label()))
+    your_labels = Set.of(your_runs.map(run => run.label()))
+
+    var section = "", listed_main = List<Text>(), listed_yours = List<Text>()
+    for line in ran.stdout.lines() {
+      if not line.is_empty() and not line.starts_with(" ") { section = line.cut_text(" (").0 }
+      (label, notes) = (line.trim().strip_prefix("- ") else continue).cut_text("  (")
+      var before = "{label}"
+      if notes?.cut_text("was ").1 is some(former) {
+        name = former.trim_suffix(")")
+        before = if name.has('>') { name } else { "{label.cut('>').0}> {name}" }
+        expect not your_labels.has(before) and not main_labels.has(label)
+      }
+
+      expect section == expected_section(main_runs, before, your_runs, label)
+      if main_labels.has(before) { listed_main.push(before) }
+      if your_labels.has(label) { listed_yours.push(label) }
+    }
+
+    expect listed_main.sorted() == main_labels.keys().sorted()
+    expect listed_yours.sorted() == your_labels.keys().sorted()
+    expect (ran.exit_code == 1) == ran.stdout.contains("NEW FAILURES")
   })
 }
