@@ -22,8 +22,9 @@ fn read_runs(source: cli.File) -> List<Test> {
 fn read_folder(folder: cli.File) -> List<Test> {
   var runs = List<Test>(), has_report = false
   for entry in io.walk(folder.path(), _ => true) {
-    if entry.stat.kind == :folder or not entry.name.lower_ascii().ends_with(".xml") { continue }
     name = "{folder.text().trim_suffix("/")}/{entry.name}"
+    if entry.stat.kind == :link { refuse_outside_link(entry.path, name) }
+    if entry.stat.kind == :folder or not entry.name.lower_ascii().ends_with(".xml") { continue }
     runs.append(read_report(entry.path, name) else continue)
     has_report = true
   }
@@ -33,6 +34,13 @@ fn read_folder(folder: cli.File) -> List<Test> {
   }
 
   runs
+}
+
+// Such a link can't be followed, and passing over it could leave out a whole shard's failures.
+fn refuse_outside_link(link: Path, name: Str) {
+  _ = io.stat(link) catch io.Error { reason: :denied, .. } {
+    fail Unreadable { message: "{name}: this link leads out of the folder, so copy what it names" }
+  }
 }
 
 fn read_report(path: Path, name: Str) -> List<Test>? {

@@ -30,6 +30,15 @@ expect_text out 'FIXED (1)'
 expect_exit 2 "$PROGRAM" pass.xml missing
 expect_text err 'no such file or folder'
 
+mkdir reports shard
+cp pass.xml reports
+cp fail.xml shard
+ln -s pass.xml reports/latest.xml
+expect_exit 0 "$PROGRAM" pass.xml reports
+ln -s ../shard reports/shard
+expect_exit 2 "$PROGRAM" pass.xml reports
+expect_text err 'reports/shard: this link leads out of the folder'
+
 expect_exit 3 sh -c '"$PROGRAM" pass.xml pass.xml > /dev/full'
 expect_text err 'output was lost'
 
