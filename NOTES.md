@@ -12,3 +12,21 @@
 4. A test that only passed on main, and only failed in my build, is reported as a new failure.
 5. I'm never told that all is well when a test that passed on main didn't pass in my build.
 6. A report that's cut short or unreadable is refused, and never compared as if it were whole.
+
+## Other rules that a user would notice
+- Within a build, runs with the same suites, class, name and file are retries of one test. So two tests that share all of those are flaky if one passes and the other fails.
+- A test that was skipped in one attempt and ran in another is judged by the attempts that ran.
+- A test marked "todo" by Node's runner is skipped, even if it failed.
+- Absolute file paths are compared by their last name alone, since two builds have different checkouts.
+- A failing test that's new, or was skipped on main, is a new failure.
+- If a test fails in both builds with different messages, it's "failing differently". If its pair is only a guess, it's a new failure. Two bare assertions that differ only in their values count as the same message.
+- A name's parameters are its numbers and whatever is in brackets or quotes. Changed cases are paired by their likeness, and then in order if both builds have as many left.
+- A test is followed to an unrelated suite only if no other test in either build has its name. A renamed test or suite has to share three fifths of its words with the old one, and a tie pairs nothing.
+- A word that more than 100 unpaired names share isn't enough to suggest a pair.
+- A test's first failure gives its cause, and the innermost "Caused by" is used if there is one.
+- A message that says little, such as "expected 3 but was 4", is only grouped within the file or suite where it failed. A success status compared with an HTTP error status is grouped everywhere.
+- A setup step is known by its name (the list is in src/names.stet), or by being a failure of a whole suite. It counts as a test, so one that's only listed when it fails will be "disappeared" once it's mended.
+- A test that has stopped running is blocked if a setup step of a suite around it failed, or if its skip reason says "depend" or "fail" and names a failed or blocked test. One that was also skipped on main isn't blocked.
+- In a folder, every .xml file at any depth is read, and XML that isn't JUnit is passed over. An empty or damaged file, a link that leads outside, or a folder with no report stops the run.
+- A report with no tests is accepted, and the other build's tests are then new or gone.
+- If the reader of the output stops early, the exit code is still the verdict.

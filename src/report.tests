@@ -123,3 +123,10 @@ test "a failed setup step counts the tests that it blocked, and comes before sma
         - db > writes
     """)
 }
+
+test "a test that moved to another file names the old one" {
+  var before = sample("s > pays"), now = sample("s > pays")
+  before.place.file = "cart.js"
+  now.place.file = "checkout.js"
+  expect write(compare([before], [now]), shows_all: false).contains("(was pays in cart.js)")
+}
