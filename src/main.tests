@@ -78,6 +78,163 @@ test "the example gives its whole report" with scenarios {
   })
 }
 
+// Runs the command on two builds, each given as its reports. Several of them make a folder.
+fn run_on(main_reports: [Text], your_reports: [Text], options: Str = "") -> CommandResult {
+  var ran = CommandResult { exit_code: 0 }
+  scenarios.run(main, autostart: false, () => {
+    builds = "{write_build("main", main_reports)} {write_build("yours", your_reports)}"
+    ran = run_command("{options} {builds}".trim())
+  })
+
+  ran
+}
+
+fn write_build(name: Str, reports: [Text]) -> Text {
+  if reports is [only] {
+    write_file("{name}.xml", only)
+    return "{name}.xml"
+  }
+
+  for index, contents in reports { write_file("{name}/{index + 1}.xml", contents) }
+  name
+}
+
+fn form(cases: [Str]) -> Text { "<testsuite name='form'>{cases.join("")}</testsuite>" }
+
+const accepts = `<testcase name="accepts"/>`
+const rejects = `<testcase name="accepts"><failure message="no such field"/></testcase>`
+
+test "a broken test is a new failure, though others with its title pass" with scenarios {
+  works = `<testcase name="exports a default" classname="test"/>`
+  broken = `<testcase name="exports a default" classname="test">`
+    + `<failure type="testCodeFailure" message="cart has no default"/></testcase>`
+  ran = run_on(
+    ["<testsuites>{works}{works}{works}{works}</testsuites>"],
+    ["<testsuites>{works}{broken}{works}{works}</testsuites>"],
+  )
+  expect ran.exit_code == 1
+  expect ran.stdout == """
+    Your build has 1 new failure, from 1 likely cause.
+
+    NEW FAILURES (1)
+
+      1. testCodeFailure: cart has no default
+         1 failed:
+           - exports a default #2
+
+    ALL TESTS (4: 4 on main, 4 in yours)
+      New failures            1
+      Still passing           3
+
+    """
+}
+
+test "a name that's shared on main is shared in your build too" with scenarios {
+  ran = run_on([form([accepts, accepts])], [form([rejects, accepts])])
+  expect ran.exit_code == 1
+  expect ran.stdout == """
+    Your build has 1 new failure, from 1 likely cause.
+
+    NEW FAILURES (1)
+
+      1. no such field
+         1 failed:
+           - form > accepts
+
+    ALL TESTS (2: 2 on main, 2 in yours)
+      New failures            1
+      Still passing           1
+
+    """
+}
+
+test "namesakes that were deleted have disappeared" with scenarios {
+  ran = run_on([form([accepts, accepts, accepts])], [form([accepts])])
+  expect ran.exit_code == 4
+  expect ran.stdout == """
+    No new failures, but 2 tests need a look.
+
+    DISAPPEARED (2)
+      - form > accepts #2
+      - form > accepts #3
+
+    ALL TESTS (3: 3 on main, 1 in yours)
+      Disappeared             2
+      Still passing           1
+
+    """
+}
+
+test "deleting a failing namesake isn't a fix" with scenarios {
+  ran = run_on([form([accepts, rejects, accepts])], [form([accepts, accepts])])
+  expect ran.exit_code == 4
+  expect ran.stdout == """
+    No new failures, but 1 test needs a look.
+
+    DISAPPEARED (1)
+      - form > accepts #3
+
+    PASSING AFTER A CHANGE (1)
+      - form > accepts #2  (failed on main)
+
+    ALL TESTS (3: 3 on main, 2 in yours)
+      Disappeared             1
+      Passing after a change  1
+      Still passing           1
+
+    """
+}
+
+test "a namesake that fails in both builds is still failing" with scenarios {
+  ran = run_on([form([accepts, rejects])], [form([accepts, rejects])])
+  expect ran.exit_code == 0
+  expect ran.stdout == """
+    No new failures.
+
+    ALL TESTS (2: 2 on main, 2 in yours)
+      Still failing           1
+      Still passing           1
+
+    """
+}
+
+test "failures and then a pass are one flaky test" with scenarios {
+  ran = run_on([form([accepts])], [form([rejects, rejects, accepts])])
+  expect ran.exit_code == 0
+  expect ran.stdout == """
+    No new failures.
+
+    FLAKY (1)
+      - form > accepts  (passed on main, flaky in yours)
+
+    ALL TESTS (1: 1 on main, 1 in yours)
+      Flaky                   1
+
+    """
+}
+
+test "across a folder's files, listings with the same number are retries" with scenarios {
+  submits = `<testcase name="submits"/>`
+  times_out = `<testcase name="submits"><failure message="timed out"/></testcase>`
+  ran = run_on(
+    [form([accepts, accepts, submits])],
+    [form([accepts, rejects, submits]), form([accepts, accepts, times_out])],
+  )
+  expect ran.exit_code == 0
+  expect ran.stdout == """
+    No new failures.
+
+    FLAKY (2)
+      - form > accepts #2  (passed on main, flaky in yours)
+      - form > submits  (passed on main, flaky in yours)
+
+    ALL TESTS (3: 3 on main, 3 in yours)
+      Flaky                   2
+      Still passing           1
+
+    """
+}
+
 // A few names that resemble each other, so that moves, renames and retries are all common.
 table SuiteName | text: Str {
   cart          | "shop.Cart"
