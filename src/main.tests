@@ -235,7 +235,7 @@ test "across a folder's files, listings with the same number are retries" with s
     """
 }
 
-// A few names that resemble each other, so that moves, renames and retries are all common.
+// A few names that resemble each other, so that moves, renames, retries and namesakes are common.
 table SuiteName | text: Str {
   cart          | "shop.Cart"
   basket        | "shop.Basket"
@@ -248,81 +248,154 @@ table CaseName | text: Str {
   dollars      | "converts[usd]"
 }
 
-table Outcome | xml: Str {
-  passes      | ""
-  breaks      | `<failure message="no"/>`
-  skips       | "<skipped/>"
+table Outcome | xml: Str                       | has_pass: Bool | has_failure: Bool {
+  passes      | ""                             | true           | false
+  breaks      | `<failure message="no"/>`      | false          | true
+  skips       | "<skipped/>"                   | false          | false
+  recovers    | `<flakyFailure message="no"/>` | true           | true
 }
 
-data Run { suite: SuiteName, name: CaseName, outcome: Outcome }
+data Listing { suite: SuiteName, name: CaseName, outcome: Outcome }
 
-fn Run.label(self) -> Text { "{@suite.text} > {@name.text}" }
+// Each item is one report file.
+type Build = List<List<Listing>> where 1 <= it.size <= 3
 
-fn report_of(runs: [Run]) -> Text {
-  cases = runs.map(run => {
-    "<testcase classname='{run.suite.text}' name='{run.name.text}'>{run.outcome.xml}</testcase>"
+fn Listing.title(self) -> Text { "{@suite.text} > {@name.text}" }
+
+fn report_of(listings: [Listing]) -> Text {
+  cases = listings.map(case => {
+    "<testcase classname='{case.suite.text}' name='{case.name.text}'>{case.outcome.xml}</testcase>"
   })
 
   "<testsuite>{cases.join("")}</testsuite>"
 }
 
-fn ever(runs: [Run], label: Str, outcome: Outcome) -> Bool {
-  runs.any(run => run.label() == label and run.outcome == outcome)
+fn is_listed_after_a_pass(reports: [List<Listing>], title: Str) -> Bool {
+  reports.any(listings => {
+    outcomes = listings.filter(case => case.title() == title).map(case => case.outcome)
+    outcomes.find_where(outcome => outcome.has_pass) is some(at) and at < outcomes.size - 1
+  })
 }
 
-// The section for a test that was `before` on main and is `now` in yours. Either may be missing.
-fn expected_section(main: [Run], before: Str, yours: [Run], now: Str) -> Str {
-  passed_before = ever(main, before, :passes)
-  failed_before = ever(main, before, :breaks)
-  passed_now = ever(yours, now, :passes)
-  failed_now = ever(yours, now, :breaks)
+// A listing's outcome, and the test that it should count toward.
+data Run { label: Text, outcome: Outcome }
+
+fn runs_of(build: Build, all_reports: [List<Listing>]) -> List<Run> {
+  var runs = List<Run>()
+  for listings in build {
+    for at, case in listings {
+      title = case.title()
+      number = listings[..at].count(earlier => earlier.title() == title) + 1
+      is_numbered = number > 1 and is_listed_after_a_pass(all_reports, title)
+      label = if is_numbered { "{title} #{number}" } else { title }
+      runs.push(Run { label, outcome: case.outcome })
+    }
+  }
+
+  runs
+}
+
+fn outcomes_of(runs: [Run], label: Str) -> List<Outcome> {
+  runs.filter(run => run.label == label).map(run => run.outcome)
+}
+
+// The section for a test with these outcomes on main and in yours. Either list may be empty.
+fn expected_section(before: [Outcome], now: [Outcome], is_surely_one_test: Bool) -> Str {
+  passed_before = before.any(outcome => outcome.has_pass)
+  failed_before = before.any(outcome => outcome.has_failure)
+  passed_now = now.any(outcome => outcome.has_pass)
+  failed_now = now.any(outcome => outcome.has_failure)
   if (passed_before and failed_before) or (passed_now and failed_now) { return "FLAKY" }
   if failed_now {
     return if failed_before { "STILL FAILING" } else { "NEW FAILURES" }
   }
 
   if passed_now and failed_before {
-    return if before == now { "FIXED" } else { "PASSING AFTER A CHANGE" }
+    return if is_surely_one_test { "FIXED" } else { "PASSING AFTER A CHANGE" }
   }
 
   if passed_now {
     return if passed_before { "STILL PASSING" } else { "NEWLY PASSING" }
   }
 
-  if not ever(yours, now, :skips) { return "DISAPPEARED" }
-  if passed_before or failed_before or not ever(main, before, :skips) { return "NEWLY SKIPPED" }
+  if now.is_empty() { return "DISAPPEARED" }
+  if passed_before or failed_before or before.is_empty() { return "NEWLY SKIPPED" }
   "STILL SKIPPED"
 }
 
 test "the printed report lists each test once, where a simple model puts it" (
-  main_runs: List<Run>,
-  your_runs: List<Run>,
+  main_build: Build,
+  your_build: Build,
 ) with scenarios {
-  with_reports(() => {
-    write_file("a.xml", report_of(main_runs))
-    write_file("b.xml", report_of(your_runs))
-    ran = run_command("--all a.xml b.xml")
-    main_labels = Set.of(main_runs.map(run => run.label()))
-    your_labels = Set.of(your_runs.map(run => run.label()))
+  ran = run_on(
+    main_build.map(listings => report_of(listings)),
+    your_build.map(listings => report_of(listings)),
+    "--all",
+  )
+  all_reports = main_build + your_build
+  main_runs = runs_of(main_build, all_reports)
+  your_runs = runs_of(your_build, all_reports)
+  main_labels = Set.of(main_runs.map(run => run.label))
+  your_labels = Set.of(your_runs.map(run => run.label))
 
-    var section = "", listed_main = List<Text>(), listed_yours = List<Text>()
-    for line in ran.stdout.lines() {
-      if not line.is_empty() and not line.starts_with(" ") { section = line.cut_text(" (").0 }
-      (label, notes) = (line.trim().strip_prefix("- ") else continue).cut_text("  (")
-      var before = "{label}"
-      if notes?.cut_text("was ").1 is some(former) {
-        name = former.trim_suffix(")")
-        before = if name.has('>') { name } else { "{label.cut('>').0}> {name}" }
-        expect not your_labels.has(before) and not main_labels.has(label)
-      }
-
-      expect section == expected_section(main_runs, before, your_runs, label)
-      if main_labels.has(before) { listed_main.push(before) }
-      if your_labels.has(label) { listed_yours.push(label) }
+  var section = "", listed_main = List<Text>(), listed_yours = List<Text>()
+  for line in ran.stdout.lines() {
+    if not line.is_empty() and not line.starts_with(" ") { section = line.cut_text(" (").0 }
+    (label, notes) = (line.trim().strip_prefix("- ") else continue).cut_text("  (")
+    (title, number) = label.cut_text(" #")
+    var before = "{label}"
+    if notes?.cut_text("was ").1 is some(former) {
+      name = former.trim_suffix(")")
+      before = if name.has('>') { name } else { "{label.cut('>').0}> {name}" }
+      (former_title, former_number) = before.cut_text(" #")
+      expect not your_labels.has(former_title) and not main_labels.has(title)
+      expect former_number == number
     }
 
-    expect listed_main.sorted() == main_labels.keys().sorted()
-    expect listed_yours.sorted() == your_labels.keys().sorted()
-    expect (ran.exit_code == 1) == ran.stdout.contains("NEW FAILURES")
-  })
+    expect section == expected_section(
+      outcomes_of(main_runs, before),
+      outcomes_of(your_runs, label),
+      before == label and not is_listed_after_a_pass(all_reports, title),
+    )
+    if main_labels.has(before) { listed_main.push(before) }
+    if your_labels.has(label) { listed_yours.push(label) }
+  }
+
+  expect listed_main.sorted() == main_labels.keys().sorted()
+  expect listed_yours.sorted() == your_labels.keys().sorted()
+  expect ran.stdout.contains(": {main_labels.size} on main, {your_labels.size} in yours)")
+  expect (ran.exit_code == 1) == ran.stdout.contains("NEW FAILURES")
+}
+
+// This goes by what the developer did, and not by the rule that tells namesakes from retries.
+type Change = keeps | breaks | skips | deletes
+
+test "whatever I do to tests that passed on main is reported, whatever they're called" (
+  tests: List<(CaseName, Change)>,
+) with scenarios {
+  var before = List<Listing>(), now = List<Listing>()
+  for (name, change) in tests {
+    case = Listing { suite: :cart, name, outcome: :passes }
+    before.push(case)
+    match change {
+      :keeps => now.push(case)
+      :breaks => now.push(Listing { ..case, outcome: :breaks })
+      :skips => now.push(Listing { ..case, outcome: :skips })
+      :deletes => {}
+    }
+  }
+
+  broken = tests.count(((_, change)) => change == :breaks)
+  stopped = tests.count(((_, change)) => change is :skips | :deletes)
+  ran = run_on([report_of(before)], [report_of(now)])
+  expect ran.stdout.contains(
+    "ALL TESTS ({before.size}: {before.size} on main, {now.size} in yours)"
+  )
+  if broken > 0 {
+    expect ran.exit_code == 1 and ran.stdout.contains("NEW FAILURES ({broken})")
+  } else if stopped > 0 {
+    expect ran.exit_code == 4 and ran.stdout.starts_with("No new failures, but {stopped} test")
+  } else {
+    expect ran.exit_code == 0
+  }
 }
