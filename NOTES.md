@@ -4,20 +4,23 @@
 - **Which format do results come in?** The spec names none. The program reads JUnit XML, which nearly every test runner can write, and which has retries, nested suites and messages.
 - **What is a test that's flaky on main, and then fails, is skipped or is gone in your build?** The spec says that it's called flaky and has one category, so it's flaky. That could hide a real break, so the report says what became of it, and the exit code isn't 0.
 - **Is a failing test fixed if it passes under another name, in another suite or with other parameters?** Such a pair is a guess, and a wrong guess would call a removed test fixed. So it has a category of its own, "passing after a change", and never counts as fixed.
+- **What if a shared name is moved or renamed?** The rule for namesakes doesn't say. The name is followed as any other is, its namesakes pair by number, and they're shown as moved or renamed. The new name is only shared if it's listed again after a pass itself.
 
 ## Rules that must always hold
 1. Every test from either build lands in exactly one category.
 2. A test that both passed and failed within one build is called flaky, and no other test is.
 3. A failing test that was removed or skipped is never reported as fixed.
-4. A test that only passed on main, and only failed in my build, is reported as a new failure.
+4. A test that only passed on main, and only failed in my build, is reported as a new failure, even if a namesake in the same report passes.
 5. I'm never told that all is well when a test that passed on main didn't pass in my build.
 6. A report that's cut short or unreadable is refused, and never compared as if it were whole.
+7. Every listing of a shared name counts toward exactly one test.
 
 ## Other rules that a user would notice
-- Within a build, runs with the same suites, class, name and file are retries of one test. So two tests that share all of those are flaky if one passes and the other fails.
+- A listing that passed on a retry inside it has passed, so another listing after it makes the name shared.
+- A namesake that's left over is never paired with a test of another name, even one whose title really ends in " #2".
 - A test that was skipped in one attempt and ran in another is judged by the attempts that ran.
 - A test marked "todo" by Node's runner is skipped, even if it failed.
-- Absolute file paths are compared by their last name alone, since two builds have different checkouts.
+- Absolute file paths are compared by their last name alone, since two builds have different checkouts. That also carries a shared name from one build to the other, unless both have the test's exact path.
 - A failing test that's new, or was skipped on main, is a new failure.
 - If a test fails in both builds with different messages, it's "failing differently". If its pair is only a guess, it's a new failure. Two bare assertions that differ only in their values count as the same message.
 - A name's parameters are its numbers and whatever is in brackets or quotes. Changed cases are paired by their likeness, and then in order if both builds have as many left.

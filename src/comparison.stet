@@ -47,13 +47,15 @@ spec fn ever_failed(tests: [Test], position: Size?) -> Bool {
     and any attempt in tests[at].attempts { attempt is :failed(_) }
 }
 
-spec fn has_one_name(main: [Test], yours: [Test], entry: Entry) -> Bool {
+spec fn has_one_unshared_name(main: [Test], yours: [Test], entry: Entry) -> Bool {
   entry.main is some(before)
     and before < main.size
     and entry.yours is some(now)
     and now < yours.size
     and main[before].name == yours[now].name
     and main[before].place.suites == yours[now].place.suites
+    and main[before].number is none
+    and yours[now].number is none
 }
 
 spec fn keeps_the_rules(main: [Test], yours: [Test], entry: Entry) -> Bool {
@@ -65,9 +67,12 @@ spec fn keeps_the_rules(main: [Test], yours: [Test], entry: Entry) -> Bool {
 
   // Just the tests that both passed and failed within one build are flaky.
   (entry.category == :flaky) == is_flaky
-    // A fix has to have run and passed, under the name that failed.
+    // A fix has to have run and passed, under the name that failed, which mustn't be shared.
     and (entry.category != :fixed
-      or (failed_before and passed_now and not failed_now and has_one_name(main, yours, entry)))
+      or (failed_before
+        and passed_now
+        and not failed_now
+        and has_one_unshared_name(main, yours, entry)))
     // A test that only fails now, and never failed on main, is a new failure.
     and (failed_before or passed_now or not failed_now or entry.category == :new_failure)
     and (entry.category != :new_failure or (failed_now and not passed_now))
@@ -91,7 +96,10 @@ table category_of(main: Status, yours: Status) -> Category {
 fn category_of_pair(main: Test, yours: Test) -> Category {
   category = category_of(main.status(), yours.status())
   is_sure = main.is_same_as(yours)
-  if category == :fixed and not is_sure { return :passing_after_change }
+
+  // Namesakes are paired by their order, which shifts when one is removed.
+  has_namesakes = main.number is not none or yours.number is not none
+  if category == :fixed and (has_namesakes or not is_sure) { return :passing_after_change }
   if category == :still_failing and not causes.fails_the_same_way(main, yours) {
     return if is_sure { :failing_differently } else { :new_failure }
   }

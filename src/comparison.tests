@@ -1,4 +1,4 @@
-import ./samples { failed, sample }
+import ./samples { failed, namesake, sample }
 
 fn build_with(status: Status) -> List<Test> {
   match status {
@@ -63,6 +63,12 @@ fn category(main: Test, yours: Test) -> Category {
 
 test "replacing a failing case with one that passes isn't a fix" {
   expect category(sample("divides[0]", [failed()]), sample("divides[1]")) == :passing_after_change
+}
+
+test "a namesake is judged like a test that kept its name, but is never fixed" {
+  main = namesake("a", 1, [failed("disk full")])
+  expect category(main, namesake("a", 1, [failed("no table")])) == :failing_differently
+  expect category(main, namesake("a", 1)) == :passing_after_change
 }
 
 test "an old failure doesn't hide a different one" {

@@ -6,6 +6,7 @@ import io
 import system
 import ./builds
 import ./comparison { Verdict }
+import ./namesakes
 import ./report
 
 // Compares your build's JUnit XML test results with the main build's, and says what yours broke.
@@ -34,10 +35,11 @@ fn report_error(code: u8, message: Str) -> u8 {
 
 fn main() -> u8 {
   options = cli.read<Options>("what-broke") catch e { return cli.report(e) }
-  compared = comparison.compare(builds.load(options.main), builds.load(options.yours)) catch e {
+  tests = namesakes.tests_of(builds.load(options.main), builds.load(options.yours)) catch e {
     return report_error(unreadable_input_code, e.message)
   }
 
+  compared = comparison.compare(take tests.0, take tests.1)
   io.write_stdout(report.write(compared, options.all)) catch e {
     // A reader such as `head` may stop early, which doesn't change the verdict.
     if e.reason is not :closed {

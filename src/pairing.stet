@@ -1,5 +1,6 @@
 // Works out which of your tests is which of main's. It pairs suites first, then the families of
-// tests in them, and then each family's cases. At each level, surer evidence goes first.
+// tests in them, and then each family's cases. At each level, surer evidence goes first. The
+// first test with a shared name stands for its namesakes, which then pair by their numbers.
 import ./matching { Matching }
 import ./names
 import ./results { Place, Test }
@@ -9,13 +10,23 @@ data Family { suite: Size, pattern: Text, cases: List<Size> }
 
 data Suite { place: Place, families: List<Size> }
 
-// One build's tests, arranged for pairing.
-data Layout { suites: List<Suite> = [], families: List<Family> = [] }
+// One build's tests, arranged for pairing. `later_namesakes` has each shared name's #2, #3 and so
+// on, which are in no family.
+data Layout {
+  suites: List<Suite> = [],
+  families: List<Family> = [],
+  later_namesakes: Map<(Place, Text), List<Size>> = Map(),
+}
 
 fn Layout.new(tests: [Test]) -> Layout {
   var layout = Layout {}
   var suite_positions = Map<Place, Size>(), family_positions = Map<(Size, Text), Size>()
   for position, test in tests {
+    if test.is_later_namesake() {
+      layout.later_namesakes.get_or_insert((test.place, test.name), []).push(position)
+      continue
+    }
+
     suite = suite_positions.get_or_insert(test.place, layout.suites.size)
     if suite == layout.suites.size {
       layout.suites.push(Suite { place: test.place, families: [] })
@@ -48,6 +59,14 @@ pub fn pair_tests(main: [Test], yours: [Test]) -> Matching {
     main_cases = main_layout.families[family].cases
     cases = pair_cases(main_cases.map(at => main[at].name), your_cases.map(at => yours[at].name))
     tests.link_all(cases, main_cases, your_cases)
+  }
+
+  for position, test in main {
+    if test.number != 1 { continue }
+    successor = yours[tests.to_yours[position] else continue]
+    before = main_layout.later_namesakes.get((test.place, test.name)) else continue
+    now = your_layout.later_namesakes.get((successor.place, successor.name)) else continue
+    for at in 0..min(before.size, now.size) { tests.link(before[at], now[at]) }
   }
 
   tests

@@ -1,4 +1,4 @@
-import ./samples { sample }
+import ./samples { namesake, sample }
 
 // Returns what became of each of main's tests, or "-" if nothing did.
 fn successors(main: [Str], yours: [Str]) -> List<Text> {
@@ -102,4 +102,10 @@ test "moved suites are told apart by their names, even if their tests mention ea
     ["old.Cart > links a cart to a user", "old.User > links a cart to a user"],
     ["new.User > links a cart to a user", "new.Cart > links a cart to a user"],
   ) == ["new.Cart > links a cart to a user", "new.User > links a cart to a user"]
+}
+
+test "a namesake that's left over isn't paired with a similar test, or one that prints the same" {
+  other = sample(each("f[2]", "f[1] #2"))
+  pairs = pair_tests([namesake("f[1]", 1), namesake("f[1]", 2)], [namesake("f[1]", 1), other])
+  expect pairs.to_yours == [0, none]
 }

@@ -1,5 +1,5 @@
 import ./comparison { compare }
-import ./samples { failed, sample }
+import ./samples { failed, namesake, sample }
 
 test "each section says what its tests did on main, and the totals count every test" {
   main = [
@@ -129,4 +129,12 @@ test "a test that moved to another file names the old one" {
   before.place.file = "cart.js"
   now.place.file = "checkout.js"
   expect write(compare([before], [now]), shows_all: false).contains("(was pays in cart.js)")
+}
+
+test "namesakes follow a move or a rename together, and keep their numbers" {
+  (now, was) =
+    each(("b > pays by card", "a > pays by card"), ("a > pays by a card", "pays by card"))
+  main = [namesake("a > pays by card", 1), namesake("a > pays by card", 2)]
+  report = write(compare(main, [namesake(now, 1), namesake(now, 2)]), shows_all: false)
+  expect report.contains("PARAMETERS (2)\n  - {now}  (was {was})\n  - {now} #2  (was {was} #2)\n")
 }

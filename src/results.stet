@@ -8,8 +8,12 @@ pub type Attempt = passed | failed(Failure) | skipped(reason: Text)
 // Where a test is. `suites` starts with the outermost, and `file` is empty if it wasn't reported.
 pub data Place { suites: List<Text>, file: Text = "" }
 
-// A test that was retried has several attempts.
-pub data Test { place: Place, name: Text, attempts: List<Attempt> }
+// A test that was retried has several attempts. If its name is shared, `number` says which of the
+// namesakes it is, from 1.
+pub data Test { place: Place, name: Text, attempts: List<Attempt>, number: Int? = none }
+
+// What one report file lists, in order. It may list a name several times.
+pub type Report = List<Test>
 
 // What a test's attempts add up to. It's absent from a build that doesn't list it.
 pub type Status = passed | failed | flaky | skipped | absent
@@ -27,13 +31,20 @@ table status_of(has_passed: Bool, has_failed: Bool) -> Status {
   false | false => :skipped
 }
 
-pub fn Test.full_name(self) -> Text { (@place.suites + [@name]).join(" > ") }
+pub fn Test.is_later_namesake(self) -> Bool { @number is some(number) and number > 1 }
 
-// Makes one test of all the runs that have the same place and name, since those are retries.
+pub fn Test.numbered_name(self) -> Text {
+  if @number is some(number) and number > 1 { "{@name} #{number}" } else { @name }
+}
+
+pub fn Test.full_name(self) -> Text { (@place.suites + [@numbered_name()]).join(" > ") }
+
+// Makes one test of all the runs that have the same place, name and number, since those are
+// retries.
 pub fn merge_retries(take runs: List<Test>) -> List<Test> {
-  var tests = List<Test>(), positions = Map<(Place, Text), Size>()
+  var tests = List<Test>(), positions = Map<(Place, Text, Int?), Size>()
   for run in take runs {
-    position = positions.get_or_insert((run.place, run.name), tests.size)
+    position = positions.get_or_insert((run.place, run.name, run.number), tests.size)
     if position == tests.size { tests.push(run) } else { tests[position].attempts += run.attempts }
   }
 
@@ -46,8 +57,8 @@ pub fn file_name(path: Str) -> Str {
   after_slash.cut_last('\\').1 else after_slash
 }
 
-// Returns whether two builds list a test in the same place under the same name, so that pairing
-// them takes no guess.
+// Returns whether two builds list a test in the same place under the same name, so that it
+// wasn't moved or renamed.
 pub fn Test.is_same_as(self, other: Test) -> Bool {
   @name == other.name and @place.is_same_as(other.place)
 }

@@ -8,4 +8,8 @@ pub fn sample(path: Str, attempts: List<Attempt> = [:passed]) -> Test {
   Test { place: Place { suites }, name, attempts }
 }
 
+pub fn namesake(path: Str, number: Int, attempts: List<Attempt> = [:passed]) -> Test {
+  Test { ..sample(path, attempts), number }
+}
+
 pub fn failed(message: Str = "boom") -> Attempt { :failed(Failure { message }) }
