@@ -69,6 +69,7 @@ pub fn trace_skips(tests: [Test], setups: FailedSetups) -> List<Size?> {
 }
 
 // The tests that failed or were skipped. `anywhere` has none for a name that several of them have.
+// A reason can't say which namesake it means, so they count as one: the first that failed, if any.
 data NameIndex { nearby: Map<(Place, Text), Size> = Map(), anywhere: Map<Text, Size?> = Map() }
 
 fn NameIndex.new(tests: [Test]) -> NameIndex {
@@ -76,6 +77,11 @@ fn NameIndex.new(tests: [Test]) -> NameIndex {
   for position, test in tests {
     if test.status() == :passed { continue }
     name = "{test.name.trim_suffix("()")}"
+    if test.is_later_namesake() and index.nearby.get((test.place, name)) is some(earlier) {
+      if tests[earlier].has_failed() or not test.has_failed() { continue }
+      if index.anywhere[name] == earlier { _ = index.anywhere.swap_remove(name) }
+    }
+
     index.nearby[(test.place, name)] = position
     index.anywhere[name] = if index.anywhere.has(name) { none } else { position }
   }

@@ -1,5 +1,5 @@
 import ./results { Attempt }
-import ./samples { failed, sample }
+import ./samples { failed, namesake, sample }
 
 fn skipped(path: Str, reason: Str = "") -> Test { sample(path, [Attempt.skipped(reason)]) }
 
@@ -46,6 +46,16 @@ test "a name that several failures have only counts in the test's own suite" {
     skipped("b > x", "depends on login"),
     skipped("c > x", "depends on login"),
   ]) == [none, none, 1, none]
+}
+
+test "a skip that names namesakes is traced to the first that failed, from any suite" {
+  expect blockers_of([
+    namesake("a > login", 1, [:skipped("")]),
+    namesake("a > login", 2, [failed()]),
+    namesake("a > login", 3, [failed()]),
+    namesake("a > login", 4, [:skipped("")]),
+    skipped(each("a > x", "b > x"), "depends on login"),
+  ]) == [none, none, none, none, 1]
 }
 
 test "a cycle, or a name that's only mentioned, blames nobody" {
