@@ -77,3 +77,17 @@ check(
     "Your build has 100,000 new failures, from 100,000 likely causes.",
     {"New failures": COUNT},
 )
+check(
+    "every test has the same name, one breaks and the last is deleted",
+    [case("s", "works") for n in numbers],
+    [case("s", "works", failure("no default") * (n == COUNT // 2)) for n in numbers[:-1]],
+    "Your build has 1 new failure, from 1 likely cause.",
+    {"New failures": 1, "Disappeared": 1, "Still passing": COUNT - 2},
+)
+check(
+    "every test has a namesake that breaks, and every suite moves",
+    [case(f"com.shop.{word(n // 10)}Test", word(n % 5)) for n in numbers],
+    [case(f"org.shop.{word(n // 10)}Test", word(n % 5), '<error message="no"/>' * (n % 10 >= 5)) for n in numbers],
+    "Your build has 50,000 new failures, from 1 likely cause.",
+    {"New failures": COUNT // 2, "Still passing": COUNT // 2},
+)
