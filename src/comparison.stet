@@ -58,12 +58,23 @@ spec fn has_one_unshared_name(main: [Test], yours: [Test], entry: Entry) -> Bool
     and yours[now].number is none
 }
 
+// Which messages count as the same is only tested.
+spec fn fails_as_before(main: [Test], yours: [Test], entry: Entry) -> Bool {
+  entry.main is some(before)
+    and before < main.size
+    and entry.yours is some(now)
+    and now < yours.size
+    and causes.fails_the_same_way(main[before], yours[now]) returns _
+    and causes.fails_the_same_way(main[before], yours[now])
+}
+
 spec fn keeps_the_rules(main: [Test], yours: [Test], entry: Entry) -> Bool {
   passed_before = ever_passed(main, entry.main)
   failed_before = ever_failed(main, entry.main)
   passed_now = ever_passed(yours, entry.yours)
   failed_now = ever_failed(yours, entry.yours)
   is_flaky = (passed_before and failed_before) or (passed_now and failed_now)
+  fails_in_both = failed_before and failed_now and not is_flaky
 
   // Just the tests that both passed and failed within one build are flaky.
   (entry.category == :flaky) == is_flaky
@@ -76,6 +87,12 @@ spec fn keeps_the_rules(main: [Test], yours: [Test], entry: Entry) -> Bool {
     // A test that only fails now, and never failed on main, is a new failure.
     and (failed_before or passed_now or not failed_now or entry.category == :new_failure)
     and (entry.category != :new_failure or (failed_now and not passed_now))
+    // A failure is only passed over as an old one if it hasn't changed.
+    and (entry.category == :still_failing)
+      == (fails_in_both and fails_as_before(main, yours, entry))
+    and (entry.category != :failing_differently or fails_in_both)
+    and (not fails_in_both
+      or entry.category is :still_failing | :failing_differently | :new_failure)
 }
 
 table category_of(main: Status, yours: Status) -> Category {
@@ -185,6 +202,15 @@ pub fn Comparison.needs_a_look(self, entry: Entry) -> Bool {
     or may_hide_a_break(status_at(@main, entry.main), status_at(@yours, entry.yours))
 }
 
+// Your build has the test, and it passes, fails just as it always did on main, or ran in neither.
+spec fn is_harmless(main: [Test], yours: [Test], entry: Entry) -> Bool {
+  if entry.yours is none { return false }
+  if ever_passed(yours, entry.yours) { return true }
+  if ever_passed(main, entry.main) { return false }
+  if not ever_failed(yours, entry.yours) { return not ever_failed(main, entry.main) }
+  ever_failed(main, entry.main) and fails_as_before(main, yours, entry)
+}
+
 pub fn Comparison.verdict(self) -> Verdict {
   // All is never well if a test that passed on main didn't pass in your build, or is missing.
   claim if result == :all_well {
@@ -194,6 +220,7 @@ pub fn Comparison.verdict(self) -> Verdict {
     }
   }
 
+  claim (result == :all_well) == every entry in @entries { is_harmless(@main, @yours, entry) }
   claim (result == :broken) == any entry in @entries { entry.category == :new_failure }
 
   if @entries.any(entry => entry.category == :new_failure) { return :broken }

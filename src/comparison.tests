@@ -44,16 +44,21 @@ fn verdict(main: Status, yours: Status) -> Verdict {
 }
 
 test verdict {
-  :passed, :failed  => :broken
-  :absent, :failed  => :broken
-  :passed, :absent  => :needs_a_look
-  :failed, :skipped => :needs_a_look
-  :flaky, :failed   => :needs_a_look
-  :flaky, :absent   => :needs_a_look
-  :passed, :flaky   => :all_well
-  :failed, :failed  => :all_well
-  :failed, :passed  => :all_well
-  :absent, :skipped => :all_well
+  :passed, :failed   => :broken
+  :absent, :failed   => :broken
+  :passed, :absent   => :needs_a_look
+  :failed, :skipped  => :needs_a_look
+  :passed, :skipped  => :needs_a_look
+  :flaky, :skipped   => :needs_a_look
+  :failed, :absent   => :needs_a_look
+  :skipped, :absent  => :needs_a_look
+  :flaky, :failed    => :needs_a_look
+  :flaky, :absent    => :needs_a_look
+  :passed, :flaky    => :all_well
+  :failed, :failed   => :all_well
+  :failed, :passed   => :all_well
+  :absent, :skipped  => :all_well
+  :skipped, :skipped => :all_well
 }
 
 fn category(main: Test, yours: Test) -> Category {
