@@ -1,6 +1,6 @@
 // Traces the tests that didn't run to the failure that kept them from running.
 import ./names
-import ./results { Place, Test }
+import ./results { Place, Test, ever_failed }
 import ./words { template_of }
 
 const name_ends = ascii_set(" \t\r\n\"'`()[]<>,;:.#")
@@ -8,7 +8,15 @@ const name_ends = ascii_set(" \t\r\n\"'`()[]<>,;:.#")
 // A build's failed setup steps, by the suite that each one prepares.
 pub type FailedSetups { by_suite: Map<Text, List<Size>> }
 
+pub spec fn FailedSetups.all_failed_in(self, tests: [Test]) -> Bool {
+  every _, steps in @by_suite {
+    every step in steps { ever_failed(tests, step) }
+  }
+}
+
 pub fn FailedSetups.new(tests: [Test]) -> FailedSetups {
+  claim result.all_failed_in(tests)
+
   var by_suite = Map<Text, List<Size>>()
   for position, test in tests {
     if test.has_failed() and names.is_setup_step(test.name) {
@@ -24,6 +32,9 @@ fn dotted_path(place: Place) -> Text { place.suites.join(".") }
 
 // Returns the failed step of the nearest suite around this place. `tests` is what `new` was given.
 pub fn FailedSetups.around(self, tests: [Test], place: Place) -> Size? {
+  proved require @all_failed_in(tests)
+  claim result is none or ever_failed(tests, result)
+
   var path = dotted_path(place)
   loop {
     if @by_suite.get(path) is some(steps) {
@@ -39,6 +50,10 @@ pub fn FailedSetups.around(self, tests: [Test], place: Place) -> Size? {
 
 // Returns, for each test that was skipped, the test whose failure is to blame, if there is one.
 pub fn trace_skips(tests: [Test], setups: FailedSetups) -> List<Size?> {
+  proved require setups.all_failed_in(tests)
+  claim result.size == tests.size
+  claim every blocker in result { blocker is none or ever_failed(tests, blocker) }
+
   index = NameIndex(tests)
   var blockers: List<Size?> = List.filled(tests.size, none)
   var dependents = Map<Size, List<Size>>(), traced = List<Size>()

@@ -2,7 +2,7 @@
 import ./blockers { FailedSetups }
 import ./causes
 import ./pairing
-import ./results { Status, Test }
+import ./results { Status, Test, ever_failed, ever_passed }
 
 // The report lists them in this order. It only counts the routine ones, unless it's asked for all.
 pub table Category     | title: Str               | is_routine: Bool {
@@ -34,19 +34,6 @@ pub type Comparison {
   claim every at in 0..@yours.size { @entries.count(entry => entry.yours == at) == 1 }
   claim every entry in @entries { keeps_the_rules(@main, @yours, entry) }
 
-// These go by the attempts themselves, and share nothing with the code that picks a category.
-spec fn ever_passed(tests: [Test], position: Size?) -> Bool {
-  position is some(at)
-    and at < tests.size
-    and any attempt in tests[at].attempts { attempt is :passed }
-}
-
-spec fn ever_failed(tests: [Test], position: Size?) -> Bool {
-  position is some(at)
-    and at < tests.size
-    and any attempt in tests[at].attempts { attempt is :failed(_) }
-}
-
 spec fn has_one_unshared_name(main: [Test], yours: [Test], entry: Entry) -> Bool {
   entry.main is some(before)
     and before < main.size
@@ -74,6 +61,7 @@ spec fn keeps_the_rules(main: [Test], yours: [Test], entry: Entry) -> Bool {
   passed_now = ever_passed(yours, entry.yours)
   failed_now = ever_failed(yours, entry.yours)
   is_flaky = (passed_before and failed_before) or (passed_now and failed_now)
+  skipped_before = entry.main is not none and not passed_before and not failed_before
   fails_in_both = failed_before and failed_now and not is_flaky
 
   // Just the tests that both passed and failed within one build are flaky.
@@ -93,6 +81,13 @@ spec fn keeps_the_rules(main: [Test], yours: [Test], entry: Entry) -> Bool {
     and (entry.category != :failing_differently or fails_in_both)
     and (not fails_in_both
       or entry.category is :still_failing | :failing_differently | :new_failure)
+    // A blocked test didn't run in your build, and what it's blamed on failed there.
+    and (entry.category == :blocked) == (entry.blocker is not none)
+    and (entry.category != :blocked
+      or (not passed_now
+        and not failed_now
+        and not skipped_before
+        and ever_failed(yours, entry.blocker)))
 }
 
 table category_of(main: Status, yours: Status) -> Category {
@@ -130,6 +125,7 @@ pub fn status_at(tests: [Test], position: Size?) -> Status {
 
 // `before` and `now` are a test's positions in main and in your build.
 fn entry_for(main: [Test], yours: [Test], before: Size?, now: Size?, blocker: Size?) -> Entry {
+  proved require blocker is none or ever_failed(yours, blocker)
   claim result.main == before and result.yours == now
   claim keeps_the_rules(main, yours, result)
 
@@ -140,7 +136,8 @@ fn entry_for(main: [Test], yours: [Test], before: Size?, now: Size?, blocker: Si
   }
 
   // Only a test that has stopped running can be blocked.
-  if category is :newly_skipped | :disappeared and blocker is not none {
+  has_stopped = category is :newly_skipped | :disappeared and status_at(main, before) != :skipped
+  if has_stopped and blocker is not none {
     return Entry { main: before, yours: now, category: :blocked, blocker }
   }
 

@@ -110,3 +110,9 @@ test "tests that stopped running under a failed setup step are blocked, and the 
     == [:new_failure, :blocked, :still_skipped, :blocked, :disappeared]
   expect entries.map(entry => entry.blocker) == [none, 0, none, 0, none]
 }
+
+test "a test that main skipped isn't blocked, even if your build leaves it out" {
+  entries =
+    compare([sample("db > unused", [:skipped("")])], [sample("db > beforeAll", [failed()])]).entries
+  expect entries.map(entry => entry.category) == [:new_failure, :disappeared]
+}

@@ -31,6 +31,19 @@ table status_of(has_passed: Bool, has_failed: Bool) -> Status {
   false | false => :skipped
 }
 
+// Claims use these. They go by the attempts themselves, and share nothing with the code above.
+pub spec fn ever_passed(tests: [Test], position: Size?) -> Bool {
+  position is some(at)
+    and at < tests.size
+    and any attempt in tests[at].attempts { attempt is :passed }
+}
+
+pub spec fn ever_failed(tests: [Test], position: Size?) -> Bool {
+  position is some(at)
+    and at < tests.size
+    and any attempt in tests[at].attempts { attempt is :failed(_) }
+}
+
 pub fn Test.is_later_namesake(self) -> Bool { @number is some(number) and number > 1 }
 
 pub fn Test.numbered_name(self) -> Text {
