@@ -5,6 +5,7 @@
 - **What is a test that's flaky on main, and then fails, is skipped or is gone in your build?** The spec says that it's called flaky and has one category, so it's flaky. That could hide a real break, so the report says what became of it, and the exit code isn't 0.
 - **Is a failing test fixed if it passes under another name, in another suite or with other parameters?** Such a pair is a guess, and a wrong guess would call a removed test fixed. So it has a category of its own, "passing after a change", and never counts as fixed.
 - **What if a shared name is moved or renamed?** The rule for namesakes doesn't say. The name is followed as any other is, its namesakes pair by number, and they're shown as moved or renamed. The new name is only shared if it's listed again after a pass itself.
+- **Are /ci/cart/index.js on main and /ci/tax/index.js in yours one file?** If neither build has both, they look like two checkouts of one file, and are taken for that. So a failing test that's deleted with the first file counts as fixed if the second is new and has a passing test with the same suites and name. Relative paths don't have this doubt.
 
 ## Rules that must always hold
 1. Every test from either build lands in exactly one category.
@@ -20,7 +21,7 @@
 - A namesake that's left over is never paired with a test of another name, even one whose title really ends in " #2".
 - A test that was skipped in one attempt and ran in another is judged by the attempts that ran.
 - A test marked "todo" by Node's runner is skipped, even if it failed.
-- Absolute file paths are compared by their last name alone, since two builds have different checkouts. That also carries a shared name from one build to the other, unless both have the test's exact path.
+- Absolute file paths are compared by their last name alone, since two builds have different checkouts. But two paths that one build has both of are two files, so a test that goes from one to the other has moved. The last name also carries a shared name from one build to the other, unless both have the test's exact path.
 - A failing test that's new, or was skipped on main, is a new failure.
 - If a test fails in both builds with different messages, it's "failing differently". If its pair is only a guess, it's a new failure. Two bare assertions that differ only in their values count as the same message.
 - A name's parameters are its numbers and whatever is in brackets or quotes. Changed cases are paired by their likeness, and then in order if both builds have as many left.

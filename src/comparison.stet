@@ -21,8 +21,14 @@ pub table Category     | title: Str               | is_routine: Bool {
 }
 
 // One test, with its position in each build that has it. If it's blocked, `blocker` is the position
-// in your build of the failure that kept it from running.
-pub data Entry { main: Size?, yours: Size?, category: Category, blocker: Size? = none }
+// in your build of the failure that kept it from running. It's a guess if it was moved or renamed.
+pub data Entry {
+  main: Size?,
+  yours: Size?,
+  is_guess: Bool,
+  category: Category,
+  blocker: Size? = none,
+}
 
 pub type Comparison {
   pub readonly main: List<Test>,
@@ -34,15 +40,26 @@ pub type Comparison {
   claim every at in 0..@yours.size { @entries.count(entry => entry.yours == at) == 1 }
   claim every entry in @entries { keeps_the_rules(@main, @yours, entry) }
 
-spec fn has_one_unshared_name(main: [Test], yours: [Test], entry: Entry) -> Bool {
+// Two paths may be one file in two checkouts, but not if either build has them both.
+spec fn is_one_file(main: [Test], yours: [Test], before: Str, now: Str) -> Bool {
+  before == now
+    or (results.compared_part(before) == results.compared_part(now)
+      and (every test in main { test.place.file != now })
+      and (every test in yours { test.place.file != before }))
+}
+
+spec fn kept_its_name(main: [Test], yours: [Test], entry: Entry) -> Bool {
   entry.main is some(before)
     and before < main.size
     and entry.yours is some(now)
     and now < yours.size
     and main[before].name == yours[now].name
     and main[before].place.suites == yours[now].place.suites
-    and main[before].number is none
-    and yours[now].number is none
+    and is_one_file(main, yours, main[before].place.file, yours[now].place.file)
+}
+
+spec fn is_namesake(tests: [Test], position: Size?) -> Bool {
+  position is some(at) and at < tests.size and tests[at].number is not none
 }
 
 // Which messages count as the same is only tested.
@@ -62,16 +79,21 @@ spec fn keeps_the_rules(main: [Test], yours: [Test], entry: Entry) -> Bool {
   failed_now = ever_failed(yours, entry.yours)
   is_flaky = (passed_before and failed_before) or (passed_now and failed_now)
   skipped_before = entry.main is not none and not passed_before and not failed_before
+  now_passes = failed_before and passed_now and not is_flaky
+  has_one_unshared_name = kept_its_name(main, yours, entry)
+    and not is_namesake(main, entry.main)
+    and not is_namesake(yours, entry.yours)
   fails_in_both = failed_before and failed_now and not is_flaky
 
   // Just the tests that both passed and failed within one build are flaky.
   (entry.category == :flaky) == is_flaky
-    // A fix has to have run and passed, under the name that failed, which mustn't be shared.
-    and (entry.category != :fixed
-      or (failed_before
-        and passed_now
-        and not failed_now
-        and has_one_unshared_name(main, yours, entry)))
+    // A fix is just a test that now passes under the name that failed, which mustn't be shared.
+    and (entry.category == :fixed) == (now_passes and has_one_unshared_name)
+    and (entry.category == :passing_after_change) == (now_passes and not has_one_unshared_name)
+    and entry.is_guess
+      == (entry.main is not none
+        and entry.yours is not none
+        and not kept_its_name(main, yours, entry))
     // A test that only fails now, and never failed on main, is a new failure.
     and (failed_before or passed_now or not failed_now or entry.category == :new_failure)
     and (entry.category != :new_failure or (failed_now and not passed_now))
@@ -103,17 +125,38 @@ table category_of(main: Status, yours: Status) -> Category {
   _        | :passed  => :newly_passing
 }
 
+// The files that each build's tests are in.
+data Files { main: Set<Text>, yours: Set<Text> }
+
+spec fn are_files_of(files: Set<Text>, tests: [Test]) -> Bool {
+  every file: Text {
+    files.has(file) == any test in tests { test.place.file == file }
+  }
+}
+
+fn files_of(tests: [Test]) -> Set<Text> {
+  claim are_files_of(result, tests)
+
+  var files = Set<Text>()
+  for test in tests { files.add(test.place.file) }
+  files
+}
+
+// A build that has both cart/index.js and tax/index.js shows that they aren't one file.
+fn Files.tell_apart(self, before: Str, now: Str) -> Bool {
+  before != now and (@main.has(now) or @yours.has(before))
+}
+
 // A pair that isn't plainly the same test is a guess. In case it's wrong, it can't make a removed
 // test count as fixed, or pass off a different failure as an old one.
-fn category_of_pair(main: Test, yours: Test) -> Category {
+fn category_of_pair(main: Test, yours: Test, is_guess: Bool) -> Category {
   category = category_of(main.status(), yours.status())
-  is_sure = main.is_same_as(yours)
 
   // Namesakes are paired by their order, which shifts when one is removed.
   has_namesakes = main.number is not none or yours.number is not none
-  if category == :fixed and (has_namesakes or not is_sure) { return :passing_after_change }
+  if category == :fixed and (has_namesakes or is_guess) { return :passing_after_change }
   if category == :still_failing and not causes.fails_the_same_way(main, yours) {
-    return if is_sure { :failing_differently } else { :new_failure }
+    return if is_guess { :new_failure } else { :failing_differently }
   }
 
   category
@@ -124,13 +167,26 @@ pub fn status_at(tests: [Test], position: Size?) -> Status {
 }
 
 // `before` and `now` are a test's positions in main and in your build.
-fn entry_for(main: [Test], yours: [Test], before: Size?, now: Size?, blocker: Size?) -> Entry {
+fn entry_for(
+  main: [Test],
+  yours: [Test],
+  files: Files,
+  before: Size?,
+  now: Size?,
+  blocker: Size?,
+) -> Entry {
+  proved require are_files_of(files.main, main) and are_files_of(files.yours, yours)
   proved require blocker is none or ever_failed(yours, blocker)
   claim result.main == before and result.yours == now
   claim keeps_the_rules(main, yours, result)
 
+  var is_guess = false
   category = if before is some(main_at) and now is some(your_at) {
-    category_of_pair(main[main_at], yours[your_at])
+    main_test = main[main_at]
+    your_test = yours[your_at]
+    is_guess = not main_test.is_same_as(your_test)
+      or files.tell_apart(main_test.place.file, your_test.place.file)
+    category_of_pair(main_test, your_test, is_guess)
   } else {
     category_of(status_at(main, before), status_at(yours, now))
   }
@@ -138,10 +194,10 @@ fn entry_for(main: [Test], yours: [Test], before: Size?, now: Size?, blocker: Si
   // Only a test that has stopped running can be blocked.
   has_stopped = category is :newly_skipped | :disappeared and status_at(main, before) != :skipped
   if has_stopped and blocker is not none {
-    return Entry { main: before, yours: now, category: :blocked, blocker }
+    return Entry { main: before, yours: now, is_guess, category: :blocked, blocker }
   }
 
-  Entry { main: before, yours: now, category }
+  Entry { main: before, yours: now, is_guess, category }
 }
 
 // The entries are your tests in order, and then the tests that only main has.
@@ -149,6 +205,7 @@ pub fn compare(take main: List<Test>, take yours: List<Test>) -> Comparison {
   claim result.main == old main and result.yours == old yours
 
   pairs = pairing.pair_tests(main, yours)
+  files = Files { main: files_of(main), yours: files_of(yours) }
   setups = FailedSetups(yours)
   skip_blockers = blockers.trace_skips(yours, setups)
   var entries = List<Entry>()
@@ -163,7 +220,7 @@ pub fn compare(take main: List<Test>, take yours: List<Test>) -> Comparison {
         == Int(pairs.to_yours[at] is some(successor) and successor < position)
     }
 
-    entries.push(entry_for(main, yours, partner, position, skip_blockers[position]))
+    entries.push(entry_for(main, yours, files, partner, position, skip_blockers[position]))
   }
 
   for position, partner in pairs.to_yours {
@@ -177,7 +234,7 @@ pub fn compare(take main: List<Test>, take yours: List<Test>) -> Comparison {
     if partner is none {
       // Some runners leave out the tests that a failed setup step kept from running.
       blocker = setups.around(yours, main[position].place)
-      entries.push(entry_for(main, yours, position, none, blocker))
+      entries.push(entry_for(main, yours, files, position, none, blocker))
     }
   }
 
@@ -232,11 +289,4 @@ pub fn Comparison.entries_in(self, category: Category) -> List<Entry> {
 pub fn Comparison.test_of(self, entry: Entry) -> read Test {
   if entry.yours is some(position) { return @yours[position] }
   @main[entry.main else panic("an entry has a test from at least one build")]
-}
-
-// Returns whether the entry pairs two tests whose places or names differ.
-pub fn Comparison.is_guess(self, entry: Entry) -> Bool {
-  entry.main is some(main)
-    and entry.yours is some(yours)
-    and not @main[main].is_same_as(@yours[yours])
 }

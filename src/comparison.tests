@@ -1,4 +1,4 @@
-import ./samples { failed, namesake, sample }
+import ./samples { failed, in_file, namesake, sample }
 
 fn build_with(status: Status) -> List<Test> {
   match status {
@@ -115,4 +115,20 @@ test "a test that main skipped isn't blocked, even if your build leaves it out" 
   entries =
     compare([sample("db > unused", [:skipped("")])], [sample("db > beforeAll", [failed()])]).entries
   expect entries.map(entry => entry.category) == [:new_failure, :disappeared]
+}
+
+// A failing test passes in `your_file`, and both builds have a bystander in `other_file`.
+fn category_across(main_file: Str, your_file: Str, other_file: Str) -> Category {
+  other = in_file(other_file, sample("rounds"))
+  main = [in_file(main_file, sample("works", [failed()])), other]
+  compare(main, [in_file(your_file, sample("works")), other]).entries[0].category
+}
+
+test category_across {
+  "/ci/cart/a.js", "/ci/cart/a.js", "/ci/tax/a.js" => :fixed
+  "/ci/cart/a.js", `C:\me\cart\a.js`, "b.js"       => :fixed
+  "/ci/cart/a.js", "/ci/tax/a.js", "/ci/tax/a.js"  => :passing_after_change
+  "/ci/cart/a.js", "/ci/tax/a.js", "/ci/cart/a.js" => :passing_after_change
+  "cart/a.js", "tax/a.js", "b.js"                  => :passing_after_change
+  "a.js", "", "b.js"                               => :passing_after_change
 }

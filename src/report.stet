@@ -31,8 +31,7 @@ pub fn write(comparison: Comparison, shows_all: Bool) -> Text {
   }
 
   // A wrong guess at a rename would hide a test that disappeared, so every guess is shown.
-  guesses =
-    comparison.entries.filter(entry => entry.category.is_routine and comparison.is_guess(entry))
+  guesses = comparison.entries.filter(entry => entry.category.is_routine and entry.is_guess)
   if not shows_all and not guesses.is_empty() {
     lines += [
       "",
@@ -120,7 +119,7 @@ fn describe(comparison: Comparison, entry: Entry) -> Text {
   if history(entry.category, main_status, your_status) is some(note) { notes.push(note) }
   if entry.main is some(at) {
     main = comparison.main[at]
-    if not main.is_same_as(test) { notes.push("was {former_name(main, test)}") }
+    if entry.is_guess { notes.push("was {former_name(main, test)}") }
     if entry.category == :failing_differently {
       notes += ["now {failure_title(test)}", "before {failure_title(main)}"]
     }
@@ -131,7 +130,7 @@ fn describe(comparison: Comparison, entry: Entry) -> Text {
 
 // Gives only as much of the old name as it takes to show the change.
 fn former_name(main: Test, yours: Test) -> Text {
-  if main.place.is_same_as(yours.place) { return main.numbered_name() }
+  if main.name != yours.name and main.place.is_same_as(yours.place) { return main.numbered_name() }
   if main.place.suites != yours.place.suites or main.place.file.is_empty() {
     return main.full_name()
   }

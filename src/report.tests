@@ -1,5 +1,5 @@
 import ./comparison { compare }
-import ./samples { failed, namesake, sample }
+import ./samples { failed, in_file, namesake, sample }
 
 test "each section says what its tests did on main, and the totals count every test" {
   main = [
@@ -129,6 +129,13 @@ test "a test that moved to another file names the old one" {
   before.place.file = "cart.js"
   now.place.file = "checkout.js"
   expect write(compare([before], [now]), shows_all: false).contains("(was pays in cart.js)")
+}
+
+test "a move between two files with the same last name is shown" {
+  stays = in_file("/ci/tax/a.js", sample("rounds"))
+  main = [in_file("/ci/cart/a.js", sample("pays")), stays]
+  yours = [in_file("/ci/tax/a.js", sample("pays")), stays]
+  expect write(compare(main, yours), shows_all: false).contains("(was pays in /ci/cart/a.js)")
 }
 
 test "namesakes follow a move or a rename together, and keep their numbers" {

@@ -66,6 +66,8 @@ pub fn merge_retries(take runs: List<Test>) -> List<Test> {
 
 // The path may come from another system, so both kinds of slash separate folders.
 pub fn file_name(path: Str) -> Str {
+  claim result.bytes == last_name(path)
+
   after_slash = path.cut_last('/').1 else path
   after_slash.cut_last('\\').1 else after_slash
 }
@@ -88,6 +90,18 @@ pub fn Place.without_checkout(self) -> Place { Place { ..self, file: portable_pa
 
 // Two builds are seldom checked out in the same folder, so only an absolute path's end counts.
 fn portable_path(path: Str) -> Str {
+  claim result.bytes == compared_part(path)
+
   is_absolute = path.starts_with("/") or path.get(1) == ':'
   if is_absolute { file_name(path) } else { path }
+}
+
+spec fn last_name(path: [u8]) -> [u8] {
+  slash = path.find_last_where(byte => byte is '/' | '\\') else return path
+  path[slash + 1..]
+}
+
+// All of a relative path, or the last name of one that starts with a slash or a drive.
+pub spec fn compared_part(path: [u8]) -> [u8] {
+  if path is ['/', ..] | [_, ':', ..] { last_name(path) } else { path }
 }

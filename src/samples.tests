@@ -13,3 +13,7 @@ pub fn namesake(path: Str, number: Int, attempts: List<Attempt> = [:passed]) -> 
 }
 
 pub fn failed(message: Str = "boom") -> Attempt { :failed(Failure { message }) }
+
+pub fn in_file(file: Str, test: Test) -> Test {
+  Test { ..test, place: Place { ..test.place, file } }
+}
