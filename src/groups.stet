@@ -10,11 +10,31 @@ pub data Group { cause: Cause, example: Text, failures: List<Entry>, blocked_cou
 
 // The groups that explain the most tests come first.
 pub fn group_new_failures(comparison: Comparison) -> List<Group> {
+  // The groups hold each new failure exactly once, and nothing else.
+  claim every entry: Entry {
+    result.sum(group => group.failures.count_of(entry))
+      == if entry.category == :new_failure { comparison.entries.count_of(entry) } else { 0 }
+  }
+
+  // So that the number of groups is the number of causes, none is empty or repeats another's cause.
+  claim every group in result { not group.failures.is_empty() }
+  claim every group in result { result.count(other => other.cause == group.cause) == 1 }
+
   blocked = comparison.entries_in(:blocked).group_by(entry => entry.blocker)
   var groups = List<Group>(), positions = Map<Cause, Size>()
   entries = comparison.entries_in(:new_failure)
   found = causes_of(entries.map(entry => comparison.test_of(entry)))
   for index, entry in entries {
+    invariant every wanted: Entry {
+      groups.sum(group => group.failures.count_of(wanted)) == entries[..index].count_of(wanted)
+    }
+
+    invariant every group in groups { not group.failures.is_empty() }
+    invariant every _, at in positions { at < groups.size }
+    invariant every known: Cause {
+      groups.count(group => group.cause == known) == Int(positions.has(known))
+    }
+
     cause = found[index]
     position = positions.get_or_insert(cause, groups.size)
     if position == groups.size {
