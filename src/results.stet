@@ -52,11 +52,55 @@ pub fn Test.numbered_name(self) -> Text {
 
 pub fn Test.full_name(self) -> Text { (@place.suites + [@numbered_name()]).join(" > ") }
 
+// Within one build, a place, a name and a number say which test something is.
+pub spec fn is_one_test(a: Test, b: Test) -> Bool {
+  a.place == b.place and a.name == b.name and a.number == b.number
+}
+
+pub spec fn are_distinct(tests: [Test]) -> Bool {
+  every i, a in tests {
+    every j, b in tests { i == j or not is_one_test(a, b) }
+  }
+}
+
+spec fn attempts_at(test: Test, runs: [Test]) -> [Attempt] {
+  runs.flat_map(run => if is_one_test(run, test) { run.attempts } else { [] })
+}
+
+// Each run counts toward exactly one test, and each test has just its runs' attempts, in order.
+pub spec fn are_merged_from(tests: [Test], runs: [Test]) -> Bool {
+  are_distinct(tests)
+    and (every run in runs {
+      any test in tests { is_one_test(run, test) }
+    })
+    and (every test in tests {
+      any run in runs { is_one_test(run, test) }
+    })
+    and (every test in tests { test.attempts == attempts_at(test, runs) })
+}
+
 // Makes one test of all the runs that have the same place, name and number, since those are
 // retries.
 pub fn merge_retries(take runs: List<Test>) -> List<Test> {
+  claim are_merged_from(result, old runs)
+
   var tests = List<Test>(), positions = Map<(Place, Text, Int?), Size>()
-  for run in take runs {
+  for done, run in take runs {
+    invariant every at, test in tests { positions.get((test.place, test.name, test.number)) == at }
+    invariant every key, at in positions {
+      at < tests.size and key == (tests[at].place, tests[at].name, tests[at].number)
+    }
+
+    invariant every earlier in (old runs)[..done] {
+      positions.has((earlier.place, earlier.name, earlier.number))
+    }
+
+    invariant every test in tests {
+      any earlier in (old runs) { is_one_test(earlier, test) }
+    }
+
+    invariant every test in tests { test.attempts == attempts_at(test, (old runs)[..done]) }
+
     position = positions.get_or_insert((run.place, run.name, run.number), tests.size)
     if position == tests.size { tests.push(run) } else { tests[position].attempts += run.attempts }
   }
