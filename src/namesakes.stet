@@ -1,60 +1,233 @@
 // Tells tests that have the same name from retries of one test, by the rule that a test that has
 // passed isn't retried. A name is shared if any report lists it again after a pass.
-import ./results { Place, Report, Test }
+import ./results { Place, Report, Test, compared_part }
 
 // Returns main's tests and yours. It takes both builds, since a name that's shared in either one is
 // shared in both.
 pub fn tests_of(take main: List<Report>, take yours: List<Report>) -> (List<Test>, List<Test>) {
-  shared = [SharedNames(main), SharedNames(yours)]
-  (results.merge_retries(numbered(main, shared)), results.merge_retries(numbered(yours, shared)))
+  // Each listing is numbered by the rule, and reaches exactly one test with all of its attempts.
+  claim are_tests_of(result.0, old main, old yours)
+  claim are_tests_of(result.1, old yours, old main)
+
+  shared = (SharedNames(main), SharedNames(yours))
+  (tests_of_build(main, shared.0, shared.1), tests_of_build(yours, shared.1, shared.0))
+}
+
+// The tests are what the build's listings merge into, once they're numbered.
+pub spec fn are_tests_of(tests: [Test], build: [Report], other: [Report]) -> Bool {
+  any numbered: List<Report> {
+    numbered.size == build.size
+      and (every at, report in build { is_numbered(numbered[at], report, build, other) })
+      and results.are_merged_from(tests, numbered.flat_map(report => report))
+  }
+}
+
+// The listings of each shared name are numbered from 1, and nothing else about the report changes.
+spec fn is_numbered(numbered: [Test], report: [Test], build: [Report], other: [Report]) -> Bool {
+  numbered.size == report.size and every at, listing in report {
+    has_name(numbered[at], listing.place, listing.name)
+      and numbered[at].attempts == listing.attempts
+      and numbered[at].number == number_of(listing, report[..at], build, other)
+  }
+}
+
+spec fn number_of(listing: Test, earlier: [Test], build: [Report], other: [Report]) -> Int? {
+  (place, name) = (listing.place, listing.name)
+  if not is_shared_by(build, place, name) and not is_shared_by(other, place, name) { return none }
+  earlier.count(namesake => has_name(namesake, place, name)) + 1
+}
+
+spec fn has_name(listing: Test, place: Place, name: Str) -> Bool {
+  listing.place == place and listing.name == name
+}
+
+spec fn follows_a_pass(report: [Test], at: Int) -> Bool {
+  0 <= at < report.size and any earlier in 0..at {
+    has_name(report[earlier], report[at].place, report[at].name)
+      and any attempt in report[earlier].attempts { attempt is :passed }
+  }
+}
+
+spec fn has_file(build: [Report], file: Str) -> Bool {
+  any report in build {
+    any listing in report { listing.place.file == file }
+  }
+}
+
+spec fn relists(build: [Report], place: Place, name: Str) -> Bool {
+  any report in build {
+    any at, listing in report {
+      follows_a_pass(report, at) and has_name(listing, place, name)
+    }
+  }
+}
+
+spec fn has_portable_name(listing: Test, suites: [Text], file: [u8], name: Str) -> Bool {
+  listing.place.suites == suites
+    and compared_part(listing.place.file) == file
+    and listing.name == name
+}
+
+spec fn relists_in_any_checkout(build: [Report], suites: [Text], file: [u8], name: Str) -> Bool {
+  any report in build {
+    any at, listing in report {
+      follows_a_pass(report, at) and has_portable_name(listing, suites, file, name)
+    }
+  }
+}
+
+spec fn is_shared_by(build: [Report], place: Place, name: Str) -> Bool {
+  if has_file(build, place.file) { return relists(build, place, name) }
+  relists_in_any_checkout(build, place.suites, compared_part(place.file), name)
 }
 
 // The names that one build lists again after a pass. `files` has the files of all of its tests.
-data SharedNames {
+type SharedNames {
   exact: Set<(Place, Text)> = Set(),
   without_checkout: Set<(Place, Text)> = Set(),
   files: Set<Text> = Set(),
+  build: ProofOnly<List<Report>> = proof_only([]),
 }
+  claim every key: (Place, Text) { @exact.has(key) == relists(@build, key.0, key.1) }
+  claim every key: (Place, Text) {
+    @without_checkout.has(key) == relists_in_any_checkout(@build, key.0.suites, key.0.file, key.1)
+  }
+  claim every file: Text { @files.has(file) == has_file(@build, file) }
 
-fn SharedNames.new(reports: [Report]) -> SharedNames {
+fn SharedNames.new(build: [Report]) -> SharedNames {
+  claim identical(result.build, build)
+
   var shared = SharedNames {}
-  for report in reports {
-    var passed = Set<([Text], Str, Str)>()  // It holds nearly every name, so it borrows them.
-    for listing in report {
-      shared.files.add(listing.place.file)
-      name = (listing.place.suites[..], listing.place.file[..], listing.name[..])
-      if passed.has(name) {
-        shared.exact.add((listing.place, listing.name))
-        shared.without_checkout.add((listing.place.without_checkout(), listing.name))
-      } else if listing.has_passed() {
-        passed.add(name)
-      }
-    }
+  for done, report in build {
+    invariant identical(shared.build, build[..done])
+
+    shared.add(report)
   }
 
   shared
 }
 
+fn SharedNames.add(edit self, report: Report) {
+  claim identical(@build, old @build + [report])
+
+  for done, listing in report {
+    invariant every file: Text {
+      @files.has(file)
+        == ((old @files).has(file) or any at in 0..done { report[at].place.file == file })
+    }
+
+    @files.add(listing.place.file)
+  }
+
+  repeats = listings_after_a_pass(report)
+  for done, position in repeats {
+    invariant every key: (Place, Text) {
+      @exact.has(key)
+        == ((old @exact).has(key)
+          or any at in 0..done { has_name(report[repeats[at]], key.0, key.1) })
+    }
+
+    invariant every key: (Place, Text) {
+      @without_checkout.has(key)
+        == ((old @without_checkout).has(key) or any at in 0..done {
+          has_portable_name(report[repeats[at]], key.0.suites, key.0.file, key.1)
+        })
+    }
+
+    listing = report[position]
+    @exact.add((listing.place, listing.name))
+    @without_checkout.add((listing.place.without_checkout(), listing.name))
+  }
+
+  @build = proof_only(@build + [report])
+}
+
+// Returns the position of each listing whose name has already passed in this report.
+fn listings_after_a_pass(report: [Test]) -> List<Size> {
+  claim every at in result { follows_a_pass(report, at) }
+  claim every at in 0..report.size {
+    if follows_a_pass(report, at) { result.has(at) }
+  }
+
+  var found = List<Size>()
+  var passed = Set<([Text], Str, Str)>()  // It holds nearly every name, so it borrows them.
+  for at, listing in report {
+    invariant every earlier in found { follows_a_pass(report, earlier) }
+    invariant every earlier in 0..at {
+      if follows_a_pass(report, earlier) { found.has(earlier) }
+    }
+
+    invariant every other in report {
+      passed.has((other.place.suites[..], other.place.file[..], other.name[..]))
+        == any earlier in 0..at {
+          has_name(report[earlier], other.place, other.name)
+            and any attempt in report[earlier].attempts { attempt is :passed }
+        }
+    }
+
+    name = (listing.place.suites[..], listing.place.file[..], listing.name[..])
+    if passed.has(name) { found.push(at) } else if listing.has_passed() { passed.add(name) }
+  }
+
+  found
+}
+
 // A path that this build doesn't have may be one of its files in another checkout.
 fn SharedNames.has(self, listing: Test) -> Bool {
+  claim result == is_shared_by(@build, listing.place, listing.name)
+
   if @exact.is_empty() { return false }
   if @files.has(listing.place.file) { return @exact.has((listing.place, listing.name)) }
   @without_checkout.has((listing.place.without_checkout(), listing.name))
 }
 
-// Returns every listing, with those of each shared name numbered from 1 in each report.
-fn numbered(take reports: List<Report>, shared: [SharedNames]) -> List<Test> {
-  var listings = List<Test>()
-  for edit report in reports {
-    var counts = Map<(Place, Text), Int>()
-    for edit listing in report {
-      if not shared.any(names => names.has(listing)) { continue }
-      edit count = counts.get_or_insert((listing.place, listing.name), 0)
-      count += 1
-      listing.number = count
+fn tests_of_build(take build: List<Report>, own: SharedNames, other: SharedNames) -> List<Test> {
+  proved require identical(own.build, build)
+  claim are_tests_of(result, old build, other.build)
+
+  for done, edit report in build {
+    invariant every at in 0..done {
+      is_numbered(build[at], (old build)[at], own.build, other.build)
     }
+
+    number_namesakes(edit report, own, other)
   }
 
-  for report in take reports { listings.append(report) }
-  listings
+  spec numbered = build
+  var listings = List<Test>()
+  for done, report in take build {
+    invariant identical(listings, numbered[..done].flat_map(each => each))
+
+    listings.append(report)
+  }
+
+  results.merge_retries(listings)
+}
+
+fn number_namesakes(edit report: Report, own: SharedNames, other: SharedNames) {
+  claim is_numbered(report, old report, own.build, other.build)
+
+  var counts = Map<(Place, Text), Int>()
+  for done, edit listing in report {
+    invariant every key: (Place, Text) {
+      if is_shared_by(own.build, key.0, key.1) or is_shared_by(other.build, key.0, key.1) {
+        (counts.get(key) else 0)
+          == (old report)[..done].count(namesake => has_name(namesake, key.0, key.1))
+      }
+    }
+
+    invariant every at in 0..done {
+      report[at].number == number_of((old report)[at], (old report)[..at], own.build, other.build)
+    }
+
+    invariant every at, before in old report {
+      has_name(report[at], before.place, before.name) and report[at].attempts == before.attempts
+    }
+
+    listing.number = none
+    if not own.has(listing) and not other.has(listing) { continue }
+    edit count = counts.get_or_insert((listing.place, listing.name), 0)
+    count += 1
+    listing.number = count
+  }
 }
