@@ -1,5 +1,7 @@
 // These tests run the real main on a simulated machine.
+import random
 import server/scenarios { CommandResult, run_command, start_command, write_file }
+import ./projects { Project }
 
 const passing = `<testsuite name="s"><testcase name="a"/></testsuite>`
 
@@ -323,6 +325,13 @@ fn expected_section(before: [Outcome], now: [Outcome], is_surely_one_test: Bool)
   "STILL SKIPPED"
 }
 
+// The test is gone, has stopped running or no longer passes.
+fn is_doubtful(before: [Outcome], now: [Outcome]) -> Bool {
+  now.is_empty()
+    or (before.any(outcome => outcome != :skips) and now.all(outcome => outcome == :skips))
+    or (before.any(outcome => outcome.has_pass) and not now.any(outcome => outcome.has_pass))
+}
+
 test "the printed report lists each test once, where a simple model puts it" (
   main_build: Build,
   your_build: Build,
@@ -338,7 +347,7 @@ test "the printed report lists each test once, where a simple model puts it" (
   main_labels = Set.of(main_runs.map(run => run.label))
   your_labels = Set.of(your_runs.map(run => run.label))
 
-  var section = "", listed_main = List<Text>(), listed_yours = List<Text>()
+  var section = "", listed_main = List<Text>(), listed_yours = List<Text>(), needs_a_look = false
   for line in ran.stdout.lines() {
     if not line.is_empty() and not line.starts_with(" ") { section = line.cut_text(" (").0 }
     (label, notes) = (line.trim().strip_prefix("- ") else continue).cut_text("  (")
@@ -357,6 +366,10 @@ test "the printed report lists each test once, where a simple model puts it" (
       outcomes_of(your_runs, label),
       before == label and not is_listed_after_a_pass(all_reports, title),
     )
+    if is_doubtful(outcomes_of(main_runs, before), outcomes_of(your_runs, label)) {
+      needs_a_look = true
+    }
+
     if main_labels.has(before) { listed_main.push(before) }
     if your_labels.has(label) { listed_yours.push(label) }
   }
@@ -364,7 +377,8 @@ test "the printed report lists each test once, where a simple model puts it" (
   expect listed_main.sorted() == main_labels.keys().sorted()
   expect listed_yours.sorted() == your_labels.keys().sorted()
   expect ran.stdout.contains(": {main_labels.size} on main, {your_labels.size} in yours)")
-  expect (ran.exit_code == 1) == ran.stdout.contains("NEW FAILURES")
+  expect ran.exit_code
+    == if ran.stdout.contains("NEW FAILURES") { 1 } else if needs_a_look { 4 } else { 0 }
 }
 
 // This goes by what the developer did, and not by the rule that tells namesakes from retries.
@@ -398,4 +412,29 @@ test "whatever I do to tests that passed on main is reported, whatever they're c
   } else {
     expect ran.exit_code == 0
   }
+}
+
+fn check_against_the_model(project: Project) -> CommandResult {
+  ran = run_on(project.reports(is_main: true), project.reports(is_main: false), "--all")
+  expect projects.outline_of(ran.stdout) == project.outline()
+  expect Int(ran.exit_code) == project.exit_code()
+  ran
+}
+
+test "a project's sections, groups, blockers and exit code are the model's" (project: Project)
+    with scenarios {
+  _ = check_against_the_model(project)
+}
+
+// Generated inputs could stop reaching a section, and their test would still pass.
+test "projects that agree with the model reach every section and verdict" with scenarios {
+  var rng = random.new(1), printed = "", exit_codes = Set<Int>()
+  for _ in 0..60 {
+    ran = check_against_the_model(Project.draw(edit rng))
+    printed.add(ran.stdout)
+    exit_codes.add(ran.exit_code)
+  }
+
+  expect projects.sections.filter(section => not printed.contains(section.upper_ascii())) == []
+  expect exit_codes == Set.of([0, 1, 4])
 }
