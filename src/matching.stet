@@ -15,6 +15,13 @@ pub fn Matching.new(main_count: Size, your_count: Size) -> Matching {
   Matching { to_yours: List.filled(main_count, none), to_main: List.filled(your_count, none) }
 }
 
+// Every pair that `earlier` had is still here.
+pub spec fn Matching.extends(self, earlier: Matching) -> Bool {
+  @to_yours.size == earlier.to_yours.size
+    and @to_main.size == earlier.to_main.size
+    and every main, partner in earlier.to_yours { partner is none or @to_yours[main] == partner }
+}
+
 pub fn Matching.link(edit self, main: Size, yours: Size) {
   require main < @to_yours.size and @to_yours[main] is none
   require yours < @to_main.size and @to_main[yours] is none
@@ -25,24 +32,96 @@ pub fn Matching.link(edit self, main: Size, yours: Size) {
 
 // Adds the pairs that were found among some of the items. The lists give those items' positions.
 pub fn Matching.link_all(edit self, found: Matching, main_items: [Size], your_items: [Size]) {
+  require found.to_yours.size == main_items.size and found.to_main.size == your_items.size
+  claim @extends(old self)
+  claim every main, partner in found.to_yours {
+    if partner is some(yours) {
+      main_items[main] < @to_yours.size and @to_yours[main_items[main]] == your_items[yours]
+    }
+  }
+
   for main, yours in found.to_yours { @link(main_items[main], your_items[yours else continue]) }
 }
 
 // Pairs two free items if they have the same key, and no other item on either side has it. Each
 // list has a key for every item of its side, or none for an item that's to be left alone.
 pub fn Matching.link_by_key<K: Key + Copy>(edit self, main_keys: [K?], your_keys: [K?]) {
+  require main_keys.size == @to_yours.size and your_keys.size == @to_main.size
+  claim @extends(old self)
+  claim every main, key in main_keys {
+    every yours in 0..your_keys.size {
+      if your_keys[yours] == key
+          and is_sole_owner(main_keys, main)
+          and is_sole_owner(your_keys, yours)
+          and (old @to_yours)[main] is none
+          and (old @to_main)[yours] is none {
+        @to_yours[main] == yours
+      }
+    }
+  }
+
   your_owners = sole_owners(your_keys)
-  for key, owner in sole_owners(main_keys) {
+  main_owners = sole_owners(main_keys)
+  for key, owner in main_owners {
+    invariant @extends(old self)
+    invariant every at, partner in @to_yours {
+      if partner is some(other) {
+        (old @to_yours)[at] == other or your_keys[other] == main_keys[at]
+      }
+    }
+
+    invariant every at in 0..main_keys.size {
+      every other in 0..your_keys.size {
+        if main_keys[at] is some(done)
+            and not _rest.has(done)
+            and your_keys[other] == main_keys[at]
+            and is_sole_owner(main_keys, at)
+            and is_sole_owner(your_keys, other) {
+          @to_yours[at] is not none or @to_main[other] is not none
+        }
+      }
+    }
+
     main = owner else continue
     some(some(yours)) = your_owners.get(key) else continue
     if @to_yours[main] is none and @to_main[yours] is none { @link(main, yours) }
   }
 }
 
+pub spec fn is_sole_owner<K: Exact + Equal>(keys: [K?], at: Int) -> Bool {
+  0 <= at < keys.size
+    and keys[at] is not none
+    and every other, key in keys { other == at or key != keys[at] }
+}
+
 // Maps each key to its position, or to none if it appears more than once.
 fn sole_owners<K: Key + Copy>(keys: [K?]) -> Map<K, Size?> {
+  claim every key, owner in result {
+    if owner is some(at) { at < keys.size and keys[at] == some(key) }
+  }
+
+  claim every at in 0..keys.size {
+    if keys[at] is some(key) and is_sole_owner(keys, at) {
+      result.get(key) is some(some(owner)) and owner == at
+    }
+  }
+
   var owners = Map<K, Size?>()
   for position, optional_key in keys {
+    invariant every seen, _ in owners {
+      any at in 0..position { keys[at] == some(seen) }
+    }
+
+    invariant every seen, owner in owners {
+      if owner is some(at) { at < keys.size and keys[at] == some(seen) }
+    }
+
+    invariant every at in 0..position {
+      if keys[at] is some(seen) and is_sole_owner(keys, at) {
+        owners.get(seen) is some(some(owner)) and owner == at
+      }
+    }
+
     key = optional_key else continue
     owners[key] = if owners.has(key) { none } else { position }
   }
@@ -57,6 +136,8 @@ pub fn Matching.link_by_words(
   main_words: fn(Size) -> Set<Text>,
   your_words: fn(Size) -> Set<Text>,
 ) {
+  claim @extends(old self)
+
   free_main = free_items(@to_yours)
   free_yours = free_items(@to_main)
   if free_main.is_empty() or free_yours.is_empty() { return }
@@ -67,6 +148,8 @@ pub fn Matching.link_by_words(
 
 // Pairs the free items in order, but only if both sides have as many.
 pub fn Matching.link_in_order(edit self) {
+  claim @extends(old self)
+
   free_main = free_items(@to_yours)
   free_yours = free_items(@to_main)
   if free_main.size != free_yours.size { return }
