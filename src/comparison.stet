@@ -39,6 +39,16 @@ pub type Comparison {
   claim every at in 0..@main.size { @entries.count(entry => entry.main == at) == 1 }
   claim every at in 0..@yours.size { @entries.count(entry => entry.yours == at) == 1 }
   claim every entry in @entries { keeps_the_rules(@main, @yours, entry) }
+  claim every entry in @entries { keeps_a_test_together(@main, @yours, entry) }
+
+// If both builds have a test with the same place, name and number, the entry has both or neither.
+spec fn keeps_a_test_together(main: [Test], yours: [Test], entry: Entry) -> Bool {
+  every i, before in main {
+    every j, now in yours {
+      if results.is_one_test(before, now) { (entry.main == i) == (entry.yours == j) }
+    }
+  }
+}
 
 // Two paths may be one file in two checkouts, but not if either build has them both.
 spec fn is_one_file(main: [Test], yours: [Test], before: Str, now: Str) -> Bool {
@@ -202,6 +212,7 @@ fn entry_for(
 
 // The entries are your tests in order, and then the tests that only main has.
 pub fn compare(take main: List<Test>, take yours: List<Test>) -> Comparison {
+  proved require results.is_well_numbered(main) and results.is_well_numbered(yours)
   claim result.main == old main and result.yours == old yours
 
   pairs = pairing.pair_tests(main, yours)
@@ -210,6 +221,7 @@ pub fn compare(take main: List<Test>, take yours: List<Test>) -> Comparison {
   skip_blockers = blockers.trace_skips(yours, setups)
   var entries = List<Entry>()
   for position, partner in pairs.to_main {
+    invariant every entry in entries { keeps_a_test_together(main, yours, entry) }
     invariant every entry in entries { keeps_the_rules(main, yours, entry) }
     invariant every at in 0..yours.size {
       entries.count(entry => entry.yours == at) == Int(at < position)
@@ -224,6 +236,7 @@ pub fn compare(take main: List<Test>, take yours: List<Test>) -> Comparison {
   }
 
   for position, partner in pairs.to_yours {
+    invariant every entry in entries { keeps_a_test_together(main, yours, entry) }
     invariant every entry in entries { keeps_the_rules(main, yours, entry) }
     invariant every at in 0..yours.size { entries.count(entry => entry.yours == at) == 1 }
     invariant every at in 0..main.size {

@@ -1,5 +1,7 @@
 // Tells tests that have the same name from retries of one test, by the rule that a test that has
 // passed isn't retried. A name is shared if any report lists it again after a pass.
+part proofs/namesakes
+
 import ./results { Place, Report, Test, compared_part }
 
 // Returns main's tests and yours. It takes both builds, since a name that's shared in either one is
@@ -8,6 +10,7 @@ pub fn tests_of(take main: List<Report>, take yours: List<Report>) -> (List<Test
   // Each listing is numbered by the rule, and reaches exactly one test with all of its attempts.
   claim are_tests_of(result.0, old main, old yours)
   claim are_tests_of(result.1, old yours, old main)
+  claim results.is_well_numbered(result.0) and results.is_well_numbered(result.1)
 
   shared = (SharedNames(main), SharedNames(yours))
   (tests_of_build(main, shared.0, shared.1), tests_of_build(yours, shared.1, shared.0))
@@ -32,9 +35,13 @@ spec fn is_numbered(numbered: [Test], report: [Test], build: [Report], other: [R
 }
 
 spec fn number_of(listing: Test, earlier: [Test], build: [Report], other: [Report]) -> Int? {
-  (place, name) = (listing.place, listing.name)
-  if not is_shared_by(build, place, name) and not is_shared_by(other, place, name) { return none }
-  earlier.count(namesake => has_name(namesake, place, name)) + 1
+  if not is_shared(listing, build, other) { return none }
+  earlier.count(namesake => has_name(namesake, listing.place, listing.name)) + 1
+}
+
+spec fn is_shared(listing: Test, build: [Report], other: [Report]) -> Bool {
+  is_shared_by(build, listing.place, listing.name)
+    or is_shared_by(other, listing.place, listing.name)
 }
 
 spec fn has_name(listing: Test, place: Place, name: Str) -> Bool {
@@ -184,6 +191,7 @@ fn SharedNames.has(self, listing: Test) -> Bool {
 fn tests_of_build(take build: List<Report>, own: SharedNames, other: SharedNames) -> List<Test> {
   proved require identical(own.build, build)
   claim are_tests_of(result, old build, other.build)
+  claim results.is_well_numbered(result)
 
   for done, edit report in build {
     invariant every at in 0..done {
@@ -201,7 +209,9 @@ fn tests_of_build(take build: List<Report>, own: SharedNames, other: SharedNames
     listings.append(report)
   }
 
-  results.merge_retries(listings)
+  tests = results.merge_retries(listings)
+  proof tests_are_well_numbered(tests, numbered, own.build, other.build)
+  tests
 }
 
 fn number_namesakes(edit report: Report, own: SharedNames, other: SharedNames) {

@@ -1,31 +1,52 @@
 // Works out which of your tests is which of main's. It pairs suites first, then the families of
 // tests in them, and then each family's cases. At each level, surer evidence goes first. The
 // first test with a shared name stands for its namesakes, which then pair by their numbers.
+part proofs/pairing
+
 import ./matching { Matching }
 import ./names
-import ./results { Place, Test }
+import ./results { Place, Test, is_one_test }
 
 // The tests in a suite whose names differ only in their parameters. Most have just one case.
 data Family { suite: Size, pattern: Text, cases: List<Size> }
 
 data Suite { place: Place, families: List<Size> }
 
-// One build's tests, arranged for pairing. `later_namesakes` has each shared name's #2, #3 and so
-// on, which are in no family.
+// One build's tests, arranged for pairing. `namesakes` has every test whose name is shared, of
+// which only each name's first is in a family.
 data Layout {
   suites: List<Suite> = [],
   families: List<Family> = [],
-  later_namesakes: Map<(Place, Text), List<Size>> = Map(),
+  namesakes: Map<(Place, Text, Int?), Size> = Map(),
 }
 
 fn Layout.new(tests: [Test]) -> Layout {
+  proved require results.are_distinct(tests)
+  claim result.arranges(tests, tests.size)
+  claim have_distinct_places(result.suites) and are_distinct(result.families)
+
   var layout = Layout {}
   var suite_positions = Map<Place, Size>(), family_positions = Map<(Size, Text), Size>()
   for position, test in tests {
-    if test.is_later_namesake() {
-      layout.later_namesakes.get_or_insert((test.place, test.name), []).push(position)
-      continue
+    invariant layout.arranges(tests, position)
+    invariant every at, known in layout.suites { suite_positions.get(known.place) == at }
+    invariant every place, at in suite_positions {
+      at < layout.suites.size and layout.suites[at].place == place
     }
+
+    invariant every at, known in layout.families {
+      family_positions.get((known.suite, known.pattern)) == at
+    }
+
+    invariant every key, at in family_positions {
+      at < layout.families.size and key == (layout.families[at].suite, layout.families[at].pattern)
+    }
+
+    if test.number is not none {
+      layout.namesakes[(test.place, test.name, test.number)] = position
+    }
+
+    if test.is_later_namesake() { continue }
 
     suite = suite_positions.get_or_insert(test.place, layout.suites.size)
     if suite == layout.suites.size {
@@ -46,7 +67,15 @@ fn Layout.new(tests: [Test]) -> Layout {
 }
 
 pub fn pair_tests(main: [Test], yours: [Test]) -> Matching {
+  proved require results.is_well_numbered(main) and results.is_well_numbered(yours)
   claim result.to_yours.size == main.size and result.to_main.size == yours.size
+
+  // Two tests with the same place, name and number are paired with each other.
+  claim every i, before in main {
+    every j, now in yours {
+      if is_one_test(before, now) { result.to_yours[i] == j }
+    }
+  }
 
   main_layout = Layout(main)
   your_layout = Layout(yours)
@@ -55,24 +84,86 @@ pub fn pair_tests(main: [Test], yours: [Test]) -> Matching {
 
   var tests = Matching(main.size, yours.size)
   for family, partner in families.to_yours {
+    invariant tests.to_yours.size == main.size and tests.to_main.size == yours.size
+    invariant every done in 0..family {
+      if families.to_yours[done] is some(other) {
+        pairs_by_name(
+          tests,
+          main,
+          yours,
+          main_layout.families[done].cases,
+          your_layout.families[other].cases,
+        )
+      }
+    }
+
     your_cases = your_layout.families[partner else continue].cases
-    main_cases = main_layout.families[family].cases
-    cases = pair_cases(main_cases.map(at => main[at].name), your_cases.map(at => yours[at].name))
-    tests.link_all(cases, main_cases, your_cases)
+    link_cases(edit tests, main, yours, main_layout.families[family].cases, your_cases)
   }
 
-  for position, test in main {
-    if test.number != 1 { continue }
-    successor = yours[tests.to_yours[position] else continue]
-    before = main_layout.later_namesakes.get((test.place, test.name)) else continue
-    now = your_layout.later_namesakes.get((successor.place, successor.name)) else continue
-    for at in 0..min(before.size, now.size) { tests.link(before[at], now[at]) }
-  }
-
+  link_later_namesakes(edit tests, main, yours, main_layout, your_layout)
   tests
 }
 
+fn link_cases(
+  edit tests: Matching,
+  main: [Test],
+  yours: [Test],
+  main_cases: [Size],
+  your_cases: [Size],
+) {
+  proved require have_distinct_names(main, main_cases) and have_distinct_names(yours, your_cases)
+  claim tests.extends(old tests) and pairs_by_name(tests, main, yours, main_cases, your_cases)
+
+  cases = pair_cases(main_cases.map(at => main[at].name), your_cases.map(at => yours[at].name))
+  tests.link_all(cases, main_cases, your_cases)
+}
+
+// Each goes where the first test with its name went.
+fn link_later_namesakes(
+  edit tests: Matching,
+  main: [Test],
+  yours: [Test],
+  main_layout: Layout,
+  your_layout: Layout,
+) {
+  proved require results.is_well_numbered(main) and results.is_well_numbered(yours)
+  proved require main_layout.arranges(main, main.size) and your_layout.arranges(yours, yours.size)
+  proved require pairs_all_but_later_namesakes(tests, main, yours)
+  claim tests.extends(old tests)
+  claim every i, before in main {
+    every j, now in yours {
+      if is_one_test(before, now) { tests.to_yours[i] == j }
+    }
+  }
+
+  for position, test in main {
+    invariant tests.extends(old tests)
+    invariant every i in 0..position {
+      every j, now in yours {
+        if is_one_test(main[i], now) { tests.to_yours[i] == j }
+      }
+    }
+
+    if not test.is_later_namesake() { continue }
+    first = main_layout.namesakes[(test.place, test.name, 1)]
+    successor = yours[tests.to_yours[first] else continue]
+    tests.link(
+      position,
+      your_layout.namesakes.get((successor.place, successor.name, test.number)) else continue,
+    )
+  }
+}
+
 fn pair_suites(main: Layout, yours: Layout) -> Matching {
+  proved require have_distinct_places(main.suites) and have_distinct_places(yours.suites)
+  claim result.to_yours.size == main.suites.size
+  claim every i, before in main.suites {
+    every j, now in yours.suites {
+      if before.place == now.place { result.to_yours[i] == j }
+    }
+  }
+
   var suites = Matching(main.suites.size, yours.suites.size)
   suites.link_by_key(
     main.suites.map(suite => some(suite.place)),
@@ -111,6 +202,17 @@ fn Family.movable_name(self) -> List<Text>? {
 }
 
 fn pair_families(main: Layout, yours: Layout, suites: Matching) -> Matching {
+  proved require are_distinct(main.families) and are_distinct(yours.families)
+  proved require every family in main.families { family.suite < suites.to_yours.size }
+  claim result.to_yours.size == main.families.size and result.to_main.size == yours.families.size
+  claim every i, before in main.families {
+    every j, now in yours.families {
+      if suites.to_yours[before.suite] == now.suite and before.pattern == now.pattern {
+        result.to_yours[i] == j
+      }
+    }
+  }
+
   var families = Matching(main.families.size, yours.families.size)
   families.link_by_key(
     main.families.map(family => suites.to_yours[family.suite].map(home => (home, family.pattern))),
@@ -140,6 +242,14 @@ fn pair_families(main: Layout, yours: Layout, suites: Matching) -> Matching {
 
 // Takes the names of two families' cases.
 fn pair_cases(main: [Text], yours: [Text]) -> Matching {
+  proved require has_no_repeat(main) and has_no_repeat(yours)
+  claim result.to_yours.size == main.size and result.to_main.size == yours.size
+  claim every i, before in main {
+    every j, now in yours {
+      if before == now { result.to_yours[i] == j }
+    }
+  }
+
   var cases = Matching(main.size, yours.size)
   cases.link_by_key(main.map(name => some(name)), yours.map(name => some(name)))
   if not cases.to_yours.has(none) { return cases }

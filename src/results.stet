@@ -63,6 +63,28 @@ pub spec fn are_distinct(tests: [Test]) -> Bool {
   }
 }
 
+// Each test is listed once, and each name has exactly one test that isn't a later namesake.
+pub spec fn is_well_numbered(tests: [Test]) -> Bool {
+  are_distinct(tests)
+    and (every a in tests {
+      every b in tests {
+        if a.place == b.place
+            and a.name == b.name
+            and not a.is_later_namesake()
+            and not b.is_later_namesake() {
+          a.number == b.number
+        }
+      }
+    })
+    and every test in tests {
+      if test.is_later_namesake() {
+        any first in tests {
+          first.place == test.place and first.name == test.name and first.number == 1
+        }
+      }
+    }
+}
+
 spec fn attempts_at(test: Test, runs: [Test]) -> [Attempt] {
   runs.flat_map(run => if is_one_test(run, test) { run.attempts } else { [] })
 }
