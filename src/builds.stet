@@ -8,6 +8,13 @@ pub data Unreadable { message: Text }
 
 // `source` is one report, or a folder that has the reports of every shard and retry.
 pub fn load(source: cli.File) -> List<Report> {
+  // A file that can't be read, or is damaged, is never passed over.
+  claim if succeeds {
+    io.walk never failed and io.read never failed and junit.read never failed
+  }
+
+  claim if succeeds { not result.is_empty() }
+
   read_reports(source) catch io.Error(e) { fail Unreadable { message: e.unquoted() } }
 }
 

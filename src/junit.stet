@@ -7,6 +7,10 @@ pub const suite_setup_name = "(suite setup)"
 
 // Returns each run of a test in the report, or none if it's some other kind of XML.
 pub fn read(contents: [u8]) -> List<Test>? {
+  // A report is only accepted if the XML reader got to its end, and found no fault on the way.
+  claim if succeeds { Reader.next never failed }
+  claim if succeeds and result is not none { last Reader.next returned none }
+
   text = decode(contents)
   var reader = Reader(text), runs = List<Test>()
   var places = List<Place>()  // There's one for each element that's open.

@@ -88,3 +88,9 @@ test "a report that's cut short anywhere is refused" {
     + `<testcase name="b"><failure>x</failure></testcase></testsuite></testsuites>`
   for size in 0..report.size { expect read(report.first_bytes(size)) fails _ }
 }
+
+const example: [u8] = embed "../example/yours.xml"
+
+test "a report that's cut short anywhere is refused, and isn't taken for other XML" {
+  for size in 0..example.trim_end().size { expect read(example[..size]) fails _ }
+}

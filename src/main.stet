@@ -34,6 +34,19 @@ fn report_error(code: u8, message: Str) -> u8 {
 }
 
 fn main() -> u8 {
+  // Nothing is compared unless both builds were loaded whole.
+  claim before comparison.compare(_, _) { builds.load.calls.size == 2 and builds.load never failed }
+  claim if builds.load failed _ { result == 2 }
+
+  // The exit code is the verdict.
+  claim every comparison.compare(_, _) returned compared {
+    result == 3 or match compared.verdict() {
+      :all_well => result == 0
+      :broken => result == 1
+      :needs_a_look => result == 4
+    }
+  }
+
   options = cli.read<Options>("what-broke") catch e { return cli.report(e) }
   tests = namesakes.tests_of(builds.load(options.main), builds.load(options.yours)) catch e {
     return report_error(unreadable_input_code, e.message)

@@ -106,6 +106,15 @@ fn form(cases: [Str]) -> Text { "<testsuite name='form'>{cases.join("")}</testsu
 const accepts = `<testcase name="accepts"/>`
 const rejects = `<testcase name="accepts"><failure message="no such field"/></testcase>`
 
+test "a shard that's cut short stops the run, in either build" with scenarios {
+  whole = [form([accepts]), form([rejects])]
+  damaged = [form([accepts]), "{form([rejects]).trim_suffix("</testsuite>")}"]
+  for ran in [run_on(whole, damaged), run_on(damaged, whole)] {
+    expect ran.exit_code == 2 and ran.stdout == ""
+    expect ran.stderr.contains("/2.xml: the file ends inside <testsuite>")
+  }
+}
+
 test "a broken test is a new failure, though others with its title pass" with scenarios {
   works = `<testcase name="exports a default" classname="test"/>`
   broken = `<testcase name="exports a default" classname="test">`

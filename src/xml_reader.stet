@@ -26,6 +26,8 @@ pub fn Tag.attribute(self, name: Str) -> Str {
 
 // Returns none once the text has ended, with every element closed.
 pub fn Reader.next(edit self) -> Event? {
+  claim if succeeds and result is none { @input.is_at_end() and @open_names.is_empty() }
+
   if replace(edit @owes_close, false) { return :close }
   while not @input.is_at_end() {
     if @input.eat("<!--") {
