@@ -68,6 +68,10 @@ spec fn kept_its_name(main: [Test], yours: [Test], entry: Entry) -> Bool {
     and is_one_file(main, yours, main[before].place.file, yours[now].place.file)
 }
 
+spec fn is_in_range(tests: [Test], position: Size?) -> Bool {
+  if position is some(at) { at < tests.size } else { true }
+}
+
 spec fn is_namesake(tests: [Test], position: Size?) -> Bool {
   position is some(at) and at < tests.size and tests[at].number is not none
 }
@@ -93,10 +97,15 @@ spec fn keeps_the_rules(main: [Test], yours: [Test], entry: Entry) -> Bool {
   has_one_unshared_name = kept_its_name(main, yours, entry)
     and not is_namesake(main, entry.main)
     and not is_namesake(yours, entry.yours)
+  is_unexplained = not passed_now and not failed_now and not is_flaky and entry.blocker is none
   fails_in_both = failed_before and failed_now and not is_flaky
 
-  // Just the tests that both passed and failed within one build are flaky.
-  (entry.category == :flaky) == is_flaky
+  // An entry has a real test, so the totals count nothing else.
+  (entry.main is not none or entry.yours is not none)
+    and is_in_range(main, entry.main)
+    and is_in_range(yours, entry.yours)
+    // Just the tests that both passed and failed within one build are flaky.
+    and (entry.category == :flaky) == is_flaky
     // A fix is just a test that now passes under the name that failed, which mustn't be shared.
     and (entry.category == :fixed) == (now_passes and has_one_unshared_name)
     and (entry.category == :passing_after_change) == (now_passes and not has_one_unshared_name)
@@ -110,9 +119,18 @@ spec fn keeps_the_rules(main: [Test], yours: [Test], entry: Entry) -> Bool {
     // A failure is only passed over as an old one if it hasn't changed.
     and (entry.category == :still_failing)
       == (fails_in_both and fails_as_before(main, yours, entry))
-    and (entry.category != :failing_differently or fails_in_both)
+    and (entry.category == :failing_differently)
+      == (fails_in_both and not entry.is_guess and not fails_as_before(main, yours, entry))
     and (not fails_in_both
       or entry.category is :still_failing | :failing_differently | :new_failure)
+    // A test that's gone or skipped is said to be, unless it's flaky or blocked.
+    and (entry.category == :disappeared) == (is_unexplained and entry.yours is none)
+    and (entry.category == :newly_skipped)
+      == (is_unexplained and entry.yours is not none and not skipped_before)
+    and (entry.category == :still_skipped)
+      == (is_unexplained and entry.yours is not none and skipped_before)
+    // One that passes is only still passing if it passed on main.
+    and (entry.category == :still_passing) == (passed_now and passed_before and not is_flaky)
     // A blocked test didn't run in your build, and what it's blamed on failed there.
     and (entry.category == :blocked) == (entry.blocker is not none)
     and (entry.category != :blocked
@@ -186,6 +204,7 @@ fn entry_for(
   blocker: Size?,
 ) -> Entry {
   proved require are_files_of(files.main, main) and are_files_of(files.yours, yours)
+  proved require before is not none or now is not none
   proved require blocker is none or ever_failed(yours, blocker)
   claim result.main == before and result.yours == now
   claim keeps_the_rules(main, yours, result)

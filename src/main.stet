@@ -1,13 +1,16 @@
 // what-broke MAIN YOURS
 //
 // Reads two builds' test results, and prints what changed between them.
+part proofs/harms
+
 import cli
 import io
 import system
 import ./builds
-import ./comparison { Verdict }
+import ./comparison { Comparison, Verdict }
 import ./namesakes
 import ./report
+import ./results { Report, Test }
 
 // Compares your build's JUnit XML test results with the main build's, and says what yours broke.
 // Exits with 0 if all is well, 1 for new failures, 2 for input that can't be read, 3 if output was

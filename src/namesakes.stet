@@ -18,11 +18,13 @@ pub fn tests_of(take main: List<Report>, take yours: List<Report>) -> (List<Test
 
 // The tests are what the build's listings merge into, once they're numbered.
 pub spec fn are_tests_of(tests: [Test], build: [Report], other: [Report]) -> Bool {
-  any numbered: List<Report> {
-    numbered.size == build.size
-      and (every at, report in build { is_numbered(numbered[at], report, build, other) })
-      and results.are_merged_from(tests, numbered.flat_map(report => report))
-  }
+  any numbered: List<Report> { merge_into(numbered, tests, build, other) }
+}
+
+spec fn merge_into(numbered: [Report], tests: [Test], build: [Report], other: [Report]) -> Bool {
+  numbered.size == build.size
+    and (every at, report in build { is_numbered(numbered[at], report, build, other) })
+    and results.are_merged_from(tests, numbered.flat_map(report => report))
 }
 
 // The listings of each shared name are numbered from 1, and nothing else about the report changes.

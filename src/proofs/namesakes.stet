@@ -1,4 +1,4 @@
-// Why numbering and merging leave the tests as pairing needs them.
+// What follows from the way that listings are numbered and merged.
 part of namesakes
 
 proof fn tests_are_well_numbered(
@@ -7,9 +7,8 @@ proof fn tests_are_well_numbered(
   build: [Report],
   other: [Report],
 ) {
-  require numbered.size == build.size
-  require every at, report in build { is_numbered(numbered[at], report, build, other) }
-  require results.are_merged_from(tests, numbered.flat_map(report => report))
+  require merge_into(numbered, tests, build, other)
+  claim counts_from_one(tests, build, other)
   claim results.is_well_numbered(tests)
 
   prove every at, report in build { counts_from_one(numbered[at], build, other) } by {
@@ -50,6 +49,76 @@ proof fn a_report_counts_from_one(
       prove report[..at].count(namesake => has_name(namesake, report[at].place, report[at].name))
         == 0
       prove numbered[at].number == 1
+    }
+  }
+}
+
+pub spec fn lists(build: [Report], named: Test) -> Bool {
+  any report in build {
+    any listing in report { has_name(listing, named.place, named.name) }
+  }
+}
+
+pub spec fn first_number(named: Test, build: [Report], other: [Report]) -> Int? {
+  if is_shared(named, build, other) { 1 } else { none }
+}
+
+pub proof fn a_name_has_a_first_test(tests: [Test], build: [Report], other: [Report], named: Test) {
+  require are_tests_of(tests, build, other) and lists(build, named)
+  claim any test in tests {
+    has_name(test, named.place, named.name) and test.number == first_number(named, build, other)
+  }
+
+  prove every numbered: List<Report> {
+    if merge_into(numbered, tests, build, other) {
+      counts_from_one(tests, build, other)
+        and any test in tests { has_name(test, named.place, named.name) }
+    }
+  } by {
+    tests_are_well_numbered(tests, numbered, build, other)
+  }
+}
+
+// A test has all the attempts of some listing with its name, and none from any other name.
+pub proof fn attempts_come_from_listings(tests: [Test], build: [Report], other: [Report]) {
+  require are_tests_of(tests, build, other)
+  claim every test in tests {
+    any report in build {
+      any listing in report {
+        has_name(listing, test.place, test.name)
+          and every attempt in listing.attempts { test.attempts.has(attempt) }
+      }
+    }
+  }
+
+  claim every test in tests {
+    every attempt in test.attempts { lists_attempt(build, test, attempt) }
+  }
+
+  prove every numbered: List<Report> {
+    if merge_into(numbered, tests, build, other) {
+      every test in tests {
+        every attempt in test.attempts { lists_attempt(build, test, attempt) }
+      }
+    }
+  } by {
+    runs = numbered.flat_map(report => report)
+    prove every run in runs {
+      every attempt in run.attempts { lists_attempt(build, run, attempt) }
+    }
+
+    prove every test in tests {
+      every attempt in test.attempts {
+        any run in runs { results.is_one_test(run, test) and run.attempts.has(attempt) }
+      }
+    }
+  }
+}
+
+pub spec fn lists_attempt(build: [Report], named: Test, attempt: results.Attempt) -> Bool {
+  any report in build {
+    any listing in report {
+      has_name(listing, named.place, named.name) and listing.attempts.has(attempt)
     }
   }
 }

@@ -1,0 +1,68 @@
+// What must never happen to a developer, from the reports to the verdict. It says nothing of how
+// tests are numbered, merged or paired, so a fault in one of those rules would break it.
+part of main
+
+// If a name only passed on main, and your build lists it but never passes it, all isn't well. If it
+// failed each time, your build has a new failure.
+pub proof fn a_break_is_never_missed(
+  compared: Comparison,
+  main: [Report],
+  yours: [Report],
+  broken: Test,
+) {
+  require namesakes.are_tests_of(compared.main, main, yours)
+  require namesakes.are_tests_of(compared.yours, yours, main)
+  require namesakes.lists(main, broken) and only_passes(main, broken)
+  require namesakes.lists(yours, broken) and never_passes(yours, broken)
+  claim if compared.verdict() returns verdict {
+    verdict != :all_well and (verdict == :broken or not always_fails(yours, broken))
+  }
+
+  // The first test with that name is in both builds, and one entry has them both.
+  namesakes.a_name_has_a_first_test(compared.main, main, yours, broken)
+  namesakes.a_name_has_a_first_test(compared.yours, yours, main, broken)
+  namesakes.attempts_come_from_listings(compared.main, main, yours)
+  namesakes.attempts_come_from_listings(compared.yours, yours, main)
+  number = namesakes.first_number(broken, main, yours)
+  if compared.main.find_where(test => is_named(test, broken) and test.number == number)
+        is some(before)
+      and compared.yours.find_where(test => is_named(test, broken) and test.number == number)
+        is some(now) {
+    prove passed(compared.main[before]) and not failed(compared.main[before])
+    prove not passed(compared.yours[now])
+    prove if always_fails(yours, broken) { failed(compared.yours[now]) }
+    prove results.is_one_test(compared.main[before], compared.yours[now])
+    prove any entry in compared.entries { entry.main == before }
+    prove any entry in compared.entries { entry.main == before and entry.yours == now }
+  }
+}
+
+spec fn only_passes(build: [Report], named: Test) -> Bool {
+  every report in build {
+    every listing in report {
+      not is_named(listing, named) or (passed(listing) and not failed(listing))
+    }
+  }
+}
+
+spec fn never_passes(build: [Report], named: Test) -> Bool {
+  every report in build {
+    every listing in report { not is_named(listing, named) or not passed(listing) }
+  }
+}
+
+spec fn always_fails(build: [Report], named: Test) -> Bool {
+  every report in build {
+    every listing in report { not is_named(listing, named) or failed(listing) }
+  }
+}
+
+spec fn is_named(a: Test, b: Test) -> Bool { a.place == b.place and a.name == b.name }
+
+spec fn passed(test: Test) -> Bool {
+  any attempt in test.attempts { attempt is :passed }
+}
+
+spec fn failed(test: Test) -> Bool {
+  any attempt in test.attempts { attempt is :failed(_) }
+}
