@@ -112,16 +112,6 @@ fn sole_owners<K: Key + Copy>(keys: [K?]) -> Map<K, Size?> {
       any at in 0..position { keys[at] == some(seen) }
     }
 
-    invariant every seen, owner in owners {
-      if owner is some(at) { at < keys.size and keys[at] == some(seen) }
-    }
-
-    invariant every at in 0..position {
-      if keys[at] is some(seen) and is_sole_owner(keys, at) {
-        owners.get(seen) is some(some(owner)) and owner == at
-      }
-    }
-
     key = optional_key else continue
     owners[key] = if owners.has(key) { none } else { position }
   }

@@ -107,11 +107,7 @@ fn SharedNames.new(build: [Report]) -> SharedNames {
   claim identical(result.build, build)
 
   var shared = SharedNames {}
-  for done, report in build {
-    invariant identical(shared.build, build[..done])
-
-    shared.add(report)
-  }
+  for report in build { shared.add(report) }
 
   shared
 }
@@ -161,11 +157,6 @@ fn listings_after_a_pass(report: [Test]) -> List<Size> {
   var found = List<Size>()
   var passed = Set<([Text], Str, Str)>()  // It holds nearly every name, so it borrows them.
   for at, listing in report {
-    invariant every earlier in found { follows_a_pass(report, earlier) }
-    invariant every earlier in 0..at {
-      if follows_a_pass(report, earlier) { found.has(earlier) }
-    }
-
     invariant every other in report {
       passed.has((other.place.suites[..], other.place.file[..], other.name[..]))
         == any earlier in 0..at {
@@ -195,13 +186,7 @@ fn tests_of_build(take build: List<Report>, own: SharedNames, other: SharedNames
   claim are_tests_of(result, old build, other.build)
   claim results.is_well_numbered(result)
 
-  for done, edit report in build {
-    invariant every at in 0..done {
-      is_numbered(build[at], (old build)[at], own.build, other.build)
-    }
-
-    number_namesakes(edit report, own, other)
-  }
+  for edit report in build { number_namesakes(edit report, own, other) }
 
   spec numbered = build
   var listings = List<Test>()
@@ -230,10 +215,6 @@ fn number_namesakes(edit report: Report, own: SharedNames, other: SharedNames) {
 
     invariant every at in 0..done {
       report[at].number == number_of((old report)[at], (old report)[..at], own.build, other.build)
-    }
-
-    invariant every at, before in old report {
-      has_name(report[at], before.place, before.name) and report[at].attempts == before.attempts
     }
 
     listing.number = none

@@ -84,7 +84,6 @@ pub fn pair_tests(main: [Test], yours: [Test]) -> Matching {
 
   var tests = Matching(main.size, yours.size)
   for family, partner in families.to_yours {
-    invariant tests.to_yours.size == main.size and tests.to_main.size == yours.size
     invariant every done in 0..family {
       if families.to_yours[done] is some(other) {
         pairs_by_name(

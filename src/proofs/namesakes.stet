@@ -16,7 +16,6 @@ proof fn tests_are_well_numbered(
   }
 
   prove counts_from_one(numbered.flat_map(report => report), build, other)
-  prove counts_from_one(tests, build, other)
 }
 
 // Just the shared names have numbers, and each of them has a number 1.
@@ -43,12 +42,6 @@ proof fn a_report_counts_from_one(
       any first in numbered {
         has_name(first, listing.place, listing.name) and first.number == 1
       }
-    }
-  } by {
-    if report.find_where(namesake => has_name(namesake, listing.place, listing.name)) is some(at) {
-      prove report[..at].count(namesake => has_name(namesake, report[at].place, report[at].name))
-        == 0
-      prove numbered[at].number == 1
     }
   }
 }
