@@ -115,6 +115,13 @@ test "a shard that's cut short stops the run, in either build" with scenarios {
   }
 }
 
+test "main's reports aren't taken for my retries when they're inside my folder" with scenarios {
+  with_reports(() => {
+    expect outcome("retried/2 retried")
+      == "2 what-broke: retried/2 is inside retried, so it would count toward both builds\n"
+  })
+}
+
 test "a broken test is a new failure, though others with its title pass" with scenarios {
   works = `<testcase name="exports a default" classname="test"/>`
   broken = `<testcase name="exports a default" classname="test">`
