@@ -122,6 +122,29 @@ test "main's reports aren't taken for my retries when they're inside my folder" 
   })
 }
 
+// Each spelling of a path, and what it leads to.
+const sources: List<(Text, Text)> = [
+  ("fail.xml", "fail.xml"),
+  ("retried", "retried"),
+  ("./retried/", "retried"),
+  ("retried/1", "retried/1"),
+  ("retried/1/report.xml", "retried/1/report.xml"),
+  ("./retried/2/report.XML", "retried/2/report.XML"),
+  ("retried-again", "retried-again"),
+]
+
+test "two builds are refused just when one is a part of the other" with scenarios {
+  with_reports(() => {
+    write_file("retried-again/report.xml", passing)
+    for (main_source, main_path) in sources {
+      for (your_source, your_path) in sources {
+        is_nested = main_path.starts_with("{your_path}/") or your_path.starts_with("{main_path}/")
+        expect (run_command("{main_source} {your_source}").exit_code == 2) == is_nested
+      }
+    }
+  })
+}
+
 test "a broken test is a new failure, though others with its title pass" with scenarios {
   works = `<testcase name="exports a default" classname="test"/>`
   broken = `<testcase name="exports a default" classname="test">`
