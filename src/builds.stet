@@ -18,8 +18,29 @@ pub fn load(source: cli.File) -> List<Report> {
   read_reports(source) catch io.Error(e) { fail Unreadable { message: e.unquoted() } }
 }
 
+// The inner build's passes would look like the outer one's retries, and hide its failures.
+pub fn refuse_nesting(main: cli.File, yours: cli.File) {
+  for (inner, outer) in [(main, yours), (yours, main)] {
+    is_inside = is_below(inner.path(), outer.path()) catch e {
+      fail Unreadable { message: e.unquoted() }
+    }
+
+    if is_inside {
+      fail Unreadable {
+        message: "{inner.text()} is inside {outer.text()}, so it would count toward both builds",
+      }
+    }
+  }
+}
+
+fn is_below(path: Path, folder: Path) -> Bool {
+  is_folder(folder) and io.is_within(path, folder) and not io.is_same_file(path, folder)
+}
+
+fn is_folder(path: Path) -> Bool { io.stat(path) is some(stat) and stat.kind == :folder }
+
 fn read_reports(source: cli.File) -> List<Report> {
-  if io.stat(source.path()) is some(stat) and stat.kind == :folder { return read_folder(source) }
+  if is_folder(source.path()) { return read_folder(source) }
   report = read_report(source.path(), source.text())
     else fail Unreadable { message: "{source.text()}: this XML isn't a JUnit report" }
   [report]

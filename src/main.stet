@@ -51,6 +51,10 @@ fn main() -> u8 {
   }
 
   options = cli.read<Options>("what-broke") catch e { return cli.report(e) }
+  builds.refuse_nesting(options.main, options.yours) catch e {
+    return report_error(unreadable_input_code, e.message)
+  }
+
   tests = namesakes.tests_of(builds.load(options.main), builds.load(options.yours)) catch e {
     return report_error(unreadable_input_code, e.message)
   }

@@ -39,6 +39,11 @@ ln -s ../shard reports/shard
 expect_exit 2 "$PROGRAM" pass.xml reports
 expect_text err 'reports/shard: this link leads out of the folder'
 
+ln -s shard/fail.xml linked.xml
+expect_exit 2 "$PROGRAM" linked.xml shard
+expect_text err 'linked.xml is inside shard'
+expect_exit 1 sh -c 'cat pass.xml | "$PROGRAM" /dev/stdin shard'
+
 expect_exit 3 sh -c '"$PROGRAM" pass.xml pass.xml > /dev/full'
 expect_text err 'output was lost'
 
