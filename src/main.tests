@@ -115,6 +115,11 @@ test "a shard that's cut short stops the run, in either build" with scenarios {
   }
 }
 
+test "a shard with a stray line before its report stops the run" with scenarios {
+  ran = run_on([form([])], [form([]), "at Object.<anonymous> (a.js:1:1)\n{form([rejects])}"])
+  expect ran.exit_code == 2 and ran.stderr.contains("yours/2.xml: ")
+}
+
 test "main's reports aren't taken for my retries when they're inside my folder" with scenarios {
   with_reports(() => {
     expect outcome("retried/2 retried")
