@@ -76,6 +76,12 @@ test "UTF-16, Latin-1, a byte-order mark and damaged text are all read" {
   expect read(odd) == [sample("\u{fffd}")]
 }
 
+test "UTF-16 is read in the other byte order too" {
+  var utf16: List<u8> = [0xfe, 0xff]
+  for unit in `<testsuite><testcase name="é"/></testsuite>`.to_utf16() { utf16.put_be16(unit) }
+  expect read(utf16) == [sample("é")]
+}
+
 test "other XML is told apart from a report that's damaged" {
   expect read("<coverage/>") is none
   expect read("") fails NoXml {}
@@ -93,4 +99,24 @@ const example: [u8] = embed "../example/yours.xml"
 
 test "a report that's cut short anywhere is refused, and isn't taken for other XML" {
   for size in 0..example.trim_end().size { expect read(example[..size]) fails _ }
+}
+
+table Stray | text: Str {
+  log_line  | "running 3 tests\n"
+  frame     | "at Object.<anonymous> (a.js:1:1)\n"
+  other_xml | "<coverage/>"
+  opening   | "<report>"
+  closing   | "</report>"
+  comment   | "<!-- fail 1 -->"
+}
+
+test "a report is read whole or refused, whatever surrounds it" (
+  before: List<Stray>,
+  after: List<Stray>,
+) {
+  contents = before.map(stray => stray.text).join("")
+    + `<testsuite><testcase name="a"><failure message="boom"/></testcase></testsuite>`
+    + after.map(stray => stray.text).join("")
+  listings = read(contents) catch _ { return }
+  expect listings == [sample("a", [failed()])]
 }
