@@ -31,7 +31,7 @@
 - A message that says little, such as "expected 3 but was 4", is only grouped within the file or suite where it failed. A success status compared with an HTTP error status is grouped everywhere.
 - A setup step is known by its name (the list is in src/names.stet), or by being a failure of a whole suite. It counts as a test, so one that's only listed when it fails will be "disappeared" once it's mended.
 - A test that has stopped running is blocked if a setup step of a suite around it failed, or if its skip reason says "depend" or "fail" and names a failed or blocked test. One that was also skipped on main isn't blocked. If the reason gives a shared name, the first of those tests that failed is blamed.
-- In a folder, every .xml file at any depth is read, and XML that isn't JUnit is passed over. An empty or damaged file, a link that leads outside, or a folder with no report stops the run.
+- In a folder, every .xml file at any depth is read, and XML that isn't JUnit is passed over, unless it has a `<testcase>`. Such a file, an empty or damaged one, a link that leads outside, or a folder with no report stops the run.
 - If one build's report or folder is inside the other's folder, the run stops, since it would count toward both. A build may be compared with itself.
 - A report with no tests is accepted, and the other build's tests are then new or gone.
 - If the reader of the output stops early, the exit code is still the verdict.

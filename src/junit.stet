@@ -19,6 +19,7 @@ pub fn read(contents: [u8]) -> List<Test>? {
     match event {
       :open(tag) => {
         if places.is_empty() and tag.name != "testsuite" and tag.name != "testsuites" {
+          if text.contains("<testcase") { fail StrayElement {} }
           return none
         }
 
@@ -50,10 +51,23 @@ NoXml is Shown {
   fn text(self) -> LogLine { "the file is empty, or isn't XML" }
 }
 
+// The file has tests, so passing it over as other XML could hide a failure.
+pub type StrayElement {}
+
+StrayElement is Shown {
+  fn text(self) -> LogLine {
+    "it has tests, but also XML that's outside <testsuite> and <testsuites>"
+  }
+}
+
 // Bytes that aren't valid are replaced, since runners copy them from a test's output.
 fn decode(contents: [u8]) -> Text {
   if contents.starts_with([0xff, 0xfe]) {  // PowerShell's `>` writes UTF-16.
     return Text.from_utf16(contents[2..].chunks(2).filter_map(unit => unit.le16(0)))
+  }
+
+  if contents.starts_with([0xfe, 0xff]) {
+    return Text.from_utf16(contents[2..].chunks(2).filter_map(unit => unit.be16(0)))
   }
 
   declaration = contents.cut('>').0.lower_ascii()
