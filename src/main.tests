@@ -281,6 +281,32 @@ test "across a folder's files, listings with the same number are retries" with s
     """
 }
 
+fn suite_in(file: Str, cases: [Str]) -> Text {
+  "<testsuite name='form' file='{file}'>{cases.join("")}</testsuite>"
+}
+
+test "files with the same last name are told apart in another checkout" with scenarios {
+  stays = `<testcase name="stays"/>`
+  before = suite_in("/ci/cart/index.js", [stays, rejects]) + suite_in("/ci/tax/index.js", [stays])
+  unchanged = run_on([before], [before.replace("/ci/", "/me/")])
+  expect unchanged.exit_code == 0 and unchanged.stdout.starts_with("No new failures.\n\nALL TESTS")
+
+  now = suite_in("/me/cart/index.js", [stays]) + suite_in("/me/tax/index.js", [stays, accepts])
+  expect run_on([before], [now]).stdout.contains("PASSING AFTER A CHANGE (1)")
+}
+
+test "an old failure isn't new in another checkout, though a twin file has its name"
+    with scenarios {
+  before = suite_in("/ci/cart/index.js", [rejects]) + suite_in("/ci/tax/index.js", [accepts])
+  expect run_on([before], [before.replace("/ci/", "/me/")]).exit_code == 0
+}
+
+test "a setup step doesn't block another file with the same last name" with scenarios {
+  now = suite_in("/ci/cart/index.js", [`<testcase name="beforeAll"><failure/></testcase>`])
+    + suite_in("/ci/tax/index.js", [`<testcase name="accepts"><skipped/></testcase>`])
+  expect run_on([suite_in("/ci/tax/index.js", [accepts])], [now]).stdout.contains("NEWLY SKIPPED")
+}
+
 // A few names that resemble each other, so that moves, renames, retries and namesakes are common.
 table SuiteName | text: Str {
   cart          | "shop.Cart"
