@@ -484,6 +484,42 @@ test "whatever I do to tests that passed on main is reported, whatever they're c
   }
 }
 
+table FileName | path: Str {
+  top          | "index.js"
+  cart         | "cart/index.js"
+  tax          | "tax/index.js"
+  old_cart     | "old/cart/index.js"
+  other        | "cart/other.js"
+}
+
+data FileListing { file: FileName, is_setup: Bool, outcome: Outcome }
+
+// Both builds have every file, and `checkout` goes before each path.
+fn report_in(checkout: Str, listings: [FileListing]) -> Text {
+  FileName.all
+    .map(file => {
+      cases = listings.filter(case => case.file == file).map(case => {
+        name = if case.is_setup { "beforeAll" } else { "works" }
+        "<testcase name='{name}'>{case.outcome.xml}</testcase>"
+      })
+
+      suite_in("{checkout}{file.path}", ["<testcase name='stays'/>", cases.join("")])
+    })
+    .join("")
+}
+
+test "where the builds were checked out makes no difference" (
+  before: List<FileListing>,
+  now: List<FileListing>,
+  has_two_checkouts: Bool,
+) with scenarios {
+  checkout = if has_two_checkouts { "/home/me/" } else { "/ci/" }
+  relative = run_on([report_in("", before)], [report_in("", now)], "--all")
+  absolute = run_on([report_in("/ci/", before)], [report_in(checkout, now)], "--all")
+  expect absolute.exit_code == relative.exit_code
+  expect absolute.stdout.replace(checkout, "") == relative.stdout
+}
+
 fn check_against_the_model(project: Project) -> CommandResult {
   ran = run_on(project.reports(is_main: true), project.reports(is_main: false), "--all")
   expect projects.outline_of(ran.stdout) == project.outline()
