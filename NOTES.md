@@ -21,7 +21,7 @@
 - A namesake that's left over is never paired with a test of another name, even one whose title really ends in " #2".
 - A test that was skipped in one attempt and ran in another is judged by the attempts that ran.
 - A test marked "todo" by Node's runner is skipped, even if it failed.
-- Absolute file paths are compared by their last name alone, since two builds have different checkouts. But two paths that one build has both of are two files, so a test that goes from one to the other has moved. The last name also carries a shared name from one build to the other, unless both have the test's exact path.
+- Two builds have different checkouts, so two absolute paths are one file if they end in the same names, and no other path in either build does, or else if they differ just as most such pairs do. That file is then shown by your path. A test that goes to any other file has moved. The last name alone carries a shared name from one build to the other, unless both have the test's file.
 - A failing test that's new, or was skipped on main, is a new failure.
 - If a test fails in both builds with different messages, it's "failing differently". If its pair is only a guess, it's a new failure. Two bare assertions that differ only in their values count as the same message.
 - A name's parameters are its numbers and whatever is in brackets or quotes. Changed cases are paired by their likeness, and then in order if both builds have as many left.

@@ -50,22 +50,13 @@ spec fn keeps_a_test_together(main: [Test], yours: [Test], entry: Entry) -> Bool
   }
 }
 
-// Two paths may be one file in two checkouts, but not if either build has them both.
-spec fn is_one_file(main: [Test], yours: [Test], before: Str, now: Str) -> Bool {
-  before == now
-    or (results.compared_part(before) == results.compared_part(now)
-      and (every test in main { test.place.file != now })
-      and (every test in yours { test.place.file != before }))
-}
-
 spec fn kept_its_name(main: [Test], yours: [Test], entry: Entry) -> Bool {
   entry.main is some(before)
     and before < main.size
     and entry.yours is some(now)
     and now < yours.size
     and main[before].name == yours[now].name
-    and main[before].place.suites == yours[now].place.suites
-    and is_one_file(main, yours, main[before].place.file, yours[now].place.file)
+    and main[before].place == yours[now].place
 }
 
 spec fn is_in_range(tests: [Test], position: Size?) -> Bool {
@@ -153,28 +144,6 @@ table category_of(main: Status, yours: Status) -> Category {
   _        | :passed  => :newly_passing
 }
 
-// The files that each build's tests are in.
-data Files { main: Set<Text>, yours: Set<Text> }
-
-spec fn are_files_of(files: Set<Text>, tests: [Test]) -> Bool {
-  every file: Text {
-    files.has(file) == any test in tests { test.place.file == file }
-  }
-}
-
-fn files_of(tests: [Test]) -> Set<Text> {
-  claim are_files_of(result, tests)
-
-  var files = Set<Text>()
-  for test in tests { files.add(test.place.file) }
-  files
-}
-
-// A build that has both cart/index.js and tax/index.js shows that they aren't one file.
-fn Files.tell_apart(self, before: Str, now: Str) -> Bool {
-  before != now and (@main.has(now) or @yours.has(before))
-}
-
 // A pair that isn't plainly the same test is a guess. In case it's wrong, it can't make a removed
 // test count as fixed, or pass off a different failure as an old one.
 fn category_of_pair(main: Test, yours: Test, is_guess: Bool) -> Category {
@@ -195,15 +164,7 @@ pub fn status_at(tests: [Test], position: Size?) -> Status {
 }
 
 // `before` and `now` are a test's positions in main and in your build.
-fn entry_for(
-  main: [Test],
-  yours: [Test],
-  files: Files,
-  before: Size?,
-  now: Size?,
-  blocker: Size?,
-) -> Entry {
-  proved require are_files_of(files.main, main) and are_files_of(files.yours, yours)
+fn entry_for(main: [Test], yours: [Test], before: Size?, now: Size?, blocker: Size?) -> Entry {
   proved require before is not none or now is not none
   proved require blocker is none or ever_failed(yours, blocker)
   claim result.main == before and result.yours == now
@@ -214,7 +175,6 @@ fn entry_for(
     main_test = main[main_at]
     your_test = yours[your_at]
     is_guess = not main_test.is_same_as(your_test)
-      or files.tell_apart(main_test.place.file, your_test.place.file)
     category_of_pair(main_test, your_test, is_guess)
   } else {
     category_of(status_at(main, before), status_at(yours, now))
@@ -235,7 +195,6 @@ pub fn compare(take main: List<Test>, take yours: List<Test>) -> Comparison {
   claim result.main == old main and result.yours == old yours
 
   pairs = pairing.pair_tests(main, yours)
-  files = Files { main: files_of(main), yours: files_of(yours) }
   setups = FailedSetups(yours)
   skip_blockers = blockers.trace_skips(yours, setups)
   var entries = List<Entry>()
@@ -251,7 +210,7 @@ pub fn compare(take main: List<Test>, take yours: List<Test>) -> Comparison {
         == Int(pairs.to_yours[at] is some(successor) and successor < position)
     }
 
-    entries.push(entry_for(main, yours, files, partner, position, skip_blockers[position]))
+    entries.push(entry_for(main, yours, partner, position, skip_blockers[position]))
   }
 
   for position, partner in pairs.to_yours {
@@ -266,7 +225,7 @@ pub fn compare(take main: List<Test>, take yours: List<Test>) -> Comparison {
     if partner is none {
       // Some runners leave out the tests that a failed setup step kept from running.
       blocker = setups.around(yours, main[position].place)
-      entries.push(entry_for(main, yours, files, position, none, blocker))
+      entries.push(entry_for(main, yours, position, none, blocker))
     }
   }
 

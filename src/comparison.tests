@@ -1,3 +1,5 @@
+import ./checkouts
+import ./results { Report }
 import ./samples { failed, in_file, namesake, sample }
 
 fn build_with(status: Status) -> List<Test> {
@@ -120,8 +122,10 @@ test "a test that main skipped isn't blocked, even if your build leaves it out" 
 // A failing test passes in `your_file`, and both builds have a bystander in `other_file`.
 fn category_across(main_file: Str, your_file: Str, other_file: Str) -> Category {
   other = in_file(other_file, sample("rounds"))
-  main = [in_file(main_file, sample("works", [failed()])), other]
-  compare(main, [in_file(your_file, sample("works")), other]).entries[0].category
+  var main: List<Report> = [[in_file(main_file, sample("works", [failed()])), other]]
+  yours: Report = [in_file(your_file, sample("works")), other]
+  checkouts.adopt_paths(edit main, [yours])
+  compare(main[0], yours).entries[0].category
 }
 
 test category_across {

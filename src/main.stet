@@ -7,6 +7,7 @@ import cli
 import io
 import system
 import ./builds
+import ./checkouts
 import ./comparison { Comparison, Verdict }
 import ./namesakes
 import ./report
@@ -36,6 +37,15 @@ fn report_error(code: u8, message: Str) -> u8 {
   io.report(code, "what-broke: {system.unquoted_line(message)}")
 }
 
+// Returns main's tests and yours.
+fn load_tests(options: Options) -> (List<Test>, List<Test>) {
+  builds.refuse_nesting(options.main, options.yours)
+  var main_reports = builds.load(options.main)
+  your_reports = builds.load(options.yours)
+  checkouts.adopt_paths(edit main_reports, your_reports)
+  namesakes.tests_of(main_reports, your_reports)
+}
+
 fn main() -> u8 {
   // Nothing is compared unless both builds were loaded whole.
   claim before comparison.compare(_, _) { builds.load.calls.size == 2 and builds.load never failed }
@@ -51,14 +61,7 @@ fn main() -> u8 {
   }
 
   options = cli.read<Options>("what-broke") catch e { return cli.report(e) }
-  builds.refuse_nesting(options.main, options.yours) catch e {
-    return report_error(unreadable_input_code, e.message)
-  }
-
-  tests = namesakes.tests_of(builds.load(options.main), builds.load(options.yours)) catch e {
-    return report_error(unreadable_input_code, e.message)
-  }
-
+  tests = load_tests(options) catch e { return report_error(unreadable_input_code, e.message) }
   compared = comparison.compare(take tests.0, take tests.1)
   io.write_stdout(report.write(compared, options.all)) catch e {
     // A reader such as `head` may stop early, which doesn't change the verdict.

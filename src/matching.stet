@@ -48,6 +48,12 @@ pub fn Matching.link_all(edit self, found: Matching, main_items: [Size], your_it
 pub fn Matching.link_by_key<K: Key + Copy>(edit self, main_keys: [K?], your_keys: [K?]) {
   require main_keys.size == @to_yours.size and your_keys.size == @to_main.size
   claim @extends(old self)
+  claim every main, partner in @to_yours {
+    if partner is some(yours) {
+      (old @to_yours)[main] == yours or your_keys[yours] == main_keys[main]
+    }
+  }
+
   claim every main, key in main_keys {
     every yours in 0..your_keys.size {
       if your_keys[yours] == key

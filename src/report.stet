@@ -130,7 +130,7 @@ fn describe(comparison: Comparison, entry: Entry) -> Text {
 
 // Gives only as much of the old name as it takes to show the change.
 fn former_name(main: Test, yours: Test) -> Text {
-  if main.name != yours.name and main.place.is_same_as(yours.place) { return main.numbered_name() }
+  if main.name != yours.name and main.place == yours.place { return main.numbered_name() }
   if main.place.suites != yours.place.suites or main.place.file.is_empty() {
     return main.full_name()
   }

@@ -140,22 +140,16 @@ pub fn file_name(path: Str) -> Str {
 
 // Returns whether two builds list a test in the same place under the same name, so that it
 // wasn't moved or renamed.
-pub fn Test.is_same_as(self, other: Test) -> Bool {
-  @name == other.name and @place.is_same_as(other.place)
-}
-
-pub fn Place.is_same_as(self, other: Place) -> Bool {
-  @suites == other.suites and portable_path(@file) == portable_path(other.file)
-}
+pub fn Test.is_same_as(self, other: Test) -> Bool { @name == other.name and @place == other.place }
 
 pub fn Place.may_share_file(self, other: Place) -> Bool {
-  @file.is_empty() or other.file.is_empty() or portable_path(@file) == portable_path(other.file)
+  @file.is_empty() or other.file.is_empty() or @file == other.file
 }
 
 pub fn Place.without_checkout(self) -> Place { Place { ..self, file: portable_path(@file) } }
 
-// Two builds are seldom checked out in the same folder, so only an absolute path's end counts.
-fn portable_path(path: Str) -> Str {
+// The part of a path that's sure to be the same in another checkout. Other files may have it too.
+pub fn portable_path(path: Str) -> Str {
   claim result.bytes == compared_part(path)
 
   is_absolute = path.starts_with("/") or path.get(1) == ':'

@@ -20,11 +20,3 @@ test "the same name in another file is another test" {
   other.place.file = "other.js"
   expect merge_retries([sample("s > a"), other]).size == 2
 }
-
-fn in_file(file: Str) -> Place { Place { suites: ["s"], file } }
-
-test "a place is the same in another checkout, but not in another file" {
-  expect in_file("/ci/1/a.js").is_same_as(in_file(`C:\me\a.js`))
-  expect not in_file("/ci/1/a.js").is_same_as(in_file("/ci/1/b.js"))
-  expect not in_file("cart/index.js").is_same_as(in_file("tax/index.js"))
-}
