@@ -38,3 +38,10 @@ test "a test fails the same way if any of its attempts on main did" {
   expect fails_the_same_way(main, sample("a > x", [failed("row 2 is locked")]))
   expect not fails_the_same_way(main, sample("a > x", [failed("no such table")]))
 }
+
+test "GoogleTest: another exception isn't the same failure" {
+  before =
+    failed("unknown file\nC++ exception with description \"no bank\" thrown in the test body.")
+  now = failed("unknown file\nC++ exception with description \"no table\" thrown in the test body.")
+  expect not fails_the_same_way(sample("a > x", [before]), sample("a > x", [now]))
+}
