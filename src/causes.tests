@@ -45,3 +45,33 @@ test "GoogleTest: another exception isn't the same failure" {
   now = failed("unknown file\nC++ exception with description \"no table\" thrown in the test body.")
   expect not fails_the_same_way(sample("a > x", [before]), sample("a > x", [now]))
 }
+
+// How each runner reports PROBLEM in a test that's in FILE. A tilde is a line break.
+table Dialect   | message: Str                   | trace: Str {
+  maven         | "PROBLEM"                      | "java.io.IOException: PROBLEM~at shop.FILE.run(FILE.java:3)"
+  jest          | ""                             | "Error: PROBLEM~at run (/ci/FILE.js:3:4)"
+  mocha         | "PROBLEM"                      | "Error: PROBLEM~at Context.<anonymous> (FILE.js:3:4)"
+  pytest        | "OSError: PROBLEM"             | "E   OSError: PROBLEM~FILE.py:3: OSError"
+  pytest_import | "collection failure"           | "FILE.py:1: in <module>~E   OSError: PROBLEM~E   Try again"
+  go            | "Failed"                       | "=== RUN   TestA~FILE.go:3: PROBLEM~--- FAIL: TestA"
+  testify       | "Failed"                       | "FILE.go:3: ~Error Trace:\t/ci/FILE.go:3~Error: \tReceived unexpected error:~\tPROBLEM~Test: \tTestA"
+  gtest         | "/ci/FILE.cc:3~Failed~PROBLEM" | "/ci/FILE.cc:3~Failed~PROBLEM"
+  gtest_throw   | `unknown file~C++ exception with description "PROBLEM" thrown` | ""
+}
+
+fn Dialect.cause(self, problem: Str, file: Str) -> Cause {
+  texts = [@message, @trace].map(text => {
+    text.replace("PROBLEM", problem).replace("FILE", file).replace("~", "\n")
+  })
+
+  cause("{file} > x", texts[0], texts[1])
+}
+
+test "in every dialect, a cause is what went wrong and not where" {
+  wrong = Dialect.all.filter(dialect => {
+    found = dialect.cause("no bank", "cart")
+    not found.message.contains("no bank") or found != dialect.cause("no bank", "tax")
+  })
+
+  expect wrong == []
+}
