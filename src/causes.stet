@@ -20,6 +20,15 @@ const empty_words = Set.of(
   )
 )
 
+// An assertion library's message that begins like this goes on to say only what it compared.
+const bare_openings: List<Text> = [
+  "Expected equality of these values:",
+  "Value of: ",
+  "Not equal:",
+  "Should be ",
+  "An error is expected but got nil",
+]
+
 const success_statuses: List<Text> = ["200", "201", "202", "204"]
 
 pub fn cause_of(test: Test, failure: Failure) -> Cause {
@@ -38,6 +47,7 @@ pub fn cause_of(test: Test, failure: Failure) -> Cause {
 // What's quoted in an assertion is only the data that it compared. In another message, such as
 // KeyError: 'price', it's what went wrong.
 fn says_little(message: Str) -> Bool {
+  if bare_openings.any(opening => message.starts_with(opening)) { return true }
   template = template_of(message, " ")
   words = words_of(template.pattern)
   words.all(word => empty_words.has(word))

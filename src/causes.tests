@@ -28,6 +28,18 @@ test "bare assertions are only grouped within a suite or a file" {
     == cause("b > y", "NullPointerException", "at Tax.rate(Tax.java:3)")
 }
 
+test "each library's bare assertions are only grouped within a suite" {
+  message = each(
+    "a.cc:3\nExpected equality of these values:\n  total\n    Which is: 3\n  4",
+    "a.cc:3\nValue of: ok\n  Actual: false\nExpected: true",
+    "a.cc:3\nFailed",
+    "Not equal: \nexpected: []int\{1}\nactual  : []int\{2}",
+    "Should be true",
+    "An error is expected but got nil.",
+  )
+  expect cause("a > x", message).scope == "a"
+}
+
 test "an unexpected HTTP status is one cause across suites" {
   expect cause("a > x", "assert 500 == 200") == cause("b > y", "assert 500 == 200")
   expect cause("a > x", "assert 500 == 200") != cause("a > y", "assert 404 == 200")

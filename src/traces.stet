@@ -45,7 +45,10 @@ pub fn gist_of(failure: Failure) -> Gist {
   }
 
   message = scrubbing.without_colors(failure.message)
-  said = nonblank_lines(message)
+  said = without_heading(nonblank_lines(message))
+  if said == ["collection failure"] and pytest_error(lines) is some(error) {
+    return split_kind(failure.kind, error, innermost_file(lines))
+  }
 
   // Go's reporters give every failure the message "Failed".
   line = if said.is_empty() or said == ["Failed"] { line_of_trace(lines) } else { opening(said) }
@@ -56,6 +59,28 @@ fn nonblank_lines(text: Str) -> List<Str> {
   text.lines().map(line => line.trim()).filter(line => not line.is_empty())
 }
 
+// GoogleTest begins with a line that only says where, and FAIL() adds one that only says "Failed".
+fn without_heading(take lines: List<Str>) -> List<Str> {
+  [first, _, ..] = lines else return lines
+  is_location = not first.has(' ') and file_of_location(first) is not none
+  if not is_location and first != "unknown file" { return lines }
+  lines.remove_range(0, if lines is [_, "Failed", _, ..] { 2 } else { 1 })
+  lines
+}
+
+// pytest marks each line of an exception with an E. This returns the last that names its kind.
+fn pytest_error(lines: [Str]) -> Text? {
+  marked = lines.filter_map(line => line.strip_prefix("E ")?.trim())
+  try marked.last_where(line => is_kind(line.cut(':').0))
+}
+
+// Go's testify gives the location after "Error Trace:", and then what went wrong after "Error:".
+fn testify_error(lines: [Str]) -> Text? {
+  start = try lines.find_where(line => line.starts_with("Error Trace:"))
+  at = start + (try lines[start..].find_where(line => line.starts_with("Error:")))
+  opening(lines[at..]).trim_prefix("Error:").trim()
+}
+
 // Returns the first line, along with the next if the first only introduces it.
 fn opening(lines: [Str]) -> Text {
   first = lines.first() else return ""
@@ -64,6 +89,7 @@ fn opening(lines: [Str]) -> Text {
 
 fn line_of_trace(lines: [Str]) -> Text {
   if lines is [first, .., last] and first.starts_with("Traceback") { return last }
+  if testify_error(lines) is some(error) { return error }
   start = lines.find_where(line => not line.starts_with("=== ") and not line.starts_with("--- "))
     else return ""
   if lines[start].cut_text(": ") is (location, some(rest))
@@ -71,19 +97,22 @@ fn line_of_trace(lines: [Str]) -> Text {
     return rest
   }
 
-  opening(lines[start..])
+  opening(without_heading(lines[start..]))
 }
 
 // A line such as "java.io.IOException: closed" names its own kind.
 fn split_kind(kind: Str, line: Str, file: Str) -> Gist {
   (first, rest) = line.cut(':')
-  names_kind = ["Error", "Exception"].any(suffix => first.ends_with(suffix))
-    and first.bytes.all(byte => is_word_byte(byte) or "._$".has(byte))
-  if names_kind {
+  if is_kind(first) {
     return Gist { kind: unqualified(first), line: (rest else "").trim(), file }
   }
 
   Gist { kind: unqualified(kind), line, file }
+}
+
+fn is_kind(name: Str) -> Bool {
+  ["Error", "Exception"].any(suffix => name.ends_with(suffix))
+    and name.bytes.all(byte => is_word_byte(byte) or "._$".has(byte))
 }
 
 fn unqualified(name: Str) -> Str { name.cut_last('.').1 else name }
