@@ -87,3 +87,10 @@ test "in every dialect, a cause is what went wrong and not where" {
 
   expect wrong == []
 }
+
+test "Jest: two wrong lengths aren't one cause, but two wrong statuses are" {
+  length = "expect(received).toHaveLength(expected)\n\nExpected length: 2\nReceived length: 3"
+  expect cause("a > x", length) != cause("b > y", length)
+  status = "expect(received).toBe(expected) // Object.is equality\n\nExpected: 200\nReceived: 500"
+  expect cause("a > x", status) == cause("b > y", status)
+}
