@@ -94,3 +94,32 @@ test "Jest: two wrong lengths aren't one cause, but two wrong statuses are" {
   status = "expect(received).toBe(expected) // Object.is equality\n\nExpected: 200\nReceived: 500"
   expect cause("a > x", status) == cause("b > y", status)
 }
+
+// How each library says that it expected WANT, and found GOT.
+table Assertion | text: Str {
+  junit         | "expected: <WANT> but was: <GOT>"
+  pytest        | "assert GOT == WANT\n +  where GOT = reply.status_code"
+  chai          | "expected GOT to equal WANT"
+  node          | "Expected values to be strictly equal:GOT !== WANT"
+  jest          | "expect(received).toBe(expected) // Object.is equality\n\nExpected: WANT\nReceived: GOT"
+  jest_mock     | "expect(jest.fn()).toHaveBeenCalledWith(...expected)\n\nExpected: WANT\nReceived: GOT"
+  testify       | "Not equal: \nexpected: WANT\nactual  : GOT"
+  gtest         | "a.cc:3\nExpected equality of these values:\n  reply.status()\n    Which is: GOT\n  WANT"
+}
+
+fn Assertion.cause(self, suite: Str, want: Str, got: Str) -> Cause {
+  cause("{suite} > x", @text.replace("WANT", want).replace("GOT", got))
+}
+
+test "in every library, statuses are grouped by their values, and other numbers by their suite" {
+  wrong = Assertion.all.filter(assertion => {
+    status = assertion.cause("a", "200", "500")
+    count = assertion.cause("a", "3", "4")
+    status != assertion.cause("b", "200", "500")
+      or status == assertion.cause("a", "200", "404")
+      or count == assertion.cause("b", "3", "4")
+      or count != assertion.cause("a", "5", "6")
+  })
+
+  expect wrong == []
+}
