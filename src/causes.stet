@@ -22,6 +22,7 @@ const empty_words = Set.of(
 
 // An assertion library's message that begins like this goes on to say only what it compared.
 const bare_openings: List<Text> = [
+  "expect(",
   "Expected equality of these values:",
   "Value of: ",
   "Not equal:",
@@ -29,14 +30,15 @@ const bare_openings: List<Text> = [
   "An error is expected but got nil",
 ]
 
-const success_statuses: List<Text> = ["200", "201", "202", "204"]
-
 pub fn cause_of(test: Test, failure: Failure) -> Cause {
   gist = traces.gist_of(failure)
   scrubbed = scrubbing.scrub(gist.line)
   if not says_little(scrubbed) { return Cause { kind: gist.kind, message: scrubbed } }
 
-  if compares_http_statuses(gist.line) { return Cause { kind: gist.kind, message: gist.line } }
+  if traces.compares_http_statuses(gist.line) {
+    return Cause { kind: gist.kind, message: gist.line }
+  }
+
   Cause {
     kind: gist.kind,
     message: template_of(scrubbed, "<value>").pattern,
@@ -52,13 +54,6 @@ fn says_little(message: Str) -> Bool {
   words = words_of(template.pattern)
   words.all(word => empty_words.has(word))
     and (words.any(word => assertion_words.has(word)) or template.values.all(value => value == "n"))
-}
-
-// One broken route gives "expected 200 but was 500" in many suites, so those numbers are the cause.
-fn compares_http_statuses(line: Str) -> Bool {
-  [first, second] = template_of(line, "").values else return false
-  is_error = [first, second].any(value => value.to_int() is some(400..=431 | 500..=504))
-  is_error and (success_statuses.has(first) or success_statuses.has(second))
 }
 
 // A message often repeats the case's own parameters, as in "no rate for EUR" from converts[EUR].

@@ -1,7 +1,7 @@
 // Finds the line that says what went wrong in a failure, and the file that it went wrong in.
 import ./results { Failure }
 import ./scrubbing
-import ./words { is_word_byte }
+import ./words { is_word_byte, template_of }
 
 // `kind` has no package, and `file` no folder. Any of these may be empty.
 pub data Gist { kind: Text = "", line: Text = "", file: Text = "" }
@@ -26,6 +26,11 @@ const library_marks: List<Text> = [
   "at org.mockito.",
   "at org.springframework.",
 ]
+
+const success_statuses: List<Int> = [200, 201, 202, 204]
+
+// An assertion's values are this near its top. GoogleTest's can be the furthest down.
+const assertion_line_count = 5
 
 const location_ends = ascii_set(" \t()")
 
@@ -81,10 +86,27 @@ fn testify_error(lines: [Str]) -> Text? {
   opening(lines[at..]).trim_prefix("Error:").trim()
 }
 
-// Returns the first line, along with the next if the first only introduces it.
+// Returns the first line, along with the next if the first only introduces it. If the lines below
+// it give two HTTP statuses, it goes on to those.
 fn opening(lines: [Str]) -> Text {
   first = lines.first() else return ""
+  if lines.first_items(assertion_line_count).find_last_where(is_compared_number) is some(at) {
+    numbers = lines[..at + 1].filter(is_compared_number)
+    if compares_http_statuses(numbers.join(" ")) { return lines[..at + 1].join(" ") }
+  }
+
   if first.ends_with(":") { lines.first_items(2).join(" ") } else { first }
+}
+
+// A line such as "Received: 500", or just "500".
+fn is_compared_number(line: Str) -> Bool { (line.cut_text(": ").1 else line).to_int() is not none }
+
+// One broken route gives "expected 200 but was 500" in many suites, so those numbers are the cause.
+pub fn compares_http_statuses(line: Str) -> Bool {
+  [first, second] =
+    template_of(line, "").values.filter_map(value => value.to_int()) else return false
+  is_error = [first, second].any(value => value is 400..=431 | 500..=504)
+  is_error and (success_statuses.has(first) or success_statuses.has(second))
 }
 
 fn line_of_trace(lines: [Str]) -> Text {
