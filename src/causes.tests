@@ -123,3 +123,9 @@ test "in every library, statuses are grouped by their values, and other numbers 
 
   expect wrong == []
 }
+
+test "a failure is the same on another day" {
+  before = sample("a > x", [failed("expired at Tue Jan 05 10:00:00 UTC 2027")])
+  now = sample("a > x", [failed("expired at Wed Jan 06 11:00:00 UTC 2027")])
+  expect fails_the_same_way(before, now)
+}
