@@ -16,6 +16,7 @@ test "details that say what went wrong are kept" {
     "HTTP 503 from billing",
     "exit code: 137",
     "[Errno 111] Connection refused",
+    "no slot for April on Monday",
     "TS2345 in größe",
     "KeyError: 'price'",
     "can't open /etc/shop.conf",
@@ -25,6 +26,29 @@ test "details that say what went wrong are kept" {
 
 test "any two numbers give the same message" (first: Int, second: Int) {
   expect scrub("row {first} is locked") == scrub("row {second} is locked")
+}
+
+table DateFormat | text: Str {
+  java           | "DAY MONTH 05 10:00:00 UTC 2027"
+  http           | "DAY, 05 MONTH 2027 10:00:00 GMT"
+  american       | "DAY, MONTH 5, 2027 at 10:00 HALF"
+  british        | "DAY 5 MONTH."
+}
+
+test "any two dates in one format give the same message" {
+  format = each(DateFormat.all).text
+  size = each(3, 9)
+  var found = Set<Text>()
+  for day in "Monday Tuesday Wednesday Thursday Friday Saturday Sunday".words() {
+    for month in (
+      "January February March April May June July August September October November" + " December"
+    ).words() {
+      date = format.replace("DAY", day.first_bytes(size)).replace("MONTH", month.first_bytes(size))
+      for half in ["AM", "PM"] { found.add(scrub(date.replace("HALF", half))) }
+    }
+  }
+
+  expect found.size == 1
 }
 
 test "a message that gets no placeholder only loses its extra spaces" (text: Text) {
