@@ -14,6 +14,17 @@ const temp_folders: List<Text> = ["/tmp/", "/var/folders/", "\\Temp\\", "/_temp/
 // A number after one of these words says what went wrong, so it stays.
 const code_words: List<Text> = ["http", "status", "code", "errno", "error", "signal", "sqlstate"]
 
+const date_separators = ascii_set(" ,")
+
+const calendar_words = Set.of(
+  (
+    "Monday Tuesday Wednesday Thursday Friday Saturday Sunday January February March April May June"
+      + " July August September October November December AM PM"
+  ).words()
+    .list()
+    .flat_map(word => ["{word}", "{word.first_bytes(3)}"])
+)
+
 // Replaces numbers, times, ids, addresses and temporary paths with placeholders such as <n>.
 pub fn scrub(message: Str) -> Text {
   var input = scan.new(message), scrubbed = "", follows_code_word = false
@@ -23,6 +34,8 @@ pub fn scrub(message: Str) -> Text {
     token = written.trim_end_chars(trailing_marks)
     if follows_code_word and token.size <= 5 and token.parse_digits(10) is not none {
       scrubbed.add(token)
+    } else if calendar_words.has(token) and is_within_date(scrubbed, input.rest) {
+      scrubbed.add("<date>")
     } else {
       scrubbed.add(scrub_token(token))
     }
@@ -32,6 +45,14 @@ pub fn scrub(message: Str) -> Text {
   }
 
   scrubbed.words().list().join(" ")
+}
+
+// April may be somebody's name, so it takes a number or more of a date beside it.
+fn is_within_date(scrubbed_before: Str, after: Str) -> Bool {
+  var input = scan.new(after)
+  input.skip_while(date_separators)
+  next = input.eat_chars_while(is_word_char)
+  scrubbed_before.ends_with("<n> ") or next.get(0) is some('0'..='9') or calendar_words.has(next)
 }
 
 // Replaces each of these that stands as a whole word in a message.
