@@ -46,6 +46,12 @@ test "suites nest, and a class adds a level only if it says something new" {
   ]
 }
 
+test "a test whose title ends in its class stays in that class" {
+  expect read(
+    `<testsuite name="shop"><testcase classname="cart" name="empties the cart"/></testsuite>`
+  ) == [sample("shop > cart > empties the cart")]
+}
+
 test "a failure keeps its type, message and trace, and a test takes its suite's file" {
   report = `<testsuite file="a.js"><testcase name="a">`
     + `<error type="E" message="m"> at f </error></testcase></testsuite>`
