@@ -52,6 +52,21 @@ test "a test whose title ends in its class stays in that class" {
   ) == [sample("shop > cart > empties the cart")]
 }
 
+type Word = cart | tax | the
+
+test "a class is a level whatever the title, unless it's the title that Mocha put after the suite" (
+  words: List<Word>,
+  class: Word,
+) {
+  // A title that's just the class is Jest's way of giving no class.
+  title = "empties" + words.map(word => " {word.name}").join("")
+  suite = each("web shop", "Root Suite.api.web shop")
+  report = "<testsuite name='{suite}'><testcase classname='{class.name}' name='{title}'/>"
+    + "<testcase classname='{title}' name='api web shop {title}'/></testsuite>"
+  expect read(report)
+    == [sample("{suite} > {class.name} > {title}"), sample("{suite} > api web shop {title}")]
+}
+
 test "a failure keeps its type, message and trace, and a test takes its suite's file" {
   report = `<testsuite file="a.js"><testcase name="a">`
     + `<error type="E" message="m"> at f </error></testcase></testsuite>`
