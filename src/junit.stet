@@ -1,5 +1,6 @@
 // Reads JUnit XML. It has no standard, so this accepts the common runners' dialects.
 import ./results { Attempt, Failure, Place, Test }
+import ./words { words_of }
 import ./xml_reader { Reader, Tag }
 
 // The name of a failure that the runner reports for a whole suite, and not for a test in it.
@@ -99,12 +100,20 @@ fn read_case(edit reader: Reader, tag: Tag, suite: Place) -> Test {
   }
 
   // Jest and Mocha give the test's own title as its class, and Node always gives "test".
-  is_filler = name == class or name.ends_with(" {class}") or class == "test"
+  is_filler = name == class or is_title_after_suite(class, name, suite) or class == "test"
   Test {
     place: inside(suite, if is_filler { "" } else { class }, tag.attribute("file")),
     name: if name.is_empty() { suite_setup_name } else { name },
     attempts,
   }
+}
+
+// Mocha's name for a test is its suites and then its title. Its options change how a suite's own
+// name is joined, so only the last word is compared.
+fn is_title_after_suite(title: Str, name: Str, place: Place) -> Bool {
+  start = name.strip_suffix(" {title}") else return false
+  suite = place.suites.last() else return false
+  words_of(start).last() == words_of(suite).last()
 }
 
 // Reads to the end of a <testcase>. Maven lists a test's retries inside that one element.
