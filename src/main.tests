@@ -281,6 +281,19 @@ test "across a folder's files, listings with the same number are retries" with s
     """
 }
 
+// GoogleTest names a case by its position, and gives its parameter in an attribute.
+fn divides(position: Int, attribute: Str, parameter: Str, body: Str = "") -> Text {
+  "<testcase name='Divides/{position}' {attribute}='{parameter}'>{body}</testcase>"
+}
+
+test "replacing a failing GoogleTest parameter isn't a fix" with scenarios {
+  ran = run_on(
+    [form([divides(0, "value_param", "0", "<failure/>")])],
+    [form([divides(0, "value_param", "5")])],
+  )
+  expect ran.stdout.contains("PASSING AFTER A CHANGE (1)")
+}
+
 fn suite_in(file: Str, cases: [Str]) -> Text {
   "<testsuite name='form' file='{file}'>{cases.join("")}</testsuite>"
 }
