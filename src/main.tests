@@ -294,6 +294,28 @@ test "replacing a failing GoogleTest parameter isn't a fix" with scenarios {
   expect ran.stdout.contains("PASSING AFTER A CHANGE (1)")
 }
 
+type Parameter = zero | one | many
+
+test "a GoogleTest case is fixed just where its own parameter passes" (
+  before: List<Parameter>,
+  now: List<Parameter>,
+  is_typed: Bool,
+) with scenarios {
+  attribute = if is_typed { "type_param" } else { "value_param" }
+  ran = run_on(
+    [
+      form([
+        List
+          .filled_by(before.size, at => divides(at, attribute, before[at].name, "<failure/>"))
+          .join(""),
+      ]),
+    ],
+    [form([List.filled_by(now.size, at => divides(at, attribute, now[at].name)).join("")])],
+  )
+  kept = List.filled_by(before.size, at => now.get(at) == before[at]).count(is_kept => is_kept)
+  expect (ran.stdout.cut_text("FIXED (").1?.cut(')').0 else "0") == "{kept}"
+}
+
 fn suite_in(file: Str, cases: [Str]) -> Text {
   "<testsuite name='form' file='{file}'>{cases.join("")}</testsuite>"
 }
