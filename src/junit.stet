@@ -103,9 +103,23 @@ fn read_case(edit reader: Reader, tag: Tag, suite: Place) -> Test {
   is_filler = name == class or is_title_after_suite(class, name, suite) or class == "test"
   Test {
     place: inside(suite, if is_filler { "" } else { class }, tag.attribute("file")),
-    name: if name.is_empty() { suite_setup_name } else { name },
+    name: if name.is_empty() { suite_setup_name } else { with_parameters(name, tag) },
     attempts,
   }
+}
+
+// GoogleTest prints a pointer or an object as it is in memory, which differs from run to run.
+const memory_marks: List<Text> = ["0x", " pointing to ", "-byte object <"]
+
+// GoogleTest only numbers its cases, so without this a replaced parameter would keep its name.
+fn with_parameters(name: Str, case: Tag) -> Text {
+  var full_name = "{name}"
+  for parameter in [case.attribute("type_param"), case.attribute("value_param")] {
+    if parameter.is_empty() or memory_marks.any(mark => parameter.contains(mark)) { continue }
+    full_name.add("[{parameter}]")
+  }
+
+  full_name
 }
 
 // Mocha's name for a test is its suites and then its title. Its options change how a suite's own

@@ -67,6 +67,18 @@ test "a class is a level whatever the title, unless it's the title that Mocha pu
     == [sample("{suite} > {class.name} > {title}"), sample("{suite} > api web shop {title}")]
 }
 
+fn name_with(parameter: Str) -> Text {
+  some([test]) = read("<testsuite><testcase name='F/0' value_param='{parameter}'/></testsuite>")
+    else panic("expected one test")
+  test.name
+}
+
+test name_with {
+  "(1, 2)"                         => "F/0[(1, 2)]"
+  "0x55d0c0de"                     => "F/0"
+  "4-byte object &lt;D0-55 00-00>" => "F/0"
+}
+
 test "a failure keeps its type, message and trace, and a test takes its suite's file" {
   report = `<testsuite file="a.js"><testcase name="a">`
     + `<error type="E" message="m"> at f </error></testcase></testsuite>`
