@@ -91,3 +91,21 @@ check(
     "Your build has 50,000 new failures, from 1 likely cause.",
     {"New failures": COUNT // 2, "Still passing": COUNT // 2},
 )
+
+
+def in_checkout(checkout):
+    return [
+        f'<testcase file="{checkout}/{word(n // 10)}/test/index.js" name="{word(n % 10)}">'
+        + '<error message="no"/>' * (n % 10 == 0)
+        + "</testcase>\n"
+        for n in numbers
+    ]
+
+
+check(
+    "every file has the same last name, in two checkouts",
+    in_checkout("/ci/shop"),
+    in_checkout("/home/me/shop"),
+    "No new failures.",
+    {"Still failing": 10_000, "Still passing": 90_000},
+)
