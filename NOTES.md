@@ -5,7 +5,14 @@
 - **What is a test that's flaky on main, and then fails, is skipped or is gone in your build?** The spec says that it's called flaky and has one category, so it's flaky. That could hide a real break, so the report says what became of it, and the exit code isn't 0.
 - **Is a failing test fixed if it passes under another name, in another suite or with other parameters?** Such a pair is a guess, and a wrong guess would call a removed test fixed. So it has a category of its own, "passing after a change", and never counts as fixed.
 - **What if a shared name is moved or renamed?** The rule for namesakes doesn't say. The name is followed as any other is, its namesakes pair by number, and they're shown as moved or renamed. The new name is only shared if it's listed again after a pass itself.
-- **Are /ci/cart/index.js on main and /ci/tax/index.js in yours one file?** If neither build has both, they look like two checkouts of one file, and are taken for that. So a failing test that's deleted with the first file counts as fixed if the second is new and has a passing test with the same suites and name. Relative paths don't have this doubt.
+- **Are /ci/cart/index.js on main and /ci/tax/index.js in yours one file?** If neither build has another index.js, they're taken for two checkouts of one file. So a failing test that's deleted with the first counts as fixed if the second has a passing test with the same suites and name, against rule 3. Allowing each build just one checkout would mostly close this, but shards that ran in different folders would then look moved. Relative paths don't have this doubt.
+- **Is a retry in another checkout the same test?** Today /ci/1/a.js and /ci/2/a.js in one build are two files, so a failure in one and a pass in the other is a new failure, and not flaky. An option that names the checkouts would settle both this and the last question.
+- **Can a case that's named by its position be fixed?** If Maven's failing `add(int)[2]` is deleted, `[3]` takes its name, so `[2]` is "Fixed" and `[3]` has "Disappeared", against rule 3. The report doesn't say whether 2 is a position or a value. The alternative is that no case with a bare number is ever "Fixed".
+- **Should namesakes that never follow a pass be doubted?** By the rule in README.md they're retries. So if main lists a failure and then a skip, and yours just a pass, it's "Fixed". If main lists a pass, and yours a failure and then a new namesake's pass, it's flaky and the exit code is 0. Exiting with 4 would catch these, but also every real retry that's listed that way.
+- **Should a runner's own totals be checked?** Node 22 lists no failure for a suite's `after` hook, or for a test that throws after its subtests pass. So all is well though Node failed, against rule 5. Only the second leaves a trace, in a comment with the totals, which isn't read. Node doesn't list a failed `before` hook either, so the tests that it canceled are one group of new failures.
+- **Which details of a message matter?** A path is kept, so the same missing file in two checkouts is "failing differently". A number is dropped unless it follows a word such as "status" or "code", so `statusCode: 404` and `statusCode: 500` are the same failure.
+- **Does a setup step that passed on a retry block tests?** It does today, so a test that was deleted under one is "Blocked" and not "Disappeared". Either way it needs a look.
+- **Should the report name a test's file?** It only does for a move, so tests that differ only in their files print alike.
 
 ## Rules that must always hold
 1. Every test from either build lands in exactly one category.
@@ -25,6 +32,7 @@
 - A failing test that's new, or was skipped on main, is a new failure.
 - If a test fails in both builds with different messages, it's "failing differently". If its pair is only a guess, it's a new failure. Two bare assertions that differ only in their values count as the same message.
 - A name's parameters are its numbers and whatever is in brackets or quotes. Changed cases are paired by their likeness, and then in order if both builds have as many left.
+- A GoogleTest case's type or value is added to its name, as in `Divides/0[5]`, unless it's printed as an address or as raw bytes.
 - A test is followed to an unrelated suite only if no other test in either build has its name. A renamed test or suite has to share three fifths of its words with the old one, and a tie pairs nothing.
 - A word that more than 100 unpaired names share isn't enough to suggest a pair.
 - A test's first failure gives its cause, and the innermost "Caused by" is used if there is one.
