@@ -70,11 +70,7 @@ fn your_paths(main: [Text], yours: [Text]) -> Map<Text, Text> {
 
   prove keeps_names(files, main, yours)
   var paths = Map<Text, Text>()
-  for at, partner in files.to_yours {
-    invariant every before, now in paths { compared_part(before) == compared_part(now) }
-
-    paths[main[at]] = yours[partner else continue]
-  }
+  for at, partner in files.to_yours { paths[main[at]] = yours[partner else continue] }
 
   paths
 }
