@@ -579,3 +579,51 @@ test "projects that agree with the model reach every section and verdict" with s
   expect projects.sections.filter(section => not printed.contains(section.upper_ascii())) == []
   expect exit_codes == Set.of([0, 1, 4])
 }
+
+test "a failure that Node counts but doesn't list is a new failure" with scenarios {
+  suite = `<testsuite name="checkout" errors="0" tests="2" failures="0">`
+    + `<testcase name="adds" classname="test"/><testcase name="pays" classname="test"/></testsuite>`
+  ran = run_on(
+    ["<testsuites>{suite}<!-- tests 3 --><!-- pass 3 --><!-- fail 0 --></testsuites>"],
+    ["<testsuites>{suite}<!-- tests 3 --><!-- pass 2 --><!-- fail 1 --></testsuites>"],
+  )
+  expect ran.exit_code == 1
+  expect ran.stdout == """
+    Your build has 1 new failure, from 1 likely cause.
+
+    NEW FAILURES (1)
+
+      1. the report counts a failure that it doesn't list
+         1 failed:
+           - (unlisted failure)  (not on main)
+
+    ALL TESTS (3: 2 on main, 3 in yours)
+      New failures            1
+      Still passing           2
+
+    """
+}
+
+test "main can have an unlisted failure, and a failing todo test is a listed one" with scenarios {
+  start = `<testcase name="saves"/><testcase name="later"><skipped type="todo"/>`
+  ran = run_on(
+    ["<testsuite name='db' failures='0' errors='1'>{start}</testcase></testsuite>"],
+    [
+      "<testsuite name='db' failures='1' errors='0'>{start}<failure message='not yet'/></testcase>"
+        + "</testsuite>",
+    ],
+  )
+  expect ran.exit_code == 4
+  expect ran.stdout == """
+    No new failures, but 1 test needs a look.
+
+    DISAPPEARED (1)
+      - (unlisted failure)  (failed on main)
+
+    ALL TESTS (3: 3 on main, 2 in yours)
+      Disappeared             1
+      Still skipped           1
+      Still passing           1
+
+    """
+}
