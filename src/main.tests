@@ -627,3 +627,66 @@ test "main can have an unlisted failure, and a failing todo test is a listed one
 
     """
 }
+
+// Where a report may give a number N, around its CASES.
+table Total      | xml: Str                                         | counts_failures: Bool {
+  comment        | "CASES<!-- fail N -->"                           | true
+  first_comment  | "<!--fail N-->CASES"                             | true
+  case_comment   | "CASES<testcase name='logs'><!-- fail N --></testcase>" | true
+  suite_failures | "<testsuite failures='N'>CASES</testsuite>"      | true
+  suite_errors   | "<testsuite errors='N'/>CASES"                   | true
+  run_failures   | "<testsuites failures='N'>CASES</testsuites>"    | true
+  run_errors     | "<testsuites failures='0' errors='N'>CASES</testsuites>" | true
+  passes         | "CASES<!-- pass N --><!-- may fail N times -->"  | false
+  skips          | "<testsuite skipped='N'>CASES</testsuite>"       | false
+  other_element  | "<testsuite><lint errors='N'/>CASES</testsuite>" | false
+  output         | "<testsuite><![CDATA[<!-- fail N -->]]>CASES</testsuite>" | false
+}
+
+table Count | text: Str              | is_above_zero: Bool {
+  zero      | "00"                   | false
+  one       | "1"                    | true
+  huge      | "99999999999999999999" | true
+  negative  | "-1"                   | false
+  fraction  | "0.5"                  | false
+  blank     | ""                     | false
+}
+
+table Ending | xml: Str                           | is_failure: Bool {
+  passes     | ""                                 | false
+  skips      | "<skipped/>"                       | false
+  waits      | "<skipped type='todo'/>"           | false
+  breaks     | "<failure/>"                       | true
+  recovers   | "<flakyFailure/>"                  | true
+  fails_todo | "<skipped type='todo'/><failure/>" | true
+}
+
+type Few<T> = List<T> where it.size <= 3
+
+data Shard { endings: Few<Ending>, totals: Few<(Total, Count)> }
+
+fn Shard.xml(self, name: Str) -> Text {
+  var xml = "<testsuite name='{name}'>"
+  for at, ending in @endings { xml.add("<testcase name='t{at}'>{ending.xml}</testcase>") }
+  xml.add("</testsuite>")
+  for (total, count) in @totals {
+    xml = total.xml.replace("N", count.text).replace("CASES", xml)
+  }
+
+  "<testsuites>{xml}</testsuites>"
+}
+
+fn Shard.hides_a_failure(self) -> Bool {
+  @totals.any(((total, count)) => total.counts_failures and count.is_above_zero)
+    and not @endings.any(ending => ending.is_failure)
+}
+
+test "my build is broken just when some file lists a failure, or counts one and lists none" (
+  first: Shard,
+  second: Shard,
+) with scenarios {
+  ran = run_on(["<testsuites/>"], [first.xml("a"), second.xml("b")])
+  is_hidden = first.hides_a_failure() or second.hides_a_failure()
+  expect ran.stdout.count("- (unlisted failure)  (not on main)\n") == Int(is_hidden)
+  expect (ran.exit_code == 1) == (is_hidden or (first.endings + second.endings).has(:breaks))
+}
