@@ -9,7 +9,6 @@
 - **Is a retry in another checkout the same test?** Today /ci/1/a.js and /ci/2/a.js in one build are two files, so a failure in one and a pass in the other is a new failure, and not flaky. An option that names the checkouts would settle both this and the last question.
 - **Can a case that's named by its position be fixed?** If Maven's failing `add(int)[2]` is deleted, `[3]` takes its name, so `[2]` is "Fixed" and `[3]` has "Disappeared", against rule 3. The report doesn't say whether 2 is a position or a value. The alternative is that no case with a bare number is ever "Fixed".
 - **Should namesakes that never follow a pass be doubted?** By the rule in README.md they're retries. So if main lists a failure and then a skip, and yours just a pass, it's "Fixed". If main lists a pass, and yours a failure and then a new namesake's pass, it's flaky and the exit code is 0. Exiting with 4 would catch these, but also every real retry that's listed that way.
-- **Should a runner's own totals be checked?** Node 22 lists no failure for a suite's `after` hook, or for a test that throws after its subtests pass. So all is well though Node failed, against rule 5. Only the second leaves a trace, in a comment with the totals, which isn't read. Node doesn't list a failed `before` hook either, so the tests that it canceled are one group of new failures.
 - **Which details of a message matter?** A path is kept, so the same missing file in two checkouts is "failing differently". A number is dropped unless it follows a word such as "status" or "code", so `statusCode: 404` and `statusCode: 500` are the same failure.
 - **Does a setup step that passed on a retry block tests?** It does today, so a test that was deleted under one is "Blocked" and not "Disappeared". Either way it needs a look.
 - **Should the report name a test's file?** It only does for a move, so tests that differ only in their files print alike.
@@ -22,6 +21,7 @@
 5. I'm never told that all is well when a test that passed on main didn't pass in my build.
 6. A report that's cut short or unreadable is refused, and never compared as if it were whole.
 7. Every listing of a shared name counts toward exactly one test.
+8. I'm never told that all is well when nothing failed on main and my reports count a failure, "todo" and flaky tests aside.
 
 ## Other rules that a user would notice
 - A listing that passed on a retry inside it has passed, so another listing after it makes the name shared.

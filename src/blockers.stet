@@ -90,7 +90,7 @@ data NameIndex { nearby: Map<(Place, Text), Size> = Map(), anywhere: Map<Text, S
 fn NameIndex.new(tests: [Test]) -> NameIndex {
   var index = NameIndex {}
   for position, test in tests {
-    if test.status() == :passed { continue }
+    if test.status() == :passed or test.name == results.unlisted_failure_name { continue }
     name = "{test.name.trim_suffix("()")}"
     if test.is_later_namesake() and index.nearby.get((test.place, name)) is some(earlier) {
       if tests[earlier].has_failed() or not test.has_failed() { continue }

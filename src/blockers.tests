@@ -63,3 +63,11 @@ test "a cycle, or a name that's only mentioned, blames nobody" {
   expect blockers_of([sample("login", [failed()]), skipped("x", "no login on Windows")])
     == [none, none]
 }
+
+test "an unlisted failure blocks nothing, even a test that names it" {
+  expect blockers_of([
+    sample("(unlisted failure)", [failed()]),
+    skipped("x"),
+    skipped("y", "depends on (unlisted failure)"),
+  ]) == [none, none, none]
+}

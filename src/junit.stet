@@ -15,19 +15,21 @@ pub fn read(contents: [u8]) -> List<Test>? {
   text = decode(contents)
   var reader = Reader(text), runs = List<Test>()
   var places = List<Place>()  // There's one for each element that's open.
-  var has_root = false
+  var has_root = false, counts_failure = false, has_failing_todo = false
   while reader.next() is some(event) {
     match event {
       :open(tag) => {
-        if places.is_empty() and tag.name != "testsuite" and tag.name != "testsuites" {
+        is_suite = tag.name == "testsuite" or tag.name == "testsuites"
+        if places.is_empty() and not is_suite {
           if text.contains("<testcase") { fail StrayElement {} }
           return none
         }
 
         has_root = true
+        if is_suite and suite_counts_failure(tag) { counts_failure = true }
         place = places.last() else Place { suites: [] }
         match tag.name {
-          "testcase" => runs.push(read_case(edit reader, tag, place))
+          "testcase" => runs.push(read_case(edit reader, tag, place, edit has_failing_todo))
           "failure" | "error" => {
             failure = read_failure(edit reader, tag)
             runs.push(Test { place, name: suite_setup_name, attempts: [:failed(failure)] })
@@ -42,7 +44,35 @@ pub fn read(contents: [u8]) -> List<Test>? {
   }
 
   if not has_root { fail NoXml {} }
+  if reader.comments.any(comment => comment_counts_failure(comment)) { counts_failure = true }
+  if counts_failure and not has_failing_todo and not runs.any(run => run.has_failed()) {
+    runs.push(unlisted_failure())
+  }
+
   runs
+}
+
+fn suite_counts_failure(suite: Tag) -> Bool {
+  is_above_zero(suite.attribute("failures")) or is_above_zero(suite.attribute("errors"))
+}
+
+// Node gives its totals in comments, such as <!-- fail 1 -->.
+fn comment_counts_failure(comment: Str) -> Bool {
+  comment.words().list() is ["fail", count] and is_above_zero(count)
+}
+
+// It isn't parsed, so that no number is too large.
+fn is_above_zero(count: Str) -> Bool {
+  digits = count.trim().bytes
+  digits.all(digit => digit.is_digit()) and digits.any(digit => digit != '0')
+}
+
+fn unlisted_failure() -> Test {
+  Test {
+    place: Place { suites: [] },
+    name: results.unlisted_failure_name,
+    attempts: [:failed(Failure { message: "the report counts a failure that it doesn't list" })],
+  }
 }
 
 // The file has no element at all, as when a runner dies before it writes its report.
@@ -88,10 +118,10 @@ fn inside(outer: Place, suite: Str, file: Str) -> Place {
   place
 }
 
-fn read_case(edit reader: Reader, tag: Tag, suite: Place) -> Test {
+fn read_case(edit reader: Reader, tag: Tag, suite: Place, edit has_failing_todo: Bool) -> Test {
   name = tag.attribute("name").trim()
   class = tag.attribute("classname").trim()
-  attempts = read_attempts(edit reader, tag)
+  attempts = read_attempts(edit reader, tag, edit has_failing_todo)
 
   // pytest gives the name of the module that it couldn't import, in place of a test's.
   if attempts is [:failed(failure)] and failure.message == "collection failure" {
@@ -131,7 +161,7 @@ fn is_title_after_suite(title: Str, name: Str, place: Place) -> Bool {
 }
 
 // Reads to the end of a <testcase>. Maven lists a test's retries inside that one element.
-fn read_attempts(edit reader: Reader, case: Tag) -> List<Attempt> {
+fn read_attempts(edit reader: Reader, case: Tag, edit has_failing_todo: Bool) -> List<Attempt> {
   var attempts = List<Attempt>(), has_verdict = false, is_todo = false
   while reader.next() is some(event) and event is not :close {
     :open(tag) = event else continue
@@ -153,8 +183,12 @@ fn read_attempts(edit reader: Reader, case: Tag) -> List<Attempt> {
     }
   }
 
-  // Node runs a test that's marked "todo", but doesn't count its failure.
-  if is_todo { return [:skipped("todo")] }
+  // Node runs a test that's marked "todo". Its failure fails nothing, but is in its suite's total.
+  if is_todo {
+    if attempts.any(attempt => attempt is :failed(_)) { has_failing_todo = true }
+    return [:skipped("todo")]
+  }
+
   if not has_verdict { attempts.push(attempt_from_attributes(case)) }
   attempts
 }

@@ -12,6 +12,9 @@ pub data Place { suites: List<Text>, file: Text = "" }
 // namesakes it is, from 1.
 pub data Test { place: Place, name: Text, attempts: List<Attempt>, number: Int? = none }
 
+// The name of the test that stands for a failure that a report counts, but doesn't list.
+pub const unlisted_failure_name = "(unlisted failure)"
+
 // What one report file lists, in order. It may list a name several times.
 pub type Report = List<Test>
 

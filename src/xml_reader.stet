@@ -8,7 +8,12 @@ pub data Tag { name: Text, attributes: List<(Text, Text)> }
 // An empty element such as <a/> gives an `open` and then a `close`.
 pub type Event = open(Tag) | close | text(Text)
 
-pub type Reader { input: scan.Scanner, open_names: List<Text> = [], owes_close: Bool = false }
+pub type Reader {
+  input: scan.Scanner,
+  open_names: List<Text> = [],
+  owes_close: Bool = false,
+  pub readonly comments: List<Text> = [],  // Those that it has passed so far.
+}
 
 const name_ends = ascii_set(" \t\r\n<>/=\"'&")
 const entity_bytes = ascii_set_where(c => c is 'a'..='z' | 'A'..='Z' | '0'..='9' | '#')
@@ -31,7 +36,7 @@ pub fn Reader.next(edit self) -> Event? {
   if replace(edit @owes_close, false) { return :close }
   while not @input.is_at_end() {
     if @input.eat("<!--") {
-      _ = read_through(edit @input, "-->")
+      @comments.push(read_through(edit @input, "-->"))
     } else if @input.eat("<?") {
       _ = read_through(edit @input, "?>")
     } else if @input.eat("<!DOCTYPE") {
