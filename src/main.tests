@@ -690,3 +690,56 @@ test "my build is broken just when some file lists a failure, or counts one and 
   expect ran.stdout.count("- (unlisted failure)  (not on main)\n") == Int(is_hidden)
   expect (ran.exit_code == 1) == (is_hidden or (first.endings + second.endings).has(:breaks))
 }
+
+fn renamed_form(cases: [Str]) -> Text { form(cases).replace("'form'", "'the form'") }
+
+const submits_a_form = `<testcase name="submits a form"/>`
+
+test "a broken namesake is a new failure in a suite that was renamed" with scenarios {
+  ran = run_on(
+    [form([accepts, accepts, submits_a_form])],
+    [renamed_form([rejects, accepts, submits_a_form])],
+  )
+  expect ran.exit_code == 1
+  expect ran.stdout == """
+    Your build has 1 new failure, from 1 likely cause.
+
+    NEW FAILURES (1)
+
+      1. no such field
+         1 failed:
+           - the form > accepts  (was form > accepts)
+
+    OTHERS THAT WERE MOVED, RENAMED OR GIVEN NEW PARAMETERS (2)
+      - the form > accepts #2  (was form > accepts #2)
+      - the form > submits a form  (was form > submits a form)
+
+    ALL TESTS (3: 3 on main, 3 in yours)
+      New failures            1
+      Still passing           2
+
+    """
+}
+
+test "a name that's shared in my renamed suite is shared on main" with scenarios {
+  ran = run_on(
+    [form([rejects, accepts, submits_a_form])],
+    [renamed_form([accepts, accepts, submits_a_form])],
+  )
+  expect ran.exit_code == 0
+  expect ran.stdout == """
+    No new failures.
+
+    PASSING AFTER A CHANGE (1)
+      - the form > accepts  (failed on main; was form > accepts)
+
+    OTHERS THAT WERE MOVED, RENAMED OR GIVEN NEW PARAMETERS (2)
+      - the form > accepts #2  (was form > accepts #2)
+      - the form > submits a form  (was form > submits a form)
+
+    ALL TESTS (3: 3 on main, 3 in yours)
+      Passing after a change  1
+      Still passing           2
+
+    """
+}
