@@ -384,16 +384,35 @@ fn is_listed_after_a_pass(reports: [List<Listing>], title: Str) -> Bool {
   })
 }
 
+// Returns the label that a listed test had on main, if its notes say that it had another.
+fn former_label(label: Str, notes: Str?) -> Text? {
+  name = (try notes?.cut_text("was ").1).trim_suffix(")")
+  if name.has('>') { name } else { "{label.cut('>').0}> {name}" }
+}
+
+// Pairs are guesses, so the model takes them from the report that was printed.
+fn shared_titles(all_reports: [List<Listing>], printed: Str) -> Set<Text> {
+  titles = all_reports.flat_map(listings => listings.map(case => case.title()))
+  var shared = Set.of(titles.filter(title => is_listed_after_a_pass(all_reports, title)))
+  for line in printed.lines() {
+    (label, notes) = (line.trim().strip_prefix("- ") else continue).cut_text("  (")
+    pair: List<Text> = [label, former_label(label, notes) else continue]
+    if pair.any(title => shared.has(title)) { shared.extend(pair) }
+  }
+
+  shared
+}
+
 // A listing's outcome, and the test that it should count toward.
 data Run { label: Text, outcome: Outcome }
 
-fn runs_of(build: Build, all_reports: [List<Listing>]) -> List<Run> {
+fn runs_of(build: Build, shared: Set<Text>) -> List<Run> {
   var runs = List<Run>()
   for listings in build {
     for at, case in listings {
       title = case.title()
       number = listings[..at].count(earlier => earlier.title() == title) + 1
-      is_numbered = number > 1 and is_listed_after_a_pass(all_reports, title)
+      is_numbered = number > 1 and shared.has(title)
       label = if is_numbered { "{title} #{number}" } else { title }
       runs.push(Run { label, outcome: case.outcome })
     }
@@ -446,9 +465,9 @@ test "the printed report lists each test once, where a simple model puts it" (
     your_build.map(listings => report_of(listings)),
     "--all",
   )
-  all_reports = main_build + your_build
-  main_runs = runs_of(main_build, all_reports)
-  your_runs = runs_of(your_build, all_reports)
+  shared = shared_titles(main_build + your_build, ran.stdout)
+  main_runs = runs_of(main_build, shared)
+  your_runs = runs_of(your_build, shared)
   main_labels = Set.of(main_runs.map(run => run.label))
   your_labels = Set.of(your_runs.map(run => run.label))
 
@@ -457,10 +476,8 @@ test "the printed report lists each test once, where a simple model puts it" (
     if not line.is_empty() and not line.starts_with(" ") { section = line.cut_text(" (").0 }
     (label, notes) = (line.trim().strip_prefix("- ") else continue).cut_text("  (")
     (title, number) = label.cut_text(" #")
-    var before = "{label}"
-    if notes?.cut_text("was ").1 is some(former) {
-      name = former.trim_suffix(")")
-      before = if name.has('>') { name } else { "{label.cut('>').0}> {name}" }
+    before = former_label(label, notes) else "{label}"
+    if before != label {
       (former_title, former_number) = before.cut_text(" #")
       expect not your_labels.has(former_title) and not main_labels.has(title)
       expect former_number == number
@@ -469,7 +486,7 @@ test "the printed report lists each test once, where a simple model puts it" (
     expect section == expected_section(
       outcomes_of(main_runs, before),
       outcomes_of(your_runs, label),
-      before == label and not is_listed_after_a_pass(all_reports, title),
+      before == label and not shared.has(title),
     )
     if is_doubtful(outcomes_of(main_runs, before), outcomes_of(your_runs, label)) {
       needs_a_look = true
@@ -516,6 +533,46 @@ test "whatever I do to tests that passed on main is reported, whatever they're c
     expect ran.exit_code == 4 and ran.stdout.starts_with("No new failures, but {stopped} test")
   } else {
     expect ran.exit_code == 0
+  }
+}
+
+// Ways to change what a test is called, by replacing a part of its report.
+table Edit  | before: Str    | now: Str          | is_followed: Bool {
+  suite     | "shop.Cart"    | "shop.TheCart"    | true
+  title     | "pays by card" | "pays by a card"  | true
+  parameter | "[eur]"        | "[eur-net]"       | true
+  file      | "cart.js"      | "cart.ts"         | true
+  rewrite   | "pays by"      | "takes no stolen" | false
+}
+
+fn edited_report(listings: [Listing], edits: [Edit]) -> Text {
+  var xml = "<testsuite file='cart.js'>{report_of(listings)}</testsuite>"
+  for change in edits { xml = xml.replace(change.before, change.now) }
+  xml
+}
+
+test "no move, rename or new parameter lets a passing namesake hide a test that I broke" (
+  tests: List<(Bool, Bool)>,
+  edits: List<Edit>,
+) with scenarios {
+  var before = List<Listing>(), now = List<Listing>()
+  for (has_parameter, breaks) in tests {
+    case = Listing {
+      suite: :cart,
+      name: if has_parameter { :euros } else { :pays },
+      outcome: :passes,
+    }
+
+    before.push(case)
+    now.push(if breaks { Listing { ..case, outcome: :breaks } } else { case })
+  }
+
+  broken = now.count(case => case.outcome == :breaks)
+  ran = run_on([edited_report(before, [])], [edited_report(now, edits)])
+  if broken > 0 { expect ran.exit_code != 0 }
+  if edits.all(change => change.is_followed) {
+    expect ran.stdout.contains("ALL TESTS ({now.size}: {now.size} on main, {now.size} in yours)")
+    expect (ran.stdout.cut_text("NEW FAILURES (").1?.cut(')').0 else "0") == "{broken}"
   }
 }
 
