@@ -4,7 +4,6 @@
 - **Which format do results come in?** The spec names none. The program reads JUnit XML, which nearly every test runner can write, and which has retries, nested suites and messages.
 - **What is a test that's flaky on main, and then fails, is skipped or is gone in your build?** The spec says that it's called flaky and has one category, so it's flaky. That could hide a real break, so the report says what became of it, and the exit code isn't 0.
 - **Is a failing test fixed if it passes under another name, in another suite or with other parameters?** Such a pair is a guess, and a wrong guess would call a removed test fixed. So it has a category of its own, "passing after a change", and never counts as fixed.
-- **What if a shared name is moved or renamed?** The rule for namesakes doesn't say. The name is followed as any other is, its namesakes pair by number, and they're shown as moved or renamed. The new name is only shared if it's listed again after a pass itself.
 - **Are /ci/cart/index.js on main and /ci/tax/index.js in yours one file?** If neither build has another index.js, they're taken for two checkouts of one file. So a failing test that's deleted with the first counts as fixed if the second has a passing test with the same suites and name, against rule 3. Allowing each build just one checkout would mostly close this, but shards that ran in different folders would then look moved. Relative paths don't have this doubt.
 - **Is a retry in another checkout the same test?** Today /ci/1/a.js and /ci/2/a.js in one build are two files, so a failure in one and a pass in the other is a new failure, and not flaky. An option that names the checkouts would settle both this and the last question.
 - **Can a case that's named by its position be fixed?** If Maven's failing `add(int)[2]` is deleted, `[3]` takes its name, so `[2]` is "Fixed" and `[3]` has "Disappeared", against rule 3. The report doesn't say whether 2 is a position or a value. The alternative is that no case with a bare number is ever "Fixed".
@@ -22,6 +21,7 @@
 6. A report that's cut short or unreadable is refused, and never compared as if it were whole.
 7. Every listing of a shared name counts toward exactly one test.
 8. I'm never told that all is well when nothing failed on main and my reports count a failure, "todo" and flaky tests aside.
+9. Renaming a suite never lets a passing namesake hide a test that I broke.
 
 ## Other rules that a user would notice
 - A listing that passed on a retry inside it has passed, so another listing after it makes the name shared.

@@ -800,3 +800,13 @@ test "a name that's shared in my renamed suite is shared on main" with scenarios
 
     """
 }
+
+test "if a renamed suite can't be followed, its namesakes are gone, so all isn't well"
+    with scenarios {
+  bystander = form([accepts]).replace("'form'", "'cart'")
+  ran = run_on(
+    [form([accepts, accepts]) + bystander],
+    [form([rejects, accepts]).replace("'form'", "'login'") + bystander],
+  )
+  expect ran.exit_code == 4 and ran.stdout.contains("DISAPPEARED (2)")
+}

@@ -2,48 +2,143 @@
 // passed isn't retried. A name is shared if any report lists it again after a pass.
 part proofs/namesakes
 
+import ./pairing
 import ./results { Place, Report, Test, compared_part }
 
+pub type Names = Set<(Place, Text)>
+
 // Returns main's tests and yours. It takes both builds, since a name that's shared in either one is
-// shared in both.
+// shared in both, even if it has changed between them.
 pub fn tests_of(take main: List<Report>, take yours: List<Report>) -> (List<Test>, List<Test>) {
   // Each listing is numbered by the rule, and reaches exactly one test with all of its attempts.
-  claim are_tests_of(result.0, old main, old yours)
-  claim are_tests_of(result.1, old yours, old main)
+  claim follow_shared_names.calls.size == 1
+  claim every follow_shared_names(_, _, _) returned followed {
+    are_tests_of(result.0, old main, old yours, followed)
+      and are_tests_of(result.1, old yours, old main, followed)
+  }
+
   claim results.is_well_numbered(result.0) and results.is_well_numbered(result.1)
 
   shared = (SharedNames(main), SharedNames(yours))
-  (tests_of_build(main, shared.0, shared.1), tests_of_build(yours, shared.1, shared.0))
+  followed = follow_shared_names(main, yours, shared)
+  (
+    tests_of_build(main, shared.0, shared.1, followed),
+    tests_of_build(yours, shared.1, shared.0, followed),
+  )
+}
+
+// Returns the names that are only shared because they're paired with one that is. Pairing goes by
+// places and names alone, so the numbered tests will later be paired just as their names are here.
+fn follow_shared_names(
+  main: [Report],
+  yours: [Report],
+  shared: (SharedNames, SharedNames),
+) -> Names {
+  // A name that both builds list isn't affected.
+  claim every key in result {
+    not is_listed(main, key.0, key.1) or not is_listed(yours, key.0, key.1)
+  }
+
+  var followed = Names()
+
+  // Pairing is slow, and only matters here if it could tell two listings apart.
+  if shared.0.exact.is_empty() and shared.1.exact.is_empty() { return followed }
+  if not has_retries(main, shared) and not has_retries(yours, shared) { return followed }
+
+  main_names = names_in(main)
+  your_names = names_in(yours)
+  for at, partner in pairing.pair_tests(main_names, your_names).to_yours {
+    before = main_names[at]
+    now = your_names[partner else continue]
+    match (either_has(shared, before), either_has(shared, now)) {
+      (true, false) => followed.add((now.place, now.name))
+      (false, true) => followed.add((before.place, before.name))
+      else => {}
+    }
+  }
+
+  followed
+}
+
+fn either_has(shared: (SharedNames, SharedNames), listing: Test) -> Bool {
+  shared.0.has(listing) or shared.1.has(listing)
+}
+
+// Returns whether any one report repeats a name that isn't shared.
+fn has_retries(build: [Report], shared: (SharedNames, SharedNames)) -> Bool {
+  for report in build {
+    var seen = Set<([Text], Str, Str)>()
+    for listing in report {
+      name = (listing.place.suites[..], listing.place.file[..], listing.name[..])
+      if seen.has(name) and not either_has(shared, listing) { return true }
+      seen.add(name)
+    }
+  }
+
+  false
+}
+
+// Returns a test with no attempts for each name, in the order that they're first listed.
+fn names_in(build: [Report]) -> List<Test> {
+  claim results.is_well_numbered(result) and every test in result { test.number is none }
+  claim every report in build {
+    every listing in report {
+      any test in result { has_name(test, listing.place, listing.name) }
+    }
+  }
+
+  results.merge_retries(build.flat_map(report => {
+    report.map(listing => Test { place: listing.place, name: listing.name, attempts: [] })
+  }))
 }
 
 // The tests are what the build's listings merge into, once they're numbered.
-pub spec fn are_tests_of(tests: [Test], build: [Report], other: [Report]) -> Bool {
-  any numbered: List<Report> { merge_into(numbered, tests, build, other) }
+pub spec fn are_tests_of(tests: [Test], build: [Report], other: [Report], followed: Names) -> Bool {
+  any numbered: List<Report> { merge_into(numbered, tests, build, other, followed) }
 }
 
-spec fn merge_into(numbered: [Report], tests: [Test], build: [Report], other: [Report]) -> Bool {
+spec fn merge_into(
+  numbered: [Report],
+  tests: [Test],
+  build: [Report],
+  other: [Report],
+  followed: Names,
+) -> Bool {
   numbered.size == build.size
-    and (every at, report in build { is_numbered(numbered[at], report, build, other) })
+    and (every at, report in build { is_numbered(numbered[at], report, build, other, followed) })
     and results.are_merged_from(tests, numbered.flat_map(report => report))
 }
 
 // The listings of each shared name are numbered from 1, and nothing else about the report changes.
-spec fn is_numbered(numbered: [Test], report: [Test], build: [Report], other: [Report]) -> Bool {
+spec fn is_numbered(
+  numbered: [Test],
+  report: [Test],
+  build: [Report],
+  other: [Report],
+  followed: Names,
+) -> Bool {
   numbered.size == report.size and every at, listing in report {
     has_name(numbered[at], listing.place, listing.name)
       and numbered[at].attempts == listing.attempts
-      and numbered[at].number == number_of(listing, report[..at], build, other)
+      and numbered[at].number == number_of(listing, report[..at], build, other, followed)
   }
 }
 
-spec fn number_of(listing: Test, earlier: [Test], build: [Report], other: [Report]) -> Int? {
-  if not is_shared(listing, build, other) { return none }
+spec fn number_of(
+  listing: Test,
+  earlier: [Test],
+  build: [Report],
+  other: [Report],
+  followed: Names,
+) -> Int? {
+  if not is_shared(listing, build, other, followed) { return none }
   earlier.count(namesake => has_name(namesake, listing.place, listing.name)) + 1
 }
 
-spec fn is_shared(listing: Test, build: [Report], other: [Report]) -> Bool {
+spec fn is_shared(listing: Test, build: [Report], other: [Report], followed: Names) -> Bool {
   is_shared_by(build, listing.place, listing.name)
     or is_shared_by(other, listing.place, listing.name)
+    or followed.has((listing.place, listing.name))
 }
 
 spec fn has_name(listing: Test, place: Place, name: Str) -> Bool {
@@ -54,6 +149,12 @@ spec fn follows_a_pass(report: [Test], at: Int) -> Bool {
   0 <= at < report.size and any earlier in 0..at {
     has_name(report[earlier], report[at].place, report[at].name)
       and any attempt in report[earlier].attempts { attempt is :passed }
+  }
+}
+
+spec fn is_listed(build: [Report], place: Place, name: Str) -> Bool {
+  any report in build {
+    any listing in report { has_name(listing, place, name) }
   }
 }
 
@@ -181,12 +282,17 @@ fn SharedNames.has(self, listing: Test) -> Bool {
   @without_checkout.has((listing.place.without_checkout(), listing.name))
 }
 
-fn tests_of_build(take build: List<Report>, own: SharedNames, other: SharedNames) -> List<Test> {
+fn tests_of_build(
+  take build: List<Report>,
+  own: SharedNames,
+  other: SharedNames,
+  followed: Names,
+) -> List<Test> {
   proved require identical(own.build, build)
-  claim are_tests_of(result, old build, other.build)
+  claim are_tests_of(result, old build, other.build, followed)
   claim results.is_well_numbered(result)
 
-  for edit report in build { number_namesakes(edit report, own, other) }
+  for edit report in build { number_namesakes(edit report, own, other, followed) }
 
   spec numbered = build
   var listings = List<Test>()
@@ -197,28 +303,32 @@ fn tests_of_build(take build: List<Report>, own: SharedNames, other: SharedNames
   }
 
   tests = results.merge_retries(listings)
-  proof tests_are_well_numbered(tests, numbered, own.build, other.build)
+  proof tests_are_well_numbered(tests, numbered, own.build, other.build, followed)
   tests
 }
 
-fn number_namesakes(edit report: Report, own: SharedNames, other: SharedNames) {
-  claim is_numbered(report, old report, own.build, other.build)
+fn number_namesakes(edit report: Report, own: SharedNames, other: SharedNames, followed: Names) {
+  claim is_numbered(report, old report, own.build, other.build, followed)
 
   var counts = Map<(Place, Text), Int>()
   for done, edit listing in report {
     invariant every key: (Place, Text) {
-      if is_shared_by(own.build, key.0, key.1) or is_shared_by(other.build, key.0, key.1) {
+      if is_shared_by(own.build, key.0, key.1)
+          or is_shared_by(other.build, key.0, key.1)
+          or followed.has(key) {
         (counts.get(key) else 0)
           == (old report)[..done].count(namesake => has_name(namesake, key.0, key.1))
       }
     }
 
     invariant every at in 0..done {
-      report[at].number == number_of((old report)[at], (old report)[..at], own.build, other.build)
+      report[at].number
+        == number_of((old report)[at], (old report)[..at], own.build, other.build, followed)
     }
 
     listing.number = none
-    if not own.has(listing) and not other.has(listing) { continue }
+    is_followed = not followed.is_empty() and followed.has((listing.place, listing.name))
+    if not is_followed and not own.has(listing) and not other.has(listing) { continue }
     edit count = counts.get_or_insert((listing.place, listing.name), 0)
     count += 1
     listing.number = count

@@ -91,6 +91,13 @@ check(
     "Your build has 50,000 new failures, from 1 likely cause.",
     {"New failures": COUNT // 2, "Still passing": COUNT // 2},
 )
+check(
+    "every test has a namesake that passes after it breaks, and every suite moves",
+    [case(f"com.shop.{word(n // 10)}Test", word(n % 5)) for n in numbers],
+    [case(f"org.shop.{word(n // 10)}Test", word(n % 5), '<error message="no"/>' * (n % 10 < 5)) for n in numbers],
+    "Your build has 50,000 new failures, from 1 likely cause.",
+    {"New failures": COUNT // 2, "Still passing": COUNT // 2},
+)
 
 
 def in_checkout(checkout):

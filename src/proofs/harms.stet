@@ -8,10 +8,11 @@ pub proof fn a_break_is_never_missed(
   compared: Comparison,
   main: [Report],
   yours: [Report],
+  followed: namesakes.Names,
   broken: Test,
 ) {
-  require namesakes.are_tests_of(compared.main, main, yours)
-  require namesakes.are_tests_of(compared.yours, yours, main)
+  require namesakes.are_tests_of(compared.main, main, yours, followed)
+  require namesakes.are_tests_of(compared.yours, yours, main, followed)
   require namesakes.lists(main, broken) and only_passes(main, broken)
   require namesakes.lists(yours, broken) and never_passes(yours, broken)
   claim if compared.verdict() returns verdict {
@@ -19,11 +20,11 @@ pub proof fn a_break_is_never_missed(
   }
 
   // The first test with that name is in both builds, and one entry has them both.
-  namesakes.a_name_has_a_first_test(compared.main, main, yours, broken)
-  namesakes.a_name_has_a_first_test(compared.yours, yours, main, broken)
-  namesakes.attempts_come_from_listings(compared.main, main, yours)
-  namesakes.attempts_come_from_listings(compared.yours, yours, main)
-  number = namesakes.first_number(broken, main, yours)
+  namesakes.a_name_has_a_first_test(compared.main, main, yours, followed, broken)
+  namesakes.a_name_has_a_first_test(compared.yours, yours, main, followed, broken)
+  namesakes.attempts_come_from_listings(compared.main, main, yours, followed)
+  namesakes.attempts_come_from_listings(compared.yours, yours, main, followed)
+  number = namesakes.first_number(broken, main, yours, followed)
   if compared.main.find_where(test => is_named(test, broken) and test.number == number)
         is some(before)
       and compared.yours.find_where(test => is_named(test, broken) and test.number == number)

@@ -6,22 +6,23 @@ proof fn tests_are_well_numbered(
   numbered: [Report],
   build: [Report],
   other: [Report],
+  followed: Names,
 ) {
-  require merge_into(numbered, tests, build, other)
-  claim counts_from_one(tests, build, other)
+  require merge_into(numbered, tests, build, other, followed)
+  claim counts_from_one(tests, build, other, followed)
   claim results.is_well_numbered(tests)
 
-  prove every at, report in build { counts_from_one(numbered[at], build, other) } by {
-    a_report_counts_from_one(numbered[at], report, build, other)
+  prove every at, report in build { counts_from_one(numbered[at], build, other, followed) } by {
+    a_report_counts_from_one(numbered[at], report, build, other, followed)
   }
 
-  prove counts_from_one(numbered.flat_map(report => report), build, other)
+  prove counts_from_one(numbered.flat_map(report => report), build, other, followed)
 }
 
 // Just the shared names have numbers, and each of them has a number 1.
-spec fn counts_from_one(tests: [Test], build: [Report], other: [Report]) -> Bool {
+spec fn counts_from_one(tests: [Test], build: [Report], other: [Report], followed: Names) -> Bool {
   every test in tests {
-    (test.number is not none) == is_shared(test, build, other)
+    (test.number is not none) == is_shared(test, build, other, followed)
       and (test.number else 1) >= 1
       and (test.number is none
         or any first in tests { has_name(first, test.place, test.name) and first.number == 1 })
@@ -33,12 +34,13 @@ proof fn a_report_counts_from_one(
   report: [Test],
   build: [Report],
   other: [Report],
+  followed: Names,
 ) {
-  require is_numbered(numbered, report, build, other)
-  claim counts_from_one(numbered, build, other)
+  require is_numbered(numbered, report, build, other, followed)
+  claim counts_from_one(numbered, build, other, followed)
 
   prove every listing in report {
-    if is_shared(listing, build, other) {
+    if is_shared(listing, build, other, followed) {
       any first in numbered {
         has_name(first, listing.place, listing.name) and first.number == 1
       }
@@ -47,34 +49,44 @@ proof fn a_report_counts_from_one(
 }
 
 pub spec fn lists(build: [Report], named: Test) -> Bool {
-  any report in build {
-    any listing in report { has_name(listing, named.place, named.name) }
-  }
+  is_listed(build, named.place, named.name)
 }
 
-pub spec fn first_number(named: Test, build: [Report], other: [Report]) -> Int? {
-  if is_shared(named, build, other) { 1 } else { none }
+pub spec fn first_number(named: Test, build: [Report], other: [Report], followed: Names) -> Int? {
+  if is_shared(named, build, other, followed) { 1 } else { none }
 }
 
-pub proof fn a_name_has_a_first_test(tests: [Test], build: [Report], other: [Report], named: Test) {
-  require are_tests_of(tests, build, other) and lists(build, named)
+pub proof fn a_name_has_a_first_test(
+  tests: [Test],
+  build: [Report],
+  other: [Report],
+  followed: Names,
+  named: Test,
+) {
+  require are_tests_of(tests, build, other, followed) and lists(build, named)
   claim any test in tests {
-    has_name(test, named.place, named.name) and test.number == first_number(named, build, other)
+    has_name(test, named.place, named.name)
+      and test.number == first_number(named, build, other, followed)
   }
 
   prove every numbered: List<Report> {
-    if merge_into(numbered, tests, build, other) {
-      counts_from_one(tests, build, other)
+    if merge_into(numbered, tests, build, other, followed) {
+      counts_from_one(tests, build, other, followed)
         and any test in tests { has_name(test, named.place, named.name) }
     }
   } by {
-    tests_are_well_numbered(tests, numbered, build, other)
+    tests_are_well_numbered(tests, numbered, build, other, followed)
   }
 }
 
 // A test has all the attempts of some listing with its name, and none from any other name.
-pub proof fn attempts_come_from_listings(tests: [Test], build: [Report], other: [Report]) {
-  require are_tests_of(tests, build, other)
+pub proof fn attempts_come_from_listings(
+  tests: [Test],
+  build: [Report],
+  other: [Report],
+  followed: Names,
+) {
+  require are_tests_of(tests, build, other, followed)
   claim every test in tests {
     any report in build {
       any listing in report {
@@ -89,7 +101,7 @@ pub proof fn attempts_come_from_listings(tests: [Test], build: [Report], other: 
   }
 
   prove every numbered: List<Report> {
-    if merge_into(numbered, tests, build, other) {
+    if merge_into(numbered, tests, build, other, followed) {
       every test in tests {
         every attempt in test.attempts { lists_attempt(build, test, attempt) }
       }
