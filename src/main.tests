@@ -810,3 +810,41 @@ test "if a renamed suite can't be followed, its namesakes are gone, so all isn't
   )
   expect ran.exit_code == 4 and ran.stdout.contains("DISAPPEARED (2)")
 }
+
+test "deleting a failing case that's named by its position isn't a fix" with scenarios {
+  boom = `<failure message="boom"/>`
+  ran = run_on(
+    [
+      `<testsuite name="Calc"><testcase name="add(int)[1]"/>`
+        + "<testcase name='add(int)[2]'>{boom}</testcase><testcase name='add(int)[3]'/>"
+        + divides(0, "value_param", "5", boom)
+        + "<testcase name='Pads/0'>{boom}</testcase></testsuite>",
+    ],
+    [
+      `<testsuite name="Calc"><testcase name="add(int)[1]"/><testcase name="add(int)[2]"/>`
+        + divides(0, "value_param", "5")
+        + `<testcase name="Pads/0"/></testsuite>`,
+    ],
+  )
+  expect ran.exit_code == 4
+  expect ran.stdout == """
+    No new failures, but 1 test needs a look.
+
+    DISAPPEARED (1)
+      - Calc > add(int)[3]
+
+    FIXED (1)
+      - Calc > Divides/0[5]
+
+    PASSING AFTER A CHANGE (2)
+      - Calc > add(int)[2]  (failed on main)
+      - Calc > Pads/0  (failed on main)
+
+    ALL TESTS (5: 5 on main, 4 in yours)
+      Disappeared             1
+      Fixed                   1
+      Passing after a change  2
+      Still passing           1
+
+    """
+}
