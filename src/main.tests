@@ -101,6 +101,11 @@ fn write_build(name: Str, reports: [Text]) -> Text {
   name
 }
 
+fn section_size(ran: CommandResult, title: Str) -> Int {
+  rest = ran.stdout.cut_text("\n{title} (").1 else return 0
+  rest.cut(')').0.to_int() else panic("a section's title ends in its size")
+}
+
 fn form(cases: [Str]) -> Text { "<testsuite name='form'>{cases.join("")}</testsuite>" }
 
 const accepts = `<testcase name="accepts"/>`
@@ -313,7 +318,7 @@ test "a GoogleTest case is fixed just where its own parameter passes" (
     [form([List.filled_by(now.size, at => divides(at, attribute, now[at].name)).join("")])],
   )
   kept = List.filled_by(before.size, at => now.get(at) == before[at]).count(is_kept => is_kept)
-  expect (ran.stdout.cut_text("FIXED (").1?.cut(')').0 else "0") == "{kept}"
+  expect section_size(ran, "FIXED") == kept
 }
 
 fn suite_in(file: Str, cases: [Str]) -> Text {
@@ -572,7 +577,7 @@ test "no move, rename or new parameter lets a passing namesake hide a test that 
   if broken > 0 { expect ran.exit_code != 0 }
   if edits.all(change => change.is_followed) {
     expect ran.stdout.contains("ALL TESTS ({now.size}: {now.size} on main, {now.size} in yours)")
-    expect (ran.stdout.cut_text("NEW FAILURES (").1?.cut(')').0 else "0") == "{broken}"
+    expect section_size(ran, "NEW FAILURES") == broken
   }
 }
 
@@ -847,4 +852,45 @@ test "deleting a failing case that's named by its position isn't a fix" with sce
       Still passing           1
 
     """
+}
+
+// How a runner may name the case that's at position AT, and has the parameter VALUE.
+table Naming    | attributes: Str                           | gives_value: Bool {
+  maven         | "name='add(int)[AT]'"                     | false
+  maven_nested  | "name='add/0[AT]'"                        | false
+  go            | "name='TestAdd/AT'"                       | false
+  gtest_pointer | "name='Adds/AT' value_param='0xVALUE'"    | false
+  gtest         | "name='Adds/AT' value_param='VALUE'"      | true
+  gtest_named   | "name='Adds/ofVALUE' value_param='VALUE'" | true
+  pytest        | "name='test_add[0-VALUE]'"                | true
+  plain         | "name='adds VALUE'"                       | true
+}
+
+// Each case is its parameter, and whether it fails.
+fn named_cases(naming: Naming, cases: [(Int, Bool)]) -> Text {
+  var xml = ""
+  for at, (value, is_failing) in cases {
+    attributes = naming.attributes.replace("AT", "{at}").replace("VALUE", "{value}")
+    xml.add("<testcase {attributes}>{if is_failing { "<failure/>" } else { "" }}</testcase>")
+  }
+
+  form([xml])
+}
+
+type Fate = passes | is_mended | is_deleted
+
+test "deleting failing cases fixes nothing, and a mended one is fixed if its name is sure" (
+  naming: Naming,
+  fates: List<Fate>,
+) with scenarios {
+  var before = List<(Int, Bool)>(), now = List<(Int, Bool)>(), fixed = 0
+  for value, fate in fates {
+    is_renamed = naming == :gtest and now.size != before.size
+    if fate == :is_mended and naming.gives_value and not is_renamed { fixed += 1 }
+    before.push((value, fate != :passes))
+    if fate != :is_deleted { now.push((value, false)) }
+  }
+
+  ran = run_on([named_cases(naming, before)], [named_cases(naming, now)])
+  expect section_size(ran, "FIXED") == fixed
 }
