@@ -6,7 +6,6 @@
 - **Is a failing test fixed if it passes under another name, in another suite or with other parameters?** Such a pair is a guess, and a wrong guess would call a removed test fixed. So it has a category of its own, "passing after a change", and never counts as fixed.
 - **Are /ci/cart/index.js on main and /ci/tax/index.js in yours one file?** If neither build has another index.js, they're taken for two checkouts of one file. So a failing test that's deleted with the first counts as fixed if the second has a passing test with the same suites and name, against rule 3. Allowing each build just one checkout would mostly close this, but shards that ran in different folders would then look moved. Relative paths don't have this doubt.
 - **Is a retry in another checkout the same test?** Today /ci/1/a.js and /ci/2/a.js in one build are two files, so a failure in one and a pass in the other is a new failure, and not flaky. An option that names the checkouts would settle both this and the last question.
-- **Can a case that's named by its position be fixed?** If Maven's failing `add(int)[2]` is deleted, `[3]` takes its name, so `[2]` is "Fixed" and `[3]` has "Disappeared", against rule 3. The report doesn't say whether 2 is a position or a value. The alternative is that no case with a bare number is ever "Fixed".
 - **Should namesakes that never follow a pass be doubted?** By the rule in README.md they're retries. So if main lists a failure and then a skip, and yours just a pass, it's "Fixed". If main lists a pass, and yours a failure and then a new namesake's pass, it's flaky and the exit code is 0. Exiting with 4 would catch these, but also every real retry that's listed that way.
 - **Which details of a message matter?** A path is kept, so the same missing file in two checkouts is "failing differently". A number is dropped unless it follows a word such as "status" or "code", so `statusCode: 404` and `statusCode: 500` are the same failure.
 - **Does a setup step that passed on a retry block tests?** It does today, so a test that was deleted under one is "Blocked" and not "Disappeared". Either way it needs a look.
@@ -22,6 +21,7 @@
 7. Every listing of a shared name counts toward exactly one test.
 8. I'm never told that all is well when nothing failed on main and my reports count a failure, "todo" and flaky tests aside.
 9. Renaming a suite never lets a passing namesake hide a test that I broke.
+10. A name that may give only a position is never "Fixed".
 
 ## Other rules that a user would notice
 - A listing that passed on a retry inside it has passed, so another listing after it makes the name shared.

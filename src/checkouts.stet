@@ -18,6 +18,7 @@ spec fn differs_only_in_folders(report: [Test], original: [Test]) -> Bool {
   report.size == original.size and every at, listing in report {
     listing.name == original[at].name
       and listing.attempts == original[at].attempts
+      and listing.has_added_parameter == original[at].has_added_parameter
       and listing.place.suites == original[at].place.suites
       and compared_part(listing.place.file) == compared_part(original[at].place.file)
   }

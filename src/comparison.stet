@@ -63,8 +63,11 @@ spec fn is_in_range(tests: [Test], position: Size?) -> Bool {
   if position is some(at) { at < tests.size } else { true }
 }
 
-spec fn is_namesake(tests: [Test], position: Size?) -> Bool {
-  position is some(at) and at < tests.size and tests[at].number is not none
+// Another test may have taken over its name: it has namesakes, or is named by its position.
+spec fn is_replaceable(tests: [Test], position: Size?) -> Bool {
+  position is some(at)
+    and at < tests.size
+    and (tests[at].number is not none or results.is_named_by_position(tests[at]))
 }
 
 // Which messages count as the same is only tested.
@@ -85,9 +88,9 @@ spec fn keeps_the_rules(main: [Test], yours: [Test], entry: Entry) -> Bool {
   is_flaky = (passed_before and failed_before) or (passed_now and failed_now)
   skipped_before = entry.main is not none and not passed_before and not failed_before
   now_passes = failed_before and passed_now and not is_flaky
-  has_one_unshared_name = kept_its_name(main, yours, entry)
-    and not is_namesake(main, entry.main)
-    and not is_namesake(yours, entry.yours)
+  is_surely_one_test = kept_its_name(main, yours, entry)
+    and not is_replaceable(main, entry.main)
+    and not is_replaceable(yours, entry.yours)
   is_unexplained = not passed_now and not failed_now and not is_flaky and entry.blocker is none
   fails_in_both = failed_before and failed_now and not is_flaky
 
@@ -97,9 +100,9 @@ spec fn keeps_the_rules(main: [Test], yours: [Test], entry: Entry) -> Bool {
     and is_in_range(yours, entry.yours)
     // Just the tests that both passed and failed within one build are flaky.
     and (entry.category == :flaky) == is_flaky
-    // A fix is just a test that now passes under the name that failed, which mustn't be shared.
-    and (entry.category == :fixed) == (now_passes and has_one_unshared_name)
-    and (entry.category == :passing_after_change) == (now_passes and not has_one_unshared_name)
+    // A fix is just a test that now passes under the name that failed, which must be its own.
+    and (entry.category == :fixed) == (now_passes and is_surely_one_test)
+    and (entry.category == :passing_after_change) == (now_passes and not is_surely_one_test)
     and entry.is_guess
       == (entry.main is not none
         and entry.yours is not none
@@ -148,16 +151,19 @@ table category_of(main: Status, yours: Status) -> Category {
 // test count as fixed, or pass off a different failure as an old one.
 fn category_of_pair(main: Test, yours: Test, is_guess: Bool) -> Category {
   category = category_of(main.status(), yours.status())
+  if category == :fixed and (is_guess or may_be_replaced(main) or may_be_replaced(yours)) {
+    return :passing_after_change
+  }
 
-  // Namesakes are paired by their order, which shifts when one is removed.
-  has_namesakes = main.number is not none or yours.number is not none
-  if category == :fixed and (has_namesakes or is_guess) { return :passing_after_change }
   if category == :still_failing and not causes.fails_the_same_way(main, yours) {
     return if is_guess { :new_failure } else { :failing_differently }
   }
 
   category
 }
+
+// Namesakes and numbered cases are known by their order, which shifts when one is removed.
+fn may_be_replaced(test: Test) -> Bool { test.number is not none or test.may_give_only_position() }
 
 pub fn status_at(tests: [Test], position: Size?) -> Status {
   if position is some(at) { tests[at].status() } else { :absent }

@@ -136,3 +136,22 @@ test category_across {
   "cart/a.js", "tax/a.js", "b.js"                  => :passing_after_change
   "a.js", "", "b.js"                               => :passing_after_change
 }
+
+fn is_fixed_when_mended(name: Str) -> Bool {
+  category(sample(name, [failed()]), sample(name)) == :fixed
+}
+
+test is_fixed_when_mended {
+  "add(int)[12]" => false
+  "Divides/0"    => false
+  "Divides/0[5]" => false
+  "add[]"        => true
+  "add[-1]"      => true
+  "add[1, 2]"    => true
+  "[2] apple"    => true
+  "add(2)"       => true
+  "add/"         => true
+  "add/v2"       => true
+  "add/2]"       => true
+  "12"           => true
+}

@@ -131,10 +131,12 @@ fn read_case(edit reader: Reader, tag: Tag, suite: Place, edit has_failing_todo:
 
   // Jest and Mocha give the test's own title as its class, and Node always gives "test".
   is_filler = name == class or is_title_after_suite(class, name, suite) or class == "test"
+  full_name = with_parameters(name, tag)
   Test {
     place: inside(suite, if is_filler { "" } else { class }, tag.attribute("file")),
-    name: if name.is_empty() { suite_setup_name } else { with_parameters(name, tag) },
+    name: if name.is_empty() { suite_setup_name } else { full_name },
     attempts,
+    has_added_parameter: full_name != name,
   }
 }
 

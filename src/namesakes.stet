@@ -120,6 +120,7 @@ spec fn is_numbered(
   numbered.size == report.size and every at, listing in report {
     has_name(numbered[at], listing.place, listing.name)
       and numbered[at].attempts == listing.attempts
+      and numbered[at].has_added_parameter == listing.has_added_parameter
       and numbered[at].number == number_of(listing, report[..at], build, other, followed)
   }
 }

@@ -10,7 +10,14 @@ pub data Place { suites: List<Text>, file: Text = "" }
 
 // A test that was retried has several attempts. If its name is shared, `number` says which of the
 // namesakes it is, from 1.
-pub data Test { place: Place, name: Text, attempts: List<Attempt>, number: Int? = none }
+pub data Test {
+  place: Place,
+  name: Text,
+  attempts: List<Attempt>,
+  number: Int? = none,
+  // The report gave it apart from the name, which now ends in it.
+  has_added_parameter: Bool = false,
+}
 
 // The name of the test that stands for a failure that a report counts, but doesn't list.
 pub const unlisted_failure_name = "(unlisted failure)"
@@ -92,6 +99,10 @@ spec fn attempts_at(test: Test, runs: [Test]) -> [Attempt] {
   runs.flat_map(run => if is_one_test(run, test) { run.attempts } else { [] })
 }
 
+spec fn all_add_parameters(test: Test, runs: [Test]) -> Bool {
+  every run in runs { run.has_added_parameter or not is_one_test(run, test) }
+}
+
 // Each run counts toward exactly one test, and each test has just its runs' attempts, in order.
 pub spec fn are_merged_from(tests: [Test], runs: [Test]) -> Bool {
   are_distinct(tests)
@@ -102,6 +113,7 @@ pub spec fn are_merged_from(tests: [Test], runs: [Test]) -> Bool {
       any run in runs { is_one_test(run, test) }
     })
     and (every test in tests { test.attempts == attempts_at(test, runs) })
+    and (every test in tests { test.has_added_parameter == all_add_parameters(test, runs) })
 }
 
 // Makes one test of all the runs that have the same place, name and number, since those are
@@ -125,9 +137,17 @@ pub fn merge_retries(take runs: List<Test>) -> List<Test> {
     }
 
     invariant every test in tests { test.attempts == attempts_at(test, (old runs)[..done]) }
+    invariant every test in tests {
+      test.has_added_parameter == all_add_parameters(test, (old runs)[..done])
+    }
 
     position = positions.get_or_insert((run.place, run.name, run.number), tests.size)
-    if position == tests.size { tests.push(run) } else { tests[position].attempts += run.attempts }
+    if position == tests.size {
+      tests.push(run)
+    } else {
+      tests[position].attempts += run.attempts
+      if not run.has_added_parameter { tests[position].has_added_parameter = false }
+    }
   }
 
   tests
@@ -144,6 +164,33 @@ pub fn file_name(path: Str) -> Str {
 // Returns whether two builds list a test in the same place under the same name, so that it
 // wasn't moved or renamed.
 pub fn Test.is_same_as(self, other: Test) -> Bool { @name == other.name and @place == other.place }
+
+// A name such as add(int)[2] or Divides/0 goes to another case when an earlier one is deleted.
+pub fn Test.may_give_only_position(self) -> Bool {
+  claim result == is_named_by_position(self)
+
+  if @has_added_parameter { return false }
+  parts = if @name.strip_suffix("]") is some(start) {
+    start.cut_last('[')
+  } else {
+    @name.cut_last('/')
+  }
+
+  parts.1 is some(ending) and not ending.is_empty() and ending.bytes.all(byte => byte.is_digit())
+}
+
+// Its name, as the runner gave it, ends in digits alone in square brackets or after a slash.
+pub spec fn is_named_by_position(test: Test) -> Bool {
+  name = test.name.bytes
+  not test.has_added_parameter and any at, mark in name {
+    (mark == '/' and are_digits(name, at + 1, name.size))
+      or (mark == '[' and name.last() == ']' and are_digits(name, at + 1, name.size - 1))
+  }
+}
+
+spec fn are_digits(text: [u8], start: Int, end: Int) -> Bool {
+  0 <= start < end <= text.size and every at in start..end { text[at] is '0'..='9' }
+}
 
 pub fn Place.may_share_file(self, other: Place) -> Bool {
   @file.is_empty() or other.file.is_empty() or @file == other.file
