@@ -894,3 +894,39 @@ test "deleting failing cases fixes nothing, and a mended one is fixed if its nam
   ran = run_on([named_cases(naming, before)], [named_cases(naming, now)])
   expect section_size(ran, "FIXED") == fixed
 }
+
+fn file_with(file: Str, suite: Str, name: Str, body: Str = "") -> Text {
+  "<testsuite name='{suite}' file='{file}'><testcase name='{name}'>{body}</testcase></testsuite>"
+}
+
+test "deleting a failing file isn't a fix, though a new one has its last name" with scenarios {
+  boom = `<failure message="boom"/>`
+  ran = run_on(
+    [
+      file_with("/ci/cart/index.js", "index", "works", boom)
+        + file_with("/ci/users.js", "users", "signs in", boom)
+        + file_with("/ci/orders.js", "orders", "saves"),
+    ],
+    [
+      file_with("/home/tax/index.js", "index", "works")
+        + file_with("/home/users.js", "users", "signs in")
+        + file_with("/home/orders.js", "orders", "saves"),
+    ],
+  )
+  expect ran.exit_code == 0
+  expect ran.stdout == """
+    No new failures.
+
+    FIXED (1)
+      - users > signs in
+
+    PASSING AFTER A CHANGE (1)
+      - index > works  (failed on main; was works in /ci/cart/index.js)
+
+    ALL TESTS (3: 3 on main, 3 in yours)
+      Fixed                   1
+      Passing after a change  1
+      Still passing           1
+
+    """
+}
