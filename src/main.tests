@@ -930,3 +930,43 @@ test "deleting a failing file isn't a fix, though a new one has its last name" w
 
     """
 }
+
+// A file's folder in each build. Those with the same `shift` differ by the same folders.
+table Move  | before: Str | now: Str      | shift: Str {
+  checkout  | "/ci/"      | "/home/"      | "ci to home"
+  subfolder | "/ci/cart/" | "/home/cart/" | "ci to home"
+  shard     | "/ci/"      | `C:\me\`      | "ci to me"
+  replaced  | "/ci/cart/" | "/home/tax/"  | "cart to tax"
+  unchanged | "/ci/"      | "/ci/"        | "none"
+  relative  | "cart/"     | "cart/"       | ""
+}
+
+test "a test in another folder is fixed just if most paths changed alike, and is otherwise unmoved" (
+  files: List<(Move, Outcome, Outcome)>,
+) with scenarios {
+  absolute = files.map(file => file.0.shift).filter(shift => shift != "")
+  var before = "", now = "", expected = List<(Text, Text)>()
+  for at, (move, main_outcome, your_outcome) in files {
+    before.add(file_with("{move.before}f{at}.js", "s{at}", "works", main_outcome.xml))
+    now.add(file_with("{move.now}f{at}.js", "s{at}", "works", your_outcome.xml))
+    is_usual = 2 * absolute.count(shift => shift == move.shift) > absolute.size
+    section = expected_section([main_outcome], [your_outcome], move.before == move.now or is_usual)
+    former = if section == "PASSING AFTER A CHANGE" {
+      "works in {move.before}f{at}.js)"
+    } else {
+      ""
+    }
+
+    expected.push(("{section}: s{at} > works", former))
+  }
+
+  ran = run_on(["<testsuites>{before}</testsuites>"], ["<testsuites>{now}</testsuites>"], "--all")
+  var section = "", listed = List<(Text, Text)>()
+  for line in ran.stdout.lines() {
+    if not line.is_empty() and not line.starts_with(" ") { section = line.cut_text(" (").0 }
+    (label, notes) = (line.trim().strip_prefix("- ") else continue).cut_text("  (")
+    listed.push(("{section}: {label}", notes?.cut_text("was ").1 else ""))
+  }
+
+  expect listed.sorted() == expected.sorted()
+}
