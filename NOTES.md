@@ -4,7 +4,6 @@
 - **Which format do results come in?** The spec names none. The program reads JUnit XML, which nearly every test runner can write, and which has retries, nested suites and messages.
 - **What is a test that's flaky on main, and then fails, is skipped or is gone in your build?** The spec says that it's called flaky and has one category, so it's flaky. That could hide a real break, so the report says what became of it, and the exit code isn't 0.
 - **Is a failing test fixed if it passes under another name, in another suite or with other parameters?** Such a pair is a guess, and a wrong guess would call a removed test fixed. So it has a category of its own, "passing after a change", and never counts as fixed.
-- **Are /ci/cart/index.js on main and /ci/tax/index.js in yours one file?** If neither build has another index.js, they're taken for two checkouts of one file. So a failing test that's deleted with the first counts as fixed if the second has a passing test with the same suites and name, against rule 3. Allowing each build just one checkout would mostly close this, but shards that ran in different folders would then look moved. Relative paths don't have this doubt.
 - **Is a retry in another checkout the same test?** Today /ci/1/a.js and /ci/2/a.js in one build are two files, so a failure in one and a pass in the other is a new failure, and not flaky. An option that names the checkouts would settle both this and the last question.
 - **Should namesakes that never follow a pass be doubted?** By the rule in README.md they're retries. So if main lists a failure and then a skip, and yours just a pass, it's "Fixed". If main lists a pass, and yours a failure and then a new namesake's pass, it's flaky and the exit code is 0. Exiting with 4 would catch these, but also every real retry that's listed that way.
 - **Which details of a message matter?** A path is kept, so the same missing file in two checkouts is "failing differently". A number is dropped unless it follows a word such as "status" or "code", so `statusCode: 404` and `statusCode: 500` are the same failure.

@@ -1,17 +1,18 @@
 // Two builds are seldom checked out in the same folder. This gives main's files the paths that they
 // have in your build, so that one file has one path from here on.
 import ./matching { Matching }
-import ./results { Report, Test, compared_part }
+import ./results { Report, Test, compared_part, is_absolute }
 
 const slashes = ascii_set("/\\")
 
 pub fn adopt_paths(edit main: List<Report>, yours: [Report]) {
-  // Nothing changes but the folders in paths.
+  // Nothing changes but the folders in paths, and whether those are in doubt.
   claim main.size == (old main).size
   claim every at, report in main { differs_only_in_folders(report, (old main)[at]) }
 
   paths = your_paths(files_of(main), files_of(yours))
-  for edit report in main { replace_paths(edit report, paths) }
+  doubtful = doubtful_paths(paths)
+  for edit report in main { replace_paths(edit report, paths, doubtful) }
 }
 
 spec fn differs_only_in_folders(report: [Test], original: [Test]) -> Bool {
@@ -24,11 +25,12 @@ spec fn differs_only_in_folders(report: [Test], original: [Test]) -> Bool {
   }
 }
 
-fn replace_paths(edit report: Report, paths: Map<Text, Text>) {
+fn replace_paths(edit report: Report, paths: Map<Text, Text>, doubtful: Set<Text>) {
   proved require every before, now in paths { compared_part(before) == compared_part(now) }
   claim differs_only_in_folders(report, old report)
 
   for edit listing in report {
+    if doubtful.has(listing.place.file) { listing.doubtful_path = listing.place.file }
     listing.place.file = paths.get(listing.place.file) else continue
   }
 }
@@ -84,21 +86,43 @@ spec fn keeps_names(files: Matching, main: [Text], yours: [Text]) -> Bool {
     }
 }
 
-// Returns the two folders that most pairs of paths differ by.
-fn usual_checkouts(files: Matching, main: [Text], yours: [Text]) -> (List<Text>, List<Text>) {
-  var counts = Map<(List<Text>, List<Text>), Int>()
-  for at, partner in files.to_yours {
-    var before = folders_of(main[at]), now = folders_of(yours[partner else continue])
-    while not before.is_empty() and before.last() == now.last() {
-      _ = before.pop()
-      _ = now.pop()
-    }
+// The folders that are left of main's path and of yours, once their common ending is removed.
+type Difference = (List<Text>, List<Text>)
 
-    counts.increment((before, now))
+fn difference(main: Str, yours: Str) -> Difference {
+  var before = folders_of(main), now = folders_of(yours)
+  while not before.is_empty() and before.last() == now.last() {
+    _ = before.pop()
+    _ = now.pop()
+  }
+
+  (before, now)
+}
+
+// Returns the two folders that most pairs of paths differ by.
+fn usual_checkouts(files: Matching, main: [Text], yours: [Text]) -> Difference {
+  var counts = Map<Difference, Int>()
+  for at, partner in files.to_yours {
+    counts.increment(difference(main[at], yours[partner else continue]))
   }
 
   usual = counts.entry_list().max_by(entry => entry.value) else return ([], [])
   usual.key
+}
+
+// Returns those of main's paths that changed, but not as more than half of the absolute paths did.
+// Each may be from a shard that ran in another folder, or may be a file that was deleted.
+fn doubtful_paths(paths: Map<Text, Text>) -> Set<Text> {
+  absolute = paths.entry_list().filter(pair => is_absolute(pair.key) or is_absolute(pair.value))
+  var doubtful = Set<Text>()
+  for _, alike in absolute.group_by(pair => difference(pair.key, pair.value)) {
+    if 2 * alike.size > absolute.size { continue }
+    for pair in alike {
+      if pair.key != pair.value { doubtful.add(pair.key) }
+    }
+  }
+
+  doubtful
 }
 
 // A file's name, and the innermost of its folders. All of a relative path counts as its name.

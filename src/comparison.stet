@@ -63,11 +63,13 @@ spec fn is_in_range(tests: [Test], position: Size?) -> Bool {
   if position is some(at) { at < tests.size } else { true }
 }
 
-// Another test may have taken over its name: it has namesakes, or is named by its position.
+// Another test may have taken over its name, as a namesake, at its position or in another file.
 spec fn is_replaceable(tests: [Test], position: Size?) -> Bool {
   position is some(at)
     and at < tests.size
-    and (tests[at].number is not none or results.is_named_by_position(tests[at]))
+    and (tests[at].number is not none
+      or results.is_named_by_position(tests[at])
+      or tests[at].doubtful_path is not none)
 }
 
 // Which messages count as the same is only tested.
@@ -162,8 +164,11 @@ fn category_of_pair(main: Test, yours: Test, is_guess: Bool) -> Category {
   category
 }
 
-// Namesakes and numbered cases are known by their order, which shifts when one is removed.
-fn may_be_replaced(test: Test) -> Bool { test.number is not none or test.may_give_only_position() }
+// Namesakes and numbered cases are known by their order, which shifts when one is removed. A file
+// that was removed may be taken for another with its last name.
+fn may_be_replaced(test: Test) -> Bool {
+  test.number is not none or test.may_give_only_position() or test.doubtful_path is not none
+}
 
 pub fn status_at(tests: [Test], position: Size?) -> Status {
   if position is some(at) { tests[at].status() } else { :absent }

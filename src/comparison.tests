@@ -133,6 +133,8 @@ test category_across {
   "/ci/cart/a.js", `C:\me\cart\a.js`, "b.js"       => :fixed
   "/ci/cart/a.js", "/ci/tax/a.js", "/ci/tax/a.js"  => :passing_after_change
   "/ci/cart/a.js", "/ci/tax/a.js", "/ci/cart/a.js" => :passing_after_change
+  "/ci/cart/a.js", "/ci/tax/a.js", "/ci/b.js"      => :passing_after_change
+  "/ci/cart/a.js", "a.js", "/ci/b.js"              => :passing_after_change
   "cart/a.js", "tax/a.js", "b.js"                  => :passing_after_change
   "a.js", "", "b.js"                               => :passing_after_change
 }

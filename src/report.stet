@@ -119,7 +119,12 @@ fn describe(comparison: Comparison, entry: Entry) -> Text {
   if history(entry.category, main_status, your_status) is some(note) { notes.push(note) }
   if entry.main is some(at) {
     main = comparison.main[at]
-    if entry.is_guess { notes.push("was {former_name(main, test)}") }
+    if entry.is_guess {
+      notes.push("was {former_name(main, test)}")
+    } else if entry.category == :passing_after_change and main.doubtful_path is some(path) {
+      notes.push("was {main.numbered_name()} in {path}")
+    }
+
     if entry.category == :failing_differently {
       notes += ["now {failure_title(test)}", "before {failure_title(main)}"]
     }

@@ -15,8 +15,8 @@ pub data Test {
   name: Text,
   attempts: List<Attempt>,
   number: Int? = none,
-  // The report gave it apart from the name, which now ends in it.
-  has_added_parameter: Bool = false,
+  has_added_parameter: Bool = false,  // Its name ends in a parameter that was reported separately.
+  doubtful_path: Text? = none,  // Main's own path, if the one in `place` may be another file's.
 }
 
 // The name of the test that stands for a failure that a report counts, but doesn't list.
@@ -110,7 +110,9 @@ pub spec fn are_merged_from(tests: [Test], runs: [Test]) -> Bool {
       any test in tests { is_one_test(run, test) }
     })
     and (every test in tests {
-      any run in runs { is_one_test(run, test) }
+      any run in runs {
+        is_one_test(run, test) and run.doubtful_path == test.doubtful_path
+      }
     })
     and (every test in tests { test.attempts == attempts_at(test, runs) })
     and (every test in tests { test.has_added_parameter == all_add_parameters(test, runs) })
@@ -133,7 +135,9 @@ pub fn merge_retries(take runs: List<Test>) -> List<Test> {
     }
 
     invariant every test in tests {
-      any earlier in (old runs) { is_one_test(earlier, test) }
+      any earlier in (old runs) {
+        is_one_test(earlier, test) and earlier.doubtful_path == test.doubtful_path
+      }
     }
 
     invariant every test in tests { test.attempts == attempts_at(test, (old runs)[..done]) }
@@ -202,9 +206,10 @@ pub fn Place.without_checkout(self) -> Place { Place { ..self, file: portable_pa
 pub fn portable_path(path: Str) -> Str {
   claim result.bytes == compared_part(path)
 
-  is_absolute = path.starts_with("/") or path.get(1) == ':'
-  if is_absolute { file_name(path) } else { path }
+  if is_absolute(path) { file_name(path) } else { path }
 }
+
+pub fn is_absolute(path: Str) -> Bool { path.starts_with("/") or path.get(1) == ':' }
 
 spec fn last_name(path: [u8]) -> [u8] {
   slash = path.find_last_where(byte => byte is '/' | '\\') else return path
