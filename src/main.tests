@@ -970,3 +970,44 @@ test "a test in another folder is fixed just if most paths changed alike, and is
 
   expect listed.sorted() == expected.sorted()
 }
+
+// Takes the messages of three failing tests.
+fn api(rates: Str, taxes: Str, cart: Str) -> Text {
+  cases = [("loads rates", rates), ("loads taxes", taxes), ("fetches a cart", cart)].map(
+    ((name, message)) => "<testcase name='{name}'><failure message='{message}'/></testcase>"
+  )
+  "<testsuite name='api'>{cases.join("")}</testsuite>"
+}
+
+test "a failure isn't changed by its checkout, but is by its file or its status code"
+    with scenarios {
+  ran = run_on(
+    [
+      api(
+        "cannot open /ci/shop/rates.json",
+        "cannot open /ci/shop/taxes.json",
+        "request failed, statusCode: 404",
+      ),
+    ],
+    [
+      api(
+        "cannot open /home/dev/shop/rates.json",
+        "cannot open /home/dev/shop/zones.json",
+        "request failed, statusCode: 500",
+      ),
+    ],
+  )
+  expect ran.exit_code == 4
+  expect ran.stdout == """
+    No new failures, but 2 tests need a look.
+
+    FAILING DIFFERENTLY (2)
+      - api > loads taxes  (now cannot open /home/dev/shop/zones.json; before cannot open /ci/shop/taxes.json)
+      - api > fetches a cart  (now request failed, statusCode: 500; before request failed, statusCode: 404)
+
+    ALL TESTS (3: 3 on main, 3 in yours)
+      Failing differently     2
+      Still failing           1
+
+    """
+}
