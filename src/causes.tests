@@ -129,3 +129,62 @@ test "a failure is the same on another day" {
   now = sample("a > x", [failed("expired at Wed Jan 06 11:00:00 UTC 2027")])
   expect fails_the_same_way(before, now)
 }
+
+fn is_same_failure(before: Str, now: Str) -> Bool {
+  fails_the_same_way(sample("a > x", [failed(before)]), sample("a > x", [failed(now)]))
+}
+
+table Checkout | folder: Str {
+  ci           | "/ci/shop/"
+  home         | "/home/dev/work/shop-2/"
+  root         | "/"
+  windows      | `C:\me\shop\`
+  git_bash     | "d:/a/shop/"
+}
+
+table Mention | text: Str {
+  bare        | "cannot open PATH"
+  sentence    | "PATH: no such file, so check PATH."
+  quoted      | "ENOENT: no such file or directory, open 'PATH'"
+  location    | "bad token (PATH:3:14)"
+  option      | "cannot run --config=PATH"
+  url         | "cannot import file:///PATH"
+}
+
+test "a file in a message is known by its last name, wherever it was checked out" (
+  mention: Mention,
+  main: Checkout,
+  yours: Checkout,
+) {
+  before = mention.text.replace("PATH", "{main.folder}rates.json")
+  now = mention.text.replace("PATH", "{yours.folder}rates.json")
+  expect is_same_failure(before, now)
+  expect not is_same_failure(before, now.replace("rates", "zones"))
+  expect (cause("a > x", before) == cause("a > x", now)) == (main == yours)
+}
+
+test is_same_failure {
+  "no /api/cart/items", "no /api/tax/items"                       => false
+  "no /ci/v1.x/rates.", "no /me/v1.x/rates."                      => false
+  "no cart/a.json", "no tax/a.json"                               => false
+  "no ./cart/a.json", "no ./tax/a.json"                           => false
+  "no app/[id]/cart/a.js", "no app/[id]/tax/a.js"                 => false
+  "no http://shop/cart/a.json", "no http://shop/tax/a.json"       => false
+  "no http://shop:80/cart/a.json", "no http://shop:80/tax/a.json" => false
+  "no /ci/a.json:/ci/c.json", "no /ci/b.json:/ci/c.json"          => false
+  "no /tmp/build/a.json", "no /home/me/a.json"                    => true
+  "can't copy /ci/a.db to /tmp/xkq.db", "can't copy /me/a.db to /tmp/pfz.db" => true
+}
+
+test "a number that's kept after status is kept after each word like it, in any case or quotes" {
+  word = each("status", "statusCode", "status_code", "exitCode", "exit_code", "code", "errno")
+  phrase = each("failed, KEY: N", "KEY N", "KEY=N.", "KEY: 'N'", "expected KEY: N", "bad \{KEY: N}")
+  for spelling in ["{word}", word.upper_ascii(), word.lower_ascii()] {
+    for quote in ["", "\"", "'", "`"] {
+      before = phrase.replace("N", "404").replace("KEY", "{quote}{spelling}{quote}")
+      now = phrase.replace("N", "500").replace("KEY", "{quote}{spelling}{quote}")
+      expect is_same_failure(before, before) and not is_same_failure(before, now)
+      expect cause("a > x", before) != cause("a > x", now)
+    }
+  }
+}
