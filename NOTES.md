@@ -6,7 +6,6 @@
 - **Is a failing test fixed if it passes under another name, in another suite or with other parameters?** Such a pair is a guess, and a wrong guess would call a removed test fixed. So it has a category of its own, "passing after a change", and never counts as fixed.
 - **Is a retry in another checkout the same test?** Today /ci/1/a.js and /ci/2/a.js in one build are two files, so a failure in one and a pass in the other is a new failure, and not flaky. An option that names the checkouts would settle both this and the last question.
 - **Should namesakes that never follow a pass be doubted?** By the rule in README.md they're retries. So if main lists a failure and then a skip, and yours just a pass, it's "Fixed". If main lists a pass, and yours a failure and then a new namesake's pass, it's flaky and the exit code is 0. Exiting with 4 would catch these, but also every real retry that's listed that way.
-- **Which details of a message matter?** A path is kept, so the same missing file in two checkouts is "failing differently". A number is dropped unless it follows a word such as "status" or "code", so `statusCode: 404` and `statusCode: 500` are the same failure.
 - **Does a setup step that passed on a retry block tests?** It does today, so a test that was deleted under one is "Blocked" and not "Disappeared". Either way it needs a look.
 - **Should the report name a test's file?** It only does for a move, so tests that differ only in their files print alike.
 
@@ -30,6 +29,7 @@
 - Two builds have different checkouts, so two absolute paths are one file if they end in the same names, and no other path in either build does, or else if they differ just as most such pairs do. That file is then shown by your path. A test that goes to any other file has moved. The last name alone carries a shared name from one build to the other, unless both have the test's file.
 - A failing test that's new, or was skipped on main, is a new failure.
 - If a test fails in both builds with different messages, it's "failing differently". If its pair is only a guess, it's a new failure. Two bare assertions that differ only in their values count as the same message.
+- Two temporary paths count as the same in a message, whatever their last names.
 - A name's parameters are its numbers and whatever is in brackets or quotes. Changed cases are paired by their likeness, and then in order if both builds have as many left.
 - A GoogleTest case's type or value is added to its name, as in `Divides/0[5]`, unless it's printed as an address or as raw bytes.
 - A test is followed to an unrelated suite only if no other test in either build has its name. A renamed test or suite has to share three fifths of its words with the old one, and a tie pairs nothing.

@@ -2,7 +2,7 @@
 import ./names
 import ./results { Failure, Test }
 import ./scrubbing
-import ./traces
+import ./traces { Gist }
 import ./words { template_of, words_of }
 
 // Failures with equal causes are grouped. `scope` is empty unless the message says too little by
@@ -30,8 +30,9 @@ const bare_openings: List<Text> = [
   "An error is expected but got nil",
 ]
 
-pub fn cause_of(test: Test, failure: Failure) -> Cause {
-  gist = traces.gist_of(failure)
+pub fn cause_of(test: Test, failure: Failure) -> Cause { cause_in(test, traces.gist_of(failure)) }
+
+fn cause_in(test: Test, gist: Gist) -> Cause {
   scrubbed = scrubbing.scrub(gist.line)
   if not says_little(scrubbed) { return Cause { kind: gist.kind, message: scrubbed } }
 
@@ -51,6 +52,9 @@ pub fn cause_of(test: Test, failure: Failure) -> Cause {
 fn says_little(message: Str) -> Bool {
   if bare_openings.any(opening => message.starts_with(opening)) { return true }
   template = template_of(message, " ")
+
+  // Scrubbing only leaves a number that says what went wrong, as in `expected "status": 404`.
+  if template.values.any(value => value.parse_digits(10) is not none) { return false }
   words = words_of(template.pattern)
   words.all(word => empty_words.has(word))
     and (words.any(word => assertion_words.has(word)) or template.values.all(value => value == "n"))
@@ -72,10 +76,22 @@ pub fn first_failure(test: Test) -> Failure {
 
 // Scopes aren't compared, since they change when a test or its code is moved.
 pub fn fails_the_same_way(main: Test, yours: Test) -> Bool {
-  now = cause_of(yours, first_failure(yours))
+  now = traces.gist_of(first_failure(yours))
   main.attempts.any(attempt => {
     :failed(failure) = attempt else return false
-    before = cause_of(main, failure)
-    before.kind == now.kind and before.message == now.message
+    before = traces.gist_of(failure)
+
+    // A temporary path may be a scratch file with a random name, or a file in a checkout.
+    before.kind == now.kind and [true, false].any(keeps_temp_paths => {
+      compared_message(main, before, keeps_temp_paths)
+        == compared_message(yours, now, keeps_temp_paths)
+    })
   })
+}
+
+fn compared_message(test: Test, gist: Gist, keeps_temp_paths: Bool) -> Text {
+  cause_in(test, Gist {
+    ..gist,
+    line: scrubbing.without_folders(gist.line, keeps_temp_paths),
+  }).message
 }

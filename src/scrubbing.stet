@@ -1,5 +1,6 @@
 // Strips the details that change from run to run out of a failure's message.
 import scan
+import ./results
 import ./words { is_word_byte }
 
 const token_ends = ascii_set(" \t\r\n\"'`()[]\{}<>,;=")
@@ -12,7 +13,12 @@ const digits = ascii_set("0123456789")
 const temp_folders: List<Text> = ["/tmp/", "/var/folders/", "\\Temp\\", "/_temp/"]
 
 // A number after one of these words says what went wrong, so it stays.
-const code_words: List<Text> = ["http", "status", "code", "errno", "error", "signal", "sqlstate"]
+const code_words: List<Text> = [
+  "http", "status", "statuscode", "status_code", "code", "exitcode", "exit_code", "errno", "error",
+  "signal", "sqlstate",
+]
+
+const quotes = ascii_set("\"'`")
 
 const date_separators = ascii_set(" ,")
 
@@ -29,7 +35,8 @@ const calendar_words = Set.of(
 pub fn scrub(message: Str) -> Text {
   var input = scan.new(message), scrubbed = "", follows_code_word = false
   while not input.is_at_end() {
-    scrubbed.add(input.eat_while(token_ends))
+    gap = input.eat_while(token_ends)
+    scrubbed.add(gap)
     written = input.eat_until_one_of(token_ends)
     token = written.trim_end_chars(trailing_marks)
     if follows_code_word and token.size <= 5 and token.parse_digits(10) is not none {
@@ -42,6 +49,12 @@ pub fn scrub(message: Str) -> Text {
 
     scrubbed.add(written[token.size..])
     follows_code_word = code_words.has(token.lower_ascii())
+
+    // In "status": 404, the colon would be a token between the word and its number.
+    quote = gap.last_bytes(1)
+    if follows_code_word and quote.find_in(quotes) is not none and input.eat("{quote}:") {
+      scrubbed.add("{quote}:")
+    }
   }
 
   scrubbed.words().list().join(" ")
@@ -70,8 +83,49 @@ pub fn hide_parameters(message: Str, parameters: Set<Text>) -> Text {
   hidden
 }
 
+const path_ends = ascii_set(" \t\r\n\"'`()[]\{}<>,;=:")
+
+// Cuts each absolute path whose last name has an extension down to that name, which is the same in
+// any checkout. One without an extension is likelier to be a route, such as /cart/items.
+pub fn without_folders(message: Str, keeps_temp_paths: Bool) -> Text {
+  var input = scan.new(message), shortened = ""
+  while not input.is_at_end() {
+    gap = input.eat_while(path_ends)
+    start = input.offset()
+    is_file_url = input.eat("///")
+    has_drive = starts_with_drive(input.rest) and input.eat(input.rest.first_bytes(2))
+    _ = input.eat_until_one_of(path_ends)
+    token = input.text_since(start)
+    is_cut = (is_file_url or has_drive or starts_at_root(gap, token))
+      and has_extension(results.file_name(token))
+      and not (keeps_temp_paths and is_temp_path(token))
+    shortened.add(gap)
+    shortened.add(if is_cut { results.file_name(token) } else { token })
+  }
+
+  shortened
+}
+
+fn starts_with_drive(text: Str) -> Bool {
+  text.bytes is [letter, ':', '/' | '\\', ..] and letter.is_letter()
+}
+
+// A slash may also start a URL's host, or go on from a bracket as in app/[id]/page.js.
+fn starts_at_root(gap: Str, token: Str) -> Bool {
+  token.starts_with("/")
+    and not token.starts_with("//")
+    and gap.bytes.last() is not some(')' | ']' | '}')
+}
+
+fn has_extension(name: Str) -> Bool {
+  (stem, some(extension)) = name.trim_end_chars(trailing_marks).cut_last('.') else return false
+  not stem.is_empty() and extension.get(0) is some(byte) and is_word_byte(byte)
+}
+
+fn is_temp_path(token: Str) -> Bool { temp_folders.any(folder => token.contains(folder)) }
+
 fn scrub_token(token: Str) -> Text {
-  if temp_folders.any(folder => token.contains(folder)) { return "<temp path>" }
+  if is_temp_path(token) { return "<temp path>" }
   var input = scan.new(token), scrubbed = ""
   if token.starts_with("-") and token.get(1) is some('0'..='9') { _ = input.eat("-") }
   while not input.is_at_end() {

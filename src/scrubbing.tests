@@ -15,6 +15,7 @@ test "details that say what went wrong are kept" {
   message = each(
     "HTTP 503 from billing",
     "exit code: 137",
+    `got {"statusCode":404}`,
     "[Errno 111] Connection refused",
     "no slot for April on Monday",
     "TS2345 in größe",
