@@ -1011,3 +1011,29 @@ test "a failure isn't changed by its checkout, but is by its file or its status 
 
     """
 }
+
+test "a test that prints like another is shown with its file" with scenarios {
+  tax = file_with("tax/index.js", "index", "works")
+  cart = `<testsuite name="index" file="cart/index.js">`
+    + `<testcase name="works">BODY</testcase><testcase name="rounds">BODY</testcase></testsuite>`
+  ran = run_on(
+    [cart.replace("BODY", "") + tax],
+    [cart.replace("BODY", `<failure message="no such field"/>`) + tax],
+  )
+  expect ran.exit_code == 1
+  expect ran.stdout == """
+    Your build has 2 new failures, from 1 likely cause.
+
+    NEW FAILURES (2)
+
+      1. no such field
+         2 failed:
+           - index > works  (in cart/index.js)
+           - index > rounds
+
+    ALL TESTS (3: 3 on main, 3 in yours)
+      New failures            2
+      Still passing           1
+
+    """
+}
