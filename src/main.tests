@@ -1037,3 +1037,20 @@ test "a test that prints like another is shown with its file" with scenarios {
 
     """
 }
+
+test "no two tests print alike, wherever their files are and whatever became of them" (
+  before: List<FileListing>,
+  now: List<FileListing>,
+) with scenarios {
+  ran = run_on([report_in("/ci/", before)], [report_in("/me/", now)], "--all")
+  listed = ran.stdout.lines().filter_map(line => line.trim().strip_prefix("- "))
+  labels = listed.map(line => {
+    (label, notes) = line.cut_text("  (")
+    (label, notes?.strip_prefix("in /me/")?.cut(';').0.trim_suffix(")"))
+  })
+
+  expect Set.of(labels).size == labels.size
+  for (label, file) in labels {
+    expect (file is not none) == (labels.count(other => other.0 == label) > 1)
+  }
+}

@@ -152,27 +152,23 @@ fn blocker_of(skipped: Run, yours: [Run]) -> Run? {
 }
 
 // A test in both builds. `blocker` is what's to blame if it turns out to have stopped running.
-data Row { label: Text, before: Run?, now: Run?, blocker: Run? }
+data Row { before: Run?, now: Run?, blocker: Run? }
+
+// Names the file of a test that would print like another. Every file is in your build.
+fn label_among(rows: [Row], run: Run) -> Text {
+  is_alike = rows.count(row => (row.now else row.before)?.label() == run.label()) > 1
+  if is_alike and run.spot.file != "" { "{run.label()} in {run.spot.file}" } else { run.label() }
+}
 
 fn Project.rows(self) -> List<Row> {
   main = @runs(is_main: true)
   yours = @runs(is_main: false)
   kept = yours.map(now => {
-    Row {
-      label: now.label(),
-      before: partner_of(now, yours, main),
-      now,
-      blocker: blocker_of(now, yours),
-    }
+    Row { before: partner_of(now, yours, main), now, blocker: blocker_of(now, yours) }
   })
 
   kept + main.filter(before => partner_of(before, main, yours) is none).map(before => {
-    Row {
-      label: before.label(),
-      before,
-      now: none,
-      blocker: failed_setup_around(before.spot, yours),
-    }
+    Row { before, now: none, blocker: failed_setup_around(before.spot, yours) }
   })
 }
 
@@ -228,8 +224,9 @@ fn Row.needs_a_look(self) -> Bool {
     or (before.passed() and not now.passed())
 }
 
-fn Row.line(self) -> Text {
-  if @has_moved() { "- {@label} (moved)" } else { "- {@label}" }
+fn Row.line(self, rows: [Row]) -> Text {
+  label = label_among(rows, @now else (@before else panic("a row has a test")))
+  if @has_moved() { "- {label} (moved)" } else { "- {label}" }
 }
 
 fn Row.first_failure(self) -> Outcome {
@@ -276,7 +273,7 @@ fn group_lines(rows: [Row]) -> List<Text> {
         "{group.size} failed, blocking {blocked} more:"
       }
     )
-    lines += group.map(row => row.line())
+    lines += group.map(row => row.line(rows))
   }
 
   lines
@@ -296,23 +293,28 @@ pub fn Project.outline(self) -> List<Text> {
     match section {
       "New failures" => lines += group_lines(rows)
       "Blocked by a failure" => for blocker, blocked in listed.group_by(row => row.blocker) {
-        lines.push("By {blocker?.label() else "nothing"}")
-        lines += blocked.map(row => row.line())
+        lines.push("By {label_among(rows, blocker else panic("a blocked test has a blocker"))}")
+        lines += blocked.map(row => row.line(rows))
       }
-      else => lines += listed.map(row => row.line())
+      else => lines += listed.map(row => row.line(rows))
     }
   }
 
   lines + totals
 }
 
-// Returns a report's lines without their spacing, examples and notes, but with each move marked.
+// Returns a report's lines without their spacing, examples and notes, but with each file that's
+// named in your checkout, and each move marked.
 pub fn outline_of(report: Str) -> List<Text> {
   report.lines()
     .filter(line => not line.is_empty() and not line.contains("For example:"))
     .map(line => {
       (start, notes) = line.cut_text("  (")
-      text = start.words().list().join(" ")
+      var text = start.words().list().join(" ")
+      if notes?.strip_prefix("in ") is some(rest) {
+        text.add(" in {rest.cut(';').0.trim_suffix(")").trim_prefix(`C:\me\`)}")
+      }
+
       if notes?.contains("was ") == true { "{text} (moved)" } else { text }
     })
 }
