@@ -7,7 +7,6 @@
 - **Is a retry in another checkout the same test?** Today /ci/1/a.js and /ci/2/a.js in one build are two files, so a failure in one and a pass in the other is a new failure, and not flaky. An option that names the checkouts would settle both this and the last question.
 - **Should namesakes that never follow a pass be doubted?** By the rule in README.md they're retries. So if main lists a failure and then a skip, and yours just a pass, it's "Fixed". If main lists a pass, and yours a failure and then a new namesake's pass, it's flaky and the exit code is 0. Exiting with 4 would catch these, but also every real retry that's listed that way.
 - **Does a setup step that passed on a retry block tests?** It does today, so a test that was deleted under one is "Blocked" and not "Disappeared". Either way it needs a look.
-- **Should the report name a test's file?** It only does for a move, so tests that differ only in their files print alike.
 
 ## Rules that must always hold
 1. Every test from either build lands in exactly one category.

@@ -11,9 +11,40 @@ const short_list_size = 10
 const message_width = 200
 const title_width = 24
 
+// What's printed for a test: its suites, name and number.
+data Label { suites: [Text], name: Str, number: Int }
+
+fn label_of(test: Test) -> Label {
+  Label { suites: test.place.suites, name: test.name, number: test.number else 1 }
+}
+
+// The labels that several tests in the totals have.
+type Lookalikes { labels: Set<Label> }
+
+fn Lookalikes.new(comparison: Comparison) -> Lookalikes {
+  var seen = Set<Label>(), labels = Set<Label>()
+  for entry in comparison.entries {
+    label = label_of(comparison.test_of(entry))
+    if seen.has(label) { labels.add(label) } else { seen.add(label) }
+  }
+
+  Lookalikes { labels }
+}
+
+// Returns the test's full name and its notes, with its file first if it takes that to tell it
+// apart.
+fn Lookalikes.name_with_notes(self, test: Test, take notes: List<Text>) -> Text {
+  if not test.place.file.is_empty() and @labels.has(label_of(test)) {
+    notes.insert(0, "in {test.place.file}")
+  }
+
+  if notes.is_empty() { test.full_name() } else { "{test.full_name()}  ({notes.join("; ")})" }
+}
+
 // With `shows_all`, no list is shortened or left out.
 pub fn write(comparison: Comparison, shows_all: Bool) -> Text {
   grouped = groups.group_new_failures(comparison)
+  lookalikes = Lookalikes(comparison)
   var lines: List<Text> = [headline(comparison, grouped)]
   for category in Category.all {
     entries = comparison.entries_in(category)
@@ -21,12 +52,12 @@ pub fn write(comparison: Comparison, shows_all: Bool) -> Text {
     lines += ["", "{category.title.upper_ascii()} ({entries.size.with_commas()})"]
     if category == :new_failure {
       for index, group in grouped {
-        lines += group_lines(comparison, index + 1, group, shows_all)
+        lines += group_lines(comparison, lookalikes, index + 1, group, shows_all)
       }
     } else if category == :blocked {
-      lines += blocked_lines(comparison, entries, shows_all)
+      lines += blocked_lines(comparison, lookalikes, entries, shows_all)
     } else {
-      lines += test_lines(comparison, entries, "  ", shows_all)
+      lines += test_lines(comparison, lookalikes, entries, "  ", shows_all)
     }
   }
 
@@ -37,7 +68,7 @@ pub fn write(comparison: Comparison, shows_all: Bool) -> Text {
       "",
       "OTHERS THAT WERE MOVED, RENAMED OR GIVEN NEW PARAMETERS ({guesses.size.with_commas()})",
     ]
-    lines += test_lines(comparison, guesses, "  ", shows_all)
+    lines += test_lines(comparison, lookalikes, guesses, "  ", shows_all)
   }
 
   lines += [""] + totals(comparison)
@@ -60,7 +91,13 @@ fn headline(comparison: Comparison, grouped: [Group]) -> Text {
   }
 }
 
-fn group_lines(comparison: Comparison, number: Int, group: Group, shows_all: Bool) -> List<Text> {
+fn group_lines(
+  comparison: Comparison,
+  lookalikes: Lookalikes,
+  number: Int,
+  group: Group,
+  shows_all: Bool,
+) -> List<Text> {
   cause = group.cause
 
   // With one failure, there are no details to hide.
@@ -75,15 +112,20 @@ fn group_lines(comparison: Comparison, number: Int, group: Group, shows_all: Boo
   }
 
   lines.push("     {group.failures.size.with_commas()} failed{scope}{blocked}:")
-  lines + test_lines(comparison, group.failures, "       ", shows_all)
+  lines + test_lines(comparison, lookalikes, group.failures, "       ", shows_all)
 }
 
-fn blocked_lines(comparison: Comparison, entries: [Entry], shows_all: Bool) -> List<Text> {
+fn blocked_lines(
+  comparison: Comparison,
+  lookalikes: Lookalikes,
+  entries: [Entry],
+  shows_all: Bool,
+) -> List<Text> {
   var lines = List<Text>()
   for blocker, blocked in entries.group_by(entry => entry.blocker) {
     test = comparison.yours[blocker else panic("a blocked test has a blocker")]
-    lines.push("  By {test.full_name()}  ({failure_title(test)})")
-    lines += test_lines(comparison, blocked, "    ", shows_all)
+    lines.push("  By {lookalikes.name_with_notes(test, [failure_title(test)])}")
+    lines += test_lines(comparison, lookalikes, blocked, "    ", shows_all)
   }
 
   lines
@@ -98,12 +140,13 @@ fn shortened(message: Str) -> Text { unicode.truncate(message, message_width) }
 
 fn test_lines(
   comparison: Comparison,
+  lookalikes: Lookalikes,
   entries: [Entry],
   indent: Str,
   shows_all: Bool,
 ) -> List<Text> {
   shown = if shows_all { entries } else { entries.first_items(short_list_size) }
-  var lines = shown.map(entry => "{indent}- {describe(comparison, entry)}")
+  var lines = shown.map(entry => "{indent}- {describe(comparison, lookalikes, entry)}")
   if shown.size < entries.size {
     lines.push("{indent}  and {(entries.size - shown.size).with_commas()} more (--all lists them)")
   }
@@ -111,7 +154,7 @@ fn test_lines(
   lines
 }
 
-fn describe(comparison: Comparison, entry: Entry) -> Text {
+fn describe(comparison: Comparison, lookalikes: Lookalikes, entry: Entry) -> Text {
   test = comparison.test_of(entry)
   main_status = status_at(comparison.main, entry.main)
   your_status = status_at(comparison.yours, entry.yours)
@@ -130,7 +173,7 @@ fn describe(comparison: Comparison, entry: Entry) -> Text {
     }
   }
 
-  if notes.is_empty() { test.full_name() } else { "{test.full_name()}  ({notes.join("; ")})" }
+  lookalikes.name_with_notes(test, notes)
 }
 
 // Gives only as much of the old name as it takes to show the change.

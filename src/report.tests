@@ -145,3 +145,15 @@ test "namesakes follow a move or a rename together, and keep their numbers" {
   report = write(compare(main, [namesake(now, 1), namesake(now, 2)]), shows_all: false)
   expect report.contains("PARAMETERS (2)\n  - {now}  (was {was})\n  - {now} #2  (was {was} #2)\n")
 }
+
+test "a lookalike's file is its first note, unless it has no file or its number sets it apart" {
+  yours: List<Test> = [
+    in_file("cart.js", namesake("works", 1)),
+    in_file("cart.js", namesake("works", 2)),
+    sample("works"),
+  ]
+  main = yours + [in_file("/ci/tax.js", sample("works", [failed()]))]
+  report = write(compare(main, yours), shows_all: true)
+  expect report.contains("DISAPPEARED (1)\n  - works  (in /ci/tax.js; failed on main)\n")
+  expect report.contains("STILL PASSING (3)\n  - works  (in cart.js)\n  - works #2\n  - works\n")
+}
