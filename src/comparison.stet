@@ -41,6 +41,11 @@ pub type Comparison {
   claim every entry in @entries { keeps_the_rules(@main, @yours, entry) }
   claim every entry in @entries { keeps_a_test_together(@main, @yours, entry) }
 
+pub proof fn Comparison.lists_your_test(self, position: Size) {
+  require position < @yours.size
+  claim any entry in @entries { entry.yours == position }
+}
+
 // If both builds have a test with the same place, name and number, the entry has both or neither.
 spec fn keeps_a_test_together(main: [Test], yours: [Test], entry: Entry) -> Bool {
   every i, before in main {

@@ -38,6 +38,35 @@ pub proof fn a_break_is_never_missed(
   }
 }
 
+// If nothing failed on main, and your build lists a failure, there's a new failure unless that
+// test is flaky. A failure that's only counted is listed by then.
+pub proof fn a_failure_is_never_missed(
+  compared: Comparison,
+  main: [Report],
+  yours: [Report],
+  followed: namesakes.Names,
+  broken: Test,
+) {
+  require namesakes.are_tests_of(compared.main, main, yours, followed)
+  require namesakes.are_tests_of(compared.yours, yours, main, followed)
+  require every report in main {
+    every listing in report { not failed(listing) }
+  }
+
+  require failed(broken) and any report in yours { report.has(broken) }
+  claim if compared.verdict() returns verdict {
+    verdict == :broken
+      or any test in compared.yours { is_named(test, broken) and failed(test) and passed(test) }
+  }
+
+  namesakes.attempts_come_from_listings(compared.main, main, yours, followed)
+  namesakes.a_listing_reaches_a_test(compared.yours, yours, main, followed, broken)
+  prove every test in compared.main { not failed(test) }
+  if compared.yours.find_where(test => is_named(test, broken) and failed(test)) is some(now) {
+    compared.lists_your_test(now)
+  }
+}
+
 spec fn only_passes(build: [Report], named: Test) -> Bool {
   every report in build {
     every listing in report {

@@ -120,6 +120,32 @@ pub proof fn attempts_come_from_listings(
   }
 }
 
+pub proof fn a_listing_reaches_a_test(
+  tests: [Test],
+  build: [Report],
+  other: [Report],
+  followed: Names,
+  listing: Test,
+) {
+  require are_tests_of(tests, build, other, followed)
+    and any report in build { report.has(listing) }
+  claim any test in tests { has_attempts_of(test, listing) }
+
+  prove every numbered: List<Report> {
+    if merge_into(numbered, tests, build, other, followed) {
+      any test in tests { has_attempts_of(test, listing) }
+    }
+  } by {
+    runs = numbered.flat_map(report => report)
+    prove any run in runs { has_attempts_of(run, listing) }
+  }
+}
+
+pub spec fn has_attempts_of(test: Test, listing: Test) -> Bool {
+  has_name(test, listing.place, listing.name)
+    and every attempt in listing.attempts { test.attempts.has(attempt) }
+}
+
 pub spec fn lists_attempt(build: [Report], named: Test, attempt: results.Attempt) -> Bool {
   any report in build {
     any listing in report {
