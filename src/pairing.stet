@@ -138,6 +138,8 @@ fn link_later_namesakes(
 
   for position, test in main {
     invariant tests.extends(old tests)
+
+    // Each earlier test that both builds have is paired with itself.
     invariant every i in 0..position {
       every j, now in yours {
         if is_one_test(main[i], now) { tests.to_yours[i] == j }

@@ -130,15 +130,6 @@ pub proof fn a_listing_reaches_a_test(
   require are_tests_of(tests, build, other, followed)
     and any report in build { report.has(listing) }
   claim any test in tests { has_attempts_of(test, listing) }
-
-  prove every numbered: List<Report> {
-    if merge_into(numbered, tests, build, other, followed) {
-      any test in tests { has_attempts_of(test, listing) }
-    }
-  } by {
-    runs = numbered.flat_map(report => report)
-    prove any run in runs { has_attempts_of(run, listing) }
-  }
 }
 
 pub spec fn has_attempts_of(test: Test, listing: Test) -> Bool {
