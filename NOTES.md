@@ -1,12 +1,8 @@
 # Notes
 
 ## Open questions about the spec
-- **Which format do results come in?** The spec names none. The program reads JUnit XML, which nearly every test runner can write, and which has retries, nested suites and messages.
-- **What is a test that's flaky on main, and then fails, is skipped or is gone in your build?** The spec says that it's called flaky and has one category, so it's flaky. That could hide a real break, so the report says what became of it, and the exit code isn't 0.
-- **Is a failing test fixed if it passes under another name, in another suite or with other parameters?** Such a pair is a guess, and a wrong guess would call a removed test fixed. So it has a category of its own, "passing after a change", and never counts as fixed.
-- **Is a retry in another checkout the same test?** Today /ci/1/a.js and /ci/2/a.js in one build are two files, so a failure in one and a pass in the other is a new failure, and not flaky. An option that names the checkouts would settle both this and the last question.
-- **Should namesakes that never follow a pass be doubted?** By the rule in README.md they're retries. So if main lists a failure and then a skip, and yours just a pass, it's "Fixed". If main lists a pass, and yours a failure and then a new namesake's pass, it's flaky and the exit code is 0. Exiting with 4 would catch these, but also every real retry that's listed that way.
-- **Does a setup step that passed on a retry block tests?** It does today, so a test that was deleted under one is "Blocked" and not "Disappeared". Either way it needs a look.
+- **What if a renamed suite is too unlike the old one to follow?** A name is only shared through a pair, so a broken namesake there is called flaky. Rule 9 then holds only in that the old tests have disappeared, and the exit code isn't 0. Sharing a name by its title alone would close this, but would call some real retries new failures.
+- **Are /tmp/a.json and /tmp/b.json the same in a message?** By their last names they differ. But temporary paths have always counted as one, since scratch files have random names, so they still do. /tmp/ci/a.json is also the same as /home/me/a.json.
 
 ## Rules that must always hold
 1. Every test from either build lands in exactly one category.
@@ -21,6 +17,8 @@
 10. A name that may give only a position is never "Fixed".
 
 ## Other rules that a user would notice
+- A test that's flaky on main, and then fails, is skipped or is gone in your build, is flaky. The report says what became of it, and the exit code isn't 0.
+- Within one build, /ci/1/a.js and /ci/2/a.js are two files, so a retry in another checkout isn't seen as a retry.
 - A listing that passed on a retry inside it has passed, so another listing after it makes the name shared.
 - A namesake that's left over is never paired with a test of another name, even one whose title really ends in " #2".
 - A test that was skipped in one attempt and ran in another is judged by the attempts that ran.
@@ -28,15 +26,16 @@
 - Two builds have different checkouts, so two absolute paths are one file if they end in the same names, and no other path in either build does, or else if they differ just as most such pairs do. That file is then shown by your path. A test that goes to any other file has moved. The last name alone carries a shared name from one build to the other, unless both have the test's file.
 - A failing test that's new, or was skipped on main, is a new failure.
 - If a test fails in both builds with different messages, it's "failing differently". If its pair is only a guess, it's a new failure. Two bare assertions that differ only in their values count as the same message.
-- Two temporary paths count as the same in a message, whatever their last names.
 - A name's parameters are its numbers and whatever is in brackets or quotes. Changed cases are paired by their likeness, and then in order if both builds have as many left.
 - A GoogleTest case's type or value is added to its name, as in `Divides/0[5]`, unless it's printed as an address or as raw bytes.
 - A test is followed to an unrelated suite only if no other test in either build has its name. A renamed test or suite has to share three fifths of its words with the old one, and a tie pairs nothing.
 - A word that more than 100 unpaired names share isn't enough to suggest a pair.
 - A test's first failure gives its cause, and the innermost "Caused by" is used if there is one.
 - A message that says little, such as "expected 3 but was 4", is only grouped within the file or suite where it failed. A success status compared with an HTTP error status is grouped everywhere.
-- A setup step is known by its name (the list is in src/names.stet), or by being a failure of a whole suite. It counts as a test, so one that's only listed when it fails will be "disappeared" once it's mended.
+- A setup step is known by its name (the list is in src/names.stet), or by being a failure of a whole suite. It counts as a test, so one that's only listed when it fails will be "disappeared" once it's mended. One that passed on a retry still blocks tests.
+- Node doesn't list a failed `before` hook, so the tests that it canceled are one group of new failures.
 - A test that has stopped running is blocked if a setup step of a suite around it failed, or if its skip reason says "depend" or "fail" and names a failed or blocked test. One that was also skipped on main isn't blocked. If the reason gives a shared name, the first of those tests that failed is blamed.
+- The line that names a blocker gives its file too, if it prints like another test.
 - In a folder, every .xml file at any depth is read, and XML that isn't JUnit is passed over, unless it has a `<testcase>`. Such a file, an empty or damaged one, a link that leads outside, or a folder with no report stops the run.
 - If one build's report or folder is inside the other's folder, the run stops, since it would count toward both. A build may be compared with itself.
 - A report with no tests is accepted, and the other build's tests are then new or gone.
