@@ -43,7 +43,9 @@ fn follow_shared_names(
 
   // Pairing is slow, and only matters here if it could tell two listings apart.
   if shared.0.exact.is_empty() and shared.1.exact.is_empty() { return followed }
-  if not has_retries(main, shared) and not has_retries(yours, shared) { return followed }
+  if not repeats_own_name(main, yours, shared) and not repeats_own_name(yours, main, shared) {
+    return followed
+  }
 
   main_names = names_in(main)
   your_names = names_in(yours)
@@ -64,18 +66,30 @@ fn either_has(shared: (SharedNames, SharedNames), listing: Test) -> Bool {
   shared.0.has(listing) or shared.1.has(listing)
 }
 
-// Returns whether any one report repeats a name that isn't shared.
-fn has_retries(build: [Report], shared: (SharedNames, SharedNames)) -> Bool {
+// Returns whether any one report repeats a name that isn't shared, and that the other build lacks.
+fn repeats_own_name(build: [Report], other: [Report], shared: (SharedNames, SharedNames)) -> Bool {
+  var repeated = Set<([Text], Str, Str)>()
   for report in build {
     var seen = Set<([Text], Str, Str)>()
     for listing in report {
-      name = (listing.place.suites[..], listing.place.file[..], listing.name[..])
-      if seen.has(name) and not either_has(shared, listing) { return true }
-      seen.add(name)
+      name = borrowed_name(listing)
+      if not seen.has(name) {
+        seen.add(name)
+      } else if not either_has(shared, listing) {
+        repeated.add(name)
+      }
     }
   }
 
-  false
+  for report in other {
+    for listing in report { _ = repeated.swap_remove(borrowed_name(listing)) }
+  }
+
+  not repeated.is_empty()
+}
+
+fn borrowed_name(listing: Test) -> ([Text], Str, Str) {
+  (listing.place.suites[..], listing.place.file[..], listing.name[..])
 }
 
 // Returns a test with no attempts for each name, in the order that they're first listed.
@@ -268,7 +282,7 @@ fn listings_after_a_pass(report: [Test]) -> List<Size> {
         }
     }
 
-    name = (listing.place.suites[..], listing.place.file[..], listing.name[..])
+    name = borrowed_name(listing)
     if passed.has(name) { found.push(at) } else if listing.has_passed() { passed.add(name) }
   }
 
