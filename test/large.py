@@ -116,3 +116,17 @@ check(
     "No new failures.",
     {"Still failing": 10_000, "Still passing": 90_000},
 )
+
+
+def in_own_file(checkout, n, has_failed):
+    message = f'<error message="cannot open {checkout}/rates.json"/>'
+    return f'<testcase file="{checkout}/{word(n)}/index.js" name="works">{message * has_failed}</testcase>\n'
+
+
+check(
+    "every test prints alike and failed on main, and a third of them ran in another folder",
+    [in_own_file("/ci", n, True) for n in numbers],
+    [in_own_file("/me" if n % 3 else "/shard", n, n % 2 == 0) for n in numbers],
+    "No new failures.",
+    {"Fixed": 33_333, "Passing after a change": 16_667, "Still failing": 50_000},
+)
