@@ -1,8 +1,7 @@
 # Notes
 
 ## Open questions about the spec
-- **What if a renamed suite is too unlike the old one to follow?** A name is only shared through a pair, so a broken namesake there is called flaky. Rule 9 then holds only in that the old tests have disappeared, and the exit code isn't 0. Sharing a name by its title alone would close this, but would call some real retries new failures.
-- **Are /tmp/a.json and /tmp/b.json the same in a message?** By their last names they differ. But temporary paths have always counted as one, since scratch files have random names, so they still do. /tmp/ci/a.json is also the same as /home/me/a.json.
+None.
 
 ## Rules that must always hold
 1. Every test from either build lands in exactly one category.
@@ -13,8 +12,11 @@
 6. A report that's cut short or unreadable is refused, and never compared as if it were whole.
 7. Every listing of a shared name counts toward exactly one test.
 8. I'm never told that all is well when nothing failed on main and my reports count a failure, "todo" and flaky tests aside.
-9. Renaming a suite never lets a passing namesake hide a test that I broke.
+9. Renaming a suite never lets a passing namesake hide a test that I broke. If the suite is too unlike the old one to follow, the broken test is called flaky, but the old tests have disappeared, so the exit code isn't 0.
 10. A name that may give only a position is never "Fixed".
+11. I'm only told that I changed a line if the diff adds it, and the failure's own trace names it.
+12. A diff that's accepted never changes a test's category or the exit code.
+13. A diff never splits a group, and each new failure is still in exactly one.
 
 ## Other rules that a user would notice
 - A test that's flaky on main, and then fails, is skipped or is gone in your build, is flaky. The report says what became of it, and the exit code isn't 0.
@@ -26,6 +28,7 @@
 - Two builds have different checkouts, so two absolute paths are one file if they end in the same names, and no other path in either build does, or else if they differ just as most such pairs do. That file is then shown by your path. A test that goes to any other file has moved. The last name alone carries a shared name from one build to the other, unless both have the test's file.
 - A failing test that's new, or was skipped on main, is a new failure.
 - If a test fails in both builds with different messages, it's "failing differently". If its pair is only a guess, it's a new failure. Two bare assertions that differ only in their values count as the same message.
+- Temporary paths count as one in a message, since scratch files have random names, so /tmp/a.json is the same as /tmp/b.json. /tmp/ci/a.json is also the same as /home/me/a.json.
 - A name's parameters are its numbers and whatever is in brackets or quotes. Changed cases are paired by their likeness, and then in order if both builds have as many left.
 - A GoogleTest case's type or value is added to its name, as in `Divides/0[5]`, unless it's printed as an address or as raw bytes.
 - A test is followed to an unrelated suite only if no other test in either build has its name. A renamed test or suite has to share three fifths of its words with the old one, and a tie pairs nothing.
@@ -40,3 +43,8 @@
 - If one build's report or folder is inside the other's folder, the run stops, since it would count toward both. A build may be compared with itself.
 - A report with no tests is accepted, and the other build's tests are then new or gone.
 - If the reader of the output stops early, the exit code is still the verdict.
+- Text around a diff's files, such as the message that `git show` prints, is passed over. A diff of only blank lines is empty. A merge's combined diff is refused, and so is a hunk with more lines than its header counts.
+- A file that a diff both deletes and adds, as when a link becomes a file, is a changed file.
+- When a path is fitted to a diff's files, `.` and doubled slashes don't count as names. A frame's path is read whole, even with spaces or parentheses in it, and a file: URL is decoded.
+- A trace is Python's if it has a `File "..."` frame or one in a .py file, and its last frame doesn't begin with "at".
+- A test's file is fitted among all of the diff's files, so one that was only renamed can win, and then there's no note. It's the path in your report, or in main's if the test has disappeared.
