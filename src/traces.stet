@@ -1,10 +1,12 @@
-// Finds the line that says what went wrong in a failure, and the file that it went wrong in.
+// Finds the line that says what went wrong in a failure, and where it went wrong.
 import ./results { Failure }
 import ./scrubbing
 import ./words { is_word_byte, template_of }
 
 // `kind` has no package, and `file` no folder. Any of these may be empty.
 pub data Gist { kind: Text = "", line: Text = "", file: Text = "" }
+
+pub data Frame { path: Text, line: Int }
 
 const library_marks: List<Text> = [
   "node_modules",
@@ -33,6 +35,8 @@ const success_statuses: List<Int> = [200, 201, 202, 204]
 const assertion_line_count = 5
 
 const location_ends = ascii_set(" \t()")
+const slashes = ascii_set("/\\")
+const digits = ascii_set("0123456789")
 
 pub fn gist_of(failure: Failure) -> Gist {
   trace = scrubbing.without_colors(failure.trace)
@@ -148,14 +152,18 @@ fn innermost_file(lines: [Str]) -> Text {
 
 // Returns none if the line isn't a stack frame, or is in a library.
 fn file_of_frame(line: Str) -> Text? {
-  if library_marks.any(mark => line.contains(mark)) { return none }
+  if is_in_library(line) { return none }
   if line.strip_prefix("File \"") is some(rest) { return results.file_name(rest.cut('"').0) }
-  parts = line.split_in(location_ends)
-  if line.starts_with("at ") {
-    return parts.filter_map(part => file_of_location(part)).last()
-  }
+  file_of_location(try location_in(line))
+}
 
-  file_of_location(try parts.first())
+fn is_in_library(line: Str) -> Bool { library_marks.any(mark => line.contains(mark)) }
+
+// Returns the word of a frame that gives its location.
+fn location_in(line: Str) -> Str? {
+  parts = line.split_in(location_ends)
+  candidates = if line.starts_with("at ") { parts[..] } else { parts.first_items(1) }
+  try candidates.last_where(part => file_of_location(part) is not none)
 }
 
 // Reads a location such as src/cart.js:12:5.
@@ -167,4 +175,64 @@ fn file_of_location(location: Str) -> Text? {
   } else {
     none
   }
+}
+
+// Returns the frames that aren't a library's, from the innermost to the outermost.
+pub fn frames_of(failure: Failure) -> List<Frame> {
+  trace = scrubbing.without_colors(failure.trace)
+  lines = nonblank_lines(trace)
+  var frames = List<Frame>()
+  for exception in reverse lines.split_where(line => line.starts_with("Caused by")) {
+    frames += frames_of_exception(exception)
+  }
+
+  frames
+}
+
+fn frames_of_exception(lines: [Str]) -> List<Frame> {
+  var frames = List<Frame>(), has_python = false, ends_with_at = false
+  for line in lines {
+    frame = frame_of(line) else continue
+    if line.starts_with("File \"") or frame.path.ends_with(".py") { has_python = true }
+    ends_with_at = line.starts_with("at ")
+    frames.push(frame)
+  }
+
+  // Python's last frame may be in a template or in Cython. Another language's message may quote a
+  // Python trace above its own frames.
+  if has_python and not ends_with_at { frames.reverse() }
+  frames
+}
+
+fn frame_of(line: Str) -> Frame? {
+  if is_in_library(line) { return none }
+  if line.strip_prefix("File \"") is some(rest) {
+    (path, some(position)) = rest.cut_text("\", line ") else return none
+    return Frame { path, line: try leading_number(position) }
+  }
+
+  location = try location_in(line)
+  position = try results.file_name(location).cut(':').1
+  before = if line.starts_with("at ") { line.cut_last_text(location).0 } else { "" }
+  path = start_of_path(before) + location.trim_suffix(":{position}")
+
+  // Node gives a module's URL.
+  decoded = if path.starts_with("file://") { path.percent_decode() } else { none }
+  Frame { path: decoded else path, line: try leading_number(position) }
+}
+
+fn leading_number(text: Str) -> Int? { text[..text.bytes.skip(0, digits)].parse_digits(10) }
+
+// A path with a space or a parenthesis begins before its location's word, and "src/my cart.js"
+// mustn't be taken for "cart.js". It begins after a parenthesis that's still open, or else at the
+// first word with a slash.
+fn start_of_path(before: Str) -> Str {
+  var depth = 0
+  for at, byte in reverse before.bytes {
+    if byte == '(' and depth == 0 { return before[at + 1..] }
+    if byte == '(' { depth -= 1 } else if byte == ')' { depth += 1 }
+  }
+
+  slash = before.find_in(slashes) else return ""
+  before[(before[..slash].find_last(' ') else -1) + 1..]
 }
