@@ -1,0 +1,51 @@
+// Finds the file of a diff that a path in a report stands for.
+
+const slashes = ascii_set("/\\")
+
+// The files that end in certain names. An equal one has no other names.
+data Candidates { equal: List<Text> = [], longer: List<Text> = [] }
+
+// Thousands of files may be called index.js, so they're looked up by each of their endings.
+pub type Files { by_ending: Map<Text, Candidates> }
+
+pub fn Files.new(paths: [Text]) -> Files {
+  var by_ending = Map<Text, Candidates>()
+  for path in paths {
+    names = names_of(path)
+    for at, byte in names.bytes {
+      if byte != '/' { continue }
+      edit candidates = by_ending.get_or_insert(names[at..], Candidates {})
+      if at == 0 { candidates.equal.push(path) } else { candidates.longer.push(path) }
+    }
+  }
+
+  Files { by_ending }
+}
+
+// A path fits a file if either ends in the other. An equal file wins, and then the one that shares
+// the most names. On a tie, none does.
+pub fn Files.fit(self, path: Str) -> Text? {
+  names = names_of(path)
+  var best: [Text] = []
+  for at, byte in reverse names.bytes {
+    if byte != '/' { continue }
+    candidates = @by_ending.get(names[at..]) else break
+    if not candidates.equal.is_empty() {
+      best = candidates.equal
+    } else if at == 0 {
+      best = candidates.longer
+    }
+  }
+
+  if best is [only] { only } else { none }
+}
+
+// Puts one slash before each name, so that one path can only end in another by whole names.
+fn names_of(path: Str) -> Text {
+  var names = ""
+  for name in path.split_in(slashes) {
+    if name != "" and name != "." { names.add("/{name}") }
+  }
+
+  names
+}
