@@ -17,3 +17,15 @@ pub fn failed(message: Str = "boom") -> Attempt { :failed(Failure { message }) }
 pub fn in_file(file: Str, test: Test) -> Test {
   Test { ..test, place: Place { ..test.place, file } }
 }
+
+// `locations` has spaces between them, as in "cart.js:12 cart.test.js:5".
+pub fn failed_at(locations: Str, message: Str = "boom") -> Attempt {
+  trace = locations.words().map(location => "at run ({location}:1)").join("\n")
+  :failed(Failure { message, trace })
+}
+
+pub fn diff_adding(path: Str, line: Int) -> Text {
+  "--- a/{path}\n+++ b/{path}\n@@ -{line} +{line} @@\n-before\n+now\n"
+}
+
+pub fn diff_deleting(path: Str) -> Text { "--- a/{path}\n+++ /dev/null\n@@ -1 +0,0 @@\n-before\n" }

@@ -1,0 +1,36 @@
+// Traces a test to what the diff changed.
+import ./causes
+import ./diffs { Diff }
+import ./fitting { Files }
+import ./results { Test }
+import ./traces { Frame }
+
+// A frame in a changed file, with the diff's path for that file.
+pub data Lead { path: Text, line: Int, is_added: Bool }
+
+pub type Changes { diff: Diff, changed_files: Files }
+
+pub fn Changes.new(take diff: Diff = Diff()) -> Changes {
+  changed: List<Text> =
+    diff.filter_map((path, file) => if file.change == :changed { path } else { none })
+  Changes { diff, changed_files: Files(changed) }
+}
+
+// `test` has to be from your build, since main's traces have the old line numbers.
+pub fn Changes.lead_of(self, test: Test) -> Lead? {
+  if @diff.is_empty() or not test.has_failed() { return none }
+  @lead_among(traces.frames_of(causes.first_failure(test)))
+}
+
+// Returns the first frame on an added line, or else the first in a changed file.
+fn Changes.lead_among(self, frames: [Frame]) -> Lead? {
+  var first: Lead? = none
+  for frame in frames {
+    path = @changed_files.fit(frame.path) else continue
+    lead = Lead { path, line: frame.line, is_added: @diff[path].added.has(frame.line) }
+    if lead.is_added { return lead }
+    if first is none { first = lead }
+  }
+
+  first
+}
