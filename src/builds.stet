@@ -1,6 +1,7 @@
-// Loads one build's results from the disk.
+// Loads a build's results, and the diff between the builds.
 import cli
 import io
+import ./diffs { Diff }
 import ./junit
 import ./results { Report }
 
@@ -16,6 +17,15 @@ pub fn load(source: cli.File) -> List<Report> {
   claim if succeeds { not result.is_empty() }
 
   read_reports(source) catch io.Error(e) { fail Unreadable { message: e.unquoted() } }
+}
+
+pub fn load_diff(source: cli.FileOrDash) -> Diff {
+  contents = io.reader_or_stdin(source.path()).read_all() catch e {
+    fail Unreadable { message: e.unquoted() }
+  }
+
+  name = source.file()?.text() else "standard input"
+  diffs.parse(junit.decode(contents)) catch e { fail Unreadable { message: "{name}: {e}" } }
 }
 
 // The inner build's passes would look like the outer one's retries, and hide its failures.

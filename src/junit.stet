@@ -92,7 +92,7 @@ StrayElement is Shown {
 }
 
 // Bytes that aren't valid are replaced, since runners copy them from a test's output.
-fn decode(contents: [u8]) -> Text {
+pub fn decode(contents: [u8]) -> Text {
   if contents.starts_with([0xff, 0xfe]) {  // PowerShell's `>` writes UTF-16.
     return Text.from_utf16(contents[2..].chunks(2).filter_map(unit => unit.le16(0)))
   }

@@ -1,4 +1,4 @@
-// what-broke MAIN YOURS
+// what-broke MAIN YOURS [--diff FILE]
 //
 // Reads two builds' test results, and prints what changed between them.
 part proofs/harms
@@ -9,6 +9,7 @@ import system
 import ./builds
 import ./checkouts
 import ./comparison { Comparison, Verdict }
+import ./leads { Changes }
 import ./namesakes
 import ./report
 import ./results { Report, Test }
@@ -17,12 +18,15 @@ import ./results { Report, Test }
 // Exits with 0 if all is well, 1 for new failures, 2 for input that can't be read, 3 if output was
 // lost, and 4 if there are no new failures but some tests need a look.
 data Options {
-  main: cli.File,   // the main build's report, or a folder of its reports
-  yours: cli.File,  // the same for your build
-  all: Bool,        // list every test
+  main: cli.File,         // the main build's report, or a folder of its reports
+  yours: cli.File,        // the same for your build
+  diff: cli.FileOrDash?,  // `git diff` from main to your build, or - for standard input
+  all: Bool,              // list every test
 }
 
-Options is cli.Cli { main as "MAIN", yours as "YOURS", all as "-a --all" }
+Options is cli.Cli {
+  main as "MAIN", yours as "YOURS", diff as "--diff FILE", all as "-a --all"
+}
 
 const unreadable_input_code: u8 = 2
 const lost_output_code: u8 = 3
@@ -46,6 +50,10 @@ fn load_tests(options: Options) -> (List<Test>, List<Test>) {
   namesakes.tests_of(main_reports, your_reports)
 }
 
+fn load_changes(options: Options) -> Changes {
+  if options.diff is some(source) { Changes(builds.load_diff(source)) } else { Changes() }
+}
+
 fn main() -> u8 {
   // Nothing is compared unless both builds were loaded whole.
   claim before comparison.compare(_, _) { builds.load.calls.size == 2 and builds.load never failed }
@@ -61,9 +69,10 @@ fn main() -> u8 {
   }
 
   options = cli.read<Options>("what-broke") catch e { return cli.report(e) }
+  changes = load_changes(options) catch e { return report_error(unreadable_input_code, e.message) }
   tests = load_tests(options) catch e { return report_error(unreadable_input_code, e.message) }
   compared = comparison.compare(take tests.0, take tests.1)
-  io.write_stdout(report.write(compared, options.all)) catch e {
+  io.write_stdout(report.write(compared, options.all, changes)) catch e {
     // A reader such as `head` may stop early, which doesn't change the verdict.
     if e.reason is not :closed {
       return report_error(lost_output_code, "output was lost: {e}")

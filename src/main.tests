@@ -2,6 +2,7 @@
 import random
 import server/scenarios { CommandResult, run_command, start_command, write_file }
 import ./projects { Project }
+import ./samples { diff_adding }
 
 const passing = `<testsuite name="s"><testcase name="a"/></testsuite>`
 
@@ -1053,4 +1054,40 @@ test "no two tests print alike, wherever their files are and whatever became of 
   for (label, file) in labels {
     expect (file is not none) == (labels.count(other => other.0 == label) > 1)
   }
+}
+
+const fails_in_cart =
+  `<testsuite><testcase name="a"><error>at f (/me/cart.js:3:1)</error></testcase></testsuite>`
+
+test "a diff is read from a file or from standard input, even as PowerShell writes it"
+    with scenarios {
+  with_reports(() => {
+    diff = diff_adding("cart.js", 3)
+    write_file("cart.xml", fails_in_cart)
+    write_file("change.diff", diff)
+    ran = run_command("--all cart.xml cart.xml --diff change.diff")
+    expect ran.exit_code == 0 and ran.stdout.contains("  - a  (at cart.js:3, a line you changed)\n")
+    expect run_command("--all cart.xml cart.xml --diff -", input: diff) == ran
+    utf16: List<u8> = [0xff, 0xfe] + diff.bytes.flat_map(byte => [byte, 0])
+    expect run_command("--all cart.xml cart.xml --diff -", input: utf16) == ran
+    expect run_command("--all cart.xml cart.xml --diff -") == run_command("--all cart.xml cart.xml")
+  })
+}
+
+test "a diff that's unreadable, isn't one or is cut short is named, and there's no report"
+    with scenarios {
+  with_reports(() => {
+    write_file("change.diff", diff_adding("cart.js", 3).trim_suffix("+now\n"))
+    write_file("names.txt", "src/cart.js\ntest/cart.test.js\n")
+    for (source, message) in [
+      ("x", "x: no such file or folder"),
+      ("retried", "retried: it's a folder"),
+      ("change.diff", "change.diff: a hunk is cut short"),
+      ("names.txt", "names.txt: this isn't a diff"),
+      ("-", "standard input: this isn't a diff"),
+    ] {
+      expect run_command("pass.xml fail.xml --diff {source}", input: "cart.js\n")
+        == CommandResult { exit_code: 2, stderr: "what-broke: {message}\n" }
+    }
+  })
 }

@@ -4,6 +4,7 @@ import unicode
 import ./causes
 import ./comparison { Category, Comparison, Entry, status_at }
 import ./groups { Group }
+import ./leads { Changes, Lead }
 import ./results { Status, Test }
 import ./traces
 
@@ -42,7 +43,7 @@ fn Lookalikes.name_with_notes(self, test: Test, take notes: List<Text>) -> Text 
 }
 
 // With `shows_all`, no list is shortened or left out.
-pub fn write(comparison: Comparison, shows_all: Bool) -> Text {
+pub fn write(comparison: Comparison, shows_all: Bool, changes: Changes = Changes()) -> Text {
   grouped = groups.group_new_failures(comparison)
   lookalikes = Lookalikes(comparison)
   var lines: List<Text> = [headline(comparison, grouped)]
@@ -52,12 +53,12 @@ pub fn write(comparison: Comparison, shows_all: Bool) -> Text {
     lines += ["", "{category.title.upper_ascii()} ({entries.size.with_commas()})"]
     if category == :new_failure {
       for index, group in grouped {
-        lines += group_lines(comparison, lookalikes, index + 1, group, shows_all)
+        lines += group_lines(comparison, lookalikes, changes, index + 1, group, shows_all)
       }
     } else if category == :blocked {
-      lines += blocked_lines(comparison, lookalikes, entries, shows_all)
+      lines += blocked_lines(comparison, lookalikes, changes, entries, shows_all)
     } else {
-      lines += test_lines(comparison, lookalikes, entries, "  ", shows_all)
+      lines += test_lines(comparison, lookalikes, changes, entries, "  ", shows_all)
     }
   }
 
@@ -68,7 +69,7 @@ pub fn write(comparison: Comparison, shows_all: Bool) -> Text {
       "",
       "OTHERS THAT WERE MOVED, RENAMED OR GIVEN NEW PARAMETERS ({guesses.size.with_commas()})",
     ]
-    lines += test_lines(comparison, lookalikes, guesses, "  ", shows_all)
+    lines += test_lines(comparison, lookalikes, changes, guesses, "  ", shows_all)
   }
 
   lines += [""] + totals(comparison)
@@ -94,6 +95,7 @@ fn headline(comparison: Comparison, grouped: [Group]) -> Text {
 fn group_lines(
   comparison: Comparison,
   lookalikes: Lookalikes,
+  changes: Changes,
   number: Int,
   group: Group,
   shows_all: Bool,
@@ -112,12 +114,13 @@ fn group_lines(
   }
 
   lines.push("     {group.failures.size.with_commas()} failed{scope}{blocked}:")
-  lines + test_lines(comparison, lookalikes, group.failures, "       ", shows_all)
+  lines + test_lines(comparison, lookalikes, changes, group.failures, "       ", shows_all)
 }
 
 fn blocked_lines(
   comparison: Comparison,
   lookalikes: Lookalikes,
+  changes: Changes,
   entries: [Entry],
   shows_all: Bool,
 ) -> List<Text> {
@@ -125,7 +128,7 @@ fn blocked_lines(
   for blocker, blocked in entries.group_by(entry => entry.blocker) {
     test = comparison.yours[blocker else panic("a blocked test has a blocker")]
     lines.push("  By {lookalikes.name_with_notes(test, [failure_title(test)])}")
-    lines += test_lines(comparison, lookalikes, blocked, "    ", shows_all)
+    lines += test_lines(comparison, lookalikes, changes, blocked, "    ", shows_all)
   }
 
   lines
@@ -141,12 +144,13 @@ fn shortened(message: Str) -> Text { unicode.truncate(message, message_width) }
 fn test_lines(
   comparison: Comparison,
   lookalikes: Lookalikes,
+  changes: Changes,
   entries: [Entry],
   indent: Str,
   shows_all: Bool,
 ) -> List<Text> {
   shown = if shows_all { entries } else { entries.first_items(short_list_size) }
-  var lines = shown.map(entry => "{indent}- {describe(comparison, lookalikes, entry)}")
+  var lines = shown.map(entry => "{indent}- {describe(comparison, lookalikes, changes, entry)}")
   if shown.size < entries.size {
     lines.push("{indent}  and {(entries.size - shown.size).with_commas()} more (--all lists them)")
   }
@@ -154,7 +158,12 @@ fn test_lines(
   lines
 }
 
-fn describe(comparison: Comparison, lookalikes: Lookalikes, entry: Entry) -> Text {
+fn describe(
+  comparison: Comparison,
+  lookalikes: Lookalikes,
+  changes: Changes,
+  entry: Entry,
+) -> Text {
   test = comparison.test_of(entry)
   main_status = status_at(comparison.main, entry.main)
   your_status = status_at(comparison.yours, entry.yours)
@@ -173,7 +182,22 @@ fn describe(comparison: Comparison, lookalikes: Lookalikes, entry: Entry) -> Tex
     }
   }
 
+  if diff_note(changes, entry, test) is some(note) { notes.push(note) }
   lookalikes.name_with_notes(test, notes)
+}
+
+fn diff_note(changes: Changes, entry: Entry, test: Test) -> Text? {
+  match entry.category {
+    :failing_differently | :flaky | :still_failing if entry.yours is not none => {
+      "at {lead_phrase(try changes.lead_of(test))}"
+    }
+    else => none
+  }
+}
+
+fn lead_phrase(lead: Lead) -> Text {
+  how = if lead.is_added { "a line you changed" } else { "in a file you changed" }
+  "{lead.path}:{lead.line}, {how}"
 }
 
 // Gives only as much of the old name as it takes to show the change.

@@ -1,5 +1,6 @@
 import ./comparison { compare }
-import ./samples { failed, in_file, namesake, sample }
+import ./diffs
+import ./samples { diff_adding, failed, failed_at, in_file, namesake, sample }
 
 test "each section says what its tests did on main, and the totals count every test" {
   main = [
@@ -156,4 +157,28 @@ test "a lookalike's file is its first note, unless it has no file or its number 
   report = write(compare(main, yours), shows_all: true)
   expect report.contains("DISAPPEARED (1)\n  - works  (in /ci/tax.js; failed on main)\n")
   expect report.contains("STILL PASSING (3)\n  - works  (in cart.js)\n  - works #2\n  - works\n")
+}
+
+fn write_with(diff: Str, main: List<Test>, yours: List<Test>) -> Text {
+  write(compare(main, yours), shows_all: false, changes: Changes(diffs.parse(diff)))
+}
+
+test "a lead is a test's last note, and never comes from main's trace" {
+  on_my_line = failed_at("cart.js:3")
+  main = [
+    sample("a > moves", [failed()]),
+    sample("differs", [failed("no tax")]),
+    sample("gone", [on_my_line, :passed]),
+    sample("steadied", [on_my_line, :passed]),
+  ]
+  yours = [
+    sample("b > moves", [on_my_line]),
+    sample("differs", [failed_at("cart.js:4")]),
+    sample("steadied"),
+  ]
+  report = write_with(diff_adding("src/cart.js", 3), main, yours)
+  expect report.contains("moves  (was a > moves; at src/cart.js:3, a line you changed)\n")
+  expect report.contains("(now boom; before no tax; at src/cart.js:4, in a file you changed)\n")
+  expect report.contains("gone  (flaky on main, not in yours)\n")
+  expect report.contains("steadied  (flaky on main, passed in yours)\n")
 }
