@@ -1,6 +1,7 @@
 // Groups the new failures by their likely cause.
 import ./causes { Cause }
 import ./comparison { Comparison, Entry }
+import ./leads { Changes, Lead }
 import ./results { Test }
 import ./traces
 
@@ -61,4 +62,18 @@ fn causes_of(tests: [Test]) -> List<Cause> {
   }
 
   found
+}
+
+// A group's lead, and how many of its tests have it.
+pub data GroupLead { lead: Lead, count: Int }
+
+// Prefers an added line, then the commonest lead, and then the earliest test's.
+pub fn lead_of(group: Group, comparison: Comparison, changes: Changes) -> GroupLead? {
+  var counts = Map<Lead, Int>()
+  for entry in group.failures {
+    counts.increment(changes.lead_of(comparison.test_of(entry)) else continue)
+  }
+
+  found = counts.map((lead, count) => GroupLead { lead, count })
+  try found.max_by(each => (each.lead.is_added, each.count))
 }

@@ -1091,3 +1091,254 @@ test "a diff that's unreadable, isn't one or is cut short is named, and there's 
     }
   })
 }
+
+fn suite_of(name: Str, cases: [Text]) -> Text {
+  "<testsuite name='{name}'>{cases.join("")}</testsuite>"
+}
+
+fn passing_suite(name: Str, titles: [Str]) -> Text {
+  suite_of(name, titles.map(title => "<testcase name='{title}'/>"))
+}
+
+fn case_failing(name: Str, kind: Str, message: Str, trace: Str) -> Text {
+  "<testcase name='{name}'><failure type='{kind}' message=\"{message}\">{trace}</failure></testcase>"
+}
+
+fn js_failure(name: Str, message: Str, locations: [Str], kind: Str = "Error") -> Text {
+  frames = locations.map(location => "\n    at run ({location}:1)").join("")
+  case_failing(name, kind, message, "{kind}: {message}{frames}")
+}
+
+fn run_with_diff(
+  main_suites: Str,
+  your_suites: Str,
+  diff: Str,
+  options: Str = "",
+) -> CommandResult {
+  var ran = CommandResult { exit_code: 0 }
+  scenarios.run(main, autostart: false, () => {
+    write_file("main.xml", "<testsuites>{main_suites}</testsuites>")
+    write_file("yours.xml", "<testsuites>{your_suites}</testsuites>")
+    write_file("change.diff", diff)
+    ran = run_command("main.xml yours.xml --diff change.diff {options}".trim())
+  })
+
+  ran
+}
+
+test "a group leads to a line that I changed, or else to a file, or nowhere" with scenarios {
+  yours = suite_of("cart", [
+    js_failure(
+      "totals an order",
+      "order.sum is undefined",
+      ["/home/me/shop/src/cart.js:12", "/home/me/shop/test/cart.test.js:5"],
+      "TypeError",
+    ),
+    js_failure("empties", "the cart is locked", [
+      "/home/me/shop/src/store.js:12",
+      `C:\me\shop\src\cart.js:11`,
+      `C:\me\shop\src\cart.js:3`,
+    ]),
+    js_failure("ships", "no carrier answered", [
+      "/home/me/shop/node_modules/post/src/cart.js:12", "/home/me/shop/src/mycart.js:12",
+      "/home/me/shop/lib/cart.js:12",
+    ]),
+    "<testcase name='starts empty'/>",
+  ])
+  diff = """
+    diff --git a/src/cart.js b/src/cart.js
+    index c845134..a64defe 100644
+    --- a/src/cart.js
+    +++ b/src/cart.js
+    @@ -9,6 +9,6 @@ cart 8
+     cart 9
+     cart 10
+     cart 11
+    -cart 12
+    +total = order.sum.net
+     cart 13
+     cart 14
+
+    """
+  before = passing_suite("cart", ["totals an order", "empties", "ships", "starts empty"])
+  ran = run_with_diff(before, yours, diff)
+  expect ran.exit_code == 1
+  expect ran.stdout == """
+    Your build has 3 new failures, from 3 likely causes.
+
+    NEW FAILURES (3)
+
+      1. TypeError: order.sum is undefined
+         At src/cart.js:12, a line you changed
+         1 failed:
+           - cart > totals an order
+
+      2. Error: the cart is locked
+         At src/cart.js:11, in a file you changed
+         1 failed:
+           - cart > empties
+
+      3. Error: no carrier answered
+         1 failed:
+           - cart > ships
+
+    ALL TESTS (4: 4 on main, 4 in yours)
+      New failures            3
+      Still passing           1
+
+    """
+  expect run_with_diff(before, yours, diff.trim_suffix(" cart 14\n"))
+    == CommandResult { exit_code: 2, stderr: "what-broke: change.diff: a hunk is cut short\n" }
+}
+
+test "a group prefers my line to a commoner lead, and says how many tests have it" with scenarios {
+  yours = suite_of("cart", [
+    js_failure("adds", "no price", ["/home/me/src/cart.js:8"]),
+    js_failure("removes", "no price", ["/home/me/src/cart.js:8"]),
+    js_failure("totals", "no price", ["/home/me/src/cart.js:5"]),
+    js_failure("lists", "no price", []),
+    js_failure("reserves", "no stock", ["/home/me/src/cart.js:2"]),
+    js_failure("releases", "no stock", ["cart.js:5"]),
+    js_failure("counts", "no stock", ["/home/me/cart.js:5"]),
+    js_failure("discounts", "no coupon", ["/home/me/src/cart.js:5"]),
+  ])
+  diff = """
+    diff --git a/cart.js b/cart.js
+    index 0d693b4..6e09bb0 100644
+    --- a/cart.js
+    +++ b/cart.js
+    @@ -1,3 +1,3 @@
+     top 1
+    -top 2
+    +load()
+     top 3
+    diff --git a/src/cart.js b/src/cart.js
+    index f081fec..eb75afc 100644
+    --- a/src/cart.js
+    +++ b/src/cart.js
+    @@ -4,3 +4,3 @@ cart 3
+     cart 4
+    -cart 5
+    +price(item)
+     cart 6
+
+    """
+  titles = "adds removes totals lists reserves releases counts discounts".words().list()
+  ran = run_with_diff(passing_suite("cart", titles), yours, diff)
+  expect ran.exit_code == 1
+  expect ran.stdout == """
+    Your build has 8 new failures, from 3 likely causes.
+
+    NEW FAILURES (8)
+
+      1. Error: no price
+         At src/cart.js:5, a line you changed (1 of 4)
+         4 failed:
+           - cart > adds
+           - cart > removes
+           - cart > totals
+           - cart > lists
+
+      2. Error: no stock
+         At cart.js:5, in a file you changed (2 of 3)
+         3 failed:
+           - cart > reserves
+           - cart > releases
+           - cart > counts
+
+      3. Error: no coupon
+         At src/cart.js:5, a line you changed
+         1 failed:
+           - cart > discounts
+
+    ALL TESTS (8: 8 on main, 8 in yours)
+      New failures            8
+
+    """
+}
+
+test "a diff may have quoted names, renames, binary files and no context" with scenarios {
+  yours = suite_of("shop", [
+    js_failure("brews", "no beans", ["src/café.js:3"]),
+    js_failure("sums", "no sum", ["src/new.js:9", "src/new.js:10"]),
+    js_failure("keeps", "no key", ["src/kept.js:1", "src/old.js:2"]),
+    js_failure("taxes", "no rate", ["src/tax.js:1"]),
+    js_failure("refunds", "no receipt", ["src/tax.js:2"]),
+  ])
+  diff = """
+    diff --git a/logo.png b/logo.png
+    index daa8f61..10f50c4 100644
+    Binary files a/logo.png and b/logo.png differ
+    diff --git "a/src/caf\\303\\251.js" "b/src/caf\\303\\251.js"
+    index 46c3ff6..5b886a3 100644
+    --- "a/src/caf\\303\\251.js"
+    +++ "b/src/caf\\303\\251.js"
+    @@ -3 +3 @@ cafe 2
+    -cafe 3
+    +brew()
+    diff --git a/src/same.js b/src/kept.js
+    similarity index 100%
+    rename from src/same.js
+    rename to src/kept.js
+    diff --git a/src/old.js b/src/new.js
+    similarity index 76%
+    rename from src/old.js
+    rename to src/new.js
+    index 37fa5a0..f88762d 100644
+    --- a/src/old.js
+    +++ b/src/new.js
+    @@ -2 +2 @@ sums 1
+    --- a/src/tax.js
+    +++ b/src/tax.js
+    @@ -9,0 +10 @@ sums 9
+    +added()
+    diff --git a/src/tax.js b/src/tax.js
+    index 54d55bf..6cfc6fc 100644
+    --- a/src/tax.js
+    +++ b/src/tax.js
+    @@ -1 +0,0 @@
+    -one
+    @@ -3 +2 @@ two
+    -three
+    \\ No newline at end of file
+    +four
+    \\ No newline at end of file
+
+    """
+  before = passing_suite("shop", ["brews", "sums", "keeps", "taxes", "refunds"])
+  ran = run_with_diff(before, yours, diff)
+  expect ran.exit_code == 1
+  expect ran.stdout == """
+    Your build has 5 new failures, from 5 likely causes.
+
+    NEW FAILURES (5)
+
+      1. Error: no beans
+         At src/café.js:3, a line you changed
+         1 failed:
+           - shop > brews
+
+      2. Error: no sum
+         At src/new.js:10, a line you changed
+         1 failed:
+           - shop > sums
+
+      3. Error: no key
+         1 failed:
+           - shop > keeps
+
+      4. Error: no rate
+         At src/tax.js:1, in a file you changed
+         1 failed:
+           - shop > taxes
+
+      5. Error: no receipt
+         At src/tax.js:2, a line you changed
+         1 failed:
+           - shop > refunds
+
+    ALL TESTS (5: 5 on main, 5 in yours)
+      New failures            5
+
+    """
+}

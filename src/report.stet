@@ -106,6 +106,10 @@ fn group_lines(
   message = if group.failures.size == 1 { group.example } else { cause.message }
   var lines: List<Text> = ["", "  {number}. {title(cause.kind, message)}"]
   if message != group.example { lines.push("     For example: {shortened(group.example)}") }
+  if groups.lead_of(group, comparison, changes) is some(found) {
+    lines.push("     At {lead_phrase(found.lead)}{share(found.count, group.failures.size)}")
+  }
+
   scope = if cause.scope.is_empty() { "" } else { " in {cause.scope}" }
   blocked = if group.blocked_count == 0 {
     ""
@@ -115,6 +119,10 @@ fn group_lines(
 
   lines.push("     {group.failures.size.with_commas()} failed{scope}{blocked}:")
   lines + test_lines(comparison, lookalikes, changes, group.failures, "       ", shows_all)
+}
+
+fn share(count: Int, total: Int) -> Text {
+  if count == total { "" } else { " ({count.with_commas()} of {total.with_commas()})" }
 }
 
 fn blocked_lines(
