@@ -9,6 +9,8 @@ import ./traces
 // more tests these failures kept from running.
 pub data Group { cause: Cause, example: Text, failures: List<Entry>, blocked_count: Int = 0 }
 
+fn Group.test_count(self) -> Int { @failures.size + @blocked_count }
+
 // The groups that explain the most tests come first.
 pub fn group_new_failures(comparison: Comparison) -> List<Group> {
   // The groups hold each new failure exactly once, and nothing else.
@@ -17,7 +19,7 @@ pub fn group_new_failures(comparison: Comparison) -> List<Group> {
       == if entry.category == :new_failure { comparison.entries.count_of(entry) } else { 0 }
   }
 
-  // So that the number of groups is the number of causes, none is empty or repeats another's cause.
+  // So that no cause is counted twice or for nothing, none is empty or repeats another's cause.
   claim every group in result { not group.failures.is_empty() }
   claim every group in result { result.count(other => other.cause == group.cause) == 1 }
 
@@ -47,7 +49,7 @@ pub fn group_new_failures(comparison: Comparison) -> List<Group> {
     if blocked.get(entry.yours) is some(tests) { groups[position].blocked_count += tests.size }
   }
 
-  groups.sort_by(group => -(group.failures.size + group.blocked_count))
+  groups.sort_by(group => -group.test_count())
   groups
 }
 
@@ -64,11 +66,37 @@ fn causes_of(tests: [Test]) -> List<Cause> {
   found
 }
 
+// One group, or several whose tests all have one lead. `lead` is the first part's.
+pub data LikelyCause { lead: GroupLead?, parts: List<Group> }
+
+// The causes that explain the most tests come first. Otherwise the groups keep their order.
+pub fn join_by_lead(
+  take groups: List<Group>,
+  comparison: Comparison,
+  changes: Changes,
+) -> List<LikelyCause> {
+  var joined = List<LikelyCause>(), positions = Map<Lead, Size>()
+  for group in take groups {
+    lead = lead_of(group, comparison, changes)
+    position = if lead is some(found) and found.count == group.failures.size {
+      positions.get_or_insert(found.lead, joined.size)
+    } else {
+      joined.size
+    }
+
+    if position == joined.size { joined.push(LikelyCause { lead, parts: [] }) }
+    joined[position].parts.push(group)
+  }
+
+  joined.sort_by(cause => -cause.parts.sum(group => group.test_count()))
+  joined
+}
+
 // A group's lead, and how many of its tests have it.
 pub data GroupLead { lead: Lead, count: Int }
 
 // Prefers an added line, then the commonest lead, and then the earliest test's.
-pub fn lead_of(group: Group, comparison: Comparison, changes: Changes) -> GroupLead? {
+fn lead_of(group: Group, comparison: Comparison, changes: Changes) -> GroupLead? {
   var counts = Map<Lead, Int>()
   for entry in group.failures {
     counts.increment(changes.lead_of(comparison.test_of(entry)) else continue)

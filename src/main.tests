@@ -1342,3 +1342,189 @@ test "a diff may have quoted names, renames, binary files and no context" with s
 
     """
 }
+
+fn python_failure(name: Str, kind: Str, message: Str, frames: [(Str, Int)]) -> Text {
+  lines = frames.map(((path, line)) => "  File \"/home/me/shop/{path}\", line {line}, in run\n")
+  case_failing(
+    name,
+    kind,
+    message,
+    "Traceback (most recent call last):\n{lines.join("")}{kind}: {message}",
+  )
+}
+
+test "groups with one lead are joined, and ranked by all of their tests" with scenarios {
+  users: List<Str> = ["signs up", "signs in", "signs out"]
+  mail = [("tests/test_users.py", 4), ("src/mail.py", 12)]
+  (tests, cart) = ("tests/test_cart.py", "src/cart.py")
+  yours = suite_of(
+    "users",
+    users.map(name => python_failure(name, "OSError", "the mail server is down", mail)),
+  )
+    + suite_of("cart", [
+      python_failure("adds tax", "KeyError", "'tax'", [(tests, 9), (cart, 12)]),
+      python_failure("ships after a week", "TimeoutError", "gave up after 30 seconds", [
+        (tests, 20),
+        (cart, 12),
+        (cart, 3),
+      ]),
+      python_failure("ships abroad", "TimeoutError", "gave up after 45 seconds", [
+        (tests, 25),
+        (cart, 12),
+        ("src/post.py", 8),
+      ]),
+      python_failure("totals", "KeyError", "'price'", [(tests, 4), (cart, 12)]),
+      python_failure("rounds", "ValueError", "not a price", [(tests, 30), (cart, 9), (cart, 3)]),
+    ])
+  before = passing_suite("users", users)
+    + passing_suite("cart", ["adds tax", "ships after a week", "ships abroad", "totals", "rounds"])
+  diff = """
+    diff --git a/src/cart.py b/src/cart.py
+    index c845134..a22ed31 100644
+    --- a/src/cart.py
+    +++ b/src/cart.py
+    @@ -9,6 +9,6 @@ cart 8
+     cart 9
+     cart 10
+     cart 11
+    -cart 12
+    +return field(row, key)
+     cart 13
+     cart 14
+
+    """
+  ran = run_with_diff(before, yours, diff)
+  expect ran.exit_code == 1
+  expect ran.stdout == """
+    Your build has 8 new failures, from 3 likely causes.
+
+    NEW FAILURES (8)
+
+      1. TimeoutError: gave up after <n> seconds
+         For example: gave up after 30 seconds
+         At src/cart.py:12, a line you changed
+         2 failed:
+           - cart > ships after a week
+           - cart > ships abroad
+         Also: KeyError: 'tax'
+         1 failed:
+           - cart > adds tax
+         Also: KeyError: 'price'
+         1 failed:
+           - cart > totals
+
+      2. OSError: the mail server is down
+         3 failed:
+           - users > signs up
+           - users > signs in
+           - users > signs out
+
+      3. ValueError: not a price
+         At src/cart.py:3, in a file you changed
+         1 failed:
+           - cart > rounds
+
+    ALL TESTS (8: 8 on main, 8 in yours)
+      New failures            8
+
+    """
+}
+
+fn wrapped_failure(name: Str, cause: Str, line: Int) -> Text {
+  trace = "java.lang.RuntimeException: wrapped\n\tat shop.Orders.load(Orders.java:7)\n"
+    + "Caused by: {cause}\n\tat shop.Db.open(Db.java:{line})\n\t... 1 more"
+  case_failing(name, "java.lang.RuntimeException", "wrapped", trace)
+}
+
+test "a Java failure leads to its cause, and nowhere if two files have its name" with scenarios {
+  pads = case_failing(
+    "pads",
+    "java.lang.IllegalStateException",
+    "no width was set",
+    "\tat mail.Util.pad(Util.java:2)",
+  )
+  yours = suite_of("mail", [pads])
+    + suite_of("reports", [
+      wrapped_failure("sums", "java.io.IOException: the stream is closed", 8),
+      wrapped_failure("counts", "java.sql.SQLException: no such schema", 4),
+    ])
+    + suite_of("orders", [
+      wrapped_failure("beforeAll", "java.net.ConnectException: the host refused", 4),
+      "<testcase name='saves'><skipped/></testcase>",
+    ])
+  before = passing_suite("mail", ["pads"])
+    + passing_suite("reports", ["sums", "counts"])
+    + passing_suite("orders", ["saves"])
+  diff = """
+    diff --git a/src/mail/Util.java b/src/mail/Util.java
+    index c80136d..f65aa4a 100644
+    --- a/src/mail/Util.java
+    +++ b/src/mail/Util.java
+    @@ -1,3 +1,3 @@
+     mail util 1
+    -mail util 2
+    +pad()
+     mail util 3
+    diff --git a/src/shop/Db.java b/src/shop/Db.java
+    index ac7d53e..b587ee1 100644
+    --- a/src/shop/Db.java
+    +++ b/src/shop/Db.java
+    @@ -3,3 +3,3 @@ db 2
+     db 3
+    -db 4
+    +open(url)
+     db 5
+    diff --git a/src/shop/Orders.java b/src/shop/Orders.java
+    index 9523d99..be7fd5b 100644
+    --- a/src/shop/Orders.java
+    +++ b/src/shop/Orders.java
+    @@ -6,3 +6,3 @@ orders 5
+     orders 6
+    -orders 7
+    +db.connect()
+     orders 8
+    diff --git a/src/shop/Util.java b/src/shop/Util.java
+    index e1376e1..616fd1d 100644
+    --- a/src/shop/Util.java
+    +++ b/src/shop/Util.java
+    @@ -1,3 +1,3 @@
+     shop util 1
+    -shop util 2
+    +trim()
+     shop util 3
+
+    """
+  ran = run_with_diff(before, yours, diff)
+  expect ran.exit_code == 1
+  expect ran.stdout == """
+    Your build has 4 new failures, from 3 likely causes.
+
+    NEW FAILURES (4)
+
+      1. ConnectException: the host refused
+         At src/shop/Db.java:4, a line you changed
+         1 failed, blocking 1 more:
+           - orders > beforeAll  (not on main)
+         Also: SQLException: no such schema
+         1 failed:
+           - reports > counts
+
+      2. IllegalStateException: no width was set
+         1 failed:
+           - mail > pads
+
+      3. IOException: the stream is closed
+         At src/shop/Orders.java:7, a line you changed
+         1 failed:
+           - reports > sums
+
+    BLOCKED BY A FAILURE (1)
+      By orders > beforeAll  (ConnectException: the host refused)
+        - orders > saves
+
+    ALL TESTS (5: 4 on main, 5 in yours)
+      New failures            4
+      Blocked by a failure    1
+
+    """
+}

@@ -3,7 +3,7 @@ import printf
 import unicode
 import ./causes
 import ./comparison { Category, Comparison, Entry, status_at }
-import ./groups { Group }
+import ./groups { Group, LikelyCause }
 import ./leads { Changes, Lead }
 import ./results { Status, Test }
 import ./traces
@@ -44,7 +44,7 @@ fn Lookalikes.name_with_notes(self, test: Test, take notes: List<Text>) -> Text 
 
 // With `shows_all`, no list is shortened or left out.
 pub fn write(comparison: Comparison, shows_all: Bool, changes: Changes = Changes()) -> Text {
-  grouped = groups.group_new_failures(comparison)
+  grouped = groups.join_by_lead(groups.group_new_failures(comparison), comparison, changes)
   lookalikes = Lookalikes(comparison)
   var lines: List<Text> = [headline(comparison, grouped)]
   for category in Category.all {
@@ -52,8 +52,8 @@ pub fn write(comparison: Comparison, shows_all: Bool, changes: Changes = Changes
     if entries.is_empty() or (category.is_routine and not shows_all) { continue }
     lines += ["", "{category.title.upper_ascii()} ({entries.size.with_commas()})"]
     if category == :new_failure {
-      for index, group in grouped {
-        lines += group_lines(comparison, lookalikes, changes, index + 1, group, shows_all)
+      for index, likely in grouped {
+        lines += cause_lines(comparison, lookalikes, changes, index + 1, likely, shows_all)
       }
     } else if category == :blocked {
       lines += blocked_lines(comparison, lookalikes, changes, entries, shows_all)
@@ -78,7 +78,7 @@ pub fn write(comparison: Comparison, shows_all: Bool, changes: Changes = Changes
   lines.map(line => printf.replace_control_chars(line)).join("\n") + "\n"
 }
 
-fn headline(comparison: Comparison, grouped: [Group]) -> Text {
+fn headline(comparison: Comparison, grouped: [LikelyCause]) -> Text {
   match comparison.verdict() {
     :broken => {
       failures = comparison.entries_in(:new_failure).size.with_noun("new failure")
@@ -92,33 +92,45 @@ fn headline(comparison: Comparison, grouped: [Group]) -> Text {
   }
 }
 
-fn group_lines(
+fn cause_lines(
   comparison: Comparison,
   lookalikes: Lookalikes,
   changes: Changes,
   number: Int,
-  group: Group,
+  likely: LikelyCause,
   shows_all: Bool,
 ) -> List<Text> {
-  cause = group.cause
+  var lines: List<Text> = [""]
+  for index, group in likely.parts {
+    lines += heading_lines(if index == 0 { "  {number}." } else { "     Also:" }, group)
+    if index == 0 and likely.lead is some(found) {
+      lines.push("     At {lead_phrase(found.lead)}{share(found.count, group.failures.size)}")
+    }
 
-  // With one failure, there are no details to hide.
-  message = if group.failures.size == 1 { group.example } else { cause.message }
-  var lines: List<Text> = ["", "  {number}. {title(cause.kind, message)}"]
-  if message != group.example { lines.push("     For example: {shortened(group.example)}") }
-  if groups.lead_of(group, comparison, changes) is some(found) {
-    lines.push("     At {lead_phrase(found.lead)}{share(found.count, group.failures.size)}")
+    lines.push(count_line(group))
+    lines += test_lines(comparison, lookalikes, changes, group.failures, "       ", shows_all)
   }
 
-  scope = if cause.scope.is_empty() { "" } else { " in {cause.scope}" }
+  lines
+}
+
+fn heading_lines(start: Str, group: Group) -> List<Text> {
+  // With one failure, there are no details to hide.
+  message = if group.failures.size == 1 { group.example } else { group.cause.message }
+  var lines: List<Text> = ["{start} {title(group.cause.kind, message)}"]
+  if message != group.example { lines.push("     For example: {shortened(group.example)}") }
+  lines
+}
+
+fn count_line(group: Group) -> Text {
+  scope = if group.cause.scope.is_empty() { "" } else { " in {group.cause.scope}" }
   blocked = if group.blocked_count == 0 {
     ""
   } else {
     ", blocking {group.blocked_count.with_commas()} more"
   }
 
-  lines.push("     {group.failures.size.with_commas()} failed{scope}{blocked}:")
-  lines + test_lines(comparison, lookalikes, changes, group.failures, "       ", shows_all)
+  "     {group.failures.size.with_commas()} failed{scope}{blocked}:"
 }
 
 fn share(count: Int, total: Int) -> Text {
