@@ -6,7 +6,7 @@ import ./results { Report, Test, compared_part, is_absolute }
 const slashes = ascii_set("/\\")
 
 pub fn adopt_paths(edit main: List<Report>, yours: [Report]) {
-  // Nothing changes but the folders in paths, and whether those are in doubt.
+  // Nothing changes but the folders in paths, and the marks of what those were.
   claim main.size == (old main).size
   claim every at, report in main { differs_only_in_folders(report, (old main)[at]) }
 
@@ -31,7 +31,8 @@ fn replace_paths(edit report: Report, paths: Map<Text, Text>, doubtful: Set<Text
 
   for edit listing in report {
     if doubtful.has(listing.place.file) { listing.doubtful_path = listing.place.file }
-    listing.place.file = paths.get(listing.place.file) else continue
+    path = paths.get(listing.place.file) else continue
+    listing.reported_path = replace(edit listing.place.file, path)
   }
 }
 

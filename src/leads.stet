@@ -1,6 +1,6 @@
 // Traces a test to what the diff changed.
 import ./causes
-import ./diffs { Diff }
+import ./diffs { Change, Diff }
 import ./fitting { Files }
 import ./results { Test }
 import ./traces { Frame }
@@ -8,12 +8,12 @@ import ./traces { Frame }
 // A frame in a changed file, with the diff's path for that file.
 pub data Lead { path: Text, line: Int, is_added: Bool }
 
-pub type Changes { diff: Diff, changed_files: Files }
+pub type Changes { diff: Diff, files: Files, changed_files: Files }
 
 pub fn Changes.new(take diff: Diff = Diff()) -> Changes {
   changed: List<Text> =
     diff.filter_map((path, file) => if file.change == :changed { path } else { none })
-  Changes { diff, changed_files: Files(changed) }
+  Changes { diff, files: Files(diff.keys()), changed_files: Files(changed) }
 }
 
 // `test` has to be from your build, since main's traces have the old line numbers.
@@ -33,4 +33,10 @@ fn Changes.lead_among(self, frames: [Frame]) -> Lead? {
   }
 
   first
+}
+
+// Says what the diff did to the test's file. If main's path was paired with one of yours, that may
+// be a new file that only has its last name.
+pub fn Changes.change_to_file(self, test: Test) -> Change? {
+  @diff[try @files.fit(test.reported_path else test.place.file)].change
 }

@@ -2,7 +2,7 @@
 import random
 import server/scenarios { CommandResult, run_command, start_command, write_file }
 import ./projects { Project }
-import ./samples { diff_adding }
+import ./samples { diff_adding, diff_deleting }
 
 const passing = `<testsuite name="s"><testcase name="a"/></testsuite>`
 
@@ -1527,4 +1527,116 @@ test "a Java failure leads to its cause, and nowhere if two files have its name"
       Blocked by a failure    1
 
     """
+}
+
+fn case_in(file: Str, name: Str, body: Str = "") -> Text {
+  "<testcase name='{name}' file='{file}'>{body}</testcase>"
+}
+
+fn error_in_cart(message: Str, line: Int? = none, element: Str = "failure") -> Text {
+  frame = if line is some(number) { "\n    at run (/home/me/src/cart.js:{number}:1)" } else { "" }
+  "<{element} type='Error' message='{message}'>Error: {message}{frame}</{element}>"
+}
+
+test "other tests get their lead, or what I did to their file" with scenarios {
+  (cart, users) = ("test/cart.test.js", "test/users.test.js")
+  before = suite_of("cart", [
+    case_in(cart, "saves"),
+    case_in(cart, "totals", error_in_cart("no price", 3)),
+    case_in(cart, "ships", error_in_cart("no carrier", 1)),
+    case_in(cart, "rounds", error_in_cart("off by a cent")),
+    case_in(cart, "merges"),
+    case_in(cart, "lists"),
+  ])
+  legacy = suite_of("legacy", [
+    case_in("/ci/shop/test/old.test.js", "exports a fax", error_in_cart("no modem")),
+  ])
+  old_users = suite_of("users", [
+    case_in(users, "signs in"),
+    case_in(users, "changes a password", error_in_cart("too weak")),
+  ])
+  now = suite_of("cart", [
+    case_in(cart, "saves", error_in_cart("the store is busy", 3, "flakyFailure")),
+    case_in(cart, "totals", error_in_cart("no tax", 6)),
+    case_in(cart, "ships", error_in_cart("no carrier", 3)),
+    case_in(cart, "rounds"),
+    case_in(cart, "merges", "<skipped/>"),
+    case_in(cart, "lists"),
+  ])
+  new_users = suite_of("users", [case_in(users, "changes a password")])
+  diff = """
+    diff --git a/src/cart.js b/src/cart.js
+    index ca9e95f..7c44bda 100644
+    --- a/src/cart.js
+    +++ b/src/cart.js
+    @@ -2,3 +2,3 @@ cart 1
+     cart 2
+    -cart 3
+    +await save()
+     cart 4
+    diff --git a/test/cart.test.js b/test/cart.test.js
+    index 3c393da..d351e8c 100644
+    --- a/test/cart.test.js
+    +++ b/test/cart.test.js
+    @@ -3,3 +3,2 @@ test 2
+     test 3
+    -test 4
+     test 5
+    diff --git a/test/old.test.js b/test/old.test.js
+    deleted file mode 100644
+    index d881517..0000000
+    --- a/test/old.test.js
+    +++ /dev/null
+    @@ -1,2 +0,0 @@
+    -old 1
+    -old 2
+
+    """
+  ran = run_with_diff(before + legacy + old_users, now + new_users, diff, "--all")
+  expect ran.exit_code == 4
+  expect ran.stdout == """
+    No new failures, but 4 tests need a look.
+
+    FAILING DIFFERENTLY (1)
+      - cart > totals  (now Error: no tax; before Error: no price; at src/cart.js:6, in a file you changed)
+
+    DISAPPEARED (2)
+      - legacy > exports a fax  (failed on main; you deleted its file)
+      - users > signs in
+
+    NEWLY SKIPPED (1)
+      - cart > merges  (you changed its file)
+
+    FLAKY (1)
+      - cart > saves  (passed on main, flaky in yours; at src/cart.js:3, a line you changed)
+
+    FIXED (2)
+      - cart > rounds  (you changed its file)
+      - users > changes a password
+
+    STILL FAILING (1)
+      - cart > ships  (at src/cart.js:3, a line you changed)
+
+    STILL PASSING (1)
+      - cart > lists
+
+    ALL TESTS (9: 9 on main, 7 in yours)
+      Failing differently     1
+      Disappeared             2
+      Newly skipped           1
+      Flaky                   1
+      Fixed                   2
+      Still failing           1
+      Still passing           1
+
+    """
+}
+
+test "a deleted file is said to be, though a new one has its last name" with scenarios {
+  ran = run_with_diff(
+    case_in("/ci/cart/index.js", "totals"),
+    case_in("/me/tax/index.js", "rounds"),
+    diff_deleting("cart/index.js") + diff_adding("tax/index.js", 1),
+  )
+  expect ran.stdout.contains("DISAPPEARED (1)\n  - totals  (you deleted its file)\n")
 }

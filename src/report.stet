@@ -3,6 +3,7 @@ import printf
 import unicode
 import ./causes
 import ./comparison { Category, Comparison, Entry, status_at }
+import ./diffs { Change }
 import ./groups { Group, LikelyCause }
 import ./leads { Changes, Lead }
 import ./results { Status, Test }
@@ -211,8 +212,17 @@ fn diff_note(changes: Changes, entry: Entry, test: Test) -> Text? {
     :failing_differently | :flaky | :still_failing if entry.yours is not none => {
       "at {lead_phrase(try changes.lead_of(test))}"
     }
+    :disappeared | :newly_skipped | :fixed | :passing_after_change => {
+      file_phrase(try changes.change_to_file(test))
+    }
     else => none
   }
+}
+
+table file_phrase(change: Change) -> Str? {
+  :changed => "you changed its file"
+  :deleted => "you deleted its file"
+  :no_hunk => none
 }
 
 fn lead_phrase(lead: Lead) -> Text {

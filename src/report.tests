@@ -1,6 +1,5 @@
 import ./comparison { compare }
-import ./diffs
-import ./samples { diff_adding, failed, failed_at, in_file, namesake, sample }
+import ./samples { diff_adding, diff_deleting, failed, failed_at, in_file, namesake, sample }
 
 test "each section says what its tests did on main, and the totals count every test" {
   main = [
@@ -181,4 +180,21 @@ test "a lead is a test's last note, and never comes from main's trace" {
   expect report.contains("(now boom; before no tax; at src/cart.js:4, in a file you changed)\n")
   expect report.contains("gone  (flaky on main, not in yours)\n")
   expect report.contains("steadied  (flaky on main, passed in yours)\n")
+}
+
+test "a test's file is fitted among all of the diff's files" {
+  main = [
+    in_file("/ci/old/a.js", sample("removed")),
+    in_file("a.js", sample("unsure")),
+    in_file("mode/b.js", sample("silent")),
+    in_file("new/a.js", sample("f[0]", [failed()])),
+    sample("nowhere"),
+  ]
+  diff = diff_deleting("old/a.js")
+    + diff_adding("new/a.js", 1)
+    + diff_adding("b.js", 1)
+    + "diff --git a/mode/b.js b/mode/b.js\nold mode 100644\nnew mode 100755\n"
+  report = write_with(diff, main, [in_file("new/a.js", sample("f[1]"))])
+  expect report.contains("removed  (you deleted its file)\n  - unsure\n  - silent\n  - nowhere\n")
+  expect report.contains("f[1]  (failed on main; was f[0]; you changed its file)\n")
 }

@@ -16,6 +16,7 @@ pub data Test {
   attempts: List<Attempt>,
   number: Int? = none,
   has_added_parameter: Bool = false,  // Its name ends in a parameter that was reported separately.
+  reported_path: Text? = none,  // Main's own path, if `place` was given your build's.
   doubtful_path: Text? = none,  // Main's own path, if the one in `place` may be another file's.
 }
 
