@@ -1,6 +1,7 @@
 // These tests run the real main on a simulated machine.
 import random
 import server/scenarios { CommandResult, run_command, start_command, write_file }
+import ./branches { Branch }
 import ./projects { Project }
 import ./samples { diff_adding, diff_deleting }
 
@@ -1639,4 +1640,48 @@ test "a deleted file is said to be, though a new one has its last name" with sce
     diff_deleting("cart/index.js") + diff_adding("tax/index.js", 1),
   )
   expect ran.stdout.contains("DISAPPEARED (1)\n  - totals  (you deleted its file)\n")
+}
+
+fn check_branch(branch: Branch) -> CommandResult {
+  ran = run_with_diff(
+    branch.suites(is_main: true),
+    branch.suites(is_main: false),
+    branch.diff(),
+    "--all",
+  )
+  expect branches.outline_of(ran.stdout) == branch.outline()
+  ran
+}
+
+test "a branch's leads, joined groups and their order are the model's" (branch: Branch)
+    with scenarios {
+  _ = check_branch(branch)
+}
+
+// Generated inputs could stop reaching a kind of line, and their test would still pass.
+test "branches that agree with the model reach every kind of lead and join" with scenarios {
+  var rng = random.new(1), printed = ""
+  for _ in 0..100 { printed.add(check_branch(Branch.draw(edit rng)).stdout) }
+  kinds = [
+    "a line you changed\n",
+    "a file you changed\n",
+    "changed (1 of",
+    "changed (2 of",
+    "Also:",
+  ]
+  expect kinds.filter(kind => not printed.contains(kind)) == []
+}
+
+test "a diff only adds notes to the report of failures that have no traces" (project: Project)
+    with scenarios {
+  before = project.reports(is_main: true).join("")
+  now = project.reports(is_main: false).join("")
+  plain = run_with_diff(before, now, "", "--all")
+  ran = run_with_diff(before, now, diff_adding("shop.js", 1) + diff_deleting("twin.js"), "--all")
+  var without_notes = copy ran.stdout
+  for note in ["you changed its file", "you deleted its file"] {
+    without_notes = without_notes.replace("  ({note})", "").replace("; {note})", ")")
+  }
+
+  expect CommandResult { ..ran, stdout: without_notes } == plain
 }
