@@ -22,19 +22,20 @@ def failure(message):
     return f'<failure message="{message}">{message}{frames}</failure>'
 
 
-def check(title, main, yours, first_line, totals):
+def check(title, main, yours, first_line, totals, options=()):
     for path, cases in ("main.xml", main), ("yours.xml", yours):
         with open(path, "w") as file:
             file.write("<testsuite>" + "".join(cases) + "</testsuite>")
     started = time.monotonic()
     ran = subprocess.run(
-        [os.environ["PROGRAM"], "main.xml", "yours.xml"], capture_output=True, text=True, timeout=120
+        [os.environ["PROGRAM"], "main.xml", "yours.xml", *options], capture_output=True, text=True, timeout=120
     )
     print(f"{title}: {time.monotonic() - started:.1f} s")
     assert ran.stdout.startswith(first_line + "\n"), (title, ran.stdout[:500], ran.stderr)
     rows = re.findall(r"  (\D+?) +([\d,]+)\n", ran.stdout.split("\nALL TESTS")[1])
     found = {name: int(count.replace(",", "")) for name, count in rows}
     assert found == totals, (title, found)
+    return ran.stdout
 
 
 numbers = range(COUNT)
@@ -130,3 +131,45 @@ check(
     "No new failures.",
     {"Fixed": 33_333, "Passing after a change": 16_667, "Still failing": 50_000},
 )
+
+
+def traced(n):
+    own = "".join(f"\n    at run (/home/me/shop/lib/{word(depth)}/index.js:9:1)" for depth in range(9))
+    library = "\n    at next (/home/me/shop/node_modules/mocha/lib/runner.js:10:1)" * 10
+    changed = f"\n    at total (/home/me/shop/src/{word(n % 5_000)}/index.js:12:9)"
+    return f'<error message="no {word(n)}">Error{own}{changed}{library}</error>'
+
+
+# Each of its 5,000 files has the same last name, and 20 added lines.
+with open("change.diff", "w") as diff:
+    for n in range(5_000):
+        path = f"src/{word(n)}/index.js"
+        diff.write(f"diff --git a/{path} b/{path}\n--- a/{path}\n+++ b/{path}\n@@ -0,0 +1,20 @@\n" + "+run()\n" * 20)
+
+passing = [case("s", word(n)) for n in numbers]
+broken = [case("s", word(n), traced(n)) for n in numbers]
+check(
+    "every test fails in its own way, with a long trace",
+    passing,
+    broken,
+    "Your build has 100,000 new failures, from 100,000 likely causes.",
+    {"New failures": COUNT},
+)
+report = check(
+    "the same, with a diff of 100,000 lines",
+    passing,
+    broken,
+    "Your build has 100,000 new failures, from 5,000 likely causes.",
+    {"New failures": COUNT},
+    ["--diff", "change.diff"],
+)
+assert report.count("/index.js:12, a line you changed\n") == 5_000
+report = check(
+    "every test has disappeared from a file of that diff",
+    [f'<testcase file="/ci/src/{word(n % 5_000)}/index.js" name="{word(n)}"/>' for n in numbers],
+    [],
+    "No new failures, but 100,000 tests need a look.",
+    {"Disappeared": COUNT},
+    ["--diff", "change.diff", "--all"],
+)
+assert report.count("  (you changed its file)\n") == COUNT
