@@ -20,6 +20,8 @@ pub fn load(source: cli.File) -> List<Report> {
 }
 
 pub fn load_diff(source: cli.FileOrDash) -> Diff {
+  claim if succeeds { io.Reader.read_all never failed and diffs.parse never failed }
+
   contents = io.reader_or_stdin(source.path()).read_all() catch e {
     fail Unreadable { message: e.unquoted() }
   }

@@ -173,8 +173,24 @@ data Hunk { size: Size, added: List<Int> }
 
 // Only the counts say where a hunk ends, since a line such as "+++ b/x" may be a part of it.
 fn read_hunk(header: HunkHeader, lines: [Str]) -> Hunk {
+  // A hunk is only accepted with all the lines that its header counts.
+  claim if succeeds {
+    result.size <= lines.size
+      and lines[..result.size].count(is_old_line) == header.old_count
+      and lines[..result.size].count(is_new_line) == header.new_count
+  }
+
+  claim if succeeds {
+    result.added == added_numbers(header.start, lines[..result.size])
+  }
+
   var size = 0, old_count = 0, new_count = 0, added = List<Int>()
   while old_count < header.old_count or new_count < header.new_count {
+    invariant size <= lines.size
+    invariant old_count == lines[..size].count(is_old_line)
+    invariant new_count == lines[..size].count(is_new_line)
+    invariant added == added_numbers(header.start, lines[..size])
+
     line = lines.get(size) else fail Problem.short_hunk
 
     // The space may be left off an empty line of context.
@@ -198,4 +214,16 @@ fn read_hunk(header: HunkHeader, lines: [Str]) -> Hunk {
   if old_count > header.old_count or new_count > header.new_count { fail Problem.long_hunk }
   if lines.get(size)?.get(0) == '\\' { size += 1 }
   Hunk { size, added }
+}
+
+spec fn is_old_line(line: Str) -> Bool { line.bytes is [] | [' ' | '-', ..] }
+
+spec fn is_new_line(line: Str) -> Bool { line.bytes is [] | [' ' | '+', ..] }
+
+// Each line that begins with a plus is numbered by how many of the new file's lines are above it.
+spec fn added_numbers(start: Int, lines: [Str]) -> [Int] {
+  last = lines.last() else return []
+  above = lines[..lines.size - 1]
+  added_numbers(start, above)
+    + if last.bytes is ['+', ..] { [start + above.count(is_new_line)] } else { [] }
 }

@@ -7,6 +7,16 @@ data Candidates { equal: List<Text> = [], longer: List<Text> = [] }
 
 // Thousands of files may be called index.js, so they're looked up by each of their endings.
 pub type Files { by_ending: Map<Text, Candidates> }
+  claim every ending, candidates in @by_ending { have_ending(candidates, ending) }
+
+spec fn have_ending(candidates: Candidates, ending: Str) -> Bool {
+  (every file in candidates.equal { names_of(file) == ending })
+    and every file in candidates.longer { names_of(file).ends_with(ending) }
+}
+
+pub spec fn either_ends_in_other(a: Str, b: Str) -> Bool {
+  names_of(a).ends_with(names_of(b)) or names_of(b).ends_with(names_of(a))
+}
 
 pub fn Files.new(paths: [Text]) -> Files {
   var by_ending = Map<Text, Candidates>()
@@ -25,6 +35,8 @@ pub fn Files.new(paths: [Text]) -> Files {
 // A path fits a file if either ends in the other. An equal file wins, and then the one that shares
 // the most names. On a tie, none does.
 pub fn Files.fit(self, path: Str) -> Text? {
+  claim if result is some(file) { either_ends_in_other(path, file) }
+
   names = names_of(path)
   var best: [Text] = []
   for at, byte in reverse names.bytes {

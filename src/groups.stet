@@ -75,8 +75,22 @@ pub fn join_by_lead(
   comparison: Comparison,
   changes: Changes,
 ) -> List<LikelyCause> {
+  // No group is split, lost or repeated, so each new failure is still in exactly one.
+  claim every group: Group {
+    result.sum(cause => cause.parts.count_of(group)) == (old groups).count_of(group)
+  }
+
+  claim every cause in result { not cause.parts.is_empty() }
+
   var joined = List<LikelyCause>(), positions = Map<Lead, Size>()
-  for group in take groups {
+  for done, group in take groups {
+    invariant every wanted: Group {
+      joined.sum(cause => cause.parts.count_of(wanted)) == (old groups)[..done].count_of(wanted)
+    }
+
+    invariant every cause in joined { not cause.parts.is_empty() }
+    invariant every _, at in positions { at < joined.size }
+
     lead = lead_of(group, comparison, changes)
     position = if lead is some(found) and found.count == group.failures.size {
       positions.get_or_insert(found.lead, joined.size)
@@ -97,8 +111,21 @@ pub data GroupLead { lead: Lead, count: Int }
 
 // Prefers an added line, then the commonest lead, and then the earliest test's.
 fn lead_of(group: Group, comparison: Comparison, changes: Changes) -> GroupLead? {
+  // The lead is that of just as many of the group's tests as it says.
+  claim if result is some(found) {
+    found.count > 0
+      and found.count
+        == group.failures.count(entry => changes.lead_of(comparison.test_of(entry)) == found.lead)
+  }
+
   var counts = Map<Lead, Int>()
-  for entry in group.failures {
+  for done, entry in group.failures {
+    invariant every _, count in counts { count > 0 }
+    invariant every lead: Lead {
+      (counts.get(lead) else 0)
+        == group.failures[..done].count(each => changes.lead_of(comparison.test_of(each)) == lead)
+    }
+
     counts.increment(changes.lead_of(comparison.test_of(entry)) else continue)
   }
 

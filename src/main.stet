@@ -20,7 +20,7 @@ import ./results { Report, Test }
 data Options {
   main: cli.File,         // the main build's report, or a folder of its reports
   yours: cli.File,        // the same for your build
-  diff: cli.FileOrDash?,  // `git diff` from main to your build, or - for standard input
+  diff: cli.FileOrDash?,  // `git diff` from main to your build
   all: Bool,              // list every test
 }
 
@@ -58,6 +58,16 @@ fn main() -> u8 {
   // Nothing is compared unless both builds were loaded whole.
   claim before comparison.compare(_, _) { builds.load.calls.size == 2 and builds.load never failed }
   claim if builds.load failed _ { result == 2 }
+
+  // A diff that's refused stops the run before anything is compared or printed.
+  claim if builds.load_diff failed _ { result == 2 and io.write_stdout never called }
+
+  // The builds are compared just as they were loaded, so a diff can't change a test's category.
+  claim before comparison.compare(main_tests, your_tests) {
+    last load_tests returned loaded and loaded.0 == main_tests and loaded.1 == your_tests
+  }
+
+  claim after load_tests(_) returned _ { comparison.compare called }
 
   // The exit code is the verdict.
   claim every comparison.compare(_, _) returned compared {
