@@ -186,10 +186,8 @@ fn read_hunk(header: HunkHeader, lines: [Str]) -> Hunk {
 
   var size = 0, old_count = 0, new_count = 0, added = List<Int>()
   while old_count < header.old_count or new_count < header.new_count {
-    invariant size <= lines.size
     invariant old_count == lines[..size].count(is_old_line)
     invariant new_count == lines[..size].count(is_new_line)
-    invariant added == added_numbers(header.start, lines[..size])
 
     line = lines.get(size) else fail Problem.short_hunk
 

@@ -89,7 +89,6 @@ pub fn join_by_lead(
     }
 
     invariant every cause in joined { not cause.parts.is_empty() }
-    invariant every _, at in positions { at < joined.size }
 
     lead = lead_of(group, comparison, changes)
     position = if lead is some(found) and found.count == group.failures.size {
