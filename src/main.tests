@@ -82,6 +82,16 @@ test "the example gives its whole report" with scenarios {
   })
 }
 
+const traced_example: [(Str, [u8])] = embed "../example/traced/"
+const traced_report: [u8] = embed "../example/traced/report.txt"
+
+test "the example with a diff gives its whole report" with scenarios {
+  scenarios.run(main, autostart: false, files: traced_example, () => {
+    expect run_command("main.xml yours.xml --diff change.diff")
+      == CommandResult { exit_code: 1, stdout: traced_report.utf8_lossy() }
+  })
+}
+
 // Runs the command on two builds, each given as its reports. Several of them make a folder.
 fn run_on(main_reports: [Text], your_reports: [Text], options: Str = "") -> CommandResult {
   var ran = CommandResult { exit_code: 0 }

@@ -44,6 +44,11 @@ expect_exit 2 "$PROGRAM" linked.xml shard
 expect_text err 'linked.xml is inside shard'
 expect_exit 1 sh -c 'cat pass.xml | "$PROGRAM" /dev/stdin shard'
 
+echo '<testsuite name="s"><testcase name="a"><error>at f (a.js:1:1)</error></testcase></testsuite>' > traced.xml
+printf '%s\n' '--- /dev/null' '+++ b/a.js' '@@ -0,0 +1 @@' '+f()' > change.diff
+expect_exit 1 sh -c 'cat change.diff | "$PROGRAM" pass.xml traced.xml --diff -'
+expect_text out 'At a.js:1, a line you changed'
+
 expect_exit 3 sh -c '"$PROGRAM" pass.xml pass.xml > /dev/full'
 expect_text err 'output was lost'
 
