@@ -45,6 +45,7 @@ None.
 - If the reader of the output stops early, the exit code is still the verdict.
 - Text around a diff's files, such as the message that `git show` prints, is passed over. A diff of only blank lines is empty. A merge's combined diff is refused, and so is a hunk with more lines than its header counts.
 - A file that a diff both deletes and adds, as when a link becomes a file, is a changed file.
-- When a path is fitted to a diff's files, `.` and doubled slashes don't count as names. A frame's path is read whole, even with spaces or parentheses in it, and a file: URL is decoded.
+- When a path is fitted to a diff's files, `.` and doubled slashes don't count as names.
+- A frame's path may have spaces or parentheses, and a file: URL is decoded. If an "at" frame has no parentheses around its path, the path begins at the first word with a slash, so `at my cart.js:1:2` is read as cart.js.
 - A trace is Python's if it has a `File "..."` frame or one in a .py file, and its last frame doesn't begin with "at".
 - A test's file is fitted among all of the diff's files, so one that was only renamed can win, and then there's no note. It's the path in your report, or in main's if the test has disappeared.
