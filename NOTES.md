@@ -1,7 +1,8 @@
 # Notes
 
 ## Open questions about the spec
-None.
+1. Should a failing setup step be "Fixed" when its whole suite was deleted or skipped? The ticket "Call a setup step fixed when I've mended it" says that any step that's no longer listed is, but rule 3 forbids that, and the ticket doesn't lift it. So a step is only "Fixed" if something ran in its suite. Otherwise it's "Disappeared" or blocked, as before, and needs a look.
+2. Should a guess be enough to call a step "Fixed"? For now it isn't, as for any other test, since the reports look the same when the step was deleted. So a step that really was mended still gives exit code 4 if its suite was also renamed or moved, if its file's pairing is in doubt, or if the report doesn't put its tests inside its suite and file, as with a root hook in Mocha. In those last two cases, rule 3 outranks rule 14.
 
 ## Rules that must always hold
 1. Every test from either build lands in exactly one category.
@@ -17,6 +18,8 @@ None.
 11. I'm only told that I changed a line if the diff adds it, and the failure's own trace names it.
 12. A diff that's accepted never changes a test's category or the exit code.
 13. A diff never splits a group, and each new failure is still in exactly one.
+14. A build that only mends a setup step, so that its tests run and pass, exits with 0.
+15. No test but a setup step is ever "Fixed" without being listed in my build.
 
 ## Other rules that a user would notice
 - A test that's flaky on main, and then fails, is skipped or is gone in your build, is flaky. The report says what became of it, and the exit code isn't 0.
@@ -35,7 +38,9 @@ None.
 - A word that more than 100 unpaired names share isn't enough to suggest a pair.
 - A test's first failure gives its cause, and the innermost "Caused by" is used if there is one.
 - A message that says little, such as "expected 3 but was 4", is only grouped within the file or suite where it failed. A success status compared with an HTTP error status is grouped everywhere.
-- A setup step is known by its name (the list is in src/names.stet), or by being a failure of a whole suite. It counts as a test, so one that's only listed when it fails will be "disappeared" once it's mended. One that passed on a retry still blocks tests.
+- A setup step is known by its name (the list is in src/names.stet), or by being a failure of a whole suite. It counts as a test. One that passed on a retry still blocks tests.
+- A setup step that only failed on main, and that your build doesn't list, is "Fixed" if something passed or failed where it would block tests: in its suite or one inside it, and not in another file. Another step's pass doesn't count, and nor does an unlisted failure. If a step of its suite or one around it failed in your build, only a pass counts, and otherwise it's blocked.
+- A step that's no longer listed is never "Fixed" if it's a namesake, may be named by its position, or is in a file whose pairing is in doubt.
 - Node doesn't list a failed `before` hook, so the tests that it canceled are one group of new failures.
 - A test that has stopped running is blocked if a setup step of a suite around it failed, or if its skip reason says "depend" or "fail" and names a failed or blocked test. One that was also skipped on main isn't blocked. If the reason gives a shared name, the first of those tests that failed is blamed.
 - The line that names a blocker gives its file too, if it prints like another test.
@@ -48,4 +53,4 @@ None.
 - When a path is fitted to a diff's files, `.` and doubled slashes don't count as names.
 - A frame's path may have spaces or parentheses, and a file: URL is decoded. If an "at" frame has no parentheses around its path, the path begins at the first word with a slash, so `at my cart.js:1:2` is read as cart.js.
 - A trace is Python's if it has a `File "..."` frame or one in a .py file, and its last frame doesn't begin with "at".
-- A test's file is fitted among all of the diff's files, so one that was only renamed can win, and then there's no note. It's the path in your report, or in main's if the test has disappeared.
+- A test's file is fitted among all of the diff's files, so one that was only renamed can win, and then there's no note. It's the path in your report, or in main's if only main lists the test.
