@@ -28,7 +28,7 @@ pub fn FailedSetups.new(tests: [Test]) -> FailedSetups {
 }
 
 // Python and Java nest by dots, as in shop.cart.TestTotals, so those count as levels too.
-fn dotted_path(place: Place) -> Text { place.suites.join(".") }
+pub fn dotted_path(place: Place) -> Text { place.suites.join(".") }
 
 // Returns the failed step of the nearest suite around this place. `tests` is what `new` was given.
 pub fn FailedSetups.around(self, tests: [Test], place: Place) -> Size? {
