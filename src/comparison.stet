@@ -1,6 +1,8 @@
 // Puts every test from either build in one category.
+import ./activity { Activity }
 import ./blockers { FailedSetups }
 import ./causes
+import ./names
 import ./pairing
 import ./results { Status, Test, ever_failed, ever_passed }
 
@@ -205,6 +207,16 @@ fn entry_for(main: [Test], yours: [Test], before: Size?, now: Size?, blocker: Si
   Entry { main: before, yours: now, is_guess, category }
 }
 
+// A setup step that your build doesn't list may have been removed or skipped, so it's only taken
+// for mended if something that it prepares has run. A blocker could explain a failure, but no pass.
+fn is_mended_step(test: Test, activity: Activity, is_blocked: Bool) -> Bool {
+  test.status() == :failed
+    and names.is_setup_step(test.name)
+    and not may_be_replaced(test)
+    and (activity.has_pass_in(test.place)
+      or (activity.has_failure_in(test.place) and not is_blocked))
+}
+
 // The entries are your tests in order, and then the tests that only main has.
 pub fn compare(take main: List<Test>, take yours: List<Test>) -> Comparison {
   proved require results.is_well_numbered(main) and results.is_well_numbered(yours)
@@ -229,6 +241,7 @@ pub fn compare(take main: List<Test>, take yours: List<Test>) -> Comparison {
     entries.push(entry_for(main, yours, partner, position, skip_blockers[position]))
   }
 
+  activity = Activity(yours)
   for position, partner in pairs.to_yours {
     invariant every entry in entries { keeps_a_test_together(main, yours, entry) }
     invariant every entry in entries { keeps_the_rules(main, yours, entry) }
@@ -241,7 +254,11 @@ pub fn compare(take main: List<Test>, take yours: List<Test>) -> Comparison {
     if partner is none {
       // Some runners leave out the tests that a failed setup step kept from running.
       blocker = setups.around(yours, main[position].place)
-      entries.push(entry_for(main, yours, position, none, blocker))
+      if is_mended_step(main[position], activity, blocker is not none) {
+        entries.push(Entry { main: position, yours: none, is_guess: false, category: :fixed })
+      } else {
+        entries.push(entry_for(main, yours, position, none, blocker))
+      }
     }
   }
 
@@ -259,6 +276,7 @@ table may_hide_a_break(main: Status, yours: Status) -> Bool {
 }
 
 pub fn Comparison.needs_a_look(self, entry: Entry) -> Bool {
+  if entry.category == :fixed { return false }  // Even a setup step that's no longer listed.
   entry.category == :failing_differently
     or may_hide_a_break(status_at(@main, entry.main), status_at(@yours, entry.yours))
 }

@@ -157,3 +157,39 @@ test is_fixed_when_mended {
   "add/2]"       => true
   "12"           => true
 }
+
+// The category of a step that failed on main, and that `yours` doesn't list.
+fn unlisted_step(yours: List<Test>) -> Category {
+  [.., entry] = compare([sample("shop > db > beforeAll", [failed()])], yours).entries
+    else panic("main's step has an entry")
+  entry.category
+}
+
+test "a step that's no longer listed is only fixed if something that it prepares has run" {
+  expect unlisted_step([sample("shop > db > saves")]) == :fixed
+  expect unlisted_step([sample("shop > db > saves", [failed()])]) == :fixed
+  expect unlisted_step([sample("shop > db > orders > setUp", [failed()])]) == :fixed
+  expect unlisted_step([]) == :disappeared
+  expect unlisted_step([sample("shop > ui > opens")]) == :disappeared
+  expect unlisted_step([sample("shop > db > saves", [:skipped("")])]) == :disappeared
+  expect unlisted_step([sample("shop > db > setUp")]) == :disappeared
+}
+
+test "a step under one that failed is blocked, unless a test that it prepares passed" {
+  other = sample(each("shop > setUp", "shop > db > setUp"), [failed()])
+  expect unlisted_step([other]) == :blocked
+  expect unlisted_step([other, sample("shop > db > saves", [failed()])]) == :blocked
+  expect unlisted_step([other, sample("shop > db > saves")]) == :fixed
+}
+
+test "an unlisted step isn't fixed if it may have been replaced, and nor is any other test" {
+  gone = each(
+    namesake("db > setUp", 1, [failed()]),
+    sample(`db > "before each" hook for adds/2`, [failed()]),
+    Test { ..sample("db > setUp", [failed()]), doubtful_path: "/ci/cart/index.js" },
+    sample("db > setUp", [:skipped("")]),
+    sample("db > test_setup_wizard", [failed()]),
+  )
+  expect compare([gone], [sample("db > saves")]).entries.map(entry => entry.category)
+    == [:newly_passing, :disappeared]
+}

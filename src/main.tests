@@ -1695,3 +1695,232 @@ test "a diff only adds notes to the report of failures that have no traces" (pro
 
   expect CommandResult { ..ran, stdout: without_notes } == plain
 }
+
+fn run_on_suites(main_suites: Str, your_suites: Str) -> CommandResult {
+  run_on(["<testsuites>{main_suites}</testsuites>"], ["<testsuites>{your_suites}</testsuites>"])
+}
+
+test "a setup step that I mended is fixed, though it's no longer listed" with scenarios {
+  before = """
+    <testsuite name="orders">
+      <testcase name="beforeAll"><failure message="the database refused the connection"/></testcase>
+      <testcase name="saves an order"><skipped/></testcase>
+      <testcase name="loads an order"><skipped/></testcase>
+    </testsuite>
+    <testsuite name="cart">
+      <testcase name="totals"/>
+    </testsuite>
+    """
+  now = """
+    <testsuite name="orders">
+      <testcase name="saves an order"/>
+      <testcase name="loads an order"/>
+    </testsuite>
+    <testsuite name="cart">
+      <testcase name="totals"/>
+    </testsuite>
+    """
+  ran = run_on_suites(before, now)
+  expect ran.exit_code == 0
+  expect ran.stdout == """
+    No new failures.
+
+    FIXED (1)
+      - orders > beforeAll  (no longer listed)
+
+    ALL TESTS (4: 4 on main, 3 in yours)
+      Fixed                   1
+      Newly passing           2
+      Still passing           1
+
+    """
+}
+
+test "a mended step comes after the fixes that are listed, and its tests may be new and nested"
+    with scenarios {
+  before = """
+    <testsuite name="orders">
+      <testcase name="&quot;before all&quot; hook"><failure message="the database refused the connection"/></testcase>
+    </testsuite>
+    <testsuite name="cart">
+      <testcase name="rounds tax"><failure message="wrong rate"/></testcase>
+    </testsuite>
+    """
+  now = """
+    <testsuite name="orders">
+      <testsuite name="refunds">
+        <testcase name="refunds in full"/>
+      </testsuite>
+    </testsuite>
+    <testsuite name="cart">
+      <testcase name="rounds tax"/>
+    </testsuite>
+    """
+  ran = run_on_suites(before, now)
+  expect ran.exit_code == 0
+  expect ran.stdout == """
+    No new failures.
+
+    FIXED (2)
+      - cart > rounds tax
+      - orders > "before all" hook  (no longer listed)
+
+    ALL TESTS (3: 2 on main, 2 in yours)
+      Fixed                   2
+      Newly passing           1
+
+    """
+}
+
+test "a step is fixed though a test that it held up now fails" with scenarios {
+  before = """
+    <testsuite name="orders">
+      <testcase name="setUpClass"><failure message="the database refused the connection"/></testcase>
+      <testcase name="saves an order"><skipped/></testcase>
+      <testcase name="loads an order"><skipped/></testcase>
+    </testsuite>
+    """
+  now = """
+    <testsuite name="orders">
+      <testcase name="saves an order"/>
+      <testcase name="loads an order"><failure message="the orders table is missing"/></testcase>
+    </testsuite>
+    """
+  ran = run_on_suites(before, now)
+  expect ran.exit_code == 1
+  expect ran.stdout == """
+    Your build has 1 new failure, from 1 likely cause.
+
+    NEW FAILURES (1)
+
+      1. the orders table is missing
+         1 failed:
+           - orders > loads an order  (skipped on main)
+
+    FIXED (1)
+      - orders > setUpClass  (no longer listed)
+
+    ALL TESTS (3: 3 on main, 2 in yours)
+      New failures            1
+      Fixed                   1
+      Newly passing           1
+
+    """
+}
+
+test "a step that passed or was flaky on main isn't fixed by going unlisted" with scenarios {
+  before = """
+    <testsuite name="orders">
+      <testcase name="beforeAll"><failure message="the database refused the connection"/></testcase>
+      <testcase name="saves an order"><skipped/></testcase>
+    </testsuite>
+    <testsuite name="users">
+      <testcase name="beforeAll"><flakyFailure message="the database refused the connection"/></testcase>
+      <testcase name="signs in"/>
+    </testsuite>
+    <testsuite name="cart">
+      <testcase name="setUp"/>
+      <testcase name="totals"/>
+    </testsuite>
+    """
+  now = """
+    <testsuite name="orders">
+      <testcase name="saves an order"/>
+    </testsuite>
+    <testsuite name="users">
+      <testcase name="signs in"/>
+    </testsuite>
+    <testsuite name="cart">
+      <testcase name="totals"/>
+    </testsuite>
+    """
+  ran = run_on_suites(before, now)
+  expect ran.exit_code == 4
+  expect ran.stdout == """
+    No new failures, but 2 tests need a look.
+
+    DISAPPEARED (1)
+      - cart > setUp
+
+    FLAKY (1)
+      - users > beforeAll  (flaky on main, not in yours)
+
+    FIXED (1)
+      - orders > beforeAll  (no longer listed)
+
+    ALL TESTS (6: 6 on main, 3 in yours)
+      Disappeared             1
+      Flaky                   1
+      Fixed                   1
+      Newly passing           1
+      Still passing           2
+
+    """
+}
+
+test "a module that pytest can import again is fixed" with scenarios {
+  before = """
+    <testsuite name="pytest">
+      <testcase classname="" name="tests.test_db"><error message="collection failure">E   ModuleNotFoundError: No module named 'pool'</error></testcase>
+      <testcase name="test_opens" classname="tests.test_ui"/>
+    </testsuite>
+    """
+  now = """
+    <testsuite name="pytest">
+      <testcase name="test_connects" classname="tests.test_db"/>
+      <testcase name="test_commits" classname="tests.test_db.TestWrites"/>
+      <testcase name="test_opens" classname="tests.test_ui"/>
+    </testsuite>
+    """
+  ran = run_on_suites(before, now)
+  expect ran.exit_code == 0
+  expect ran.stdout == """
+    No new failures.
+
+    FIXED (1)
+      - pytest > tests.test_db > (suite setup)  (no longer listed)
+
+    ALL TESTS (4: 2 on main, 3 in yours)
+      Fixed                   1
+      Newly passing           2
+      Still passing           1
+
+    """
+}
+
+test "a mended step's note comes between its file and what the diff did to that" with scenarios {
+  before = """
+    <testsuite name="api" file="test/orders.js">
+      <testcase name="beforeAll"><failure message="the database refused the connection"/></testcase>
+      <testcase name="saves an order"><skipped/></testcase>
+    </testsuite>
+    <testsuite name="api" file="test/mail.js">
+      <testcase name="beforeAll"><failure message="the mail server is down"/></testcase>
+      <testcase name="sends a receipt"><skipped/></testcase>
+    </testsuite>
+    """
+  now = """
+    <testsuite name="api" file="test/orders.js">
+      <testcase name="saves an order"/>
+    </testsuite>
+    <testsuite name="api" file="test/mail.js">
+      <testcase name="beforeAll"><failure message="the mail server is down"/></testcase>
+      <testcase name="sends a receipt"><skipped/></testcase>
+    </testsuite>
+    """
+  ran = run_with_diff(before, now, diff_adding("test/orders.js", 3))
+  expect ran.exit_code == 0
+  expect ran.stdout == """
+    No new failures.
+
+    FIXED (1)
+      - api > beforeAll  (in test/orders.js; no longer listed; you changed its file)
+
+    ALL TESTS (4: 4 on main, 3 in yours)
+      Fixed                   1
+      Still failing           1
+      Newly passing           1
+      Still skipped           1
+
+    """
+}

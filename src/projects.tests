@@ -116,14 +116,13 @@ fn partner_of(run: Run, own: [Run], other: [Run]) -> Run? {
   }
 }
 
-fn failed_setup_around(spot: Spot, yours: [Run]) -> Run? {
-  steps = yours.filter(step => {
-    step.name == "beforeAll"
-      and step.failed()
-      and "{spot.suites} > ".starts_with("{step.spot.suites} > ")
-      and (spot.file == "" or step.spot.file == "" or spot.file == step.spot.file)
-  })
+fn Spot.holds(self, inner: Spot) -> Bool {
+  "{inner.suites} > ".starts_with("{@suites} > ")
+    and (inner.file == "" or @file == "" or inner.file == @file)
+}
 
+fn failed_setup_around(spot: Spot, yours: [Run]) -> Run? {
+  steps = yours.filter(step => step.name == "beforeAll" and step.failed() and step.spot.holds(spot))
   steps.sorted_by(step => -step.spot.suites.size).first()
 }
 
@@ -152,7 +151,8 @@ fn blocker_of(skipped: Run, yours: [Run]) -> Run? {
 }
 
 // A test in both builds. `blocker` is what's to blame if it turns out to have stopped running.
-data Row { before: Run?, now: Run?, blocker: Run? }
+// If only main has it, `below` is your tests that it would prepare, were it a setup step.
+data Row { before: Run?, now: Run?, blocker: Run?, below: List<Run> = [] }
 
 // Names the file of a test that would print like another. Every file is in your build.
 fn label_among(rows: [Row], run: Run) -> Text {
@@ -168,12 +168,22 @@ fn Project.rows(self) -> List<Row> {
   })
 
   kept + main.filter(before => partner_of(before, main, yours) is none).map(before => {
-    Row { before, now: none, blocker: failed_setup_around(before.spot, yours) }
+    below = yours.filter(now => before.spot.holds(now.spot))
+    Row { before, now: none, blocker: failed_setup_around(before.spot, yours), below }
   })
 }
 
 fn Row.has_moved(self) -> Bool {
   @before is some(before) and @now is some(now) and before.spot != now.spot
+}
+
+// It's a setup step that failed on main, and that your build ran without listing it.
+fn Row.is_mended_step(self) -> Bool {
+  step = @before else return false
+  if step.name != "beforeAll" or not step.failed() or step.passed() { return false }
+  @below.any(run => {
+    (run.passed() and run.name != "beforeAll") or (run.failed() and @blocker is none)
+  })
 }
 
 pub const sections: List<Text> = [
@@ -210,6 +220,7 @@ fn Row.section(self) -> Str {
     return if @has_moved() { "Passing after a change" } else { "Fixed" }
   }
 
+  if @is_mended_step() { return "Fixed" }
   was_skipped = @before?.ran() == false
   if @blocker is not none and not was_skipped { return "Blocked by a failure" }
   if @now is none { "Disappeared" } else if was_skipped { "Still skipped" } else { "Newly skipped" }
@@ -217,7 +228,7 @@ fn Row.section(self) -> Str {
 
 // It's gone, has stopped running, fails differently, or went from flaky to failing.
 fn Row.needs_a_look(self) -> Bool {
-  now = @now else return true
+  now = @now else return not @is_mended_step()
   before = @before else return false
   (before.ran() and not now.ran())
     or @section() == "Failing differently"

@@ -248,6 +248,7 @@ fn failure_title(test: Test) -> Text {
 // Says what the test did, where its category doesn't make that plain.
 fn history(category: Category, main: Status, yours: Status) -> Text? {
   if category == :flaky { return "{phrase(main)} on main, {phrase(yours)} in yours" }
+  if category == :fixed and yours == :absent { return "no longer listed" }
   is_plain = match category {
     :fixed | :failing_differently | :still_failing | :still_skipped => true
     else => main == :passed
