@@ -1924,3 +1924,53 @@ test "a mended step's note comes between its file and what the diff did to that"
 
     """
 }
+
+// How a runner may list a setup step that failed.
+table Step | xml: Str                                | name: Str {
+  named    | "<testcase name='beforeAll'><failure/></testcase>" | "beforeAll"
+  mocha    | `<testcase name='"before all" hook'><error/></testcase>` | `"before all" hook`
+  unnamed  | "<testcase name=''><error/></testcase>" | "(suite setup)"
+  whole    | "<error/>"                              | "(suite setup)"
+}
+
+type Treatment = leaves | mends | skips | deletes
+
+// A suite whose setup step fails on main, and what I do about that.
+data BrokenSuite { step: Step, lists_skips: Bool, is_nested: Bool, treatment: Treatment }
+
+fn BrokenSuite.xml(self, treatment: Treatment, name: Str, file: Str) -> Text {
+  if treatment == :deletes { return "" }
+  body = if treatment == :mends { "" } else { "<skipped/>" }
+  var inside = if treatment == :mends or @lists_skips { case_in(file, "works", body) } else { "" }
+  if @is_nested { inside = suite_of("inner", [inside]) }
+  step = if treatment == :leaves { @step.xml } else { "" }
+  "<testsuite name='{name}' file='{file}'>{step}{inside}</testsuite>"
+}
+
+// This goes by what the developer did, and not by the rule that finds a mended step.
+test "just the steps that I mended are fixed, and mending alone needs no look" (
+  suites: List<BrokenSuite>,
+  share_a_name: Bool,
+) with scenarios {
+  var before = "", now = "", mended = List<Text>()
+  for at, suite in suites {
+    // Either only their files differ, or only their names, each of which begins the next.
+    name = if share_a_name { "db" } else { "db{"x".repeat(at)}" }
+    file = if share_a_name { "{at}/db.js" } else { "db.js" }
+    bystander = file_with(file, "other", "works")
+    before.add(suite.xml(:leaves, name, "/ci/{file}") + bystander.replace(file, "/ci/{file}"))
+    now.add(suite.xml(suite.treatment, name, "/me/{file}") + bystander.replace(file, "/me/{file}"))
+    if suite.treatment == :mends {
+      is_alike = share_a_name and suites.count(other => other.step.name == suite.step.name) > 1
+      place = if is_alike { "in /me/{file}; " } else { "" }
+      mended.push("  - {name} > {suite.step.name}  ({place}no longer listed)")
+    }
+  }
+
+  ran = run_on(["<testsuites>{before}</testsuites>"], ["<testsuites>{now}</testsuites>"], "--all")
+  expect section_size(ran, "FIXED") == mended.size
+  expect ran.stdout.lines().filter(line => line.ends_with("no longer listed)")).join("\n")
+    == mended.join("\n")
+  is_hiding = suites.any(suite => suite.treatment is :skips | :deletes)
+  expect Int(ran.exit_code) == if is_hiding { 4 } else { 0 }
+}
