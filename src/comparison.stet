@@ -207,12 +207,16 @@ fn entry_for(main: [Test], yours: [Test], before: Size?, now: Size?, blocker: Si
   Entry { main: before, yours: now, is_guess, category }
 }
 
-// A setup step that your build doesn't list may have been removed or skipped, so it's only taken
-// for mended if something that it prepares has run. A blocker could explain a failure, but no pass.
+// Many runners only list a setup step when it fails, so your build may have mended one that it
+// lacks.
+fn may_be_mended_step(test: Test) -> Bool {
+  test.status() == :failed and names.is_setup_step(test.name) and not may_be_replaced(test)
+}
+
+// It may also have been removed or skipped, so something that it prepares has to have run. A
+// blocker could explain a failure there, but not a pass.
 fn is_mended_step(test: Test, activity: Activity, is_blocked: Bool) -> Bool {
-  test.status() == :failed
-    and names.is_setup_step(test.name)
-    and not may_be_replaced(test)
+  may_be_mended_step(test)
     and (activity.has_pass_in(test.place)
       or (activity.has_failure_in(test.place) and not is_blocked))
 }
@@ -241,7 +245,8 @@ pub fn compare(take main: List<Test>, take yours: List<Test>) -> Comparison {
     entries.push(entry_for(main, yours, partner, position, skip_blockers[position]))
   }
 
-  activity = Activity(yours)
+  // Most comparisons have no such step, and needn't spend time on this.
+  activity = if main.any(test => may_be_mended_step(test)) { Activity(yours) } else { Activity([]) }
   for position, partner in pairs.to_yours {
     invariant every entry in entries { keeps_a_test_together(main, yours, entry) }
     invariant every entry in entries { keeps_the_rules(main, yours, entry) }

@@ -132,6 +132,14 @@ check(
     {"Fixed": 33_333, "Passing after a change": 16_667, "Still failing": 50_000},
 )
 
+check(
+    "every file has a step in a suite of one name, and a half of them are mended and the rest deleted",
+    [f'<testcase file="{word(n)}.js" classname="shop.api" name="beforeAll"><error/></testcase>' for n in numbers],
+    [f'<testcase file="{word(n // 2 * 2)}.js" classname="shop.api.Cart" name="{word(n)}"/>' for n in numbers],
+    "No new failures, but 50,000 tests need a look.",
+    {"Disappeared": COUNT // 2, "Fixed": COUNT // 2, "Newly passing": COUNT},
+)
+
 
 def traced(n):
     own = "".join(f"\n    at run (/home/me/shop/lib/{word(depth)}/index.js:9:1)" for depth in range(9))
