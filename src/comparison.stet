@@ -89,6 +89,19 @@ spec fn fails_as_before(main: [Test], yours: [Test], entry: Entry) -> Bool {
     and causes.fails_the_same_way(main[before], yours[now])
 }
 
+// It's a setup step that only failed on main, and something that it prepares ran in your build. If
+// it has a blocker, that has to be a pass.
+spec fn has_run_again(main: [Test], yours: [Test], before: Size?, blocker: Size?) -> Bool {
+  before is some(at)
+    and at < main.size
+    and activity.is_step(main[at])
+    and ever_failed(main, at)
+    and not ever_passed(main, at)
+    and not is_replaceable(main, at)
+    and (activity.passed_in(yours, main[at].place)
+      or (activity.failed_in(yours, main[at].place) and blocker is none))
+}
+
 spec fn keeps_the_rules(main: [Test], yours: [Test], entry: Entry) -> Bool {
   passed_before = ever_passed(main, entry.main)
   failed_before = ever_failed(main, entry.main)
@@ -100,7 +113,9 @@ spec fn keeps_the_rules(main: [Test], yours: [Test], entry: Entry) -> Bool {
   is_surely_one_test = kept_its_name(main, yours, entry)
     and not is_replaceable(main, entry.main)
     and not is_replaceable(yours, entry.yours)
-  is_unexplained = not passed_now and not failed_now and not is_flaky and entry.blocker is none
+  is_mended = entry.yours is none and has_run_again(main, yours, entry.main, entry.blocker)
+  is_unexplained =
+    not passed_now and not failed_now and not is_flaky and not is_mended and entry.blocker is none
   fails_in_both = failed_before and failed_now and not is_flaky
 
   // An entry has a real test, so the totals count nothing else.
@@ -109,8 +124,9 @@ spec fn keeps_the_rules(main: [Test], yours: [Test], entry: Entry) -> Bool {
     and is_in_range(yours, entry.yours)
     // Just the tests that both passed and failed within one build are flaky.
     and (entry.category == :flaky) == is_flaky
-    // A fix is just a test that now passes under the name that failed, which must be its own.
-    and (entry.category == :fixed) == (now_passes and is_surely_one_test)
+    // A fix is just a test that now passes under the name that failed, which must be its own,
+    // or a setup step that's no longer listed though its tests have run.
+    and (entry.category == :fixed) == ((now_passes and is_surely_one_test) or is_mended)
     and (entry.category == :passing_after_change) == (now_passes and not is_surely_one_test)
     and entry.is_guess
       == (entry.main is not none
@@ -126,7 +142,7 @@ spec fn keeps_the_rules(main: [Test], yours: [Test], entry: Entry) -> Bool {
       == (fails_in_both and not entry.is_guess and not fails_as_before(main, yours, entry))
     and (not fails_in_both
       or entry.category is :still_failing | :failing_differently | :new_failure)
-    // A test that's gone or skipped is said to be, unless it's flaky or blocked.
+    // A test that's gone or skipped is said to be, unless it's flaky, blocked or a mended step.
     and (entry.category == :disappeared) == (is_unexplained and entry.yours is none)
     and (entry.category == :newly_skipped)
       == (is_unexplained and entry.yours is not none and not skipped_before)
@@ -185,6 +201,7 @@ pub fn status_at(tests: [Test], position: Size?) -> Status {
 fn entry_for(main: [Test], yours: [Test], before: Size?, now: Size?, blocker: Size?) -> Entry {
   proved require before is not none or now is not none
   proved require blocker is none or ever_failed(yours, blocker)
+  proved require now is not none or not has_run_again(main, yours, before, blocker)
   claim result.main == before and result.yours == now
   claim keeps_the_rules(main, yours, result)
 
@@ -215,10 +232,9 @@ fn may_be_mended_step(test: Test) -> Bool {
 
 // It may also have been removed or skipped, so something that it prepares has to have run. A
 // blocker could explain a failure there, but not a pass.
-fn is_mended_step(test: Test, activity: Activity, is_blocked: Bool) -> Bool {
+fn is_mended_step(test: Test, ran: Activity, is_blocked: Bool) -> Bool {
   may_be_mended_step(test)
-    and (activity.has_pass_in(test.place)
-      or (activity.has_failure_in(test.place) and not is_blocked))
+    and (ran.has_pass_in(test.place) or (ran.has_failure_in(test.place) and not is_blocked))
 }
 
 // The entries are your tests in order, and then the tests that only main has.
@@ -246,7 +262,7 @@ pub fn compare(take main: List<Test>, take yours: List<Test>) -> Comparison {
   }
 
   // Most comparisons have no such step, and needn't spend time on this.
-  activity = if main.any(test => may_be_mended_step(test)) { Activity(yours) } else { Activity([]) }
+  ran = if main.any(test => may_be_mended_step(test)) { Activity(yours) } else { Activity([]) }
   for position, partner in pairs.to_yours {
     invariant every entry in entries { keeps_a_test_together(main, yours, entry) }
     invariant every entry in entries { keeps_the_rules(main, yours, entry) }
@@ -259,7 +275,7 @@ pub fn compare(take main: List<Test>, take yours: List<Test>) -> Comparison {
     if partner is none {
       // Some runners leave out the tests that a failed setup step kept from running.
       blocker = setups.around(yours, main[position].place)
-      if is_mended_step(main[position], activity, blocker is not none) {
+      if is_mended_step(main[position], ran, blocker is not none) {
         entries.push(Entry { main: position, yours: none, is_guess: false, category: :fixed })
       } else {
         entries.push(entry_for(main, yours, position, none, blocker))
@@ -287,8 +303,9 @@ pub fn Comparison.needs_a_look(self, entry: Entry) -> Bool {
 }
 
 // Your build has the test, and it passes, fails just as it always did on main, or ran in neither.
+// Or it's a setup step that you mended.
 spec fn is_harmless(main: [Test], yours: [Test], entry: Entry) -> Bool {
-  if entry.yours is none { return false }
+  if entry.yours is none { return has_run_again(main, yours, entry.main, entry.blocker) }
   if ever_passed(yours, entry.yours) { return true }
   if ever_passed(main, entry.main) { return false }
   if not ever_failed(yours, entry.yours) { return not ever_failed(main, entry.main) }
@@ -296,10 +313,11 @@ spec fn is_harmless(main: [Test], yours: [Test], entry: Entry) -> Bool {
 }
 
 pub fn Comparison.verdict(self) -> Verdict {
-  // All is never well if a test that passed on main didn't pass in your build, or is missing.
+  // All is never well if a test that passed on main didn't pass in your build, or if a test is
+  // missing, unless it's a failed setup step whose tests have run.
   claim if result == :all_well {
     every entry in @entries {
-      entry.yours is not none
+      (entry.yours is not none or has_run_again(@main, @yours, entry.main, entry.blocker))
         and (ever_passed(@yours, entry.yours) or not ever_passed(@main, entry.main))
     }
   }

@@ -6,6 +6,7 @@ part proofs/harms
 import cli
 import io
 import system
+import ./activity
 import ./builds
 import ./checkouts
 import ./comparison { Comparison, Verdict }

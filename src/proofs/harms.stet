@@ -67,6 +67,37 @@ pub proof fn a_failure_is_never_missed(
   }
 }
 
+// However a test is named or paired, it isn't fixed if nothing ran in your build. Nor is any test
+// but a setup step, unless your build has it and it passed.
+pub proof fn removing_or_skipping_fixes_nothing(compared: Comparison, entry: comparison.Entry) {
+  require compared.entries.has(entry) and entry.category == :fixed
+  claim any test in compared.yours { passed(test) or failed(test) }
+  claim results.ever_passed(compared.yours, entry.yours)
+    or (entry.yours is none and entry.main is some(at) and activity.is_step(compared.main[at]))
+}
+
+// If all of your tests pass, and you lack only the setup steps that held some of them up on main,
+// all is well.
+pub proof fn mending_a_step_holds_nothing_up(compared: Comparison) {
+  require every test in compared.yours { passed(test) }
+  require every before in compared.main {
+    is_surely_mended(before, compared.yours)
+      or any now in compared.yours { results.is_one_test(before, now) }
+  }
+
+  claim if compared.verdict() returns verdict { verdict == :all_well }
+}
+
+spec fn is_surely_mended(step: Test, yours: [Test]) -> Bool {
+  activity.is_step(step)
+    and failed(step)
+    and not passed(step)
+    and activity.passed_in(yours, step.place)
+    and step.number is none
+    and step.doubtful_path is none
+    and not results.is_named_by_position(step)
+}
+
 spec fn only_passes(build: [Report], named: Test) -> Bool {
   every report in build {
     every listing in report {
