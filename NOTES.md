@@ -2,7 +2,7 @@
 
 ## Open questions about the spec
 1. Should a failing setup step be "Fixed" when its whole suite was deleted or skipped? The ticket "Call a setup step fixed when I've mended it" says that any step that's no longer listed is, but rule 3 forbids that, and the ticket doesn't lift it. So a step is only "Fixed" if something ran in its suite. Otherwise it's "Disappeared" or blocked, as before, and needs a look.
-2. Should a guess be enough to call a step "Fixed"? For now it isn't, as for any other test, since the reports look the same when the step was deleted. So a step that really was mended still gives exit code 4 if its suite was also renamed or moved, if its file's pairing is in doubt, or if the report doesn't put its tests inside its suite and file, as with a root hook in Mocha. In those last two cases, rule 3 outranks rule 14.
+2. Should a guess be enough to call a step "Fixed"? For now it isn't, as for any other test, since the reports look the same when the step was deleted. So a step that really was mended still gives exit code 4 if its suite was also renamed or moved, if its file's pairing is in doubt, or if the report doesn't put its tests inside its suite and file, as with a root hook in Mocha. In those last two cases, that breaks rule 14, which gives way to rule 3.
 
 ## Rules that must always hold
 1. Every test from either build lands in exactly one category.
