@@ -1974,3 +1974,33 @@ test "just the steps that I mended are fixed, and mending alone needs no look" (
   is_hiding = suites.any(suite => suite.treatment is :skips | :deletes)
   expect Int(ran.exit_code) == if is_hiding { 4 } else { 0 }
 }
+
+test "a broken test is a new failure, though a title with one more space passes" with scenarios {
+  before = """
+    <testsuite name="names">
+      <testcase name="rejects "/>
+    </testsuite>
+    """
+  now = """
+    <testsuite name="names">
+      <testcase name="rejects "><failure message="an empty name was accepted"></failure></testcase>
+      <testcase name="rejects  "/>
+    </testsuite>
+    """
+  ran = run_on_suites(before, now)
+  expect ran.exit_code == 1
+  expect ran.stdout == """
+    Your build has 1 new failure, from 1 likely cause.
+
+    NEW FAILURES (1)
+
+      1. an empty name was accepted
+         1 failed:
+           - names > rejects
+
+    ALL TESTS (2: 1 on main, 2 in yours)
+      New failures            1
+      Newly passing           1
+
+    """
+}
