@@ -2004,3 +2004,39 @@ test "a broken test is a new failure, though a title with one more space passes"
 
     """
 }
+
+table Padding | text: Str {
+  nothing     | ""
+  space       | " "
+  two_spaces  | "  "
+  tab         | "&#9;"
+}
+
+// A test that both builds list. Its title is a word, or nothing, between two paddings.
+data Padded { start: Padding, has_word: Bool, end: Padding, before: Outcome, now: Outcome }
+
+fn Padded.title(self) -> Text {
+  "{@start.text}{if @has_word { "rejects" } else { "" }}{@end.text}"
+}
+
+fn Padded.xml(self, outcome: Outcome) -> Text {
+  "<testcase name='{@title()}'>{outcome.xml}</testcase>"
+}
+
+test "tests whose titles differ at all are judged apart, and their outer spaces aren't printed" (
+  drawn: List<Padded>,
+) with scenarios {
+  tests = drawn.group_by(test => test.title()).values().map(alike => alike[0])
+  ran = run_on(
+    [suite_of("names", tests.map(test => test.xml(test.before)))],
+    [suite_of("names", tests.map(test => test.xml(test.now)))],
+    "--all",
+  )
+  sections = tests.map(test => expected_section([test.before], [test.now], true))
+  for section in sections {
+    expect section_size(ran, section) == sections.count(other => other == section)
+  }
+
+  expect ran.stdout.lines().count(line => line.cut_text("  (").0.ends_with("- names > rejects"))
+    == tests.count(test => test.has_word)
+}
