@@ -25,6 +25,7 @@
 - A test that's flaky on main, and then fails, is skipped or is gone in your build, is flaky. The report says what became of it, and the exit code isn't 0.
 - Within one build, /ci/1/a.js and /ci/2/a.js are two files, so a retry in another checkout isn't seen as a retry.
 - A listing that passed on a retry inside it has passed, so another listing after it makes the name shared.
+- Spaces at a title's ends are part of it, but aren't printed, so a title of only spaces prints as nothing. They don't count when a skip's reason names the test, or when a name is tested for a position. A suite's or a class's name doesn't keep them.
 - A namesake that's left over is never paired with a test of another name, even one whose title really ends in " #2".
 - A test that was skipped in one attempt and ran in another is judged by the attempts that ran.
 - A test marked "todo" by Node's runner is skipped, even if it failed.
@@ -38,7 +39,7 @@
 - A word that more than 100 unpaired names share isn't enough to suggest a pair.
 - A test's first failure gives its cause, and the innermost "Caused by" is used if there is one.
 - A message that says little, such as "expected 3 but was 4", is only grouped within the file or suite where it failed. A success status compared with an HTTP error status is grouped everywhere.
-- A setup step is known by its name (the list is in src/names.stet), or by being a failure of a whole suite. It counts as a test. One that passed on a retry still blocks tests.
+- A setup step is known by its name (the list is in src/names.stet), by a title of only spaces, or by being a failure of a whole suite. It counts as a test. One that passed on a retry still blocks tests.
 - A setup step that only failed on main, and that your build doesn't list, is "Fixed" if something passed or failed where it would block tests: in its suite or one inside it, and not in another file. Another step's pass doesn't count, and nor does an unlisted failure. If a step of its suite or one around it failed in your build, only a pass counts, and otherwise it's blocked.
 - A step that's no longer listed is never "Fixed" if it's a namesake, may be named by its position, or is in a file whose pairing is in doubt.
 - Node doesn't list a failed `before` hook, so the tests that it canceled are one group of new failures.

@@ -84,15 +84,18 @@ pub fn trace_skips(tests: [Test], setups: FailedSetups) -> List<Size?> {
 }
 
 // The tests that failed or were skipped. `anywhere` has none for a name that several of them have.
-// A reason can't say which namesake it means, so they count as one: the first that failed, if any.
+// A reason can't say which it means of a suite's tests whose names print alike, so they count as
+// one: the first that failed, if any.
 data NameIndex { nearby: Map<(Place, Text), Size> = Map(), anywhere: Map<Text, Size?> = Map() }
 
 fn NameIndex.new(tests: [Test]) -> NameIndex {
   var index = NameIndex {}
   for position, test in tests {
     if test.status() == :passed or test.name == results.unlisted_failure_name { continue }
-    name = "{test.name.trim_suffix("()")}"
-    if test.is_later_namesake() and index.nearby.get((test.place, name)) is some(earlier) {
+    name = "{test.printed_name().trim_suffix("()")}"
+    if name.is_empty() { continue }
+    if index.nearby.get((test.place, name)) is some(earlier)
+        and tests[earlier].printed_name() == test.printed_name() {
       if tests[earlier].has_failed() or not test.has_failed() { continue }
       if index.anywhere[name] == earlier { _ = index.anywhere.swap_remove(name) }
     }

@@ -71,3 +71,13 @@ test "an unlisted failure blocks nothing, even a test that names it" {
     skipped("y", "depends on (unlisted failure)"),
   ]) == [none, none, none]
 }
+
+test "a reason names a test without the spaces at its ends, and never names a blank one" {
+  expect blockers_of([
+    sample("a > login ", [failed()]),
+    sample("a >  login", [failed()]),
+    sample("a >  ", [failed()]),
+    skipped("b > x", "depends on login"),
+    skipped("b > y", "fails on Windows (for now)."),
+  ]) == [none, none, none, 0, none]
+}

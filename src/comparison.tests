@@ -145,6 +145,7 @@ fn is_fixed_when_mended(name: Str) -> Bool {
 
 test is_fixed_when_mended {
   "add(int)[12]" => false
+  "add[2] "      => false
   "Divides/0"    => false
   "Divides/0[5]" => false
   "add[]"        => true

@@ -119,7 +119,8 @@ fn inside(outer: Place, suite: Str, file: Str) -> Place {
 }
 
 fn read_case(edit reader: Reader, tag: Tag, suite: Place, edit has_failing_todo: Bool) -> Test {
-  name = tag.attribute("name").trim()
+  title = tag.attribute("name")  // Two tests' titles may differ only in the spaces at their ends.
+  name = title.trim()
   class = tag.attribute("classname").trim()
   attempts = read_attempts(edit reader, tag, edit has_failing_todo)
 
@@ -131,12 +132,12 @@ fn read_case(edit reader: Reader, tag: Tag, suite: Place, edit has_failing_todo:
 
   // Jest and Mocha give the test's own title as its class, and Node always gives "test".
   is_filler = name == class or is_title_after_suite(class, name, suite) or class == "test"
-  full_name = with_parameters(name, tag)
+  full_name = with_parameters(title, tag)
   Test {
     place: inside(suite, if is_filler { "" } else { class }, tag.attribute("file")),
-    name: if name.is_empty() { suite_setup_name } else { full_name },
+    name: if title.is_empty() { suite_setup_name } else { full_name },
     attempts,
-    has_added_parameter: full_name != name,
+    has_added_parameter: full_name != title,
   }
 }
 

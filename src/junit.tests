@@ -153,3 +153,9 @@ test "a report is read whole or refused, whatever surrounds it" (
   listings = read(contents) catch _ { return }
   expect listings == [sample("a", [failed()])]
 }
+
+test "a title keeps the spaces at its ends, and is still known in Jest's and Mocha's class" {
+  (class, name) = each((" pays ", " pays "), ("pays ", "shop pays "), ("", " "))
+  expect read("<testsuite name='shop'><testcase classname='{class}' name='{name}'/></testsuite>")
+    == [sample("shop > {name}")]
+}

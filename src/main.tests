@@ -2032,7 +2032,12 @@ test "tests whose titles differ at all are judged apart, and their outer spaces 
     [suite_of("names", tests.map(test => test.xml(test.now)))],
     "--all",
   )
-  sections = tests.map(test => expected_section([test.before], [test.now], true))
+  has_blocker = tests.any(test => not test.has_word and test.now.has_failure)
+  sections = tests.map(test => {
+    section = expected_section([test.before], [test.now], true)
+    if has_blocker and section == "NEWLY SKIPPED" { "BLOCKED BY A FAILURE" } else { section }
+  })
+
   for section in sections {
     expect section_size(ran, section) == sections.count(other => other == section)
   }

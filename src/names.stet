@@ -34,14 +34,15 @@ pub fn is_setup_step(name: Str) -> Bool {
   // Mocha puts the suite's title before these, and the test's after them.
   if name.contains(`"before all" hook`) or name.contains(`"before each" hook`) { return true }
 
-  // Go's TestMain is one, but Python's test_main is an ordinary test.
-  name == "TestMain" or setup_names.has(words_of(name).join(" "))
+  // Go's TestMain is one, but Python's test_main is an ordinary test. A blank name may be a whole
+  // suite's failure.
+  name.trim() is "TestMain" | "" or setup_names.has(words_of(name).join(" "))
 }
 
 // Splits a name such as `adds[2-3]` or `parses "a,b"` into what all its cases share, and this
 // case's parameters.
 pub fn split_parameters(name: Str) -> Template {
-  if is_setup_step(name) { return Template { pattern: name, values: [] } }
+  if is_setup_step(name) { return Template { pattern: name.trim(), values: [] } }
   template = template_of(name, "")
   Template { ..template, pattern: template.pattern.words().list().join(" ") }
 }
@@ -71,6 +72,8 @@ test is_setup_step {
   "[BeforeSuite]"                           => true
   "initializationError"                     => true
   `orders "before each" hook for "creates"` => true
+  " TestMain"                               => true
+  " "                                       => true
   "test_main"                               => false
   "test_setup_wizard"                       => false
   `orders "after all" hook`                 => false

@@ -17,7 +17,7 @@ const title_width = 24
 data Label { suites: [Text], name: Str, number: Int }
 
 fn label_of(test: Test) -> Label {
-  Label { suites: test.place.suites, name: test.name, number: test.number else 1 }
+  Label { suites: test.place.suites, name: test.printed_name(), number: test.number else 1 }
 }
 
 // The labels that several tests in the totals have.

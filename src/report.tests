@@ -198,3 +198,9 @@ test "a test's file is fitted among all of the diff's files" {
   expect report.contains("removed  (you deleted its file)\n  - unsure\n  - silent\n  - nowhere\n")
   expect report.contains("f[1]  (failed on main; was f[0]; you changed its file)\n")
 }
+
+test "titles that differ only in the spaces at their ends print alike, so their files are named" {
+  main = [in_file("a.js", sample("s > pays ")), in_file("b.js", sample("s >  pays"))]
+  expect write(compare(main, []), shows_all: false)
+    .contains("  - s > pays  (in a.js)\n  - s > pays  (in b.js)\n")
+}

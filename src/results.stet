@@ -57,8 +57,12 @@ pub spec fn ever_failed(tests: [Test], position: Size?) -> Bool {
 
 pub fn Test.is_later_namesake(self) -> Bool { @number is some(number) and number > 1 }
 
+// Spaces at a name's ends tell it from other names, but they aren't printed.
+pub fn Test.printed_name(self) -> Str { @name.trim() }
+
 pub fn Test.numbered_name(self) -> Text {
-  if @number is some(number) and number > 1 { "{@name} #{number}" } else { @name }
+  name = @printed_name()
+  if @number is some(number) and number > 1 { "{name} #{number}" } else { name }
 }
 
 pub fn Test.full_name(self) -> Text { (@place.suites + [@numbered_name()]).join(" > ") }
@@ -175,10 +179,11 @@ pub fn Test.may_give_only_position(self) -> Bool {
   claim result == is_named_by_position(self)
 
   if @has_added_parameter { return false }
-  parts = if @name.strip_suffix("]") is some(start) {
+  name = @printed_name()
+  parts = if name.strip_suffix("]") is some(start) {
     start.cut_last('[')
   } else {
-    @name.cut_last('/')
+    name.cut_last('/')
   }
 
   parts.1 is some(ending) and not ending.is_empty() and ending.bytes.all(byte => byte.is_digit())
@@ -186,7 +191,7 @@ pub fn Test.may_give_only_position(self) -> Bool {
 
 // Its name, as the runner gave it, ends in digits alone in square brackets or after a slash.
 pub spec fn is_named_by_position(test: Test) -> Bool {
-  name = test.name.bytes
+  name = test.name.trim().bytes
   not test.has_added_parameter and any at, mark in name {
     (mark == '/' and are_digits(name, at + 1, name.size))
       or (mark == '[' and name.last() == ']' and are_digits(name, at + 1, name.size - 1))
