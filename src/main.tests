@@ -2045,3 +2045,52 @@ test "tests whose titles differ at all are judged apart, and their outer spaces 
   expect ran.stdout.lines().count(line => line.cut_text("  (").0.ends_with("- names > rejects"))
     == tests.count(test => test.has_word)
 }
+
+test "deleting a failing test isn't a fix, though its title resembles a setup step's"
+    with scenarios {
+  before = """
+    <testsuite name="selectors">
+      <testcase name="::before"><failure message="no match"></failure></testcase>
+      <testcase name="::after"/>
+    </testsuite>
+    <testsuite name="parser">
+      <testcase name="class method"><failure message="unexpected token"></failure></testcase>
+      <testcase name="setup"><failure message="unknown keyword"></failure></testcase>
+      <testcase name="parses a loop"/>
+    </testsuite>
+    <testsuite name="orders">
+      <testcase name="classMethod"><failure message="the database refused the connection"></failure></testcase>
+    </testsuite>
+    """
+  now = """
+    <testsuite name="selectors">
+      <testcase name="::after"/>
+    </testsuite>
+    <testsuite name="parser">
+      <testcase name="parses a loop"/>
+    </testsuite>
+    <testsuite name="orders">
+      <testcase name="saves an order"/>
+    </testsuite>
+    """
+  ran = run_on_suites(before, now)
+  expect ran.exit_code == 4
+  expect ran.stdout == """
+    No new failures, but 3 tests need a look.
+
+    DISAPPEARED (3)
+      - selectors > ::before  (failed on main)
+      - parser > class method  (failed on main)
+      - parser > setup  (failed on main)
+
+    FIXED (1)
+      - orders > classMethod  (no longer listed)
+
+    ALL TESTS (7: 6 on main, 3 in yours)
+      Disappeared             3
+      Fixed                   1
+      Newly passing           1
+      Still passing           2
+
+    """
+}
