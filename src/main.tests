@@ -2094,3 +2094,47 @@ test "deleting a failing test isn't a fix, though its title resembles a setup st
 
     """
 }
+
+// Titles that mention setup. A runner writes some of them for a step of the suite "orders".
+table Mention   | title: Str                              | is_from_a_runner: Bool {
+  jest          | "beforeAll"                             | true
+  unittest      | "setUpClass"                            | true
+  gradle        | "classMethod"                           | true
+  go            | "TestMain"                              | true
+  ginkgo        | "[BeforeSuite]"                         | true
+  mocha         | `"before all" hook`                     | true
+  mocha_in_full | `orders "before each" hook for "saves"` | true
+  setup         | "setup"                                 | false
+  before        | "before"                                | false
+  before_all    | "before all"                            | false
+  class_method  | "class method"                          | false
+  build_failed  | "build failed"                          | false
+  suite_setup   | "suite setup"                           | false
+  about_a_hook  | `orders runs the "before all" hook`     | false
+  space         | " "                                     | false
+}
+
+type Respelling = unchanged | capitals | colons | call | space_before | space_after | more_words
+
+fn Respelling.of(self, title: Str) -> Text {
+  match self {
+    :unchanged => title
+    :capitals => title.upper_ascii()
+    :colons => "::{title}"
+    :call => ".{title}()"
+    :space_before => " {title}"
+    :space_after => "{title} "
+    :more_words => "{title} runs once"
+  }
+}
+
+test "a failure that's no longer listed is fixed just if a runner wrote its title" with scenarios {
+  mention = each(Mention.all)
+  respelling = each(Respelling.all)
+  failure = "<testcase name='{respelling.of(mention.title)}'><failure/></testcase>"
+  passes = "<testcase name='lists'/>"
+  ran = run_on([suite_of("orders", [failure, passes])], [suite_of("orders", [passes])])
+  is_step = mention.is_from_a_runner and respelling == :unchanged
+  expect section_size(ran, if is_step { "FIXED" } else { "DISAPPEARED" }) == 1
+  expect Int(ran.exit_code) == if is_step { 0 } else { 4 }
+}
