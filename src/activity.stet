@@ -5,8 +5,13 @@ import ./names
 import ./results { Place, Test }
 
 // Which names are those of setup steps is only tested.
-pub spec fn is_step(test: Test) -> Bool {
+spec fn is_step(test: Test) -> Bool {
   names.is_setup_step(test.name) returns _ and names.is_setup_step(test.name)
+}
+
+pub spec fn is_surely_step(test: Test) -> Bool {
+  names.is_surely_setup_step(test.name, test.place.suites) returns _
+    and names.is_surely_setup_step(test.name, test.place.suites)
 }
 
 spec fn is_pass(test: Test) -> Bool {

@@ -16,6 +16,11 @@ test "a skip is traced to the nearest failed setup step around it" {
   ]) == [none, none, 1, 0, none, none]
 }
 
+test "a failure whose name only suggests a setup step still blocks tests" {
+  name = each("setup", "::before", "class method", " ")
+  expect blockers_of([sample("db > {name}", [failed()]), skipped("db > x")]) == [none, 0]
+}
+
 test "a module's setup covers its classes" {
   expect blockers_of([sample("shop.db > setUpModule", [failed()]), skipped("shop.db.Orders > x")])
     == [none, 0]

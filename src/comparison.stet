@@ -94,7 +94,7 @@ spec fn fails_as_before(main: [Test], yours: [Test], entry: Entry) -> Bool {
 spec fn has_run_again(main: [Test], yours: [Test], before: Size?, blocker: Size?) -> Bool {
   before is some(at)
     and at < main.size
-    and activity.is_step(main[at])
+    and activity.is_surely_step(main[at])
     and ever_failed(main, at)
     and not ever_passed(main, at)
     and not is_replaceable(main, at)
@@ -225,9 +225,11 @@ fn entry_for(main: [Test], yours: [Test], before: Size?, now: Size?, blocker: Si
 }
 
 // Many runners only list a setup step when it fails, so your build may have mended one that it
-// lacks.
+// lacks. A guess at what's a step isn't enough, since it may be a test that you deleted.
 fn may_be_mended_step(test: Test) -> Bool {
-  test.status() == :failed and names.is_setup_step(test.name) and not may_be_replaced(test)
+  test.status() == :failed
+    and names.is_surely_setup_step(test.name, test.place.suites)
+    and not may_be_replaced(test)
 }
 
 // It may also have been removed or skipped, so something that it prepares has to have run. A

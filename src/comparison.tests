@@ -186,7 +186,7 @@ test "a step under one that failed is blocked, unless a test that it prepares pa
 test "an unlisted step isn't fixed if it may have been replaced, and nor is any other test" {
   gone = each(
     namesake("db > setUp", 1, [failed()]),
-    sample(`db > "before each" hook for adds/2`, [failed()]),
+    sample(`db > "before each" hook: adds/2`, [failed()]),
     Test { ..sample("db > setUp", [failed()]), doubtful_path: "/ci/cart/index.js" },
     sample("db > setUp", [:skipped("")]),
     sample("db > test_setup_wizard", [failed()]),

@@ -1,10 +1,8 @@
 // Reads JUnit XML. It has no standard, so this accepts the common runners' dialects.
+import ./names { suite_setup_name }
 import ./results { Attempt, Failure, Place, Test }
 import ./words { words_of }
 import ./xml_reader { Reader, Tag }
-
-// The name of a failure that the runner reports for a whole suite, and not for a test in it.
-pub const suite_setup_name = "(suite setup)"
 
 // Returns each run of a test in the report, or none if it's some other kind of XML.
 pub fn read(contents: [u8]) -> List<Test>? {

@@ -1,7 +1,10 @@
 // What a test's name says about it.
 import ./words { Template, template_of, words_of }
 
-// Runners report a failed setup step as a test with one of these names.
+// The name of a failure that the runner reports for a whole suite, and not for a test in it.
+pub const suite_setup_name = "(suite setup)"
+
+// Runners report a failed setup step as a test whose name has just these words.
 const setup_names = Set.of(
   [
     "setup",
@@ -30,13 +33,67 @@ const setup_names = Set.of(
   ].map(name => "{name}")
 )
 
+// Those names as runners write them. Plain words are left out, since any test may be called those.
+const exact_setup_names: List<Text> = [
+  suite_setup_name,
+  "setUp",
+  "SetUp",
+  "setUpClass",
+  "setUpModule",
+  "setUpBeforeClass",
+  "setup_class",
+  "setup_module",
+  "setup_method",
+  "SetupSuite",
+  "suiteSetup",
+  "OneTimeSetUp",
+  "ClassInitialize",
+  "beforeAll",
+  "beforeEach",
+  "beforeClass",
+  "beforeMethod",
+  "beforeSuite",
+  "BeforeSuite",
+  "[BeforeSuite]",
+  "classMethod",
+  "initializationError",
+  "[build failed]",
+  "TestMain",
+]
+
+// Mocha puts the suite's title before these, and the test's after them.
+const mocha_setup_hooks: List<Text> = [`"before all" hook`, `"before each" hook`]
+
+// This is a generous guess, which takes an ordinary test called "::before" for a step.
 pub fn is_setup_step(name: Str) -> Bool {
-  // Mocha puts the suite's title before these, and the test's after them.
-  if name.contains(`"before all" hook`) or name.contains(`"before each" hook`) { return true }
+  if mocha_setup_hooks.any(hook => name.contains(hook)) { return true }
 
   // Go's TestMain is one, but Python's test_main is an ordinary test. A blank name may be a whole
   // suite's failure.
   name.trim() is "TestMain" | "" or setup_names.has(words_of(name).join(" "))
+}
+
+// Returns whether it's a whole suite's failure, or is named exactly as a runner writes a step.
+pub fn is_surely_setup_step(name: Str, suites: [Text]) -> Bool {
+  exact_setup_names.has(name) or mocha_setup_hooks.any(hook => is_mocha_hook(hook, name, suites))
+}
+
+// Mocha may go on to give the hook's own name, or the test or suite that it ran for.
+fn is_mocha_hook(hook: Str, name: Str, suites: [Text]) -> Bool {
+  (start, some(rest)) = name.cut_text(hook) else return false
+  gives_title = (rest.starts_with(` for "`) or rest.starts_with(` in "`)) and rest.ends_with(`"`)
+  (start.is_empty() or gives_suite(start, suites))
+    and (rest.is_empty() or rest.starts_with(": ") or gives_title)
+}
+
+// Returns whether it's what Mocha puts before a title in this suite. The suite's own name may lack
+// those around it, or join them another way, so only the endings are compared.
+fn gives_suite(start: Str, suites: [Text]) -> Bool {
+  suite = suites.last() else return false
+  last = start.words().last() else return false
+  start == "{start.trim()} "
+    and suite.ends_with(last)
+    and words_of(start).last() == words_of(suite).last()
 }
 
 // Splits a name such as `adds[2-3]` or `parses "a,b"` into what all its cases share, and this
@@ -77,6 +134,17 @@ test is_setup_step {
   "test_main"                               => false
   "test_setup_wizard"                       => false
   `orders "after all" hook`                 => false
+}
+
+test is_surely_setup_step {
+  `"before all" hook in "{root}"`, []             => true
+  `api orders "before each" hook: seeds for "saves"`, ["Root Suite.api.orders"] => true
+  `"before each" hook for every test`, ["orders"] => false
+  `calls a "before all" hook`, ["mocha"]          => false
+}
+
+test "a name that's surely a setup step's can block tests" {
+  expect exact_setup_names.filter(name => not is_setup_step(name)) == []
 }
 
 test split_parameters {

@@ -73,7 +73,9 @@ pub proof fn removing_or_skipping_fixes_nothing(compared: Comparison, entry: com
   require compared.entries.has(entry) and entry.category == :fixed
   claim any test in compared.yours { passed(test) or failed(test) }
   claim results.ever_passed(compared.yours, entry.yours)
-    or (entry.yours is none and entry.main is some(at) and activity.is_step(compared.main[at]))
+    or (entry.yours is none
+      and entry.main is some(at)
+      and activity.is_surely_step(compared.main[at]))
 }
 
 // If all of your tests pass, and you lack only the setup steps that held some of them up on main,
@@ -89,7 +91,7 @@ pub proof fn mending_a_step_holds_nothing_up(compared: Comparison) {
 }
 
 spec fn is_surely_mended(step: Test, yours: [Test]) -> Bool {
-  activity.is_step(step)
+  activity.is_surely_step(step)
     and failed(step)
     and not passed(step)
     and activity.passed_in(yours, step.place)
