@@ -2138,3 +2138,44 @@ test "a failure that's no longer listed is fixed just if a runner wrote its titl
   expect section_size(ran, if is_step { "FIXED" } else { "DISAPPEARED" }) == 1
   expect Int(ran.exit_code) == if is_step { 0 } else { 4 }
 }
+
+test "skipping a broken suite isn't a fix, though its teardown is still listed" with scenarios {
+  before = """
+    <testsuite name="orders">
+      <testcase name="beforeAll"><failure message="the database is down"></failure></testcase>
+      <testcase name="saves an order"><skipped/></testcase>
+      <testcase name="afterAll"/>
+    </testsuite>
+    <testsuite name="users">
+      <testcase name="setUpClass"><failure message="the mail server is down"></failure></testcase>
+      <testcase name="signs in"><skipped/></testcase>
+      <testcase name="tearDownClass"><failure message="nothing to close"></failure></testcase>
+    </testsuite>
+    """
+  now = """
+    <testsuite name="orders">
+      <testcase name="saves an order"><skipped/></testcase>
+      <testcase name="afterAll"/>
+    </testsuite>
+    <testsuite name="users">
+      <testcase name="signs in"><skipped/></testcase>
+      <testcase name="tearDownClass"><failure message="nothing to close"></failure></testcase>
+    </testsuite>
+    """
+  ran = run_on_suites(before, now)
+  expect ran.exit_code == 4
+  expect ran.stdout == """
+    No new failures, but 2 tests need a look.
+
+    DISAPPEARED (2)
+      - orders > beforeAll  (failed on main)
+      - users > setUpClass  (failed on main)
+
+    ALL TESTS (6: 6 on main, 4 in yours)
+      Disappeared             2
+      Still failing           1
+      Still skipped           2
+      Still passing           1
+
+    """
+}
