@@ -1933,15 +1933,36 @@ table Step | xml: Str                                | name: Str {
   whole    | "<error/>"                              | "(suite setup)"
 }
 
+// How a runner may list a teardown, which it runs even if the suite's tests are skipped.
+table Teardown | name: Str {
+  jest         | "afterAll"
+  junit        | "afterEach()"
+  unittest     | "tearDownClass (shop.Db)"
+  testng       | "tearDown"
+  ginkgo       | "[AfterSuite]"
+  mocha        | `db "after all" hook for "works"`
+  plain        | "teardown"
+}
+
 type Treatment = leaves | mends | skips | deletes
 
 // A suite whose setup step fails on main, and what I do about that.
-data BrokenSuite { step: Step, lists_skips: Bool, is_nested: Bool, treatment: Treatment }
+data BrokenSuite {
+  step: Step,
+  lists_skips: Bool,
+  is_nested: Bool,
+  teardown: (Teardown, Outcome)?,
+  treatment: Treatment,
+}
 
 fn BrokenSuite.xml(self, treatment: Treatment, name: Str, file: Str) -> Text {
   if treatment == :deletes { return "" }
   body = if treatment == :mends { "" } else { "<skipped/>" }
   var inside = if treatment == :mends or @lists_skips { case_in(file, "works", body) } else { "" }
+  if @teardown is some((teardown, outcome)) {
+    inside.add(case_in(file, teardown.name, outcome.xml))
+  }
+
   if @is_nested { inside = suite_of("inner", [inside]) }
   step = if treatment == :leaves { @step.xml } else { "" }
   "<testsuite name='{name}' file='{file}'>{step}{inside}</testsuite>"
