@@ -4,7 +4,7 @@ import ./blockers { dotted_path }
 import ./names
 import ./results { Place, Test }
 
-// Which names are those of setup steps is only tested.
+// Which names are those of setup steps and teardowns is only tested.
 spec fn is_step(test: Test) -> Bool {
   names.is_setup_step(test.name) returns _ and names.is_setup_step(test.name)
 }
@@ -14,12 +14,19 @@ pub spec fn is_surely_step(test: Test) -> Bool {
     and names.is_surely_setup_step(test.name, test.place.suites)
 }
 
+spec fn is_teardown(test: Test) -> Bool {
+  names.is_teardown(test.name) returns _ and names.is_teardown(test.name)
+}
+
 spec fn is_pass(test: Test) -> Bool {
-  not is_step(test) and any attempt in test.attempts { attempt is :passed }
+  not is_step(test)
+    and not is_teardown(test)
+    and any attempt in test.attempts { attempt is :passed }
 }
 
 spec fn is_failure(test: Test) -> Bool {
   test.name != results.unlisted_failure_name
+    and not is_teardown(test)
     and any attempt in test.attempts { attempt is :failed(_) }
 }
 
@@ -107,7 +114,8 @@ pub fn Activity.new(tests: [Test]) -> Activity {
     invariant every step: Place { with_pass.holds(step) == passed_in(tests[..done], step) }
     invariant every step: Place { with_failure.holds(step) == failed_in(tests[..done], step) }
 
-    // One step may pass though the suite's tests and its other steps are skipped.
+    // A teardown may run, and one step may pass, though the rest of the suite is skipped.
+    if names.is_teardown(test.name) { continue }
     if test.has_passed() and not names.is_setup_step(test.name) { with_pass.add(test.place) }
     if test.has_failed() and test.name != results.unlisted_failure_name {
       with_failure.add(test.place)

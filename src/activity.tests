@@ -32,5 +32,6 @@ test signs_of {
   sample("x", [:skipped("")])              => (false, false)
   sample("setUp")                          => (false, false)
   sample("setUp", [failed()])              => (false, true)
+  sample("tearDown", [failed(), :passed])  => (false, false)
   sample("(unlisted failure)", [failed()]) => (false, false)
 }

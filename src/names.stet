@@ -96,6 +96,45 @@ fn gives_suite(start: Str, suites: [Text]) -> Bool {
     and words_of(start).last() == words_of(suite).last()
 }
 
+const teardown_names = Set.of(
+  [
+    "teardown",
+    "tear down",
+    "tear down class",
+    "tear down module",
+    "tear down after class",
+    "teardown class",
+    "teardown module",
+    "teardown method",
+    "tear down suite",
+    "teardown suite",
+    "suite teardown",
+    "one time tear down",
+    "cleanup",
+    "class cleanup",
+    "defer cleanup",
+    "after",
+    "after all",
+    "after each",
+    "after class",
+    "after method",
+    "after suite",
+    "synchronized after suite",
+    "report after suite",
+    "after all hook",
+    "after each hook",
+    "execution error",
+  ].map(name => "{name}")
+)
+
+// This is generous too, since a teardown that's taken for a test could make a false fix.
+pub fn is_teardown(name: Str) -> Bool {
+  if name.contains(`"after all" hook`) or name.contains(`"after each" hook`) { return true }
+
+  // unittest may put the class after the name, in parentheses.
+  [name, name.cut('(').0].any(part => teardown_names.has(words_of(part).join(" ")))
+}
+
 // Splits a name such as `adds[2-3]` or `parses "a,b"` into what all its cases share, and this
 // case's parameters.
 pub fn split_parameters(name: Str) -> Template {
@@ -145,6 +184,14 @@ test is_surely_setup_step {
 
 test "a name that's surely a setup step's can block tests" {
   expect exact_setup_names.filter(name => not is_setup_step(name)) == []
+}
+
+test is_teardown {
+  "(afterAll)"                       => true
+  "tearDownModule (shop.db)"         => true
+  `orders "after each" hook: closes` => true
+  "test_cleanup"                     => false
+  "closes after all are done"        => false
 }
 
 test split_parameters {
