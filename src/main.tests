@@ -2200,3 +2200,45 @@ test "skipping a broken suite isn't a fix, though its teardown is still listed" 
 
     """
 }
+
+test "deleting a broken suite isn't a fix, though another's name is the same up to a dot"
+    with scenarios {
+  before = """
+    <testsuite name="User">
+      <testcase name="beforeAll"><failure message="the database is down"></failure></testcase>
+    </testsuite>
+    <testsuite name="User.save">
+      <testcase name="saves"/>
+    </testsuite>
+    <testsuite name="pytest">
+      <testcase name="tests.test_db" classname=""><error message="collection failure">E   ModuleNotFoundError: No module named 'pool'</error></testcase>
+    </testsuite>
+    """
+  now = """
+    <testsuite name="User.save">
+      <testcase name="saves"/>
+      <testcase name="trims the address"/>
+    </testsuite>
+    <testsuite name="pytest">
+      <testcase name="test_commits" classname="tests.test_db.TestWrites"/>
+    </testsuite>
+    """
+  ran = run_on_suites(before, now)
+  expect ran.exit_code == 4
+  expect ran.stdout == """
+    No new failures, but 1 test needs a look.
+
+    DISAPPEARED (1)
+      - User > beforeAll  (failed on main)
+
+    FIXED (1)
+      - pytest > tests.test_db > (suite setup)  (no longer listed)
+
+    ALL TESTS (5: 3 on main, 3 in yours)
+      Disappeared             1
+      Fixed                   1
+      Newly passing           2
+      Still passing           1
+
+    """
+}
