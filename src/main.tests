@@ -2242,3 +2242,56 @@ test "deleting a broken suite isn't a fix, though another's name is the same up 
 
     """
 }
+
+// `path` is the suites and then the title, as in "shop > cart > adds".
+fn case_at(path: Str, body: Str = "") -> Text {
+  (suites, some(title)) = path.cut_last_text(" > ") else panic("a path has a suite")
+  var xml = "<testcase name='{title}'>{body}</testcase>"
+  for suite in reverse suites.split_text(" > ").map(part => "{part}") {
+    xml = suite_of(suite, [xml])
+  }
+
+  xml
+}
+
+// A test that the step of the suite User holds up.
+table HeldUp | path: Str {
+  own        | "User > loads"
+  nested     | "User > admins > loads"
+  in_a_class | "User.Admins > loads"
+}
+
+// A test of a separate suite, which runs on main though that step fails, and what's there in my
+// build.
+table Neighbor  | before: Str                 | now: Str {
+  stays         | "User.save > saves"         | "User.save > saves"
+  is_rewritten  | "User.find > finds"         | "User.find > gives nothing back"
+  is_renamed    | "User.drop > drops"         | "User.remove > drops"
+  gains_a_suite | "User.list > lists"         | "User.list > sorted > begins with Ann"
+  loses_a_suite | "User.mail > twice > fails" | "User.mail > sends a receipt"
+  is_deeper     | "User.name.trim > trims"    | "User.name.trim > trims"
+}
+
+test "a step is fixed just if I mended it, whatever suites that are named like its own do" (
+  held_up: HeldUp,
+  lists_skips: Bool,
+  treatment: Treatment,
+  neighbors: List<(Neighbor, Bool, Outcome)>,
+) with scenarios {
+  skipped = if lists_skips { case_at(held_up.path, "<skipped/>") } else { "" }
+  var before = case_at("User > beforeAll", "<failure/>") + skipped
+  var now = match treatment {
+    :leaves => copy before
+    :mends => case_at(held_up.path)
+    :skips => skipped
+    :deletes => ""
+  }
+
+  for (neighbor, failed_before, outcome) in neighbors {
+    before.add(case_at(neighbor.before, if failed_before { "<failure/>" } else { "" }))
+    now.add(case_at(neighbor.now, outcome.xml))
+  }
+
+  expect run_on_suites(before, now).stdout.contains("User > beforeAll  (no longer listed)")
+    == (treatment == :mends)
+}
