@@ -1,13 +1,12 @@
 # Notes
 
 ## Open questions about the spec
-1. Should a failing setup step be "Fixed" when its whole suite was deleted or skipped? The ticket "Call a setup step fixed when I've mended it" says that any step that's no longer listed is, but rule 3 forbids that, and the ticket doesn't lift it. So a step is only "Fixed" if something ran in its suite. Otherwise it's "Disappeared" or blocked, as before, and needs a look.
-2. Should a guess be enough to call a step "Fixed"? For now it isn't, as for any other test, since the reports look the same when the step was deleted. So a step that really was mended still gives exit code 4 if its suite was also renamed or moved, if its file's pairing is in doubt, or if the report doesn't put its tests inside its suite and file, as with a root hook in Mocha. In those last two cases, that breaks rule 14, which gives way to rule 3.
+None.
 
 ## Rules that must always hold
 1. Every test from either build lands in exactly one category.
 2. A test that both passed and failed within one build is called flaky, and no other test is.
-3. A failing test that was removed or skipped is never reported as fixed.
+3. A failing test that was removed or skipped is never reported as fixed. Nor is a setup step whose suite was deleted or skipped, and a guess isn't enough to call a step fixed.
 4. A test that only passed on main, and only failed in my build, is reported as a new failure, even if a namesake in the same report passes.
 5. I'm never told that all is well when a test that passed on main didn't pass in my build.
 6. A report that's cut short or unreadable is refused, and never compared as if it were whole.
@@ -18,7 +17,11 @@
 11. I'm only told that I changed a line if the diff adds it, and the failure's own trace names it.
 12. A diff that's accepted never changes a test's category or the exit code.
 13. A diff never splits a group, and each new failure is still in exactly one.
-14. A build that only mends a setup step, so that its tests run and pass, exits with 0.
+14. A build that only mends a setup step, so that its tests run and pass, exits with 0. That gives way to rule 3, and the code is 4, if the step is no longer listed and:
+    - it isn't a whole suite's failure, and isn't named exactly as a runner writes it
+    - it's a namesake, may be named by its position, or is in a file whose pairing is in doubt
+    - its suite was also renamed or moved, or the report puts its tests outside its suite or file, as with a root hook in Mocha
+    - or each of its tests is named like a setup step or a teardown, or is in a suite that's inside the step's only by a dot and had a test run on main.
 15. No test but a setup step is ever "Fixed" without being listed in my build.
 
 ## Other rules that a user would notice
@@ -41,6 +44,7 @@
 - A message that says little, such as "expected 3 but was 4", is only grouped within the file or suite where it failed. A success status compared with an HTTP error status is grouped everywhere.
 - A setup step is known by its name (the list is in src/names.stet), by a title of only spaces, or by being a failure of a whole suite. It counts as a test. One that passed on a retry still blocks tests.
 - A setup step that only failed on main, and that your build doesn't list, is "Fixed" if something passed or failed where it would block tests: in its suite or one inside it, and not in another file. Another step's pass doesn't count, and nor does an unlisted failure or a teardown, which is known by its name (the list is in src/names.stet). If a step of its suite or one around it failed in your build, only a pass counts, and otherwise it's blocked.
+- A suite that's inside a step's only by a dot, as `User.save` is inside `User`, doesn't count toward fixing it if any of its tests ran on main. Those include the tests in its nested suites, and any that were followed there from another name or place. The step still blocks tests there.
 - A step that's no longer listed is only "Fixed" if it's a whole suite's failure, or is named exactly as a runner writes it (that list is in src/names.stet too). It's never "Fixed" if it's a namesake, may be named by its position, or is in a file whose pairing is in doubt.
 - Node doesn't list a failed `before` hook, so the tests that it canceled are one group of new failures.
 - A test that has stopped running is blocked if a setup step of a suite around it failed, or if its skip reason says "depend" or "fail" and names a failed or blocked test. One that was also skipped on main isn't blocked. If the reason gives a shared name, the first of those tests that failed is blamed.

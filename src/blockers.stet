@@ -20,7 +20,7 @@ pub fn FailedSetups.new(tests: [Test]) -> FailedSetups {
   var by_suite = Map<Text, List<Size>>()
   for position, test in tests {
     if test.has_failed() and names.is_setup_step(test.name) {
-      by_suite.get_or_insert(dotted_path(test.place), []).push(position)
+      by_suite.get_or_insert(dotted_path(test.place.suites), []).push(position)
     }
   }
 
@@ -28,14 +28,14 @@ pub fn FailedSetups.new(tests: [Test]) -> FailedSetups {
 }
 
 // Python and Java nest by dots, as in shop.cart.TestTotals, so those count as levels too.
-pub fn dotted_path(place: Place) -> Text { place.suites.join(".") }
+pub fn dotted_path(suites: [Text]) -> Text { suites.join(".") }
 
 // Returns the failed step of the nearest suite around this place. `tests` is what `new` was given.
 pub fn FailedSetups.around(self, tests: [Test], place: Place) -> Size? {
   proved require @all_failed_in(tests)
   claim result is none or ever_failed(tests, result)
 
-  var path = dotted_path(place)
+  var path = dotted_path(place.suites)
   loop {
     if @by_suite.get(path) is some(steps) {
       for step in steps {

@@ -1,5 +1,5 @@
 // Puts every test from either build in one category.
-import ./activity { Activity }
+import ./activity { Activity, Builds }
 import ./blockers { FailedSetups }
 import ./causes
 import ./names
@@ -36,12 +36,24 @@ pub type Comparison {
   pub readonly main: List<Test>,
   pub readonly yours: List<Test>,
   pub readonly entries: List<Entry>,
+  successors: ProofOnly<List<Size?>>,
 }
   // Every test from either build lands in exactly one category.
   claim every at in 0..@main.size { @entries.count(entry => entry.main == at) == 1 }
   claim every at in 0..@yours.size { @entries.count(entry => entry.yours == at) == 1 }
-  claim every entry in @entries { keeps_the_rules(@main, @yours, entry) }
+  claim every entry in @entries {
+    keeps_the_rules(@main, @yours, entry, was_mended(@builds(), entry))
+  }
   claim every entry in @entries { keeps_a_test_together(@main, @yours, entry) }
+  claim every entry in @entries { is_in_pairs(@successors, entry) }
+
+pub spec fn Comparison.builds(self) -> Builds {
+  Builds { main: @main, yours: @yours, successors: @successors }
+}
+
+spec fn is_in_pairs(successors: [Size?], entry: Entry) -> Bool {
+  if entry.main is some(at) { at < successors.size and successors[at] == entry.yours } else { true }
+}
 
 pub proof fn Comparison.lists_your_test(self, position: Size) {
   require position < @yours.size
@@ -91,18 +103,22 @@ spec fn fails_as_before(main: [Test], yours: [Test], entry: Entry) -> Bool {
 
 // It's a setup step that only failed on main, and something that it prepares ran in your build. If
 // it has a blocker, that has to be a pass.
-spec fn has_run_again(main: [Test], yours: [Test], before: Size?, blocker: Size?) -> Bool {
+spec fn has_run_again(builds: Builds, before: Size?, blocker: Size?) -> Bool {
   before is some(at)
-    and at < main.size
-    and activity.is_surely_step(main[at])
-    and ever_failed(main, at)
-    and not ever_passed(main, at)
-    and not is_replaceable(main, at)
-    and (activity.passed_in(yours, main[at].place)
-      or (activity.failed_in(yours, main[at].place) and blocker is none))
+    and at < builds.main.size
+    and activity.is_surely_step(builds.main[at])
+    and ever_failed(builds.main, at)
+    and not ever_passed(builds.main, at)
+    and not is_replaceable(builds.main, at)
+    and (activity.passed_in(builds, builds.main[at].place)
+      or (activity.failed_in(builds, builds.main[at].place) and blocker is none))
 }
 
-spec fn keeps_the_rules(main: [Test], yours: [Test], entry: Entry) -> Bool {
+spec fn was_mended(builds: Builds, entry: Entry) -> Bool {
+  entry.yours is none and has_run_again(builds, entry.main, entry.blocker)
+}
+
+spec fn keeps_the_rules(main: [Test], yours: [Test], entry: Entry, is_mended: Bool) -> Bool {
   passed_before = ever_passed(main, entry.main)
   failed_before = ever_failed(main, entry.main)
   passed_now = ever_passed(yours, entry.yours)
@@ -113,7 +129,6 @@ spec fn keeps_the_rules(main: [Test], yours: [Test], entry: Entry) -> Bool {
   is_surely_one_test = kept_its_name(main, yours, entry)
     and not is_replaceable(main, entry.main)
     and not is_replaceable(yours, entry.yours)
-  is_mended = entry.yours is none and has_run_again(main, yours, entry.main, entry.blocker)
   is_unexplained =
     not passed_now and not failed_now and not is_flaky and not is_mended and entry.blocker is none
   fails_in_both = failed_before and failed_now and not is_flaky
@@ -201,9 +216,8 @@ pub fn status_at(tests: [Test], position: Size?) -> Status {
 fn entry_for(main: [Test], yours: [Test], before: Size?, now: Size?, blocker: Size?) -> Entry {
   proved require before is not none or now is not none
   proved require blocker is none or ever_failed(yours, blocker)
-  proved require now is not none or not has_run_again(main, yours, before, blocker)
   claim result.main == before and result.yours == now
-  claim keeps_the_rules(main, yours, result)
+  claim keeps_the_rules(main, yours, result, is_mended: false)
 
   var is_guess = false
   category = if before is some(main_at) and now is some(your_at) {
@@ -245,12 +259,16 @@ pub fn compare(take main: List<Test>, take yours: List<Test>) -> Comparison {
   claim result.main == old main and result.yours == old yours
 
   pairs = pairing.pair_tests(main, yours)
+  spec builds = Builds { main, yours, successors: pairs.to_yours }
   setups = FailedSetups(yours)
   skip_blockers = blockers.trace_skips(yours, setups)
   var entries = List<Entry>()
   for position, partner in pairs.to_main {
     invariant every entry in entries { keeps_a_test_together(main, yours, entry) }
-    invariant every entry in entries { keeps_the_rules(main, yours, entry) }
+    invariant every entry in entries {
+      keeps_the_rules(main, yours, entry, was_mended(builds, entry))
+    }
+
     invariant every at in 0..yours.size {
       entries.count(entry => entry.yours == at) == Int(at < position)
     }
@@ -264,10 +282,18 @@ pub fn compare(take main: List<Test>, take yours: List<Test>) -> Comparison {
   }
 
   // Most comparisons have no such step, and needn't spend time on this.
-  ran = if main.any(test => may_be_mended_step(test)) { Activity(yours) } else { Activity([]) }
+  ran = if main.any(test => may_be_mended_step(test)) {
+    Activity(main, yours, pairs.to_yours)
+  } else {
+    Activity([], [], [])
+  }
+
   for position, partner in pairs.to_yours {
     invariant every entry in entries { keeps_a_test_together(main, yours, entry) }
-    invariant every entry in entries { keeps_the_rules(main, yours, entry) }
+    invariant every entry in entries {
+      keeps_the_rules(main, yours, entry, was_mended(builds, entry))
+    }
+
     invariant every at in 0..yours.size { entries.count(entry => entry.yours == at) == 1 }
     invariant every at in 0..main.size {
       entries.count(entry => entry.main == at)
@@ -285,7 +311,7 @@ pub fn compare(take main: List<Test>, take yours: List<Test>) -> Comparison {
     }
   }
 
-  Comparison { main, yours, entries }
+  Comparison { main, yours, entries, successors: proof_only(pairs.to_yours) }
 }
 
 pub type Verdict = all_well | needs_a_look | broken
@@ -306,8 +332,10 @@ pub fn Comparison.needs_a_look(self, entry: Entry) -> Bool {
 
 // Your build has the test, and it passes, fails just as it always did on main, or ran in neither.
 // Or it's a setup step that you mended.
-spec fn is_harmless(main: [Test], yours: [Test], entry: Entry) -> Bool {
-  if entry.yours is none { return has_run_again(main, yours, entry.main, entry.blocker) }
+spec fn is_harmless(builds: Builds, entry: Entry) -> Bool {
+  if entry.yours is none { return was_mended(builds, entry) }
+  main = builds.main
+  yours = builds.yours
   if ever_passed(yours, entry.yours) { return true }
   if ever_passed(main, entry.main) { return false }
   if not ever_failed(yours, entry.yours) { return not ever_failed(main, entry.main) }
@@ -319,12 +347,12 @@ pub fn Comparison.verdict(self) -> Verdict {
   // missing, unless it's a failed setup step whose tests have run.
   claim if result == :all_well {
     every entry in @entries {
-      (entry.yours is not none or has_run_again(@main, @yours, entry.main, entry.blocker))
+      (entry.yours is not none or was_mended(@builds(), entry))
         and (ever_passed(@yours, entry.yours) or not ever_passed(@main, entry.main))
     }
   }
 
-  claim (result == :all_well) == every entry in @entries { is_harmless(@main, @yours, entry) }
+  claim (result == :all_well) == every entry in @entries { is_harmless(@builds(), entry) }
   claim (result == :broken) == any entry in @entries { entry.category == :new_failure }
 
   if @entries.any(entry => entry.category == :new_failure) { return :broken }

@@ -83,18 +83,18 @@ pub proof fn removing_or_skipping_fixes_nothing(compared: Comparison, entry: com
 pub proof fn mending_a_step_holds_nothing_up(compared: Comparison) {
   require every test in compared.yours { passed(test) }
   require every before in compared.main {
-    is_surely_mended(before, compared.yours)
+    is_surely_mended(before, compared.builds())
       or any now in compared.yours { results.is_one_test(before, now) }
   }
 
   claim if compared.verdict() returns verdict { verdict == :all_well }
 }
 
-spec fn is_surely_mended(step: Test, yours: [Test]) -> Bool {
+spec fn is_surely_mended(step: Test, builds: activity.Builds) -> Bool {
   activity.is_surely_step(step)
     and failed(step)
     and not passed(step)
-    and activity.passed_in(yours, step.place)
+    and activity.passed_in(builds, step.place)
     and step.number is none
     and step.doubtful_path is none
     and not results.is_named_by_position(step)
