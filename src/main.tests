@@ -2295,3 +2295,21 @@ test "a step is fixed just if I mended it, whatever suites that are named like i
   expect run_on_suites(before, now).stdout.contains("User > beforeAll  (no longer listed)")
     == (treatment == :mends)
 }
+
+test "a report with a test inside another is refused by name" with scenarios {
+  before = """
+    <testsuite name="cart">
+      <testcase name="totals"/>
+    </testsuite>
+    """
+  now = """
+    <testsuite name="cart">
+      <testcase name="totals">
+        <testcase name="with tax"><failure message="wrong total"></failure></testcase>
+      </testcase>
+    </testsuite>
+    """
+  ran = run_on_suites(before, now)
+  expect ran.exit_code == 2 and ran.stdout == ""
+  expect ran.stderr.starts_with("what-broke: yours.xml: ")
+}
