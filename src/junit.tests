@@ -159,3 +159,28 @@ test "a title keeps the spaces at its ends, and is still known in Jest's and Moc
   expect read("<testsuite name='shop'><testcase classname='{class}' name='{name}'/></testsuite>")
     == [sample("shop > {name}")]
 }
+
+// An element that a test may be found in. Only some of them are read for the tests that they hold.
+table Wrapper | name: Str    | can_hold_tests: Bool {
+  suite       | "testsuite"  | true
+  suites      | "testsuites" | true
+  output      | "system-out" | true
+  unknown     | "steps"      | true
+  case        | "testcase"   | false
+  failure     | "failure"    | false
+  error       | "error"      | false
+}
+
+test "a test is listed or its report is refused, whatever it's inside" (
+  wrappers: List<Wrapper>,
+  has_failed: Bool,
+) {
+  var xml = "<testcase name='a'>{if has_failed { "<failure/>" } else { "" }}</testcase>"
+  for wrapper in wrappers { xml = "<{wrapper.name}>{xml}</{wrapper.name}>" }
+  report = "<testsuite>{xml}</testsuite>"
+  if wrappers.all(wrapper => wrapper.can_hold_tests) {
+    expect read(report) is some([test]) and test.name == "a"
+  } else {
+    expect read(report) fails _
+  }
+}
