@@ -51,6 +51,7 @@ None.
 - The line that names a blocker gives its file too, if it prints like another test.
 - In a folder, every .xml file at any depth is read, and XML that isn't JUnit is passed over, unless it has a `<testcase>`. Such a file, an empty or damaged one, a link that leads outside, or a folder with no report stops the run.
 - If one build's report or folder is inside the other's folder, the run stops, since it would count toward both. A build may be compared with itself.
+- A report is refused if it has a `<testcase>` at any depth inside another, or inside a suite's own failure, whatever became of that test.
 - A report with no tests is accepted, and the other build's tests are then new or gone.
 - If the reader of the output stops early, the exit code is still the verdict.
 - Text around a diff's files, such as the message that `git show` prints, is passed over. A diff of only blank lines is empty. A merge's combined diff is refused, and so is a hunk with more lines than its header counts.

@@ -89,6 +89,13 @@ StrayElement is Shown {
   }
 }
 
+// Such a test wouldn't be listed, so its failure would be missed.
+pub type NestedCase {}
+
+NestedCase is Shown {
+  fn text(self) -> LogLine { "it has a <testcase> inside another, or inside a failure" }
+}
+
 // Bytes that aren't valid are replaced, since runners copy them from a test's output.
 pub fn decode(contents: [u8]) -> Text {
   if contents.starts_with([0xff, 0xfe]) {  // PowerShell's `>` writes UTF-16.
@@ -175,12 +182,13 @@ fn read_attempts(edit reader: Reader, case: Tag, edit has_failing_todo: Bool) ->
         attempts.push(:failed(read_failure(edit reader, tag)))
       }
       "skipped" => {
-        details = reader.read_text()
+        details = read_text(edit reader)
         attempts.push(:skipped("{tag.attribute("message")}\n{details.trim()}".trim()))
         has_verdict = true
         if tag.attribute("type") == "todo" { is_todo = true }
       }
-      else => _ = reader.read_text()
+      "testcase" => fail NestedCase {}
+      else => _ = read_text(edit reader)
     }
   }
 
@@ -211,6 +219,21 @@ fn attempt_from_attributes(case: Tag) -> Attempt {
 }
 
 fn read_failure(edit reader: Reader, tag: Tag) -> Failure {
-  trace = reader.read_text()
+  trace = read_text(edit reader)
   Failure { kind: tag.attribute("type"), message: tag.attribute("message"), trace: trace.trim() }
+}
+
+// Reads to the end of the element that was just opened, and returns all the text inside it.
+fn read_text(edit reader: Reader) -> Text {
+  var text = "", depth = 1
+  while depth > 0 {
+    match reader.next() else panic("the text can't end inside an element") {
+      :open(tag) if tag.name == "testcase" => fail NestedCase {}
+      :open(_) => depth += 1
+      :close => depth -= 1
+      :text(piece) => text.add(piece)
+    }
+  }
+
+  text
 }

@@ -184,3 +184,16 @@ test "a test is listed or its report is refused, whatever it's inside" (
     expect read(report) fails _
   }
 }
+
+test "an element's text includes what's nested in it, and nothing after it" {
+  var reader = Reader("<a>1<b>2</b><c/><![CDATA[3]]></a>4")
+  _ = reader.next()
+  expect read_text(edit reader) == "123"
+}
+
+test "a test's output may quote a <testcase>" {
+  output = each("<![CDATA[<testcase name='b'/>]]>", "&lt;testcase name='b'/>")
+  expect read(
+    "<testsuite><testcase name='a'><system-out>{output}</system-out></testcase></testsuite>"
+  ) == [sample("a")]
+}

@@ -59,20 +59,6 @@ pub fn Reader.next(edit self) -> Event? {
   none
 }
 
-// Reads to the end of the element that was just opened, and returns all the text inside it.
-pub fn Reader.read_text(edit self) -> Text {
-  var text = "", depth = 1
-  while depth > 0 {
-    match @next() else panic("the text can't end inside an element") {
-      :open(_) => depth += 1
-      :close => depth -= 1
-      :text(piece) => text.add(piece)
-    }
-  }
-
-  text
-}
-
 fn Reader.read_opening_tag(edit self) -> Tag {
   var tag = Tag { name: read_name(edit @input), attributes: [] }
   loop {

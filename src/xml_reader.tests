@@ -39,9 +39,3 @@ test "a document that's cut short anywhere is refused" {
     expect outline(xml.first_bytes(size)) fails scan.ParseError { .. }
   }
 }
-
-test "an element's text includes what's nested in it, and nothing after it" {
-  var reader = Reader("<a>1<b>2</b><c/><![CDATA[3]]></a>4")
-  _ = reader.next()
-  expect reader.read_text() == "123"
-}
