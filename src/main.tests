@@ -2313,3 +2313,77 @@ test "a report with a test inside another is refused by name" with scenarios {
   expect ran.exit_code == 2 and ran.stdout == ""
   expect ran.stderr.starts_with("what-broke: yours.xml: ")
 }
+
+test "a moved test is followed, though one that stays differs only by a parameter" with scenarios {
+  before = """
+    <testsuite name="users">
+      <testcase name="returns 200"/>
+      <testcase name="returns 404"><failure message="no route"></failure></testcase>
+      <testcase name="adds[1]"/>
+      <testcase name="adds[usd]"/>
+    </testsuite>
+    """
+  now = """
+    <testsuite name="users">
+      <testcase name="returns 200"/>
+      <testcase name="adds[1]"/>
+    </testsuite>
+    <testsuite name="errors">
+      <testcase name="returns 404"><failure message="no route"></failure></testcase>
+      <testcase name="adds[usd]"/>
+    </testsuite>
+    """
+  ran = run_on_suites(before, now)
+  expect ran.exit_code == 0
+  expect ran.stdout == """
+    No new failures.
+
+    OTHERS THAT WERE MOVED, RENAMED OR GIVEN NEW PARAMETERS (2)
+      - errors > returns 404  (was users > returns 404)
+      - errors > adds[usd]  (was users > adds[usd])
+
+    ALL TESTS (4: 4 on main, 4 in yours)
+      Still failing           1
+      Still passing           3
+
+    """
+}
+
+test "a test that I moved and broke isn't taken for a failing case that I deleted" with scenarios {
+  before = """
+    <testsuite name="users">
+      <testcase name="returns 404"><failure message="expected 1 to equal 2"></failure></testcase>
+    </testsuite>
+    <testsuite name="orders">
+      <testcase name="returns 200"/>
+    </testsuite>
+    """
+  now = """
+    <testsuite name="users">
+      <testcase name="returns 200"><failure message="expected 3 to equal 4"></failure></testcase>
+    </testsuite>
+    <testsuite name="orders">
+      <testcase name="returns 201"/>
+    </testsuite>
+    """
+  ran = run_on_suites(before, now)
+  expect ran.exit_code == 1
+  expect ran.stdout == """
+    Your build has 1 new failure, from 1 likely cause.
+
+    NEW FAILURES (1)
+
+      1. expected 3 to equal 4
+         1 failed in users:
+           - users > returns 200  (was orders > returns 200)
+
+    DISAPPEARED (1)
+      - users > returns 404  (failed on main)
+
+    ALL TESTS (3: 2 on main, 2 in yours)
+      New failures            1
+      Disappeared             1
+      Newly passing           1
+
+    """
+}
