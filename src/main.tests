@@ -2387,3 +2387,66 @@ test "a test that I moved and broke isn't taken for a failing case that I delete
 
     """
 }
+
+// Titles that differ only in their parameters, in their style or by a word.
+table Title         | text: Str {
+  ok                | "returns 200"
+  created           | "returns 201"
+  missing           | "returns 404"
+  missing_in_python | "test_returns 404"
+  one               | "adds[1]"
+  dollars           | "adds[usd]"
+  number            | "404"
+  position          | "[2] -"
+  pays              | "pays by card"
+  pays_renamed      | "pays by credit card"
+}
+
+table Home | suite: Str {
+  users    | "users"
+  orders   | "orders"
+  errors   | "api > errors"
+}
+
+// Where a build has a test, and what it did there.
+data Stay { home: Home, outcome: Outcome }
+
+data Journey { title: Title, before: Stay?, now: Stay? }
+
+fn Journey.xml(self, stay: Stay?) -> Text {
+  if stay is some(found) {
+    case_at("{found.home.suite} > {@title.text}", found.outcome.xml)
+  } else {
+    ""
+  }
+}
+
+// Returns the section that lists this test, and the label that it's said to have had on main.
+fn listing_of(ran: CommandResult, label: Str) -> (Text, Text)? {
+  var section = ""
+  for line in ran.stdout.lines() {
+    if not line.is_empty() and not line.starts_with(" ") { section = line.cut_text(" (").0 }
+    (listed, notes) = (line.trim().strip_prefix("- ") else continue).cut_text("  (")
+    if listed == label { return (section, former_label(label, notes) else label) }
+  }
+
+  none
+}
+
+// This goes by what the developer did, and not by how tests are paired.
+test "a test with a title of its own is judged by its own past, wherever I move it" (
+  drawn: List<Journey>,
+) with scenarios {
+  tests = drawn.group_by(test => test.title).values().map(alike => alike[0])
+  ran = run_on(
+    ["<testsuites>{tests.map(test => test.xml(test.before)).join("")}</testsuites>"],
+    ["<testsuites>{tests.map(test => test.xml(test.now)).join("")}</testsuites>"],
+    "--all",
+  )
+  for test in tests {
+    (some(before), some(now)) = (test.before, test.now) else continue
+    section = expected_section([before.outcome], [now.outcome], before.home == now.home)
+    expect listing_of(ran, "{now.home.suite} > {test.title.text}")
+      == some(("{section}", "{before.home.suite} > {test.title.text}"))
+  }
+}
