@@ -23,6 +23,7 @@ None.
     - its suite was also renamed or moved, or the report puts its tests outside its suite or file, as with a root hook in Mocha
     - or each of its tests is named like a setup step or a teardown, or is in a suite that's inside the step's only by a dot and had a test run on main.
 15. No test but a setup step is ever "Fixed" without being listed in my build.
+16. A test with a title of its own that I break is a new failure, wherever I move it. A title that's like a setup step's isn't its own.
 
 ## Other rules that a user would notice
 - A test that's flaky on main, and then fails, is skipped or is gone in your build, is flaky. The report says what became of it, and the exit code isn't 0.
@@ -38,7 +39,7 @@ None.
 - Temporary paths count as one in a message, since scratch files have random names, so /tmp/a.json is the same as /tmp/b.json. /tmp/ci/a.json is also the same as /home/me/a.json.
 - A name's parameters are its numbers and whatever is in brackets or quotes. Changed cases are paired by their likeness, and then in order if both builds have as many left.
 - A GoogleTest case's type or value is added to its name, as in `Divides/0[5]`, unless it's printed as an address or as raw bytes.
-- A test is followed to an unrelated suite only if no other test in either build has its name. A renamed test or suite has to share three fifths of its words with the old one, and a tie pairs nothing.
+- A title that exactly one test has in each build is followed to any suite, before its parameters are taken to have changed. Namesakes count as one test for that, and a setup step isn't followed that way. A test that also changed its parameters or style is followed to an unrelated suite only if no other test in either build has its name, its own cases aside. A renamed test or suite has to share three fifths of its words with the old one, and a tie pairs nothing.
 - A word that more than 100 unpaired names share isn't enough to suggest a pair.
 - A test's first failure gives its cause, and the innermost "Caused by" is used if there is one.
 - A message that says little, such as "expected 3 but was 4", is only grouped within the file or suite where it failed. A success status compared with an HTTP error status is grouped everywhere.

@@ -2445,7 +2445,8 @@ test "a test with a title of its own is judged by its own past, wherever I move 
   )
   for test in tests {
     (some(before), some(now)) = (test.before, test.now) else continue
-    section = expected_section([before.outcome], [now.outcome], before.home == now.home)
+    is_surely_one_test = before.home == now.home and test.title != :one  // That may be a position.
+    section = expected_section([before.outcome], [now.outcome], is_surely_one_test)
     expect listing_of(ran, "{now.home.suite} > {test.title.text}")
       == some(("{section}", "{before.home.suite} > {test.title.text}"))
   }

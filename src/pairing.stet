@@ -1,6 +1,7 @@
-// Works out which of your tests is which of main's. It pairs suites first, then the families of
-// tests in them, and then each family's cases. At each level, surer evidence goes first. The
-// first test with a shared name stands for its namesakes, which then pair by their numbers.
+// Works out which of your tests is which of main's. A title that just one test has in each build
+// is followed anywhere. For the rest it pairs suites first, then the families of tests in them, and
+// then each family's cases. At each level, surer evidence goes first. The first test with a shared
+// name stands for its namesakes, which then pair by their numbers.
 part proofs/pairing
 
 import ./matching { Matching }
@@ -83,6 +84,7 @@ pub fn pair_tests(main: [Test], yours: [Test]) -> Matching {
   families = pair_families(main_layout, your_layout, suites)
 
   var tests = Matching(main.size, yours.size)
+  tests.link_by_key(main.map(test => movable_title(test)), yours.map(test => movable_title(test)))
   for family, partner in families.to_yours {
     invariant every done in 0..family {
       if families.to_yours[done] is some(other) {
@@ -104,6 +106,12 @@ pub fn pair_tests(main: [Test], yours: [Test]) -> Matching {
   tests
 }
 
+// A setup step only makes sense in its own suite.
+fn movable_title(test: Test) -> Text? {
+  if test.is_later_namesake() or names.is_setup_step(test.name) { none } else { test.name }
+}
+
+// Pairs those of two families' cases that weren't followed by their titles.
 fn link_cases(
   edit tests: Matching,
   main: [Test],
@@ -114,8 +122,10 @@ fn link_cases(
   proved require have_distinct_names(main, main_cases) and have_distinct_names(yours, your_cases)
   claim tests.extends(old tests) and pairs_by_name(tests, main, yours, main_cases, your_cases)
 
-  cases = pair_cases(main_cases.map(at => main[at].name), your_cases.map(at => yours[at].name))
-  tests.link_all(cases, main_cases, your_cases)
+  free_main = main_cases.filter(at => tests.to_yours[at] is none)
+  free_yours = your_cases.filter(at => tests.to_main[at] is none)
+  cases = pair_cases(free_main.map(at => main[at].name), free_yours.map(at => yours[at].name))
+  tests.link_all(cases, free_main, free_yours)
 }
 
 // Each goes where the first test with its name went.

@@ -37,6 +37,24 @@ test "a test with a name of its own is followed to another suite" {
     == ["tax > f[2]", "cart > g"]
 }
 
+test "the cases that are left once titles are followed may have new parameters" {
+  expect successors(["a > f[1]", "a > f[2]", "b > g"], ["a > f[3]", "b > f[1]", "b > g"])
+    == ["b > f[1]", "a > f[3]", "b > g"]
+}
+
+test "a title that two suites have isn't followed" {
+  expect successors(["a > f[1]", "a > f[2]", "b > f[2]"], ["a > f[1]", "b > f[2]", "c > f[2]"])
+    == ["a > f[1]", "-", "b > f[2]"]
+}
+
+test "namesakes are followed together, away from a case that stays" {
+  pairs = pair_tests(
+    [sample("a > f[1]"), namesake("a > f[2]", 1), namesake("a > f[2]", 2)],
+    [sample("a > f[1]"), namesake("b > f[2]", 1), namesake("b > f[2]", 2)],
+  )
+  expect pairs.to_yours == [0, 1, 2]
+}
+
 test "a common name isn't taken for a move between suites that both stayed" {
   expect successors(
     ["a > empty", "a > x", "b > y", "c > empty"],
