@@ -1,4 +1,4 @@
-import ./samples { failed, sample }
+import ./samples { failed, in_file, sample }
 
 fn cause(path: Str, message: Str, trace: Str = "") -> Cause {
   cause_of(sample(path), Failure { message, trace })
@@ -187,4 +187,47 @@ test "a number that's kept after status is kept after each word like it, in any 
       expect cause("a > x", before) != cause("a > x", now)
     }
   }
+}
+
+// How a runner says that an assertion failed in the file NAME, in FOLDER. A tilde is a line break.
+table Whereabouts | trace: Str                                     | gives_folder: Bool {
+  unittest        | `File "FOLDER/NAME.py", line 4, in test_total` | true
+  pytest          | "FOLDER/NAME.py:4: AssertionError"             | true
+  node            | "at run (/ci/FOLDER/test/NAME.js:4:1)"         | true
+  windows         | `at run (C:\me\FOLDER tests\NAME.js:4:1)`      | true
+  maven           | "at org.junit.Assert.fail(Assert.java:8)~at shop.FOLDER.NAME.totals(NAME.java:4)" | true
+  gradle          | "at app//org.junit.Assert.fail(Assert.java:8)~at app//shop.FOLDER.NAME.totals(NAME.java:4)" | true
+  kotlin          | "at shop.FOLDER.NAME$Inner.adds (in euros)(NAME.kt:4)" | true
+  go_full_path    | "/ci/FOLDER/NAME.go:4: got 3, want 4"          | true
+  go              | "NAME.go:4: got 3, want 4"                     | false
+}
+
+type Word = cart | users
+
+data Site { folder: Word, name: Word, suite: Word }
+
+fn Site.cause(self, form: Whereabouts) -> Cause {
+  trace = form.trace.replace("FOLDER", @folder.name).replace("NAME", @name.name).replace("~", "\n")
+  cause("{@suite.name} > x", "expected 3 but was 4", trace)
+}
+
+test "two bare assertions have one cause just if they failed in one file" (
+  form: Whereabouts,
+  a: Site,
+  b: Site,
+) {
+  is_one_folder = if form.gives_folder { a.folder == b.folder } else { a.suite == b.suite }
+  expect (a.cause(form) == b.cause(form)) == (is_one_folder and a.name == b.name)
+}
+
+fn Site.cause_without_trace(self) -> Cause {
+  test = in_file("{@folder.name}/{@name.name}.js", sample("{@suite.name} > x"))
+  cause_of(test, Failure { message: "expected 3 but was 4" })
+}
+
+test "two bare assertions with no trace have one cause just if they share a suite and its file" (
+  a: Site,
+  b: Site,
+) {
+  expect (a.cause_without_trace() == b.cause_without_trace()) == (a == b)
 }

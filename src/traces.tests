@@ -125,3 +125,26 @@ test "any frame's line number is in its trace" (before: Text, after: Text) {
     }
   }
 }
+
+table JavaLine | text: Str {
+  heading      | "java.lang.AssertionError:"
+  cause        | "Caused by: java.io.IOException: closed"
+  junit        | "\tat org.junit.Assert.fail(Assert.java:8)"
+  mockito      | "  at org.mockito.Mockito.verify(Mockito.java:9)"
+  own          | "\tat shop.Cart.total(Cart.java:12)"
+}
+
+test "Gradle's app// before each frame changes nothing" (
+  lines: List<JavaLine>,
+  is_message_too: Bool,
+) {
+  trace = lines.map(line => line.text).join("\n")
+  plain = Failure { message: if is_message_too { trace } else { "" }, trace }
+  gradle = Failure {
+    message: plain.message.replace("at ", "at app//"),
+    trace: trace.replace("at ", "at app//"),
+  }
+
+  expect gist_of(gradle) == gist_of(plain)
+  expect frames_of(gradle) == frames_of(plain)
+}
