@@ -24,6 +24,7 @@ None.
     - or each of its tests is named like a setup step or a teardown, or is in a suite that's inside the step's only by a dot and had a test run on main.
 15. No test but a setup step is ever "Fixed" without being listed in my build.
 16. A test with a title of its own that I break is a new failure, wherever I move it. A title that's like a setup step's isn't its own.
+17. Bare assertions that failed at different paths never share a group, HTTP statuses and leads aside.
 
 ## Other rules that a user would notice
 - A test that's flaky on main, and then fails, is skipped or is gone in your build, is flaky. The report says what became of it, and the exit code isn't 0.
@@ -42,7 +43,7 @@ None.
 - A title that exactly one test has in each build is followed to any suite, before its parameters are taken to have changed. Namesakes count as one test for that, and a setup step isn't followed that way. A test that also changed its parameters or style is followed to an unrelated suite only if no other test in either build has its name, its own cases aside. A renamed test or suite has to share three fifths of its words with the old one, and a tie pairs nothing.
 - A word that more than 100 unpaired names share isn't enough to suggest a pair.
 - A test's first failure gives its cause, and the innermost "Caused by" is used if there is one.
-- A message that says little, such as "expected 3 but was 4", is only grouped within the file or suite where it failed. A success status compared with an HTTP error status is grouped everywhere.
+- A message that says little, such as "expected 3 but was 4", is only grouped within the file where it failed, by its whole path, though a heading gives only the file's name. A Java frame's package counts as its folders. If a Go trace gives only a file's name, the suite has to match too. If a trace gives no file, the suite and the test's own file have to match. A success status compared with an HTTP error status is grouped everywhere.
 - A setup step is known by its name (the list is in src/names.stet), by a title of only spaces, or by being a failure of a whole suite. It counts as a test. One that passed on a retry still blocks tests.
 - A setup step that only failed on main, and that your build doesn't list, is "Fixed" if something passed or failed where it would block tests: in its suite or one inside it, and not in another file. Another step's pass doesn't count, and nor does an unlisted failure or a teardown, which is known by its name (the list is in src/names.stet). If a step of its suite or one around it failed in your build, only a pass counts, and otherwise it's blocked.
 - A suite that's inside a step's only by a dot, as `User.save` is inside `User`, doesn't count toward fixing it if any of its tests ran on main. Those include the tests in its nested suites, and any that were followed there from another name or place. The step still blocks tests there.
@@ -59,5 +60,6 @@ None.
 - A file that a diff both deletes and adds, as when a link becomes a file, is a changed file.
 - When a path is fitted to a diff's files, `.` and doubled slashes don't count as names.
 - A frame's path may have spaces or parentheses, and a file: URL is decoded. If an "at" frame has no parentheses around its path, the path begins at the first word with a slash, so `at my cart.js:1:2` is read as cart.js.
+- Gradle's `app//` before a frame is ignored.
 - A trace is Python's if it has a `File "..."` frame or one in a .py file, and its last frame doesn't begin with "at".
 - A test's file is fitted among all of the diff's files, so one that was only renamed can win, and then there's no note. It's the path in your report, or in main's if only main lists the test.

@@ -1,13 +1,35 @@
 // Decides which failures are likely to have the same cause.
 import ./names
-import ./results { Failure, Test }
+import ./results { Failure, Place, Test }
 import ./scrubbing
 import ./traces { Gist }
 import ./words { template_of, words_of }
 
-// Failures with equal causes are grouped. `scope` is empty unless the message says too little by
-// itself, as "expected 3 but was 4" does. Then it's the file or the suite where the test failed.
-pub data Cause { kind: Text, message: Text, scope: Text = "" }
+// Failures with equal causes are grouped. There's only a `scope` if the message says too little by
+// itself, as "expected 3 but was 4" does.
+pub data Cause { kind: Text, message: Text, scope: Scope? = none }
+
+// Where a test failed: in the file that its trace gives, or else somewhere in its own suite.
+pub type Scope = file(path: Text) | file_in_suite(name: Text, suites: List<Text>) | suite(Place)
+
+pub fn Scope.short_name(self) -> Text {
+  match self {
+    :file(path) => results.file_name(path)
+    :file_in_suite(name, _) => name
+    :suite(place) => place.suites.join(" > ")
+  }
+}
+
+fn scope_of(test: Test, path: Str) -> Scope {
+  if path.is_empty() { return :suite(test.place) }
+
+  // Go's log gives only a file's name, which other packages may have too. A package is a suite.
+  if path.ends_with(".go") and path == results.file_name(path) {
+    return :file_in_suite(path, test.place.suites)
+  }
+
+  :file(path)
+}
 
 const assertion_words = Set.of(words_of("assert assertion expect expected"))
 
@@ -43,7 +65,7 @@ fn cause_in(test: Test, gist: Gist) -> Cause {
   Cause {
     kind: gist.kind,
     message: template_of(scrubbed, "<value>").pattern,
-    scope: if gist.file.is_empty() { test.place.suites.join(" > ") } else { gist.file },
+    scope: scope_of(test, gist.file),
   }
 }
 
@@ -61,7 +83,7 @@ fn says_little(message: Str) -> Bool {
 }
 
 // A message often repeats the case's own parameters, as in "no rate for EUR" from converts[EUR].
-pub fn Cause.without_parameters(self, test: Test) -> Cause {
+pub fn Cause.without_parameters(take self, test: Test) -> Cause {
   Cause { ..self, message: scrubbing.hide_parameters(@message, names.parameter_words(test.name)) }
 }
 

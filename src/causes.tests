@@ -19,8 +19,12 @@ test "another missing key or exception is another cause" {
 
 test "bare assertions are only grouped within a suite or a file" {
   ann = "expected: <Ann> but was: <Bo>"
-  expect cause("a > x", ann)
-    == Cause { kind: "", message: "expected: <value> but was: <value>", scope: "a" }
+  expect cause("a > x", ann) == Cause {
+    kind: "",
+    message: "expected: <value> but was: <value>",
+    scope: :suite(Place { suites: ["a"] }),
+  }
+
   expect cause("a > x", ann) == cause("a > y", "expected: <3> but was: <4>")
   expect cause("a > x", ann) != cause("b > x", ann)
   expect cause("a > x", "assert -3.5 == 4") == cause("a > y", "assert 'a' == 'b'")
@@ -37,7 +41,7 @@ test "each library's bare assertions are only grouped within a suite" {
     "Should be true",
     "An error is expected but got nil.",
   )
-  expect cause("a > x", message).scope == "a"
+  expect cause("a > x", message).scope == :suite(Place { suites: ["a"] })
 }
 
 test "an unexpected HTTP status is one cause across suites" {

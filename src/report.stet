@@ -124,7 +124,8 @@ fn heading_lines(start: Str, group: Group) -> List<Text> {
 }
 
 fn count_line(group: Group) -> Text {
-  scope = if group.cause.scope.is_empty() { "" } else { " in {group.cause.scope}" }
+  place = group.cause.scope?.short_name() else ""
+  scope = if place.is_empty() { "" } else { " in {place}" }
   blocked = if group.blocked_count == 0 {
     ""
   } else {

@@ -3,7 +3,7 @@ import ./results { Failure }
 import ./scrubbing
 import ./words { is_word_byte, template_of }
 
-// `kind` has no package, and `file` no folder. Any of these may be empty.
+// `kind` has no package, and `file` is as much of a path as the trace gives. Any may be empty.
 pub data Gist { kind: Text = "", line: Text = "", file: Text = "" }
 
 pub data Frame { path: Text, line: Int }
@@ -29,6 +29,9 @@ const library_marks: List<Text> = [
   "at org.springframework.",
 ]
 
+const gradle_frame_start = "at app//"
+const jvm_extensions: List<Text> = [".java", ".kt", ".scala", ".groovy"]
+
 const success_statuses: List<Int> = [200, 201, 202, 204]
 
 // An assertion's values are this near its top. GoogleTest's can be the furthest down.
@@ -39,7 +42,7 @@ const slashes = ascii_set("/\\")
 const digits = ascii_set("0123456789")
 
 pub fn gist_of(failure: Failure) -> Gist {
-  trace = scrubbing.without_colors(failure.trace)
+  trace = plain_text(failure.trace)
   lines = nonblank_lines(trace)
 
   // Different wrappers often hold the same exception, so the innermost one is the cause.
@@ -53,7 +56,7 @@ pub fn gist_of(failure: Failure) -> Gist {
     return split_kind("", lines[at].trim_prefix("cause: "), innermost_file(lines[at..]))
   }
 
-  message = scrubbing.without_colors(failure.message)
+  message = plain_text(failure.message)
   said = without_heading(nonblank_lines(message))
   if said == ["collection failure"] and pytest_error(lines) is some(error) {
     return split_kind(failure.kind, error, innermost_file(lines))
@@ -62,6 +65,19 @@ pub fn gist_of(failure: Failure) -> Gist {
   // Go's reporters give every failure the message "Failed".
   line = if said.is_empty() or said == ["Failed"] { line_of_trace(lines) } else { opening(said) }
   split_kind(failure.kind, line, innermost_file(lines))
+}
+
+// Removes colors, and the name of the class loader that Gradle puts before a frame.
+fn plain_text(written: Str) -> Text {
+  text = scrubbing.without_colors(written)
+  if not text.contains(gradle_frame_start) { return text }
+  nonblank_lines(text)
+    .map(line => if line.strip_prefix(gradle_frame_start) is some(frame) {
+      "at {frame}"
+    } else {
+      "{line}"
+    })
+    .join("\n")
 }
 
 fn nonblank_lines(text: Str) -> List<Str> {
@@ -153,8 +169,19 @@ fn innermost_file(lines: [Str]) -> Text {
 // Returns none if the line isn't a stack frame, or is in a library.
 fn file_of_frame(line: Str) -> Text? {
   if is_in_library(line) { return none }
-  if line.strip_prefix("File \"") is some(rest) { return results.file_name(rest.cut('"').0) }
-  file_of_location(try location_in(line))
+  if line.strip_prefix("File \"") is some(rest) { return rest.cut('"').0 }
+  path = try path_at(try location_in(line), line)
+  package_folders(line, path) + path
+}
+
+// A Java frame gives only its file's name, but the package shows the folders. They're shop/cart/ in
+// "at shop.cart.Totals.add(Totals.java:3)".
+fn package_folders(line: Str, name: Str) -> Text {
+  if not jvm_extensions.any(extension => name.ends_with(extension)) { return "" }
+  (start, some(_)) = line.trim_prefix("at ").cut_last_text("({name}:") else return ""
+  method = start.cut_last('/').1 else start  // Its module may come first.
+  (package, some(_)) = method.cut_last('.').0.cut_last('.') else return ""
+  "{package.replace(".", "/")}/"
 }
 
 fn is_in_library(line: Str) -> Bool { library_marks.any(mark => line.contains(mark)) }
@@ -179,7 +206,7 @@ fn file_of_location(location: Str) -> Text? {
 
 // Returns the frames that aren't a library's, from the innermost to the outermost.
 pub fn frames_of(failure: Failure) -> List<Frame> {
-  trace = scrubbing.without_colors(failure.trace)
+  trace = plain_text(failure.trace)
   lines = nonblank_lines(trace)
   var frames = List<Frame>()
   for exception in reverse lines.split_where(line => line.starts_with("Caused by")) {
@@ -212,13 +239,21 @@ fn frame_of(line: Str) -> Frame? {
   }
 
   location = try location_in(line)
-  position = try results.file_name(location).cut(':').1
+  position = try position_of(location)
+  Frame { path: try path_at(location, line), line: try leading_number(position) }
+}
+
+fn position_of(location: Str) -> Str? { results.file_name(location).cut(':').1 }
+
+// Returns the whole path of a location that's in this line.
+fn path_at(location: Str, line: Str) -> Text? {
+  position = try position_of(location)
   before = if line.starts_with("at ") { line.cut_last_text(location).0 } else { "" }
   path = start_of_path(before) + location.trim_suffix(":{position}")
 
   // Node gives a module's URL.
   decoded = if path.starts_with("file://") { path.percent_decode() } else { none }
-  Frame { path: decoded else path, line: try leading_number(position) }
+  decoded else path
 }
 
 fn leading_number(text: Str) -> Int? { text[..text.bytes.skip(0, digits)].parse_digits(10) }

@@ -8,7 +8,7 @@ test "Java: the innermost exception, and its first frame that isn't a library's"
       at shop.Orders.save(Orders.java:8)
     """
   expect gist_of(Failure { kind: "shop.OrderException", message: "can't save", trace })
-    == Gist { kind: "ConnectException", line: "Connection refused", file: "Pool.java" }
+    == Gist { kind: "ConnectException", line: "Connection refused", file: "shop/Pool.java" }
 }
 
 test "Jest: there's only a trace, and it has colors" {
@@ -18,11 +18,11 @@ test "Jest: there's only a trace, and it has colors" {
         at checkOut (C:\\ci\\src\\cart.js:12:5)
     """
   expect gist_of(Failure { trace })
-    == Gist { kind: "TypeError", line: "total is not a function", file: "cart.js" }
+    == Gist { kind: "TypeError", line: "total is not a function", file: `C:\ci\src\cart.js` }
 }
 
 test "Python: the last frame is the innermost" {
-  gist = Gist { kind: "KeyError", line: "'price'", file: "cart.py" }
+  gist = Gist { kind: "KeyError", line: "'price'", file: "shop/cart.py" }
   trace = """
     Traceback (most recent call last):
       File "tests/test_cart.py", line 4, in test_total
@@ -48,7 +48,7 @@ test "Node: a failed hook's cause is in its trace" {
           at SuiteContext.<anonymous> (file:///ci/db.test.mjs:5:43)
     """
   expect gist_of(Failure { kind: "hookFailed", message: "failed running before hook", trace })
-    == Gist { kind: "Error", line: "no database", file: "db.test.mjs" }
+    == Gist { kind: "Error", line: "no database", file: "file:///ci/db.test.mjs" }
 }
 
 test "a first line that only introduces the next is joined to it" {
