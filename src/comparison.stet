@@ -60,11 +60,14 @@ pub proof fn Comparison.lists_your_test(self, position: Size) {
   claim any entry in @entries { entry.yours == position }
 }
 
-// If both builds have a test with the same place, name and number, the entry has both or neither.
+// If both builds have a test with the same place, name and number, or with a title of its own, the
+// entry has both or neither.
 spec fn keeps_a_test_together(main: [Test], yours: [Test], entry: Entry) -> Bool {
   every i, before in main {
     every j, now in yours {
-      if results.is_one_test(before, now) { (entry.main == i) == (entry.yours == j) }
+      if results.is_one_test(before, now) or pairing.share_own_title(main, yours, i, j) {
+        (entry.main == i) == (entry.yours == j)
+      }
     }
   }
 }

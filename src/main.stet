@@ -12,6 +12,7 @@ import ./checkouts
 import ./comparison { Comparison, Verdict }
 import ./leads { Changes }
 import ./namesakes
+import ./pairing
 import ./report
 import ./results { Report, Test }
 

@@ -50,7 +50,10 @@ pub fn Matching.link_by_key<K: Key + Copy>(edit self, main_keys: [K?], your_keys
   claim @extends(old self)
   claim every main, partner in @to_yours {
     if partner is some(yours) {
-      (old @to_yours)[main] == yours or your_keys[yours] == main_keys[main]
+      (old @to_yours)[main] == yours
+        or (your_keys[yours] == main_keys[main]
+          and is_sole_owner(main_keys, main)
+          and is_sole_owner(your_keys, yours))
     }
   }
 
@@ -72,7 +75,10 @@ pub fn Matching.link_by_key<K: Key + Copy>(edit self, main_keys: [K?], your_keys
     invariant @extends(old self)
     invariant every at, partner in @to_yours {
       if partner is some(other) {
-        (old @to_yours)[at] == other or your_keys[other] == main_keys[at]
+        (old @to_yours)[at] == other
+          or (your_keys[other] == main_keys[at]
+            and is_sole_owner(main_keys, at)
+            and is_sole_owner(your_keys, other))
       }
     }
 
@@ -103,7 +109,7 @@ pub spec fn is_sole_owner<K: Exact + Equal>(keys: [K?], at: Int) -> Bool {
 // Maps each key to its position, or to none if it appears more than once.
 fn sole_owners<K: Key + Copy>(keys: [K?]) -> Map<K, Size?> {
   claim every key, owner in result {
-    if owner is some(at) { at < keys.size and keys[at] == some(key) }
+    if owner is some(at) { is_sole_owner(keys, at) and keys[at] == some(key) }
   }
 
   claim every at in 0..keys.size {
@@ -116,6 +122,12 @@ fn sole_owners<K: Key + Copy>(keys: [K?]) -> Map<K, Size?> {
   for position, optional_key in keys {
     invariant every seen, _ in owners {
       any at in 0..position { keys[at] == some(seen) }
+    }
+
+    invariant every at in 0..position {
+      if keys[at] is some(seen) {
+        owners.get(seen) is some(owner) and (owner is none or owner == at)
+      }
     }
 
     key = optional_key else continue

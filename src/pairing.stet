@@ -78,14 +78,22 @@ pub fn pair_tests(main: [Test], yours: [Test]) -> Matching {
     }
   }
 
+  // So are two with a title that no other test has, wherever they are.
+  claim every i in 0..main.size {
+    every j in 0..yours.size {
+      if share_own_title(main, yours, i, j) { result.to_yours[i] == j }
+    }
+  }
+
   main_layout = Layout(main)
   your_layout = Layout(yours)
   suites = pair_suites(main_layout, your_layout)
   families = pair_families(main_layout, your_layout, suites)
 
-  var tests = Matching(main.size, yours.size)
-  tests.link_by_key(main.map(test => movable_title(test)), yours.map(test => movable_title(test)))
+  by_title = pair_titles(main, yours)
+  var tests = by_title
   for family, partner in families.to_yours {
+    invariant tests.extends(by_title)
     invariant every done in 0..family {
       if families.to_yours[done] is some(other) {
         pairs_by_name(
@@ -99,10 +107,36 @@ pub fn pair_tests(main: [Test], yours: [Test]) -> Matching {
     }
 
     your_cases = your_layout.families[partner else continue].cases
-    link_cases(edit tests, main, yours, main_layout.families[family].cases, your_cases)
+    link_cases(edit tests, by_title, main, yours, main_layout.families[family].cases, your_cases)
   }
 
   link_later_namesakes(edit tests, main, yours, main_layout, your_layout)
+  tests
+}
+
+// Each is the only test in its build with this title, which isn't a setup step's.
+pub spec fn share_own_title(main: [Test], yours: [Test], before: Int, now: Int) -> Bool {
+  has_own_title(main, before) and has_own_title(yours, now) and main[before].name == yours[now].name
+}
+
+spec fn has_own_title(tests: [Test], at: Int) -> Bool {
+  0 <= at < tests.size
+    and names.is_setup_step(tests[at].name) returns _
+    and not names.is_setup_step(tests[at].name)
+    and every other, test in tests { other == at or test.name != tests[at].name }
+}
+
+fn pair_titles(main: [Test], yours: [Test]) -> Matching {
+  proved require results.is_well_numbered(main) and results.is_well_numbered(yours)
+  claim parts_no_title(result, main, yours)
+  claim every i in 0..main.size {
+    every j in 0..yours.size {
+      if share_own_title(main, yours, i, j) { result.to_yours[i] == j }
+    }
+  }
+
+  var tests = Matching(main.size, yours.size)
+  tests.link_by_key(main.map(test => movable_title(test)), yours.map(test => movable_title(test)))
   tests
 }
 
@@ -114,16 +148,18 @@ fn movable_title(test: Test) -> Text? {
 // Pairs those of two families' cases that weren't followed by their titles.
 fn link_cases(
   edit tests: Matching,
+  by_title: Matching,
   main: [Test],
   yours: [Test],
   main_cases: [Size],
   your_cases: [Size],
 ) {
   proved require have_distinct_names(main, main_cases) and have_distinct_names(yours, your_cases)
+  proved require tests.extends(by_title) and parts_no_title(by_title, main, yours)
   claim tests.extends(old tests) and pairs_by_name(tests, main, yours, main_cases, your_cases)
 
-  free_main = main_cases.filter(at => tests.to_yours[at] is none)
-  free_yours = your_cases.filter(at => tests.to_main[at] is none)
+  free_main = main_cases.filter(at => by_title.to_yours[at] is none)
+  free_yours = your_cases.filter(at => by_title.to_main[at] is none)
   cases = pair_cases(free_main.map(at => main[at].name), free_yours.map(at => yours[at].name))
   tests.link_all(cases, free_main, free_yours)
 }

@@ -67,6 +67,17 @@ pub proof fn a_failure_is_never_missed(
   }
 }
 
+// A test with a title of its own that you break is a new failure, wherever you move it.
+pub proof fn a_move_never_hides_a_break(compared: Comparison, before: Size, now: Size) {
+  require pairing.share_own_title(compared.main, compared.yours, before, now)
+  require passed(compared.main[before]) and not failed(compared.main[before])
+  require failed(compared.yours[now]) and not passed(compared.yours[now])
+  claim any entry in compared.entries { entry.yours == now and entry.category == :new_failure }
+  claim if compared.verdict() returns verdict { verdict == :broken }
+
+  compared.lists_your_test(now)
+}
+
 // However a test is named or paired, it isn't fixed if nothing ran in your build. Nor is any test
 // but a setup step, unless your build has it and it passed.
 pub proof fn removing_or_skipping_fixes_nothing(compared: Comparison, entry: comparison.Entry) {

@@ -54,6 +54,21 @@ spec fn pairs_all_but_later_namesakes(tests: Matching, main: [Test], yours: [Tes
   }
 }
 
+// Two tests with one title are paired with each other, or are both still free.
+spec fn parts_no_title(tests: Matching, main: [Test], yours: [Test]) -> Bool {
+  tests.to_yours.size == main.size
+    and tests.to_main.size == yours.size
+    and every i, before in main {
+      every j, now in yours {
+        if before.name == now.name
+            and not before.is_later_namesake()
+            and not now.is_later_namesake() {
+          tests.to_yours[i] == j or (tests.to_yours[i] is none and tests.to_main[j] is none)
+        }
+      }
+    }
+}
+
 spec fn pairs_by_name(
   tests: Matching,
   main: [Test],
@@ -71,9 +86,10 @@ spec fn pairs_by_name(
 }
 
 spec fn have_distinct_names(tests: [Test], cases: [Size]) -> Bool {
-  (every at in cases { at < tests.size }) and every j in 0..cases.size {
-    every i in 0..j { tests[cases[i]].name != tests[cases[j]].name }
-  }
+  (every at in cases { at < tests.size and not tests[at].is_later_namesake() })
+    and every j in 0..cases.size {
+      every i in 0..j { tests[cases[i]].name != tests[cases[j]].name }
+    }
 }
 
 spec fn has_no_repeat(texts: [Text]) -> Bool {
