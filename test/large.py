@@ -139,6 +139,28 @@ check(
     "No new failures, but 50,000 tests need a look.",
     {"Disappeared": COUNT // 2, "Fixed": COUNT // 2, "Newly passing": COUNT},
 )
+check(
+    "every suite's step is gone, and a half of the suites that are inside by a dot ran on main",
+    [case(word(n), "beforeAll", "<error/>") + case(f"{word(n)}.save", "works", "<skipped/>" * (n % 2)) for n in numbers],
+    [case(f"{word(n)}.save", "works") for n in numbers],
+    "No new failures, but 50,000 tests need a look.",
+    {"Disappeared": COUNT // 2, "Fixed": COUNT // 2, "Newly passing": COUNT // 2, "Still passing": COUNT // 2},
+)
+
+
+def bare_assertion(n):
+    library = "\n\tat app//org.junit.Assert.fail(Assert.java:8)" * 19
+    own = f"\n\tat app//shop.{word(n // 10)}.ApiTest.run(ApiTest.java:9)"
+    return f'<failure message="expected 3 but was 4">AssertionError{library}{own}</failure>'
+
+
+check(
+    "every case moves to the next suite, where those that passed fail a bare assertion",
+    [case(word(n // 10), f"returns {n}", bare_assertion(n) * (n % 2)) for n in numbers],
+    [case(word(n // 10 + 1), f"returns {n}", bare_assertion(n)) for n in numbers],
+    "Your build has 50,000 new failures, from 10,000 likely causes.",
+    {"New failures": COUNT // 2, "Still failing": COUNT // 2},
+)
 
 
 def traced(n):
