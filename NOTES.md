@@ -1,7 +1,7 @@
 # Notes
 
 ## Open questions about the spec
-None.
+1. Should spaces at the ends of a suite's or a class's name be part of it, as a title's are? For now they aren't. So suites called "rejects " and "rejects  " are one, and a test that passes in the second can look like a retry of one with its title that failed in the first.
 
 ## Rules that must always hold
 1. Every test from either build lands in exactly one category.
@@ -30,7 +30,7 @@ None.
 - A test that's flaky on main, and then fails, is skipped or is gone in your build, is flaky. The report says what became of it, and the exit code isn't 0.
 - Within one build, /ci/1/a.js and /ci/2/a.js are two files, so a retry in another checkout isn't seen as a retry.
 - A listing that passed on a retry inside it has passed, so another listing after it makes the name shared.
-- Spaces at a title's ends are part of it, but aren't printed, so a title of only spaces prints as nothing. They don't count when a skip's reason names the test, or when a name is tested for a position. A suite's or a class's name doesn't keep them.
+- Spaces at a title's ends are part of it, but aren't printed, so a title of only spaces prints as nothing. They don't count when a skip's reason names the test, or when a name is tested for a position.
 - A namesake that's left over is never paired with a test of another name, even one whose title really ends in " #2".
 - A test that was skipped in one attempt and ran in another is judged by the attempts that ran.
 - A test marked "todo" by Node's runner is skipped, even if it failed.

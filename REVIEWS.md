@@ -1,4 +1,5 @@
 # Reviews
+Bugs 1, 2, 3 and 7 have since been fixed, and so have the first three rows of 9. So have two of the owner's items: a skipped suite whose `afterAll` passes, and a `<testcase>` inside another. The rest are open.
 
 ## 2027-01-07, of e193523
 I ran the built program on the 29 given cases, which all match, and on about 60 hand-written pairs of reports. I also tried real `go test` and `git diff` output, links, nested folders, other encodings, files cut short, 5,000 random pairs with odd text, and builds of 100,000 tests in seven shapes. Nothing crashed, no damaged file was accepted, and the slowest run took 6 seconds. The XML was all written by hand or by a script, and none by a real runner.
