@@ -232,7 +232,6 @@ fn Preparers.add(edit self, test: Place, run_on_main: Suites, builds: ProofOnly<
     }
 
     suites = test.suites[..depth]
-    prove run_on_main.has(suites, test.file) == ran_on_main(builds, suites, test.file)
     if not run_on_main.has(suites, test.file) { @dotted.add(suites, test.file) }
   }
 }

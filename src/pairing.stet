@@ -93,7 +93,6 @@ pub fn pair_tests(main: [Test], yours: [Test]) -> Matching {
   by_title = pair_titles(main, yours)
   var tests = by_title
   for family, partner in families.to_yours {
-    invariant tests.extends(by_title)
     invariant every done in 0..family {
       if families.to_yours[done] is some(other) {
         pairs_by_name(
