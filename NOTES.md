@@ -1,30 +1,20 @@
 # Notes
 
-## Open questions about the spec
-1. Should spaces at the ends of a suite's or a class's name be part of it, as a title's are? For now they aren't. So suites called "rejects " and "rejects  " are one, and a test that passes in the second can look like a retry of one with its title that failed in the first.
-
 ## Rules that must always hold
-1. Every test from either build lands in exactly one category.
+1. Every listing in a report counts toward exactly one test, and every test from either build lands in exactly one category.
 2. A test that both passed and failed within one build is called flaky, and no other test is.
-3. A failing test that was removed or skipped is never reported as fixed. Nor is a setup step whose suite was deleted or skipped, and a guess isn't enough to call a step fixed.
-4. A test that only passed on main, and only failed in my build, is reported as a new failure, even if a namesake in the same report passes.
-5. I'm never told that all is well when a test that passed on main didn't pass in my build.
-6. A report that's cut short or unreadable is refused, and never compared as if it were whole.
-7. Every listing of a shared name counts toward exactly one test.
-8. I'm never told that all is well when nothing failed on main and my reports count a failure, "todo" and flaky tests aside.
-9. Renaming a suite never lets a passing namesake hide a test that I broke. If the suite is too unlike the old one to follow, the broken test is called flaky, but the old tests have disappeared, so the exit code isn't 0.
-10. A name that may give only a position is never "Fixed".
-11. I'm only told that I changed a line if the diff adds it, and the failure's own trace names it.
-12. A diff that's accepted never changes a test's category or the exit code.
-13. A diff never splits a group, and each new failure is still in exactly one.
-14. A build that only mends a setup step, so that its tests run and pass, exits with 0. That gives way to rule 3, and the code is 4, if the step is no longer listed and:
+3. A failing test that was removed or skipped is never reported as fixed, and nor is a name that may give only a position. Only a setup step can be fixed without being listed in my build. That takes more than a guess that it's a step, and never happens if its suite was deleted or skipped.
+4. A test that only passed on main, and only failed in my build, is a new failure. A namesake that passes in the same report doesn't hide it, even if I rename their suite. Nor does any move, if the test has a title of its own that isn't like a setup step's. If a renamed suite is too unlike the old one to follow, a broken namesake is called flaky, but the old tests have disappeared, so the exit code isn't 0.
+5. I'm never told that all is well when a test that passed on main didn't pass in my build. Nor am I when nothing failed on main and my reports count a failure, "todo" and flaky tests aside.
+6. A build that only mends a setup step, so that its tests run and pass, exits with 0. That gives way to rule 3, and the code is 4, if the step is no longer listed and:
     - it isn't a whole suite's failure, and isn't named exactly as a runner writes it
     - it's a namesake, may be named by its position, or is in a file whose pairing is in doubt
     - its suite was also renamed or moved, or the report puts its tests outside its suite or file, as with a root hook in Mocha
     - or each of its tests is named like a setup step or a teardown, or is in a suite that's inside the step's only by a dot and had a test run on main.
-15. No test but a setup step is ever "Fixed" without being listed in my build.
-16. A test with a title of its own that I break is a new failure, wherever I move it. A title that's like a setup step's isn't its own.
-17. Bare assertions that failed at different paths never share a group, HTTP statuses and leads aside.
+7. A report that's cut short or unreadable is refused, and never compared as if it were whole.
+8. Bare assertions that failed at different paths never share a group, HTTP statuses and leads aside.
+9. A diff that's accepted never changes a test's category or the exit code, and never splits a group, so each new failure is in exactly one.
+10. I'm only told that I changed a line if the diff adds it, and the failure's own trace names it.
 
 ## Other rules that a user would notice
 - A test that's flaky on main, and then fails, is skipped or is gone in your build, is flaky. The report says what became of it, and the exit code isn't 0.
