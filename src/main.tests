@@ -2,6 +2,7 @@
 import random
 import server/scenarios { CommandResult, run_command, start_command, write_file }
 import ./branches { Branch }
+import ./end_to_end/printed { section_size, test_lines }
 import ./projects { Project }
 import ./samples { diff_adding, diff_deleting }
 
@@ -111,11 +112,6 @@ fn write_build(name: Str, reports: [Text]) -> Text {
 
   for index, contents in reports { write_file("{name}/{index + 1}.xml", contents) }
   name
-}
-
-fn section_size(ran: CommandResult, title: Str) -> Int {
-  rest = ran.stdout.cut_text("\n{title} (").1 else return 0
-  rest.cut(')').0.to_int() else panic("a section's title ends in its size")
 }
 
 fn form(cases: [Str]) -> Text { "<testsuite name='form'>{cases.join("")}</testsuite>" }
@@ -330,7 +326,7 @@ test "a GoogleTest case is fixed just where its own parameter passes" (
     [form([List.filled_by(now.size, at => divides(at, attribute, now[at].name)).join("")])],
   )
   kept = List.filled_by(before.size, at => now.get(at) == before[at]).count(is_kept => is_kept)
-  expect section_size(ran, "FIXED") == kept
+  expect section_size(ran.stdout, "FIXED") == kept
 }
 
 fn suite_in(file: Str, cases: [Str]) -> Text {
@@ -401,19 +397,12 @@ fn is_listed_after_a_pass(reports: [List<Listing>], title: Str) -> Bool {
   })
 }
 
-// Returns the label that a listed test had on main, if its notes say that it had another.
-fn former_label(label: Str, notes: Str?) -> Text? {
-  name = (try notes?.cut_text("was ").1).trim_suffix(")")
-  if name.has('>') { name } else { "{label.cut('>').0}> {name}" }
-}
-
 // Pairs are guesses, so the model takes them from the report that was printed.
-fn shared_titles(all_reports: [List<Listing>], printed: Str) -> Set<Text> {
+fn shared_titles(all_reports: [List<Listing>], report: Str) -> Set<Text> {
   titles = all_reports.flat_map(listings => listings.map(case => case.title()))
   var shared = Set.of(titles.filter(title => is_listed_after_a_pass(all_reports, title)))
-  for line in printed.lines() {
-    (label, notes) = (line.trim().strip_prefix("- ") else continue).cut_text("  (")
-    pair: List<Text> = [label, former_label(label, notes) else continue]
+  for line in test_lines(report) {
+    pair: List<Text> = [line.label, line.label_on_main()]
     if pair.any(title => shared.has(title)) { shared.extend(pair) }
   }
 
@@ -488,19 +477,18 @@ test "the printed report lists each test once, where a simple model puts it" (
   main_labels = Set.of(main_runs.map(run => run.label))
   your_labels = Set.of(your_runs.map(run => run.label))
 
-  var section = "", listed_main = List<Text>(), listed_yours = List<Text>(), needs_a_look = false
-  for line in ran.stdout.lines() {
-    if not line.is_empty() and not line.starts_with(" ") { section = line.cut_text(" (").0 }
-    (label, notes) = (line.trim().strip_prefix("- ") else continue).cut_text("  (")
+  var listed_main = List<Text>(), listed_yours = List<Text>(), needs_a_look = false
+  for line in test_lines(ran.stdout) {
+    label = line.label
     (title, number) = label.cut_text(" #")
-    before = former_label(label, notes) else "{label}"
+    before = line.label_on_main()
     if before != label {
       (former_title, former_number) = before.cut_text(" #")
       expect not your_labels.has(former_title) and not main_labels.has(title)
       expect former_number == number
     }
 
-    expect section == expected_section(
+    expect line.section == expected_section(
       outcomes_of(main_runs, before),
       outcomes_of(your_runs, label),
       before == label and not shared.has(title),
@@ -589,7 +577,7 @@ test "no move, rename or new parameter lets a passing namesake hide a test that 
   if broken > 0 { expect ran.exit_code != 0 }
   if edits.all(change => change.is_followed) {
     expect ran.stdout.contains("ALL TESTS ({now.size}: {now.size} on main, {now.size} in yours)")
-    expect section_size(ran, "NEW FAILURES") == broken
+    expect section_size(ran.stdout, "NEW FAILURES") == broken
   }
 }
 
@@ -643,14 +631,14 @@ test "a project's sections, groups, blockers and exit code are the model's" (pro
 
 // Generated inputs could stop reaching a section, and their test would still pass.
 test "projects that agree with the model reach every section and verdict" with scenarios {
-  var rng = random.new(1), printed = "", exit_codes = Set<Int>()
+  var rng = random.new(1), reports = "", exit_codes = Set<Int>()
   for _ in 0..60 {
     ran = check_against_the_model(Project.draw(edit rng))
-    printed.add(ran.stdout)
+    reports.add(ran.stdout)
     exit_codes.add(ran.exit_code)
   }
 
-  expect projects.sections.filter(section => not printed.contains(section.upper_ascii())) == []
+  expect projects.sections.filter(section => not reports.contains(section.upper_ascii())) == []
   expect exit_codes == Set.of([0, 1, 4])
 }
 
@@ -904,7 +892,7 @@ test "deleting failing cases fixes nothing, and a mended one is fixed if its nam
   }
 
   ran = run_on([named_cases(naming, before)], [named_cases(naming, now)])
-  expect section_size(ran, "FIXED") == fixed
+  expect section_size(ran.stdout, "FIXED") == fixed
 }
 
 fn file_with(file: Str, suite: Str, name: Str, body: Str = "") -> Text {
@@ -963,22 +951,15 @@ test "a test in another folder is fixed just if most paths changed alike, and is
     now.add(file_with("{move.now}f{at}.js", "s{at}", "works", your_outcome.xml))
     is_usual = 2 * absolute.count(shift => shift == move.shift) > absolute.size
     section = expected_section([main_outcome], [your_outcome], move.before == move.now or is_usual)
-    former = if section == "PASSING AFTER A CHANGE" {
-      "works in {move.before}f{at}.js)"
-    } else {
-      ""
-    }
+    former = if section == "PASSING AFTER A CHANGE" { "works in {move.before}f{at}.js" } else { "" }
 
     expected.push(("{section}: s{at} > works", former))
   }
 
   ran = run_on(["<testsuites>{before}</testsuites>"], ["<testsuites>{now}</testsuites>"], "--all")
-  var section = "", listed = List<(Text, Text)>()
-  for line in ran.stdout.lines() {
-    if not line.is_empty() and not line.starts_with(" ") { section = line.cut_text(" (").0 }
-    (label, notes) = (line.trim().strip_prefix("- ") else continue).cut_text("  (")
-    listed.push(("{section}: {label}", notes?.cut_text("was ").1 else ""))
-  }
+  listed: List<(Text, Text)> = test_lines(ran.stdout).map(line => {
+    ("{line.section}: {line.label}", "{line.former_name() else ""}")
+  })
 
   expect listed.sorted() == expected.sorted()
 }
@@ -1055,12 +1036,8 @@ test "no two tests print alike, wherever their files are and whatever became of 
   now: List<FileListing>,
 ) with scenarios {
   ran = run_on([report_in("/ci/", before)], [report_in("/me/", now)], "--all")
-  listed = ran.stdout.lines().filter_map(line => line.trim().strip_prefix("- "))
-  labels = listed.map(line => {
-    (label, notes) = line.cut_text("  (")
-    (label, notes?.strip_prefix("in /me/")?.cut(';').0.trim_suffix(")"))
-  })
-
+  listed = test_lines(ran.stdout)
+  labels = listed.map(line => (line.label[..], line.notes.strip_prefix("in /me/")?.cut(';').0))
   expect Set.of(labels).size == labels.size
   for (label, file) in labels {
     expect (file is not none) == (labels.count(other => other.0 == label) > 1)
@@ -1670,8 +1647,8 @@ test "a branch's leads, joined groups and their order are the model's" (branch: 
 
 // Generated inputs could stop reaching a kind of line, and their test would still pass.
 test "branches that agree with the model reach every kind of lead and join" with scenarios {
-  var rng = random.new(1), printed = ""
-  for _ in 0..100 { printed.add(check_branch(Branch.draw(edit rng)).stdout) }
+  var rng = random.new(1), reports = ""
+  for _ in 0..100 { reports.add(check_branch(Branch.draw(edit rng)).stdout) }
   kinds = [
     "a line you changed\n",
     "a file you changed\n",
@@ -1679,7 +1656,7 @@ test "branches that agree with the model reach every kind of lead and join" with
     "changed (2 of",
     "Also:",
   ]
-  expect kinds.filter(kind => not printed.contains(kind)) == []
+  expect kinds.filter(kind => not reports.contains(kind)) == []
 }
 
 test "a diff only adds notes to the report of failures that have no traces" (project: Project)
@@ -1989,7 +1966,7 @@ test "just the steps that I mended are fixed, and mending alone needs no look" (
   }
 
   ran = run_on(["<testsuites>{before}</testsuites>"], ["<testsuites>{now}</testsuites>"], "--all")
-  expect section_size(ran, "FIXED") == mended.size
+  expect section_size(ran.stdout, "FIXED") == mended.size
   expect ran.stdout.lines().filter(line => line.ends_with("no longer listed)")).join("\n")
     == mended.join("\n")
   is_hiding = suites.any(suite => suite.treatment is :skips | :deletes)
@@ -2060,7 +2037,7 @@ test "tests whose titles differ at all are judged apart, and their outer spaces 
   })
 
   for section in sections {
-    expect section_size(ran, section) == sections.count(other => other == section)
+    expect section_size(ran.stdout, section) == sections.count(other => other == section)
   }
 
   expect ran.stdout.lines().count(line => line.cut_text("  (").0.ends_with("- names > rejects"))
@@ -2156,7 +2133,7 @@ test "a failure that's no longer listed is fixed just if a runner wrote its titl
   passes = "<testcase name='lists'/>"
   ran = run_on([suite_of("orders", [failure, passes])], [suite_of("orders", [passes])])
   is_step = mention.is_from_a_runner and respelling == :unchanged
-  expect section_size(ran, if is_step { "FIXED" } else { "DISAPPEARED" }) == 1
+  expect section_size(ran.stdout, if is_step { "FIXED" } else { "DISAPPEARED" }) == 1
   expect Int(ran.exit_code) == if is_step { 0 } else { 4 }
 }
 
@@ -2421,18 +2398,6 @@ fn Journey.xml(self, stay: Stay?) -> Text {
   }
 }
 
-// Returns the section that lists this test, and the label that it's said to have had on main.
-fn listing_of(ran: CommandResult, label: Str) -> (Text, Text)? {
-  var section = ""
-  for line in ran.stdout.lines() {
-    if not line.is_empty() and not line.starts_with(" ") { section = line.cut_text(" (").0 }
-    (listed, notes) = (line.trim().strip_prefix("- ") else continue).cut_text("  (")
-    if listed == label { return (section, former_label(label, notes) else label) }
-  }
-
-  none
-}
-
 // This goes by what the developer did, and not by how tests are paired.
 test "a test with a title of its own is judged by its own past, wherever I move it" (
   drawn: List<Journey>,
@@ -2443,12 +2408,14 @@ test "a test with a title of its own is judged by its own past, wherever I move 
     ["<testsuites>{tests.map(test => test.xml(test.now)).join("")}</testsuites>"],
     "--all",
   )
+  listed = test_lines(ran.stdout)
   for test in tests {
     (some(before), some(now)) = (test.before, test.now) else continue
     is_surely_one_test = before.home == now.home and test.title != :one  // That may be a position.
     section = expected_section([before.outcome], [now.outcome], is_surely_one_test)
-    expect listing_of(ran, "{now.home.suite} > {test.title.text}")
-      == some(("{section}", "{before.home.suite} > {test.title.text}"))
+    line = listed.first_where(each => each.label == "{now.home.suite} > {test.title.text}")
+    expect line?.section == section
+    expect line?.label_on_main() == "{before.home.suite} > {test.title.text}"
   }
 }
 
