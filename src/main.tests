@@ -2,6 +2,7 @@
 import random
 import server/scenarios { CommandResult, run_command, start_command, write_file }
 import ./branches { Branch }
+import ./end_to_end/elements { accepts, divides, rejects, testcase, testsuite, testsuites }
 import ./end_to_end/printed { section_size, test_lines }
 import ./projects { Project }
 import ./samples { diff_adding, diff_deleting }
@@ -94,11 +95,21 @@ test "the example with a diff gives its whole report" with scenarios {
 }
 
 // Runs the command on two builds, each given as its reports. Several of them make a folder.
-fn run_on(main_reports: [Text], your_reports: [Text], options: Str = "") -> CommandResult {
+fn run_on(
+  main_reports: [Text],
+  your_reports: [Text],
+  options: Str = "",
+  diff: Str? = none,
+) -> CommandResult {
   var ran = CommandResult { exit_code: 0 }
   scenarios.run(main, autostart: false, () => {
-    builds = "{write_build("main", main_reports)} {write_build("yours", your_reports)}"
-    ran = run_command("{options} {builds}".trim())
+    var arguments = "{write_build("main", main_reports)} {write_build("yours", your_reports)}"
+    if diff is some(contents) {
+      write_file("change.diff", contents)
+      arguments.add(" --diff change.diff")
+    }
+
+    ran = run_command("{options} {arguments}".trim())
   })
 
   ran
@@ -114,14 +125,9 @@ fn write_build(name: Str, reports: [Text]) -> Text {
   name
 }
 
-fn form(cases: [Str]) -> Text { "<testsuite name='form'>{cases.join("")}</testsuite>" }
-
-const accepts = `<testcase name="accepts"/>`
-const rejects = `<testcase name="accepts"><failure message="no such field"/></testcase>`
-
 test "a shard that's cut short stops the run, in either build" with scenarios {
-  whole = [form([accepts]), form([rejects])]
-  damaged = [form([accepts]), "{form([rejects]).trim_suffix("</testsuite>")}"]
+  whole = [testsuite("form", [accepts]), testsuite("form", [rejects])]
+  damaged = [testsuite("form", [accepts]), "{whole[1].trim_suffix("</testsuite>")}"]
   for ran in [run_on(whole, damaged), run_on(damaged, whole)] {
     expect ran.exit_code == 2 and ran.stdout == ""
     expect ran.stderr.contains("/2.xml: the file ends inside <testsuite>")
@@ -129,7 +135,10 @@ test "a shard that's cut short stops the run, in either build" with scenarios {
 }
 
 test "a shard with a stray line before its report stops the run" with scenarios {
-  ran = run_on([form([])], [form([]), "at Object.<anonymous> (a.js:1:1)\n{form([rejects])}"])
+  ran = run_on(
+    [testsuite("form", [])],
+    [testsuite("form", []), "at Object.<anonymous> (a.js:1:1)\n{testsuite("form", [rejects])}"],
+  )
   expect ran.exit_code == 2 and ran.stderr.contains("yours/2.xml: ")
 }
 
@@ -189,7 +198,7 @@ test "a broken test is a new failure, though others with its title pass" with sc
 }
 
 test "a name that's shared on main is shared in your build too" with scenarios {
-  ran = run_on([form([accepts, accepts])], [form([rejects, accepts])])
+  ran = run_on([testsuite("form", [accepts, accepts])], [testsuite("form", [rejects, accepts])])
   expect ran.exit_code == 1
   expect ran.stdout == """
     Your build has 1 new failure, from 1 likely cause.
@@ -208,7 +217,7 @@ test "a name that's shared on main is shared in your build too" with scenarios {
 }
 
 test "namesakes that were deleted have disappeared" with scenarios {
-  ran = run_on([form([accepts, accepts, accepts])], [form([accepts])])
+  ran = run_on([testsuite("form", [accepts, accepts, accepts])], [testsuite("form", [accepts])])
   expect ran.exit_code == 4
   expect ran.stdout == """
     No new failures, but 2 tests need a look.
@@ -225,7 +234,10 @@ test "namesakes that were deleted have disappeared" with scenarios {
 }
 
 test "deleting a failing namesake isn't a fix" with scenarios {
-  ran = run_on([form([accepts, rejects, accepts])], [form([accepts, accepts])])
+  ran = run_on(
+    [testsuite("form", [accepts, rejects, accepts])],
+    [testsuite("form", [accepts, accepts])],
+  )
   expect ran.exit_code == 4
   expect ran.stdout == """
     No new failures, but 1 test needs a look.
@@ -245,7 +257,7 @@ test "deleting a failing namesake isn't a fix" with scenarios {
 }
 
 test "a namesake that fails in both builds is still failing" with scenarios {
-  ran = run_on([form([accepts, rejects])], [form([accepts, rejects])])
+  ran = run_on([testsuite("form", [accepts, rejects])], [testsuite("form", [accepts, rejects])])
   expect ran.exit_code == 0
   expect ran.stdout == """
     No new failures.
@@ -258,7 +270,7 @@ test "a namesake that fails in both builds is still failing" with scenarios {
 }
 
 test "failures and then a pass are one flaky test" with scenarios {
-  ran = run_on([form([accepts])], [form([rejects, rejects, accepts])])
+  ran = run_on([testsuite("form", [accepts])], [testsuite("form", [rejects, rejects, accepts])])
   expect ran.exit_code == 0
   expect ran.stdout == """
     No new failures.
@@ -276,8 +288,11 @@ test "across a folder's files, listings with the same number are retries" with s
   submits = `<testcase name="submits"/>`
   times_out = `<testcase name="submits"><failure message="timed out"/></testcase>`
   ran = run_on(
-    [form([accepts, accepts, submits])],
-    [form([accepts, rejects, submits]), form([accepts, accepts, times_out])],
+    [testsuite("form", [accepts, accepts, submits])],
+    [
+      testsuite("form", [accepts, rejects, submits]),
+      testsuite("form", [accepts, accepts, times_out]),
+    ],
   )
   expect ran.exit_code == 0
   expect ran.stdout == """
@@ -294,15 +309,10 @@ test "across a folder's files, listings with the same number are retries" with s
     """
 }
 
-// GoogleTest names a case by its position, and gives its parameter in an attribute.
-fn divides(position: Int, attribute: Str, parameter: Str, body: Str = "") -> Text {
-  "<testcase name='Divides/{position}' {attribute}='{parameter}'>{body}</testcase>"
-}
-
 test "replacing a failing GoogleTest parameter isn't a fix" with scenarios {
   ran = run_on(
-    [form([divides(0, "value_param", "0", "<failure/>")])],
-    [form([divides(0, "value_param", "5")])],
+    [testsuite("form", [divides(0, "value_param", "0", "<failure/>")])],
+    [testsuite("form", [divides(0, "value_param", "5")])],
   )
   expect ran.stdout.contains("PASSING AFTER A CHANGE (1)")
 }
@@ -315,44 +325,38 @@ test "a GoogleTest case is fixed just where its own parameter passes" (
   is_typed: Bool,
 ) with scenarios {
   attribute = if is_typed { "type_param" } else { "value_param" }
-  ran = run_on(
-    [
-      form([
-        List
-          .filled_by(before.size, at => divides(at, attribute, before[at].name, "<failure/>"))
-          .join(""),
-      ]),
-    ],
-    [form([List.filled_by(now.size, at => divides(at, attribute, now[at].name)).join("")])],
-  )
+  main_cases =
+    List.filled_by(before.size, at => divides(at, attribute, before[at].name, "<failure/>"))
+  your_cases = List.filled_by(now.size, at => divides(at, attribute, now[at].name))
+  ran = run_on([testsuite("form", main_cases)], [testsuite("form", your_cases)])
   kept = List.filled_by(before.size, at => now.get(at) == before[at]).count(is_kept => is_kept)
   expect section_size(ran.stdout, "FIXED") == kept
 }
 
-fn suite_in(file: Str, cases: [Str]) -> Text {
-  "<testsuite name='form' file='{file}'>{cases.join("")}</testsuite>"
-}
-
 test "files with the same last name are told apart in another checkout" with scenarios {
   stays = `<testcase name="stays"/>`
-  before = suite_in("/ci/cart/index.js", [stays, rejects]) + suite_in("/ci/tax/index.js", [stays])
+  before = testsuite("form", [stays, rejects], file: "/ci/cart/index.js")
+    + testsuite("form", [stays], file: "/ci/tax/index.js")
   unchanged = run_on([before], [before.replace("/ci/", "/me/")])
   expect unchanged.exit_code == 0 and unchanged.stdout.starts_with("No new failures.\n\nALL TESTS")
 
-  now = suite_in("/me/cart/index.js", [stays]) + suite_in("/me/tax/index.js", [stays, accepts])
+  now = testsuite("form", [stays], file: "/me/cart/index.js")
+    + testsuite("form", [stays, accepts], file: "/me/tax/index.js")
   expect run_on([before], [now]).stdout.contains("PASSING AFTER A CHANGE (1)")
 }
 
 test "an old failure isn't new in another checkout, though a twin file has its name"
     with scenarios {
-  before = suite_in("/ci/cart/index.js", [rejects]) + suite_in("/ci/tax/index.js", [accepts])
+  before = testsuite("form", [rejects], file: "/ci/cart/index.js")
+    + testsuite("form", [accepts], file: "/ci/tax/index.js")
   expect run_on([before], [before.replace("/ci/", "/me/")]).exit_code == 0
 }
 
 test "a setup step doesn't block another file with the same last name" with scenarios {
-  now = suite_in("/ci/cart/index.js", [`<testcase name="beforeAll"><failure/></testcase>`])
-    + suite_in("/ci/tax/index.js", [`<testcase name="accepts"><skipped/></testcase>`])
-  expect run_on([suite_in("/ci/tax/index.js", [accepts])], [now]).stdout.contains("NEWLY SKIPPED")
+  before = testsuite("form", [accepts], file: "/ci/tax/index.js")
+  now = testsuite("form", [testcase("beforeAll", "<failure/>")], file: "/ci/cart/index.js")
+    + testsuite("form", [testcase("accepts", "<skipped/>")], file: "/ci/tax/index.js")
+  expect run_on([before], [now]).stdout.contains("NEWLY SKIPPED")
 }
 
 // A few names that resemble each other, so that moves, renames, retries and namesakes are common.
@@ -597,10 +601,10 @@ fn report_in(checkout: Str, listings: [FileListing]) -> Text {
     .map(file => {
       cases = listings.filter(case => case.file == file).map(case => {
         name = if case.is_setup { "beforeAll" } else { "works" }
-        "<testcase name='{name}'>{case.outcome.xml}</testcase>"
+        testcase(name, case.outcome.xml)
       })
 
-      suite_in("{checkout}{file.path}", ["<testcase name='stays'/>", cases.join("")])
+      testsuite("form", ["<testcase name='stays'/>", cases.join("")], file: "{checkout}{file.path}")
     })
     .join("")
 }
@@ -735,7 +739,7 @@ fn Shard.xml(self, name: Str) -> Text {
     xml = total.xml.replace("N", count.text).replace("CASES", xml)
   }
 
-  "<testsuites>{xml}</testsuites>"
+  testsuites(xml)
 }
 
 fn Shard.hides_a_failure(self) -> Bool {
@@ -753,14 +757,12 @@ test "my build is broken just when some file lists a failure, or counts one and 
   expect (ran.exit_code == 1) == (is_hidden or (first.endings + second.endings).has(:breaks))
 }
 
-fn renamed_form(cases: [Str]) -> Text { form(cases).replace("'form'", "'the form'") }
-
 const submits_a_form = `<testcase name="submits a form"/>`
 
 test "a broken namesake is a new failure in a suite that was renamed" with scenarios {
   ran = run_on(
-    [form([accepts, accepts, submits_a_form])],
-    [renamed_form([rejects, accepts, submits_a_form])],
+    [testsuite("form", [accepts, accepts, submits_a_form])],
+    [testsuite("the form", [rejects, accepts, submits_a_form])],
   )
   expect ran.exit_code == 1
   expect ran.stdout == """
@@ -785,8 +787,8 @@ test "a broken namesake is a new failure in a suite that was renamed" with scena
 
 test "a name that's shared in my renamed suite is shared on main" with scenarios {
   ran = run_on(
-    [form([rejects, accepts, submits_a_form])],
-    [renamed_form([accepts, accepts, submits_a_form])],
+    [testsuite("form", [rejects, accepts, submits_a_form])],
+    [testsuite("the form", [accepts, accepts, submits_a_form])],
   )
   expect ran.exit_code == 0
   expect ran.stdout == """
@@ -808,10 +810,10 @@ test "a name that's shared in my renamed suite is shared on main" with scenarios
 
 test "if a renamed suite can't be followed, its namesakes are gone, so all isn't well"
     with scenarios {
-  bystander = form([accepts]).replace("'form'", "'cart'")
+  bystander = testsuite("cart", [accepts])
   ran = run_on(
-    [form([accepts, accepts]) + bystander],
-    [form([rejects, accepts]).replace("'form'", "'login'") + bystander],
+    [testsuite("form", [accepts, accepts]) + bystander],
+    [testsuite("login", [rejects, accepts]) + bystander],
   )
   expect ran.exit_code == 4 and ran.stdout.contains("DISAPPEARED (2)")
 }
@@ -874,7 +876,7 @@ fn named_cases(naming: Naming, cases: [(Int, Bool)]) -> Text {
     xml.add("<testcase {attributes}>{if is_failing { "<failure/>" } else { "" }}</testcase>")
   }
 
-  form([xml])
+  testsuite("form", [xml])
 }
 
 type Fate = passes | is_mended | is_deleted
@@ -895,22 +897,18 @@ test "deleting failing cases fixes nothing, and a mended one is fixed if its nam
   expect section_size(ran.stdout, "FIXED") == fixed
 }
 
-fn file_with(file: Str, suite: Str, name: Str, body: Str = "") -> Text {
-  "<testsuite name='{suite}' file='{file}'><testcase name='{name}'>{body}</testcase></testsuite>"
-}
-
 test "deleting a failing file isn't a fix, though a new one has its last name" with scenarios {
   boom = `<failure message="boom"/>`
   ran = run_on(
     [
-      file_with("/ci/cart/index.js", "index", "works", boom)
-        + file_with("/ci/users.js", "users", "signs in", boom)
-        + file_with("/ci/orders.js", "orders", "saves"),
+      testsuite("index", [testcase("works", boom)], file: "/ci/cart/index.js")
+        + testsuite("users", [testcase("signs in", boom)], file: "/ci/users.js")
+        + testsuite("orders", [testcase("saves")], file: "/ci/orders.js"),
     ],
     [
-      file_with("/home/tax/index.js", "index", "works")
-        + file_with("/home/users.js", "users", "signs in")
-        + file_with("/home/orders.js", "orders", "saves"),
+      testsuite("index", [testcase("works")], file: "/home/tax/index.js")
+        + testsuite("users", [testcase("signs in")], file: "/home/users.js")
+        + testsuite("orders", [testcase("saves")], file: "/home/orders.js"),
     ],
   )
   expect ran.exit_code == 0
@@ -947,8 +945,10 @@ test "a test in another folder is fixed just if most paths changed alike, and is
   absolute = files.map(file => file.0.shift).filter(shift => shift != "")
   var before = "", now = "", expected = List<(Text, Text)>()
   for at, (move, main_outcome, your_outcome) in files {
-    before.add(file_with("{move.before}f{at}.js", "s{at}", "works", main_outcome.xml))
-    now.add(file_with("{move.now}f{at}.js", "s{at}", "works", your_outcome.xml))
+    before.add(
+      testsuite("s{at}", [testcase("works", main_outcome.xml)], file: "{move.before}f{at}.js")
+    )
+    now.add(testsuite("s{at}", [testcase("works", your_outcome.xml)], file: "{move.now}f{at}.js"))
     is_usual = 2 * absolute.count(shift => shift == move.shift) > absolute.size
     section = expected_section([main_outcome], [your_outcome], move.before == move.now or is_usual)
     former = if section == "PASSING AFTER A CHANGE" { "works in {move.before}f{at}.js" } else { "" }
@@ -956,7 +956,7 @@ test "a test in another folder is fixed just if most paths changed alike, and is
     expected.push(("{section}: s{at} > works", former))
   }
 
-  ran = run_on(["<testsuites>{before}</testsuites>"], ["<testsuites>{now}</testsuites>"], "--all")
+  ran = run_on([testsuites(before)], [testsuites(now)], "--all")
   listed: List<(Text, Text)> = test_lines(ran.stdout).map(line => {
     ("{line.section}: {line.label}", "{line.former_name() else ""}")
   })
@@ -967,9 +967,9 @@ test "a test in another folder is fixed just if most paths changed alike, and is
 // Takes the messages of three failing tests.
 fn api(rates: Str, taxes: Str, cart: Str) -> Text {
   cases = [("loads rates", rates), ("loads taxes", taxes), ("fetches a cart", cart)].map(
-    ((name, message)) => "<testcase name='{name}'><failure message='{message}'/></testcase>"
+    ((name, message)) => testcase(name, "<failure message='{message}'/>")
   )
-  "<testsuite name='api'>{cases.join("")}</testsuite>"
+  testsuite("api", cases)
 }
 
 test "a failure isn't changed by its checkout, but is by its file or its status code"
@@ -1006,7 +1006,7 @@ test "a failure isn't changed by its checkout, but is by its file or its status 
 }
 
 test "a test that prints like another is shown with its file" with scenarios {
-  tax = file_with("tax/index.js", "index", "works")
+  tax = testsuite("index", [testcase("works")], file: "tax/index.js")
   cart = `<testsuite name="index" file="cart/index.js">`
     + `<testcase name="works">BODY</testcase><testcase name="rounds">BODY</testcase></testsuite>`
   ran = run_on(
@@ -1080,16 +1080,12 @@ test "a diff that's unreadable, isn't one or is cut short is named, and there's 
   })
 }
 
-fn suite_of(name: Str, cases: [Text]) -> Text {
-  "<testsuite name='{name}'>{cases.join("")}</testsuite>"
-}
-
 fn passing_suite(name: Str, titles: [Str]) -> Text {
-  suite_of(name, titles.map(title => "<testcase name='{title}'/>"))
+  testsuite(name, titles.map(title => testcase(title)))
 }
 
 fn case_failing(name: Str, kind: Str, message: Str, trace: Str) -> Text {
-  "<testcase name='{name}'><failure type='{kind}' message=\"{message}\">{trace}</failure></testcase>"
+  testcase(name, "<failure type='{kind}' message=\"{message}\">{trace}</failure>")
 }
 
 fn js_failure(name: Str, message: Str, locations: [Str], kind: Str = "Error") -> Text {
@@ -1097,25 +1093,8 @@ fn js_failure(name: Str, message: Str, locations: [Str], kind: Str = "Error") ->
   case_failing(name, kind, message, "{kind}: {message}{frames}")
 }
 
-fn run_with_diff(
-  main_suites: Str,
-  your_suites: Str,
-  diff: Str,
-  options: Str = "",
-) -> CommandResult {
-  var ran = CommandResult { exit_code: 0 }
-  scenarios.run(main, autostart: false, () => {
-    write_file("main.xml", "<testsuites>{main_suites}</testsuites>")
-    write_file("yours.xml", "<testsuites>{your_suites}</testsuites>")
-    write_file("change.diff", diff)
-    ran = run_command("main.xml yours.xml --diff change.diff {options}".trim())
-  })
-
-  ran
-}
-
 test "a group leads to a line that I changed, or else to a file, or nowhere" with scenarios {
-  yours = suite_of("cart", [
+  yours = testsuite("cart", [
     js_failure(
       "totals an order",
       "order.sum is undefined",
@@ -1149,7 +1128,7 @@ test "a group leads to a line that I changed, or else to a file, or nowhere" wit
 
     """
   before = passing_suite("cart", ["totals an order", "empties", "ships", "starts empty"])
-  ran = run_with_diff(before, yours, diff)
+  ran = run_on([testsuites(before)], [testsuites(yours)], diff: diff)
   expect ran.exit_code == 1
   expect ran.stdout == """
     Your build has 3 new failures, from 3 likely causes.
@@ -1175,12 +1154,12 @@ test "a group leads to a line that I changed, or else to a file, or nowhere" wit
       Still passing           1
 
     """
-  expect run_with_diff(before, yours, diff.trim_suffix(" cart 14\n"))
+  expect run_on([testsuites(before)], [testsuites(yours)], diff: diff.trim_suffix(" cart 14\n"))
     == CommandResult { exit_code: 2, stderr: "what-broke: change.diff: a hunk is cut short\n" }
 }
 
 test "a group prefers my line to a commoner lead, and says how many tests have it" with scenarios {
-  yours = suite_of("cart", [
+  yours = testsuite("cart", [
     js_failure("adds", "no price", ["/home/me/src/cart.js:8"]),
     js_failure("removes", "no price", ["/home/me/src/cart.js:8"]),
     js_failure("totals", "no price", ["/home/me/src/cart.js:5"]),
@@ -1212,7 +1191,7 @@ test "a group prefers my line to a commoner lead, and says how many tests have i
 
     """
   titles = "adds removes totals lists reserves releases counts discounts".words().list()
-  ran = run_with_diff(passing_suite("cart", titles), yours, diff)
+  ran = run_on([testsuites(passing_suite("cart", titles))], [testsuites(yours)], diff: diff)
   expect ran.exit_code == 1
   expect ran.stdout == """
     Your build has 8 new failures, from 3 likely causes.
@@ -1246,7 +1225,7 @@ test "a group prefers my line to a commoner lead, and says how many tests have i
 }
 
 test "a diff may have quoted names, renames, binary files and no context" with scenarios {
-  yours = suite_of("shop", [
+  yours = testsuite("shop", [
     js_failure("brews", "no beans", ["src/café.js:3"]),
     js_failure("sums", "no sum", ["src/new.js:9", "src/new.js:10"]),
     js_failure("keeps", "no key", ["src/kept.js:1", "src/old.js:2"]),
@@ -1294,7 +1273,7 @@ test "a diff may have quoted names, renames, binary files and no context" with s
 
     """
   before = passing_suite("shop", ["brews", "sums", "keeps", "taxes", "refunds"])
-  ran = run_with_diff(before, yours, diff)
+  ran = run_on([testsuites(before)], [testsuites(yours)], diff: diff)
   expect ran.exit_code == 1
   expect ran.stdout == """
     Your build has 5 new failures, from 5 likely causes.
@@ -1345,11 +1324,11 @@ test "groups with one lead are joined, and ranked by all of their tests" with sc
   users: List<Str> = ["signs up", "signs in", "signs out"]
   mail = [("tests/test_users.py", 4), ("src/mail.py", 12)]
   (tests, cart) = ("tests/test_cart.py", "src/cart.py")
-  yours = suite_of(
+  yours = testsuite(
     "users",
     users.map(name => python_failure(name, "OSError", "the mail server is down", mail)),
   )
-    + suite_of("cart", [
+    + testsuite("cart", [
       python_failure("adds tax", "KeyError", "'tax'", [(tests, 9), (cart, 12)]),
       python_failure("ships after a week", "TimeoutError", "gave up after 30 seconds", [
         (tests, 20),
@@ -1381,7 +1360,7 @@ test "groups with one lead are joined, and ranked by all of their tests" with sc
      cart 14
 
     """
-  ran = run_with_diff(before, yours, diff)
+  ran = run_on([testsuites(before)], [testsuites(yours)], diff: diff)
   expect ran.exit_code == 1
   expect ran.stdout == """
     Your build has 8 new failures, from 3 likely causes.
@@ -1431,12 +1410,12 @@ test "a Java failure leads to its cause, and nowhere if two files have its name"
     "no width was set",
     "\tat mail.Util.pad(Util.java:2)",
   )
-  yours = suite_of("mail", [pads])
-    + suite_of("reports", [
+  yours = testsuite("mail", [pads])
+    + testsuite("reports", [
       wrapped_failure("sums", "java.io.IOException: the stream is closed", 8),
       wrapped_failure("counts", "java.sql.SQLException: no such schema", 4),
     ])
-    + suite_of("orders", [
+    + testsuite("orders", [
       wrapped_failure("beforeAll", "java.net.ConnectException: the host refused", 4),
       "<testcase name='saves'><skipped/></testcase>",
     ])
@@ -1482,7 +1461,7 @@ test "a Java failure leads to its cause, and nowhere if two files have its name"
      shop util 3
 
     """
-  ran = run_with_diff(before, yours, diff)
+  ran = run_on([testsuites(before)], [testsuites(yours)], diff: diff)
   expect ran.exit_code == 1
   expect ran.stdout == """
     Your build has 4 new failures, from 3 likely causes.
@@ -1517,10 +1496,6 @@ test "a Java failure leads to its cause, and nowhere if two files have its name"
     """
 }
 
-fn case_in(file: Str, name: Str, body: Str = "") -> Text {
-  "<testcase name='{name}' file='{file}'>{body}</testcase>"
-}
-
 fn error_in_cart(message: Str, line: Int? = none, element: Str = "failure") -> Text {
   frame = if line is some(number) { "\n    at run (/home/me/src/cart.js:{number}:1)" } else { "" }
   "<{element} type='Error' message='{message}'>Error: {message}{frame}</{element}>"
@@ -1528,30 +1503,30 @@ fn error_in_cart(message: Str, line: Int? = none, element: Str = "failure") -> T
 
 test "other tests get their lead, or what I did to their file" with scenarios {
   (cart, users) = ("test/cart.test.js", "test/users.test.js")
-  before = suite_of("cart", [
-    case_in(cart, "saves"),
-    case_in(cart, "totals", error_in_cart("no price", 3)),
-    case_in(cart, "ships", error_in_cart("no carrier", 1)),
-    case_in(cart, "rounds", error_in_cart("off by a cent")),
-    case_in(cart, "merges"),
-    case_in(cart, "lists"),
+  before = testsuite("cart", [
+    testcase("saves", file: cart),
+    testcase("totals", error_in_cart("no price", 3), file: cart),
+    testcase("ships", error_in_cart("no carrier", 1), file: cart),
+    testcase("rounds", error_in_cart("off by a cent"), file: cart),
+    testcase("merges", file: cart),
+    testcase("lists", file: cart),
   ])
-  legacy = suite_of("legacy", [
-    case_in("/ci/shop/test/old.test.js", "exports a fax", error_in_cart("no modem")),
+  legacy = testsuite("legacy", [
+    testcase("exports a fax", error_in_cart("no modem"), file: "/ci/shop/test/old.test.js"),
   ])
-  old_users = suite_of("users", [
-    case_in(users, "signs in"),
-    case_in(users, "changes a password", error_in_cart("too weak")),
+  old_users = testsuite("users", [
+    testcase("signs in", file: users),
+    testcase("changes a password", error_in_cart("too weak"), file: users),
   ])
-  now = suite_of("cart", [
-    case_in(cart, "saves", error_in_cart("the store is busy", 3, "flakyFailure")),
-    case_in(cart, "totals", error_in_cart("no tax", 6)),
-    case_in(cart, "ships", error_in_cart("no carrier", 3)),
-    case_in(cart, "rounds"),
-    case_in(cart, "merges", "<skipped/>"),
-    case_in(cart, "lists"),
+  now = testsuite("cart", [
+    testcase("saves", error_in_cart("the store is busy", 3, "flakyFailure"), file: cart),
+    testcase("totals", error_in_cart("no tax", 6), file: cart),
+    testcase("ships", error_in_cart("no carrier", 3), file: cart),
+    testcase("rounds", file: cart),
+    testcase("merges", "<skipped/>", file: cart),
+    testcase("lists", file: cart),
   ])
-  new_users = suite_of("users", [case_in(users, "changes a password")])
+  new_users = testsuite("users", [testcase("changes a password", file: users)])
   diff = """
     diff --git a/src/cart.js b/src/cart.js
     index ca9e95f..7c44bda 100644
@@ -1580,7 +1555,12 @@ test "other tests get their lead, or what I did to their file" with scenarios {
     -old 2
 
     """
-  ran = run_with_diff(before + legacy + old_users, now + new_users, diff, "--all")
+  ran = run_on(
+    [testsuites(before + legacy + old_users)],
+    [testsuites(now + new_users)],
+    "--all",
+    diff: diff,
+  )
   expect ran.exit_code == 4
   expect ran.stdout == """
     No new failures, but 4 tests need a look.
@@ -1621,20 +1601,20 @@ test "other tests get their lead, or what I did to their file" with scenarios {
 }
 
 test "a deleted file is said to be, though a new one has its last name" with scenarios {
-  ran = run_with_diff(
-    case_in("/ci/cart/index.js", "totals"),
-    case_in("/me/tax/index.js", "rounds"),
-    diff_deleting("cart/index.js") + diff_adding("tax/index.js", 1),
+  ran = run_on(
+    [testsuites(testcase("totals", file: "/ci/cart/index.js"))],
+    [testsuites(testcase("rounds", file: "/me/tax/index.js"))],
+    diff: diff_deleting("cart/index.js") + diff_adding("tax/index.js", 1),
   )
   expect ran.stdout.contains("DISAPPEARED (1)\n  - totals  (you deleted its file)\n")
 }
 
 fn check_branch(branch: Branch) -> CommandResult {
-  ran = run_with_diff(
-    branch.suites(is_main: true),
-    branch.suites(is_main: false),
-    branch.diff(),
+  ran = run_on(
+    [testsuites(branch.suites(is_main: true))],
+    [testsuites(branch.suites(is_main: false))],
     "--all",
+    diff: branch.diff(),
   )
   expect branches.outline_of(ran.stdout) == branch.outline()
   ran
@@ -1663,18 +1643,19 @@ test "a diff only adds notes to the report of failures that have no traces" (pro
     with scenarios {
   before = project.reports(is_main: true).join("")
   now = project.reports(is_main: false).join("")
-  plain = run_with_diff(before, now, "", "--all")
-  ran = run_with_diff(before, now, diff_adding("shop.js", 1) + diff_deleting("twin.js"), "--all")
+  plain = run_on([testsuites(before)], [testsuites(now)], "--all", diff: "")
+  ran = run_on(
+    [testsuites(before)],
+    [testsuites(now)],
+    "--all",
+    diff: diff_adding("shop.js", 1) + diff_deleting("twin.js"),
+  )
   var without_notes = copy ran.stdout
   for note in ["you changed its file", "you deleted its file"] {
     without_notes = without_notes.replace("  ({note})", "").replace("; {note})", ")")
   }
 
   expect CommandResult { ..ran, stdout: without_notes } == plain
-}
-
-fn run_on_suites(main_suites: Str, your_suites: Str) -> CommandResult {
-  run_on(["<testsuites>{main_suites}</testsuites>"], ["<testsuites>{your_suites}</testsuites>"])
 }
 
 test "a setup step that I mended is fixed, though it's no longer listed" with scenarios {
@@ -1697,7 +1678,7 @@ test "a setup step that I mended is fixed, though it's no longer listed" with sc
       <testcase name="totals"/>
     </testsuite>
     """
-  ran = run_on_suites(before, now)
+  ran = run_on([testsuites(before)], [testsuites(now)])
   expect ran.exit_code == 0
   expect ran.stdout == """
     No new failures.
@@ -1733,7 +1714,7 @@ test "a mended step comes after the fixes that are listed, and its tests may be 
       <testcase name="rounds tax"/>
     </testsuite>
     """
-  ran = run_on_suites(before, now)
+  ran = run_on([testsuites(before)], [testsuites(now)])
   expect ran.exit_code == 0
   expect ran.stdout == """
     No new failures.
@@ -1763,7 +1744,7 @@ test "a step is fixed though a test that it held up now fails" with scenarios {
       <testcase name="loads an order"><failure message="the orders table is missing"/></testcase>
     </testsuite>
     """
-  ran = run_on_suites(before, now)
+  ran = run_on([testsuites(before)], [testsuites(now)])
   expect ran.exit_code == 1
   expect ran.stdout == """
     Your build has 1 new failure, from 1 likely cause.
@@ -1811,7 +1792,7 @@ test "a step that passed or was flaky on main isn't fixed by going unlisted" wit
       <testcase name="totals"/>
     </testsuite>
     """
-  ran = run_on_suites(before, now)
+  ran = run_on([testsuites(before)], [testsuites(now)])
   expect ran.exit_code == 4
   expect ran.stdout == """
     No new failures, but 2 tests need a look.
@@ -1849,7 +1830,7 @@ test "a module that pytest can import again is fixed" with scenarios {
       <testcase name="test_opens" classname="tests.test_ui"/>
     </testsuite>
     """
-  ran = run_on_suites(before, now)
+  ran = run_on([testsuites(before)], [testsuites(now)])
   expect ran.exit_code == 0
   expect ran.stdout == """
     No new failures.
@@ -1885,7 +1866,7 @@ test "a mended step's note comes between its file and what the diff did to that"
       <testcase name="sends a receipt"><skipped/></testcase>
     </testsuite>
     """
-  ran = run_with_diff(before, now, diff_adding("test/orders.js", 3))
+  ran = run_on([testsuites(before)], [testsuites(now)], diff: diff_adding("test/orders.js", 3))
   expect ran.exit_code == 0
   expect ran.stdout == """
     No new failures.
@@ -1935,14 +1916,14 @@ data BrokenSuite {
 fn BrokenSuite.xml(self, treatment: Treatment, name: Str, file: Str) -> Text {
   if treatment == :deletes { return "" }
   body = if treatment == :mends { "" } else { "<skipped/>" }
-  var inside = if treatment == :mends or @lists_skips { case_in(file, "works", body) } else { "" }
+  var inside = if treatment == :mends or @lists_skips { testcase("works", body, file) } else { "" }
   if @teardown is some((teardown, outcome)) {
-    inside.add(case_in(file, teardown.name, outcome.xml))
+    inside.add(testcase(teardown.name, outcome.xml, file: file))
   }
 
-  if @is_nested { inside = suite_of("inner", [inside]) }
+  if @is_nested { inside = testsuite("inner", [inside]) }
   step = if treatment == :leaves { @step.xml } else { "" }
-  "<testsuite name='{name}' file='{file}'>{step}{inside}</testsuite>"
+  testsuite(name, [step, inside], file)
 }
 
 // This goes by what the developer did, and not by the rule that finds a mended step.
@@ -1955,7 +1936,7 @@ test "just the steps that I mended are fixed, and mending alone needs no look" (
     // Either only their files differ, or only their names, each of which begins the next.
     name = if share_a_name { "db" } else { "db{"x".repeat(at)}" }
     file = if share_a_name { "{at}/db.js" } else { "db.js" }
-    bystander = file_with(file, "other", "works")
+    bystander = testsuite("other", [testcase("works")], file: file)
     before.add(suite.xml(:leaves, name, "/ci/{file}") + bystander.replace(file, "/ci/{file}"))
     now.add(suite.xml(suite.treatment, name, "/me/{file}") + bystander.replace(file, "/me/{file}"))
     if suite.treatment == :mends {
@@ -1965,7 +1946,7 @@ test "just the steps that I mended are fixed, and mending alone needs no look" (
     }
   }
 
-  ran = run_on(["<testsuites>{before}</testsuites>"], ["<testsuites>{now}</testsuites>"], "--all")
+  ran = run_on([testsuites(before)], [testsuites(now)], "--all")
   expect section_size(ran.stdout, "FIXED") == mended.size
   expect ran.stdout.lines().filter(line => line.ends_with("no longer listed)")).join("\n")
     == mended.join("\n")
@@ -1985,7 +1966,7 @@ test "a broken test is a new failure, though a title with one more space passes"
       <testcase name="rejects  "/>
     </testsuite>
     """
-  ran = run_on_suites(before, now)
+  ran = run_on([testsuites(before)], [testsuites(now)])
   expect ran.exit_code == 1
   expect ran.stdout == """
     Your build has 1 new failure, from 1 likely cause.
@@ -2017,17 +1998,15 @@ fn Padded.title(self) -> Text {
   "{@start.text}{if @has_word { "rejects" } else { "" }}{@end.text}"
 }
 
-fn Padded.xml(self, outcome: Outcome) -> Text {
-  "<testcase name='{@title()}'>{outcome.xml}</testcase>"
-}
+fn Padded.xml(self, outcome: Outcome) -> Text { testcase(@title(), outcome.xml) }
 
 test "tests whose titles differ at all are judged apart, and their outer spaces aren't printed" (
   drawn: List<Padded>,
 ) with scenarios {
   tests = drawn.group_by(test => test.title()).values().map(alike => alike[0])
   ran = run_on(
-    [suite_of("names", tests.map(test => test.xml(test.before)))],
-    [suite_of("names", tests.map(test => test.xml(test.now)))],
+    [testsuite("names", tests.map(test => test.xml(test.before)))],
+    [testsuite("names", tests.map(test => test.xml(test.now)))],
     "--all",
   )
   has_blocker = tests.any(test => not test.has_word and test.now.has_failure)
@@ -2071,7 +2050,7 @@ test "deleting a failing test isn't a fix, though its title resembles a setup st
       <testcase name="saves an order"/>
     </testsuite>
     """
-  ran = run_on_suites(before, now)
+  ran = run_on([testsuites(before)], [testsuites(now)])
   expect ran.exit_code == 4
   expect ran.stdout == """
     No new failures, but 3 tests need a look.
@@ -2131,7 +2110,7 @@ test "a failure that's no longer listed is fixed just if a runner wrote its titl
   respelling = each(Respelling.all)
   failure = "<testcase name='{respelling.of(mention.title)}'><failure/></testcase>"
   passes = "<testcase name='lists'/>"
-  ran = run_on([suite_of("orders", [failure, passes])], [suite_of("orders", [passes])])
+  ran = run_on([testsuite("orders", [failure, passes])], [testsuite("orders", [passes])])
   is_step = mention.is_from_a_runner and respelling == :unchanged
   expect section_size(ran.stdout, if is_step { "FIXED" } else { "DISAPPEARED" }) == 1
   expect Int(ran.exit_code) == if is_step { 0 } else { 4 }
@@ -2160,7 +2139,7 @@ test "skipping a broken suite isn't a fix, though its teardown is still listed" 
       <testcase name="tearDownClass"><failure message="nothing to close"></failure></testcase>
     </testsuite>
     """
-  ran = run_on_suites(before, now)
+  ran = run_on([testsuites(before)], [testsuites(now)])
   expect ran.exit_code == 4
   expect ran.stdout == """
     No new failures, but 2 tests need a look.
@@ -2200,7 +2179,7 @@ test "deleting a broken suite isn't a fix, though another's name is the same up 
       <testcase name="test_commits" classname="tests.test_db.TestWrites"/>
     </testsuite>
     """
-  ran = run_on_suites(before, now)
+  ran = run_on([testsuites(before)], [testsuites(now)])
   expect ran.exit_code == 4
   expect ran.stdout == """
     No new failures, but 1 test needs a look.
@@ -2218,17 +2197,6 @@ test "deleting a broken suite isn't a fix, though another's name is the same up 
       Still passing           1
 
     """
-}
-
-// `path` is the suites and then the title, as in "shop > cart > adds".
-fn case_at(path: Str, body: Str = "") -> Text {
-  (suites, some(title)) = path.cut_last_text(" > ") else panic("a path has a suite")
-  var xml = "<testcase name='{title}'>{body}</testcase>"
-  for suite in reverse suites.split_text(" > ").map(part => "{part}") {
-    xml = suite_of(suite, [xml])
-  }
-
-  xml
 }
 
 // A test that the step of the suite User holds up.
@@ -2255,21 +2223,22 @@ test "a step is fixed just if I mended it, whatever suites that are named like i
   treatment: Treatment,
   neighbors: List<(Neighbor, Bool, Outcome)>,
 ) with scenarios {
-  skipped = if lists_skips { case_at(held_up.path, "<skipped/>") } else { "" }
-  var before = case_at("User > beforeAll", "<failure/>") + skipped
+  skipped = if lists_skips { testcase(held_up.path, "<skipped/>") } else { "" }
+  var before = testcase("User > beforeAll", "<failure/>") + skipped
   var now = match treatment {
     :leaves => copy before
-    :mends => case_at(held_up.path)
+    :mends => testcase(held_up.path)
     :skips => skipped
     :deletes => ""
   }
 
   for (neighbor, failed_before, outcome) in neighbors {
-    before.add(case_at(neighbor.before, if failed_before { "<failure/>" } else { "" }))
-    now.add(case_at(neighbor.now, outcome.xml))
+    before.add(testcase(neighbor.before, if failed_before { "<failure/>" } else { "" }))
+    now.add(testcase(neighbor.now, outcome.xml))
   }
 
-  expect run_on_suites(before, now).stdout.contains("User > beforeAll  (no longer listed)")
+  expect run_on([testsuites(before)], [testsuites(now)]).stdout
+      .contains("User > beforeAll  (no longer listed)")
     == (treatment == :mends)
 }
 
@@ -2286,7 +2255,7 @@ test "a report with a test inside another is refused by name" with scenarios {
       </testcase>
     </testsuite>
     """
-  ran = run_on_suites(before, now)
+  ran = run_on([testsuites(before)], [testsuites(now)])
   expect ran.exit_code == 2 and ran.stdout == ""
   expect ran.stderr.starts_with("what-broke: yours.xml: ")
 }
@@ -2310,7 +2279,7 @@ test "a moved test is followed, though one that stays differs only by a paramete
       <testcase name="adds[usd]"/>
     </testsuite>
     """
-  ran = run_on_suites(before, now)
+  ran = run_on([testsuites(before)], [testsuites(now)])
   expect ran.exit_code == 0
   expect ran.stdout == """
     No new failures.
@@ -2343,7 +2312,7 @@ test "a test that I moved and broke isn't taken for a failing case that I delete
       <testcase name="returns 201"/>
     </testsuite>
     """
-  ran = run_on_suites(before, now)
+  ran = run_on([testsuites(before)], [testsuites(now)])
   expect ran.exit_code == 1
   expect ran.stdout == """
     Your build has 1 new failure, from 1 likely cause.
@@ -2392,7 +2361,7 @@ data Journey { title: Title, before: Stay?, now: Stay? }
 
 fn Journey.xml(self, stay: Stay?) -> Text {
   if stay is some(found) {
-    case_at("{found.home.suite} > {@title.text}", found.outcome.xml)
+    testcase("{found.home.suite} > {@title.text}", found.outcome.xml)
   } else {
     ""
   }
@@ -2404,8 +2373,8 @@ test "a test with a title of its own is judged by its own past, wherever I move 
 ) with scenarios {
   tests = drawn.group_by(test => test.title).values().map(alike => alike[0])
   ran = run_on(
-    ["<testsuites>{tests.map(test => test.xml(test.before)).join("")}</testsuites>"],
-    ["<testsuites>{tests.map(test => test.xml(test.now)).join("")}</testsuites>"],
+    [testsuites(tests.map(test => test.xml(test.before)).join(""))],
+    [testsuites(tests.map(test => test.xml(test.now)).join(""))],
     "--all",
   )
   listed = test_lines(ran.stdout)
@@ -2466,7 +2435,7 @@ test "bare assertions in different files are different causes" with scenarios {
         at app//shop.TaxTest.rounds(TaxTest.java:9)</failure></testcase>
     </testsuite>
     """
-  ran = run_on_suites(before, now)
+  ran = run_on([testsuites(before)], [testsuites(now)])
   expect ran.exit_code == 1
   expect ran.stdout == """
     Your build has 7 new failures, from 6 likely causes.

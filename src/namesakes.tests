@@ -1,5 +1,5 @@
 import ./results { Attempt }
-import ./samples { failed, namesake, sample }
+import ./samples { failed, in_file, namesake, sample }
 
 // Returns the tests of a build whose one report has a listing of "a" for each of these.
 fn tests_listed(listings: List<List<Attempt>>) -> List<Test> {
@@ -29,14 +29,16 @@ test "a name that's shared in your build is shared on main, in each of its repor
   expect main == [namesake("a", 1, [failed("x"), :passed]), namesake("a", 2, [failed("y")])]
 }
 
-fn in_file(file: Str, attempt: Attempt = :passed) -> Test {
-  Test { ..sample("a", [attempt]), place: Place { suites: [], file } }
-}
-
 // Returns whether a failure and then a pass in your file are two tests.
 fn is_shared(shared_on_main: Str, also_on_main: Str, your_file: Str) -> Bool {
-  main: Report = [in_file(shared_on_main), in_file(shared_on_main), in_file(also_on_main)]
-  tests_of([main], [[in_file(your_file, failed()), in_file(your_file)]]).1.size == 2
+  passing = sample("a")
+  main: Report = [
+    in_file(shared_on_main, passing),
+    in_file(shared_on_main, passing),
+    in_file(also_on_main, passing),
+  ]
+  yours: Report = [in_file(your_file, sample("a", [failed()])), in_file(your_file, passing)]
+  tests_of([main], [yours]).1.size == 2
 }
 
 test is_shared {

@@ -1,4 +1,4 @@
-import ./samples { namesake, sample }
+import ./samples { in_file, namesake, sample }
 
 // Returns what became of each of main's tests, or "-" if nothing did.
 fn successors(main: [Str], yours: [Str]) -> List<Text> {
@@ -103,14 +103,11 @@ test "a setup step isn't followed to another suite" {
     == ["-", "a > x", "b > y"]
 }
 
-fn in_file(file: Str) -> Test {
-  Test { ..sample("works"), place: Place { suites: [], file } }
-}
-
 test "tests that differ only in their files are paired across two checkouts" {
+  works = sample("works")
   pairs = pair_tests(
-    [in_file("/ci/1/a.js"), in_file("/ci/1/b.js")],
-    [in_file("/me/b.js"), in_file("/me/a.js")],
+    [in_file("/ci/1/a.js", works), in_file("/ci/1/b.js", works)],
+    [in_file("/me/b.js", works), in_file("/me/a.js", works)],
   )
   expect pairs.to_yours == [1, 0]
 }
