@@ -1,10 +1,9 @@
 // These tests run the real main on a simulated machine.
-import random
 import server/scenarios { CommandResult, run_command, start_command, write_file }
-import ./branches { Branch }
 import ./end_to_end/elements { accepts, divides, rejects, testcase, testsuite, testsuites }
 import ./end_to_end/printed { section_size, test_lines }
-import ./projects { Project }
+import ./models/listings { CaseName, Listing, Outcome, expected_section, report_of }
+import ./models/projects { Project }
 import ./samples { diff_adding, diff_deleting }
 
 const passing = `<testsuite name="s"><testcase name="a"/></testsuite>`
@@ -95,7 +94,7 @@ test "the example with a diff gives its whole report" with scenarios {
 }
 
 // Runs the command on two builds, each given as its reports. Several of them make a folder.
-fn run_on(
+pub fn run_on(
   main_reports: [Text],
   your_reports: [Text],
   options: Str = "",
@@ -359,159 +358,6 @@ test "a setup step doesn't block another file with the same last name" with scen
   expect run_on([before], [now]).stdout.contains("NEWLY SKIPPED")
 }
 
-// A few names that resemble each other, so that moves, renames, retries and namesakes are common.
-table SuiteName | text: Str {
-  cart          | "shop.Cart"
-  basket        | "shop.Basket"
-}
-
-table CaseName | text: Str {
-  pays         | "pays by card"
-  pays_renamed | "pays by credit card"
-  euros        | "converts[eur]"
-  dollars      | "converts[usd]"
-}
-
-table Outcome | xml: Str                       | has_pass: Bool | has_failure: Bool {
-  passes      | ""                             | true           | false
-  breaks      | `<failure message="no"/>`      | false          | true
-  skips       | "<skipped/>"                   | false          | false
-  recovers    | `<flakyFailure message="no"/>` | true           | true
-}
-
-data Listing { suite: SuiteName, name: CaseName, outcome: Outcome }
-
-// Each item is one report file.
-type Build = List<List<Listing>> where 1 <= it.size <= 3
-
-fn Listing.title(self) -> Text { "{@suite.text} > {@name.text}" }
-
-fn report_of(listings: [Listing]) -> Text {
-  cases = listings.map(case => {
-    "<testcase classname='{case.suite.text}' name='{case.name.text}'>{case.outcome.xml}</testcase>"
-  })
-
-  "<testsuite>{cases.join("")}</testsuite>"
-}
-
-fn is_listed_after_a_pass(reports: [List<Listing>], title: Str) -> Bool {
-  reports.any(listings => {
-    outcomes = listings.filter(case => case.title() == title).map(case => case.outcome)
-    outcomes.find_where(outcome => outcome.has_pass) is some(at) and at < outcomes.size - 1
-  })
-}
-
-// Pairs are guesses, so the model takes them from the report that was printed.
-fn shared_titles(all_reports: [List<Listing>], report: Str) -> Set<Text> {
-  titles = all_reports.flat_map(listings => listings.map(case => case.title()))
-  var shared = Set.of(titles.filter(title => is_listed_after_a_pass(all_reports, title)))
-  for line in test_lines(report) {
-    pair: List<Text> = [line.label, line.label_on_main()]
-    if pair.any(title => shared.has(title)) { shared.extend(pair) }
-  }
-
-  shared
-}
-
-// A listing's outcome, and the test that it should count toward.
-data Run { label: Text, outcome: Outcome }
-
-fn runs_of(build: Build, shared: Set<Text>) -> List<Run> {
-  var runs = List<Run>()
-  for listings in build {
-    for at, case in listings {
-      title = case.title()
-      number = listings[..at].count(earlier => earlier.title() == title) + 1
-      is_numbered = number > 1 and shared.has(title)
-      label = if is_numbered { "{title} #{number}" } else { title }
-      runs.push(Run { label, outcome: case.outcome })
-    }
-  }
-
-  runs
-}
-
-fn outcomes_of(runs: [Run], label: Str) -> List<Outcome> {
-  runs.filter(run => run.label == label).map(run => run.outcome)
-}
-
-// The section for a test with these outcomes on main and in yours. Either list may be empty.
-fn expected_section(before: [Outcome], now: [Outcome], is_surely_one_test: Bool) -> Str {
-  passed_before = before.any(outcome => outcome.has_pass)
-  failed_before = before.any(outcome => outcome.has_failure)
-  passed_now = now.any(outcome => outcome.has_pass)
-  failed_now = now.any(outcome => outcome.has_failure)
-  if (passed_before and failed_before) or (passed_now and failed_now) { return "FLAKY" }
-  if failed_now {
-    return if failed_before { "STILL FAILING" } else { "NEW FAILURES" }
-  }
-
-  if passed_now and failed_before {
-    return if is_surely_one_test { "FIXED" } else { "PASSING AFTER A CHANGE" }
-  }
-
-  if passed_now {
-    return if passed_before { "STILL PASSING" } else { "NEWLY PASSING" }
-  }
-
-  if now.is_empty() { return "DISAPPEARED" }
-  if passed_before or failed_before or before.is_empty() { return "NEWLY SKIPPED" }
-  "STILL SKIPPED"
-}
-
-// The test is gone, has stopped running or no longer passes.
-fn is_doubtful(before: [Outcome], now: [Outcome]) -> Bool {
-  now.is_empty()
-    or (before.any(outcome => outcome != :skips) and now.all(outcome => outcome == :skips))
-    or (before.any(outcome => outcome.has_pass) and not now.any(outcome => outcome.has_pass))
-}
-
-test "the printed report lists each test once, where a simple model puts it" (
-  main_build: Build,
-  your_build: Build,
-) with scenarios {
-  ran = run_on(
-    main_build.map(listings => report_of(listings)),
-    your_build.map(listings => report_of(listings)),
-    "--all",
-  )
-  shared = shared_titles(main_build + your_build, ran.stdout)
-  main_runs = runs_of(main_build, shared)
-  your_runs = runs_of(your_build, shared)
-  main_labels = Set.of(main_runs.map(run => run.label))
-  your_labels = Set.of(your_runs.map(run => run.label))
-
-  var listed_main = List<Text>(), listed_yours = List<Text>(), needs_a_look = false
-  for line in test_lines(ran.stdout) {
-    label = line.label
-    (title, number) = label.cut_text(" #")
-    before = line.label_on_main()
-    if before != label {
-      (former_title, former_number) = before.cut_text(" #")
-      expect not your_labels.has(former_title) and not main_labels.has(title)
-      expect former_number == number
-    }
-
-    expect line.section == expected_section(
-      outcomes_of(main_runs, before),
-      outcomes_of(your_runs, label),
-      before == label and not shared.has(title),
-    )
-    if is_doubtful(outcomes_of(main_runs, before), outcomes_of(your_runs, label)) {
-      needs_a_look = true
-    }
-
-    if main_labels.has(before) { listed_main.push(before) }
-    if your_labels.has(label) { listed_yours.push(label) }
-  }
-
-  expect listed_main.sorted() == main_labels.keys().sorted()
-  expect listed_yours.sorted() == your_labels.keys().sorted()
-  expect ran.stdout.contains(": {main_labels.size} on main, {your_labels.size} in yours)")
-  expect ran.exit_code
-    == if ran.stdout.contains("NEW FAILURES") { 1 } else if needs_a_look { 4 } else { 0 }
-}
-
 // This goes by what the developer did, and not by the rule that tells namesakes from retries.
 type Change = keeps | breaks | skips | deletes
 
@@ -619,31 +465,6 @@ test "where the builds were checked out makes no difference" (
   absolute = run_on([report_in("/ci/", before)], [report_in(checkout, now)], "--all")
   expect absolute.exit_code == relative.exit_code
   expect absolute.stdout.replace(checkout, "") == relative.stdout
-}
-
-fn check_against_the_model(project: Project) -> CommandResult {
-  ran = run_on(project.reports(is_main: true), project.reports(is_main: false), "--all")
-  expect projects.outline_of(ran.stdout) == project.outline()
-  expect Int(ran.exit_code) == project.exit_code()
-  ran
-}
-
-test "a project's sections, groups, blockers and exit code are the model's" (project: Project)
-    with scenarios {
-  _ = check_against_the_model(project)
-}
-
-// Generated inputs could stop reaching a section, and their test would still pass.
-test "projects that agree with the model reach every section and verdict" with scenarios {
-  var rng = random.new(1), reports = "", exit_codes = Set<Int>()
-  for _ in 0..60 {
-    ran = check_against_the_model(Project.draw(edit rng))
-    reports.add(ran.stdout)
-    exit_codes.add(ran.exit_code)
-  }
-
-  expect projects.sections.filter(section => not reports.contains(section.upper_ascii())) == []
-  expect exit_codes == Set.of([0, 1, 4])
 }
 
 test "a failure that Node counts but doesn't list is a new failure" with scenarios {
@@ -1607,36 +1428,6 @@ test "a deleted file is said to be, though a new one has its last name" with sce
     diff: diff_deleting("cart/index.js") + diff_adding("tax/index.js", 1),
   )
   expect ran.stdout.contains("DISAPPEARED (1)\n  - totals  (you deleted its file)\n")
-}
-
-fn check_branch(branch: Branch) -> CommandResult {
-  ran = run_on(
-    [testsuites(branch.suites(is_main: true))],
-    [testsuites(branch.suites(is_main: false))],
-    "--all",
-    diff: branch.diff(),
-  )
-  expect branches.outline_of(ran.stdout) == branch.outline()
-  ran
-}
-
-test "a branch's leads, joined groups and their order are the model's" (branch: Branch)
-    with scenarios {
-  _ = check_branch(branch)
-}
-
-// Generated inputs could stop reaching a kind of line, and their test would still pass.
-test "branches that agree with the model reach every kind of lead and join" with scenarios {
-  var rng = random.new(1), reports = ""
-  for _ in 0..100 { reports.add(check_branch(Branch.draw(edit rng)).stdout) }
-  kinds = [
-    "a line you changed\n",
-    "a file you changed\n",
-    "changed (1 of",
-    "changed (2 of",
-    "Also:",
-  ]
-  expect kinds.filter(kind => not reports.contains(kind)) == []
 }
 
 test "a diff only adds notes to the report of failures that have no traces" (project: Project)
