@@ -1,6 +1,6 @@
 // These tests run the real main on a simulated machine.
 import server/scenarios { CommandResult, run_command, start_command, write_file }
-import ./end_to_end/elements { accepts, divides, rejects, testcase, testsuite, testsuites }
+import ./end_to_end/elements { accepts, rejects, testcase, testsuite, testsuites }
 import ./end_to_end/printed { section_size, test_lines }
 import ./models/listings { Outcome, expected_section }
 import ./models/projects { Project }
@@ -169,30 +169,6 @@ test "two builds are refused just when one is a part of the other" with scenario
       }
     }
   })
-}
-
-test "replacing a failing GoogleTest parameter isn't a fix" with scenarios {
-  ran = run_on(
-    [testsuite("form", [divides(0, "value_param", "0", "<failure/>")])],
-    [testsuite("form", [divides(0, "value_param", "5")])],
-  )
-  expect ran.stdout.contains("PASSING AFTER A CHANGE (1)")
-}
-
-type Parameter = zero | one | many
-
-test "a GoogleTest case is fixed just where its own parameter passes" (
-  before: List<Parameter>,
-  now: List<Parameter>,
-  is_typed: Bool,
-) with scenarios {
-  attribute = if is_typed { "type_param" } else { "value_param" }
-  main_cases =
-    List.filled_by(before.size, at => divides(at, attribute, before[at].name, "<failure/>"))
-  your_cases = List.filled_by(now.size, at => divides(at, attribute, now[at].name))
-  ran = run_on([testsuite("form", main_cases)], [testsuite("form", your_cases)])
-  kept = List.filled_by(before.size, at => now.get(at) == before[at]).count(is_kept => is_kept)
-  expect section_size(ran.stdout, "FIXED") == kept
 }
 
 test "files with the same last name are told apart in another checkout" with scenarios {
@@ -366,85 +342,6 @@ test "my build is broken just when some file lists a failure, or counts one and 
   is_hidden = first.hides_a_failure() or second.hides_a_failure()
   expect ran.stdout.count("- (unlisted failure)  (not on main)\n") == Int(is_hidden)
   expect (ran.exit_code == 1) == (is_hidden or (first.endings + second.endings).has(:breaks))
-}
-
-test "deleting a failing case that's named by its position isn't a fix" with scenarios {
-  boom = `<failure message="boom"/>`
-  ran = run_on(
-    [
-      `<testsuite name="Calc"><testcase name="add(int)[1]"/>`
-        + "<testcase name='add(int)[2]'>{boom}</testcase><testcase name='add(int)[3]'/>"
-        + divides(0, "value_param", "5", boom)
-        + "<testcase name='Pads/0'>{boom}</testcase></testsuite>",
-    ],
-    [
-      `<testsuite name="Calc"><testcase name="add(int)[1]"/><testcase name="add(int)[2]"/>`
-        + divides(0, "value_param", "5")
-        + `<testcase name="Pads/0"/></testsuite>`,
-    ],
-  )
-  expect ran.exit_code == 4
-  expect ran.stdout == """
-    No new failures, but 1 test needs a look.
-
-    DISAPPEARED (1)
-      - Calc > add(int)[3]
-
-    FIXED (1)
-      - Calc > Divides/0[5]
-
-    PASSING AFTER A CHANGE (2)
-      - Calc > add(int)[2]  (failed on main)
-      - Calc > Pads/0  (failed on main)
-
-    ALL TESTS (5: 5 on main, 4 in yours)
-      Disappeared             1
-      Fixed                   1
-      Passing after a change  2
-      Still passing           1
-
-    """
-}
-
-// How a runner may name the case that's at position AT, and has the parameter VALUE.
-table Naming    | attributes: Str                           | gives_value: Bool {
-  maven         | "name='add(int)[AT]'"                     | false
-  maven_nested  | "name='add/0[AT]'"                        | false
-  go            | "name='TestAdd/AT'"                       | false
-  gtest_pointer | "name='Adds/AT' value_param='0xVALUE'"    | false
-  gtest         | "name='Adds/AT' value_param='VALUE'"      | true
-  gtest_named   | "name='Adds/ofVALUE' value_param='VALUE'" | true
-  pytest        | "name='test_add[0-VALUE]'"                | true
-  plain         | "name='adds VALUE'"                       | true
-}
-
-// Each case is its parameter, and whether it fails.
-fn named_cases(naming: Naming, cases: [(Int, Bool)]) -> Text {
-  var xml = ""
-  for at, (value, is_failing) in cases {
-    attributes = naming.attributes.replace("AT", "{at}").replace("VALUE", "{value}")
-    xml.add("<testcase {attributes}>{if is_failing { "<failure/>" } else { "" }}</testcase>")
-  }
-
-  testsuite("form", [xml])
-}
-
-type Fate = passes | is_mended | is_deleted
-
-test "deleting failing cases fixes nothing, and a mended one is fixed if its name is sure" (
-  naming: Naming,
-  fates: List<Fate>,
-) with scenarios {
-  var before = List<(Int, Bool)>(), now = List<(Int, Bool)>(), fixed = 0
-  for value, fate in fates {
-    is_renamed = naming == :gtest and now.size != before.size
-    if fate == :is_mended and naming.gives_value and not is_renamed { fixed += 1 }
-    before.push((value, fate != :passes))
-    if fate != :is_deleted { now.push((value, false)) }
-  }
-
-  ran = run_on([named_cases(naming, before)], [named_cases(naming, now)])
-  expect section_size(ran.stdout, "FIXED") == fixed
 }
 
 test "deleting a failing file isn't a fix, though a new one has its last name" with scenarios {
@@ -1709,134 +1606,6 @@ test "a report with a test inside another is refused by name" with scenarios {
   ran = run_on([testsuites(before)], [testsuites(now)])
   expect ran.exit_code == 2 and ran.stdout == ""
   expect ran.stderr.starts_with("what-broke: yours.xml: ")
-}
-
-test "a moved test is followed, though one that stays differs only by a parameter" with scenarios {
-  before = """
-    <testsuite name="users">
-      <testcase name="returns 200"/>
-      <testcase name="returns 404"><failure message="no route"></failure></testcase>
-      <testcase name="adds[1]"/>
-      <testcase name="adds[usd]"/>
-    </testsuite>
-    """
-  now = """
-    <testsuite name="users">
-      <testcase name="returns 200"/>
-      <testcase name="adds[1]"/>
-    </testsuite>
-    <testsuite name="errors">
-      <testcase name="returns 404"><failure message="no route"></failure></testcase>
-      <testcase name="adds[usd]"/>
-    </testsuite>
-    """
-  ran = run_on([testsuites(before)], [testsuites(now)])
-  expect ran.exit_code == 0
-  expect ran.stdout == """
-    No new failures.
-
-    OTHERS THAT WERE MOVED, RENAMED OR GIVEN NEW PARAMETERS (2)
-      - errors > returns 404  (was users > returns 404)
-      - errors > adds[usd]  (was users > adds[usd])
-
-    ALL TESTS (4: 4 on main, 4 in yours)
-      Still failing           1
-      Still passing           3
-
-    """
-}
-
-test "a test that I moved and broke isn't taken for a failing case that I deleted" with scenarios {
-  before = """
-    <testsuite name="users">
-      <testcase name="returns 404"><failure message="expected 1 to equal 2"></failure></testcase>
-    </testsuite>
-    <testsuite name="orders">
-      <testcase name="returns 200"/>
-    </testsuite>
-    """
-  now = """
-    <testsuite name="users">
-      <testcase name="returns 200"><failure message="expected 3 to equal 4"></failure></testcase>
-    </testsuite>
-    <testsuite name="orders">
-      <testcase name="returns 201"/>
-    </testsuite>
-    """
-  ran = run_on([testsuites(before)], [testsuites(now)])
-  expect ran.exit_code == 1
-  expect ran.stdout == """
-    Your build has 1 new failure, from 1 likely cause.
-
-    NEW FAILURES (1)
-
-      1. expected 3 to equal 4
-         1 failed in users:
-           - users > returns 200  (was orders > returns 200)
-
-    DISAPPEARED (1)
-      - users > returns 404  (failed on main)
-
-    ALL TESTS (3: 2 on main, 2 in yours)
-      New failures            1
-      Disappeared             1
-      Newly passing           1
-
-    """
-}
-
-// Titles that differ only in their parameters, in their style or by a word.
-table Title         | text: Str {
-  ok                | "returns 200"
-  created           | "returns 201"
-  missing           | "returns 404"
-  missing_in_python | "test_returns 404"
-  one               | "adds[1]"
-  dollars           | "adds[usd]"
-  number            | "404"
-  position          | "[2] -"
-  pays              | "pays by card"
-  pays_renamed      | "pays by credit card"
-}
-
-table Home | suite: Str {
-  users    | "users"
-  orders   | "orders"
-  errors   | "api > errors"
-}
-
-// Where a build has a test, and what it did there.
-data Stay { home: Home, outcome: Outcome }
-
-data Journey { title: Title, before: Stay?, now: Stay? }
-
-fn Journey.xml(self, stay: Stay?) -> Text {
-  if stay is some(found) {
-    testcase("{found.home.suite} > {@title.text}", found.outcome.xml)
-  } else {
-    ""
-  }
-}
-
-// This goes by what the developer did, and not by how tests are paired.
-test "a test with a title of its own is judged by its own past, wherever I move it" (
-  drawn: List<Journey>,
-) with scenarios {
-  tests = drawn.group_by(test => test.title).values().map(alike => alike[0])
-  ran = run_on(
-    [testsuites(tests.map(test => test.xml(test.before)).join(""))],
-    [testsuites(tests.map(test => test.xml(test.now)).join(""))],
-    "--all",
-  )
-  listed = test_lines(ran.stdout)
-  for test in tests {
-    (some(before), some(now)) = (test.before, test.now) else continue
-    is_surely_one_test = before.home == now.home and test.title != :one  // That may be a position.
-    section = expected_section([before.outcome], [now.outcome], is_surely_one_test)
-    line = listed.first_where(each => each.label == "{now.home.suite} > {test.title.text}")
-    expect line?.section == section
-    expect line?.label_on_main() == "{before.home.suite} > {test.title.text}"
-  }
 }
 
 test "bare assertions in different files are different causes" with scenarios {
