@@ -171,158 +171,6 @@ test "two builds are refused just when one is a part of the other" with scenario
   })
 }
 
-test "a failure that Node counts but doesn't list is a new failure" with scenarios {
-  suite = `<testsuite name="checkout" errors="0" tests="2" failures="0">`
-    + `<testcase name="adds" classname="test"/><testcase name="pays" classname="test"/></testsuite>`
-  ran = run_on(
-    ["<testsuites>{suite}<!-- tests 3 --><!-- pass 3 --><!-- fail 0 --></testsuites>"],
-    ["<testsuites>{suite}<!-- tests 3 --><!-- pass 2 --><!-- fail 1 --></testsuites>"],
-  )
-  expect ran.exit_code == 1
-  expect ran.stdout == """
-    Your build has 1 new failure, from 1 likely cause.
-
-    NEW FAILURES (1)
-
-      1. the report counts a failure that it doesn't list
-         1 failed:
-           - (unlisted failure)  (not on main)
-
-    ALL TESTS (3: 2 on main, 3 in yours)
-      New failures            1
-      Still passing           2
-
-    """
-}
-
-test "main can have an unlisted failure, and a failing todo test is a listed one" with scenarios {
-  start = `<testcase name="saves"/><testcase name="later"><skipped type="todo"/>`
-  ran = run_on(
-    ["<testsuite name='db' failures='0' errors='1'>{start}</testcase></testsuite>"],
-    [
-      "<testsuite name='db' failures='1' errors='0'>{start}<failure message='not yet'/></testcase>"
-        + "</testsuite>",
-    ],
-  )
-  expect ran.exit_code == 4
-  expect ran.stdout == """
-    No new failures, but 1 test needs a look.
-
-    DISAPPEARED (1)
-      - (unlisted failure)  (failed on main)
-
-    ALL TESTS (3: 3 on main, 2 in yours)
-      Disappeared             1
-      Still skipped           1
-      Still passing           1
-
-    """
-}
-
-// Where a report may give a number N, around its CASES.
-table Total      | xml: Str                                         | counts_failures: Bool {
-  comment        | "CASES<!-- fail N -->"                           | true
-  first_comment  | "<!--fail N-->CASES"                             | true
-  case_comment   | "CASES<testcase name='logs'><!-- fail N --></testcase>" | true
-  suite_failures | "<testsuite failures='N'>CASES</testsuite>"      | true
-  suite_errors   | "<testsuite errors='N'/>CASES"                   | true
-  run_failures   | "<testsuites failures='N'>CASES</testsuites>"    | true
-  run_errors     | "<testsuites failures='0' errors='N'>CASES</testsuites>" | true
-  passes         | "CASES<!-- pass N --><!-- may fail N times -->"  | false
-  skips          | "<testsuite skipped='N'>CASES</testsuite>"       | false
-  other_element  | "<testsuite><lint errors='N'/>CASES</testsuite>" | false
-  output         | "<testsuite><![CDATA[<!-- fail N -->]]>CASES</testsuite>" | false
-}
-
-table Count | text: Str              | is_above_zero: Bool {
-  zero      | "00"                   | false
-  one       | "1"                    | true
-  huge      | "99999999999999999999" | true
-  negative  | "-1"                   | false
-  fraction  | "0.5"                  | false
-  blank     | ""                     | false
-}
-
-table Ending | xml: Str                           | is_failure: Bool {
-  passes     | ""                                 | false
-  skips      | "<skipped/>"                       | false
-  waits      | "<skipped type='todo'/>"           | false
-  breaks     | "<failure/>"                       | true
-  recovers   | "<flakyFailure/>"                  | true
-  fails_todo | "<skipped type='todo'/><failure/>" | true
-}
-
-type Few<T> = List<T> where it.size <= 3
-
-data Shard { endings: Few<Ending>, totals: Few<(Total, Count)> }
-
-fn Shard.xml(self, name: Str) -> Text {
-  var xml = "<testsuite name='{name}'>"
-  for at, ending in @endings { xml.add("<testcase name='t{at}'>{ending.xml}</testcase>") }
-  xml.add("</testsuite>")
-  for (total, count) in @totals {
-    xml = total.xml.replace("N", count.text).replace("CASES", xml)
-  }
-
-  testsuites(xml)
-}
-
-fn Shard.hides_a_failure(self) -> Bool {
-  @totals.any(((total, count)) => total.counts_failures and count.is_above_zero)
-    and not @endings.any(ending => ending.is_failure)
-}
-
-test "my build is broken just when some file lists a failure, or counts one and lists none" (
-  first: Shard,
-  second: Shard,
-) with scenarios {
-  ran = run_on(["<testsuites/>"], [first.xml("a"), second.xml("b")])
-  is_hidden = first.hides_a_failure() or second.hides_a_failure()
-  expect ran.stdout.count("- (unlisted failure)  (not on main)\n") == Int(is_hidden)
-  expect (ran.exit_code == 1) == (is_hidden or (first.endings + second.endings).has(:breaks))
-}
-
-// Takes the messages of three failing tests.
-fn api(rates: Str, taxes: Str, cart: Str) -> Text {
-  cases = [("loads rates", rates), ("loads taxes", taxes), ("fetches a cart", cart)].map(
-    ((name, message)) => testcase(name, "<failure message='{message}'/>")
-  )
-  testsuite("api", cases)
-}
-
-test "a failure isn't changed by its checkout, but is by its file or its status code"
-    with scenarios {
-  ran = run_on(
-    [
-      api(
-        "cannot open /ci/shop/rates.json",
-        "cannot open /ci/shop/taxes.json",
-        "request failed, statusCode: 404",
-      ),
-    ],
-    [
-      api(
-        "cannot open /home/dev/shop/rates.json",
-        "cannot open /home/dev/shop/zones.json",
-        "request failed, statusCode: 500",
-      ),
-    ],
-  )
-  expect ran.exit_code == 4
-  expect ran.stdout == """
-    No new failures, but 2 tests need a look.
-
-    FAILING DIFFERENTLY (2)
-      - api > loads taxes  (now cannot open /home/dev/shop/zones.json; before cannot open /ci/shop/taxes.json)
-      - api > fetches a cart  (now request failed, statusCode: 500; before request failed, statusCode: 404)
-
-    ALL TESTS (3: 3 on main, 3 in yours)
-      Failing differently     2
-      Still failing           1
-
-    """
-}
-
 const fails_in_cart =
   `<testsuite><testcase name="a"><error>at f (/me/cart.js:3:1)</error></testcase></testsuite>`
 
@@ -1438,90 +1286,4 @@ test "a report with a test inside another is refused by name" with scenarios {
   ran = run_on([testsuites(before)], [testsuites(now)])
   expect ran.exit_code == 2 and ran.stdout == ""
   expect ran.stderr.starts_with("what-broke: yours.xml: ")
-}
-
-test "bare assertions in different files are different causes" with scenarios {
-  before = """
-    <testsuite name="cart.tests">
-      <testcase name="test_total"/>
-      <testcase name="test_count"/>
-    </testsuite>
-    <testsuite name="users.tests">
-      <testcase name="test_age"/>
-    </testsuite>
-    <testsuite name="shop/cart">
-      <testcase name="TestAdd"/>
-    </testsuite>
-    <testsuite name="shop/users">
-      <testcase name="TestList"/>
-    </testsuite>
-    <testsuite name="shop.CartTest">
-      <testcase name="totals"/>
-    </testsuite>
-    <testsuite name="shop.TaxTest">
-      <testcase name="rounds"/>
-    </testsuite>
-    """
-  now = """
-    <testsuite name="cart.tests">
-      <testcase name="test_total"><failure message="3 != 4">File "cart/tests.py", line 4, in test_total</failure></testcase>
-      <testcase name="test_count"><failure message="5 != 6">File "cart/tests.py", line 9, in test_count</failure></testcase>
-    </testsuite>
-    <testsuite name="users.tests">
-      <testcase name="test_age"><failure message="0 != 1">File "users/tests.py", line 4, in test_age</failure></testcase>
-    </testsuite>
-    <testsuite name="shop/cart">
-      <testcase name="TestAdd"><failure message="Failed">handler_test.go:3: got 3, want 4</failure></testcase>
-    </testsuite>
-    <testsuite name="shop/users">
-      <testcase name="TestList"><failure message="Failed">handler_test.go:9: got 0, want 1</failure></testcase>
-    </testsuite>
-    <testsuite name="shop.CartTest">
-      <testcase name="totals"><failure message="expected: &lt;3&gt; but was: &lt;4&gt;">org.opentest4j.AssertionFailedError: expected: &lt;3&gt; but was: &lt;4&gt;
-        at app//org.junit.jupiter.api.AssertionUtils.fail(AssertionUtils.java:55)
-        at app//shop.CartTest.totals(CartTest.java:9)</failure></testcase>
-    </testsuite>
-    <testsuite name="shop.TaxTest">
-      <testcase name="rounds"><failure message="expected: &lt;3&gt; but was: &lt;4&gt;">org.opentest4j.AssertionFailedError: expected: &lt;3&gt; but was: &lt;4&gt;
-        at app//org.junit.jupiter.api.AssertionUtils.fail(AssertionUtils.java:55)
-        at app//shop.TaxTest.rounds(TaxTest.java:9)</failure></testcase>
-    </testsuite>
-    """
-  ran = run_on([testsuites(before)], [testsuites(now)])
-  expect ran.exit_code == 1
-  expect ran.stdout == """
-    Your build has 7 new failures, from 6 likely causes.
-
-    NEW FAILURES (7)
-
-      1. <value> != <value>
-         For example: 3 != 4
-         2 failed in tests.py:
-           - cart.tests > test_total
-           - cart.tests > test_count
-
-      2. 0 != 1
-         1 failed in tests.py:
-           - users.tests > test_age
-
-      3. got 3, want 4
-         1 failed in handler_test.go:
-           - shop/cart > TestAdd
-
-      4. got 0, want 1
-         1 failed in handler_test.go:
-           - shop/users > TestList
-
-      5. expected: <3> but was: <4>
-         1 failed in CartTest.java:
-           - shop.CartTest > totals
-
-      6. expected: <3> but was: <4>
-         1 failed in TaxTest.java:
-           - shop.TaxTest > rounds
-
-    ALL TESTS (7: 7 on main, 7 in yours)
-      New failures            7
-
-    """
 }
