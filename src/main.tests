@@ -1,7 +1,7 @@
 // These tests run the real main on a simulated machine, to try its command line, its examples and
 // the input that it refuses. Those in end_to_end/ do the same for one subject in each file.
 import server/scenarios { CommandResult, run_command, start_command, write_file }
-import ./end_to_end/elements { accepts, rejects, testsuite, testsuites }
+import ./end_to_end/elements { accepts, rejects, testcase, testsuite, testsuites }
 import ./samples { diff_adding }
 
 // Runs the command on two builds, each given as its reports. Several of them make a folder.
@@ -75,6 +75,48 @@ test "a folder's reports are one build, so a test that's in two of them was retr
     with scenarios {
   with_reports(() => {
     expect run_command("pass.xml retried").stdout.contains("(passed on main, flaky in yours)")
+  })
+}
+
+test "a folder's other files are passed over, a rerun isn't the cause, and a long list is cut"
+    with scenarios {
+  gone = "apple banana cherry damson elder fig grape haw jujube kiwi lemon mango".words().list()
+  before = testsuite("stock", gone.map(title => testcase(title)) + [testcase("counts")])
+  failures = `<failure message="the shelf is locked"/><rerunFailure message="the shelf is gone"/>`
+  scenarios.run(main, autostart: false, () => {
+    write_file("main.xml", testsuites(before))
+    write_file("yours/1/report.xml", testsuites(testcase("stock > counts", failures)))
+    write_file("yours/coverage.xml", "<coverage/>\n")
+    write_file("yours/log.txt", "<\n")
+    ran = run_command("main.xml yours")
+    expect ran.exit_code == 1
+    expect ran.stdout == """
+      Your build has 1 new failure, from 1 likely cause.
+
+      NEW FAILURES (1)
+
+        1. the shelf is locked
+           1 failed:
+             - stock > counts
+
+      DISAPPEARED (12)
+        - stock > apple
+        - stock > banana
+        - stock > cherry
+        - stock > damson
+        - stock > elder
+        - stock > fig
+        - stock > grape
+        - stock > haw
+        - stock > jujube
+        - stock > kiwi
+          and 2 more (--all lists them)
+
+      ALL TESTS (13: 13 on main, 1 in yours)
+        New failures             1
+        Disappeared             12
+
+      """
   })
 }
 
@@ -161,6 +203,10 @@ test "main's reports aren't taken for my retries when they're inside my folder" 
   with_reports(() => {
     expect outcome("retried/2 retried")
       == "2 what-broke: retried/2 is inside retried, so it would count toward both builds\n"
+    write_file("reports/main/a.xml", passing)
+    write_file("reports/a.xml", failing)
+    expect outcome("reports/main reports")
+      == "2 what-broke: reports/main is inside reports, so it would count toward both builds\n"
   })
 }
 

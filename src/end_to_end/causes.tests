@@ -129,3 +129,64 @@ test "bare assertions in different files are different causes" with scenarios {
 
     """
 }
+
+test "statuses, parameters and temporary paths each make one cause across tests" with scenarios {
+  before = """
+    <testsuite name="cart">
+      <testcase name="lists"/>
+      <testcase name="converts[eur]"/>
+      <testcase name="converts[usd]"/>
+      <testcase name="exports"/>
+    </testsuite>
+    <testsuite name="users">
+      <testcase name="signs in"/>
+      <testcase name="signs out"/>
+      <testcase name="imports"/>
+    </testsuite>
+    """
+  now = """
+    <testsuite name="cart">
+      <testcase name="lists"><failure message="expect(received).toBe(expected)&#10;&#10;Expected: 200&#10;Received: 500"/></testcase>
+      <testcase name="converts[eur]"><failure message="no rate for EUR"/></testcase>
+      <testcase name="converts[usd]"><failure message="no rate for USD"/></testcase>
+      <testcase name="exports"><failure message="cannot open /tmp/xkq/a.db"/></testcase>
+    </testsuite>
+    <testsuite name="users">
+      <testcase name="signs in"><failure message="expect(received).toBe(expected)&#10;&#10;Expected: 200&#10;Received: 500"/></testcase>
+      <testcase name="signs out"><failure message="expect(received).toBe(expected)&#10;&#10;Expected: 200&#10;Received: 404"/></testcase>
+      <testcase name="imports"><failure message="cannot open /tmp/pfz/b.db"/></testcase>
+    </testsuite>
+    """
+  ran = run_on([testsuites(before)], [testsuites(now)])
+  expect ran.exit_code == 1
+  expect ran.stdout == """
+    Your build has 7 new failures, from 4 likely causes.
+
+    NEW FAILURES (7)
+
+      1. expect(received).toBe(expected) Expected: 200 Received: 500
+         2 failed:
+           - cart > lists
+           - users > signs in
+
+      2. no rate for <parameter>
+         For example: no rate for EUR
+         2 failed:
+           - cart > converts[eur]
+           - cart > converts[usd]
+
+      3. cannot open <temp path>
+         For example: cannot open /tmp/xkq/a.db
+         2 failed:
+           - cart > exports
+           - users > imports
+
+      4. expect(received).toBe(expected) Expected: 200 Received: 404
+         1 failed:
+           - users > signs out
+
+    ALL TESTS (7: 7 on main, 7 in yours)
+      New failures            7
+
+    """
+}

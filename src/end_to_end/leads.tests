@@ -552,3 +552,187 @@ test "a diff only adds notes to the report of failures that have no traces" (pro
 
   expect CommandResult { ..ran, stdout: without_notes } == plain
 }
+
+test "a note is about main's own file, even if the one that it's paired with is in doubt"
+    with scenarios {
+  before = """
+    <testsuite name="index" file="/ci/cart/index.js">
+      <testcase name="works"><failure message="boom"/></testcase>
+      <testcase name="merges two carts"/>
+    </testsuite>
+    <testsuite name="users" file="/ci/users.js">
+      <testcase name="signs in"/>
+      <testcase name="resets a password"/>
+    </testsuite>
+    <testsuite name="orders" file="/ci/orders.js">
+      <testcase name="saves"/>
+    </testsuite>
+    """
+  now = """
+    <testsuite name="index" file="/me/tax/index.js">
+      <testcase name="works"/>
+    </testsuite>
+    <testsuite name="users" file="/me/users.js">
+      <testcase name="signs in"/>
+    </testsuite>
+    <testsuite name="orders" file="/me/orders.js">
+      <testcase name="saves"/>
+    </testsuite>
+    """
+  diff = """
+    diff --git a/cart/index.js b/cart/index.js
+    deleted file mode 100644
+    --- a/cart/index.js
+    +++ /dev/null
+    @@ -1 +0,0 @@
+    -before
+    diff --git a/tax/index.js b/tax/index.js
+    --- a/tax/index.js
+    +++ b/tax/index.js
+    @@ -1 +1 @@
+    -before
+    +now
+    diff --git a/users.js b/users.js
+    --- a/users.js
+    +++ b/users.js
+    @@ -3 +3 @@
+    -before
+    +now
+
+    """
+  ran = run_on([testsuites(before)], [testsuites(now)], diff: diff)
+  expect ran.exit_code == 4
+  expect ran.stdout == """
+    No new failures, but 2 tests need a look.
+
+    DISAPPEARED (2)
+      - index > merges two carts  (you deleted its file)
+      - users > resets a password  (you changed its file)
+
+    PASSING AFTER A CHANGE (1)
+      - index > works  (failed on main; was works in /ci/cart/index.js; you changed its file)
+
+    ALL TESTS (5: 5 on main, 3 in yours)
+      Disappeared             2
+      Passing after a change  1
+      Still passing           2
+
+    """
+}
+
+test "a Java failure's file has its package and is in its cause, but a lead may be further out"
+    with scenarios {
+  before = """
+    <testsuite name="api">
+      <testcase name="totals"/>
+      <testcase name="counts"/>
+      <testcase name="signs in"/>
+      <testcase name="loads"/>
+    </testsuite>
+    """
+  now = """
+    <testsuite name="api">
+      <testcase name="totals"><failure message="expected 3 but was 4">java.lang.AssertionError: expected 3 but was 4
+        at org.junit.Assert.fail(Assert.java:8)
+        at shop.cart.ApiTest.run(ApiTest.java:9)</failure></testcase>
+      <testcase name="counts"><failure message="expected 3 but was 4">java.lang.AssertionError: expected 3 but was 4
+        at org.junit.Assert.fail(Assert.java:8)
+        at shop.cart.ApiTest.run(ApiTest.java:14)</failure></testcase>
+      <testcase name="signs in"><failure message="expected 3 but was 4">java.lang.AssertionError: expected 3 but was 4
+        at org.junit.Assert.fail(Assert.java:8)
+        at shop.users.ApiTest.run(ApiTest.java:20)</failure></testcase>
+      <testcase name="loads"><failure message="wrapped">java.lang.RuntimeException: wrapped
+        at shop.Orders.load(Orders.java:7)
+        Caused by: java.lang.NullPointerException
+        at shop.tax.Rates.find(Rates.java:5)</failure></testcase>
+    </testsuite>
+    """
+  diff = """
+    diff --git a/src/Orders.java b/src/Orders.java
+    --- a/src/Orders.java
+    +++ b/src/Orders.java
+    @@ -7 +7 @@
+    -before
+    +now
+
+    """
+  ran = run_on([testsuites(before)], [testsuites(now)], diff: diff)
+  expect ran.exit_code == 1
+  expect ran.stdout == """
+    Your build has 4 new failures, from 3 likely causes.
+
+    NEW FAILURES (4)
+
+      1. expected <value> but was <value>
+         For example: expected 3 but was 4
+         2 failed in ApiTest.java:
+           - api > totals
+           - api > counts
+
+      2. expected 3 but was 4
+         1 failed in ApiTest.java:
+           - api > signs in
+
+      3. NullPointerException
+         At src/Orders.java:7, a line you changed
+         1 failed in Rates.java:
+           - api > loads
+
+    ALL TESTS (4: 4 on main, 4 in yours)
+      New failures            4
+
+    """
+}
+
+test "a Python failure's file needs no line number, and a lead needs no .py file" with scenarios {
+  before = """
+    <testsuite name="pages">
+      <testcase name="renders"/>
+      <testcase name="sums"/>
+    </testsuite>
+    """
+  now = """
+    <testsuite name="pages">
+      <testcase name="renders"><failure message="3 != 4">File "tests/test_pages.py", line 4, in renders
+        File "shop/views.py", line 8, in show
+        File "templates/cart.html", line 2, in top</failure></testcase>
+      <testcase name="sums"><failure message="5 != 6">File "tests/test_pages.py", line 9, in sums
+        File "shop/views.py"</failure></testcase>
+    </testsuite>
+    """
+  diff = """
+    diff --git a/shop/views.py b/shop/views.py
+    --- a/shop/views.py
+    +++ b/shop/views.py
+    @@ -1 +1 @@
+    -before
+    +now
+    diff --git a/templates/cart.html b/templates/cart.html
+    --- a/templates/cart.html
+    +++ b/templates/cart.html
+    @@ -1 +1 @@
+    -before
+    +now
+
+    """
+  ran = run_on([testsuites(before)], [testsuites(now)], diff: diff)
+  expect ran.exit_code == 1
+  expect ran.stdout == """
+    Your build has 2 new failures, from 2 likely causes.
+
+    NEW FAILURES (2)
+
+      1. 3 != 4
+         At templates/cart.html:2, in a file you changed
+         1 failed in test_pages.py:
+           - pages > renders
+
+      2. 5 != 6
+         1 failed in views.py:
+           - pages > sums
+
+    ALL TESTS (2: 2 on main, 2 in yours)
+      New failures            2
+
+    """
+}

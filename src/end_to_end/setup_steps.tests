@@ -520,3 +520,103 @@ test "a step is fixed just if I mended it, whatever suites that are named like i
       .contains("User > beforeAll  (no longer listed)")
     == (treatment == :mends)
 }
+
+test "a guessed step blocks a suite that's inside by a dot, and the tests that depend on that"
+    with scenarios {
+  before = """
+    <testsuite name="User">
+      <testcase name="loads"/>
+    </testsuite>
+    <testsuite name="User.save">
+      <testcase name="saves"/>
+    </testsuite>
+    <testsuite name="orders">
+      <testcase name="pays"/>
+      <testcase name="refunds"/>
+      <testcase name="prints"/>
+    </testsuite>
+    """
+  now = """
+    <testsuite name="User">
+      <testcase name="setup"><failure message="the database is down"/></testcase>
+    </testsuite>
+    <testsuite name="User.save">
+      <testcase name="saves"><skipped/></testcase>
+    </testsuite>
+    <testsuite name="orders">
+      <testcase name="pays"><skipped message="depends on saves"/></testcase>
+      <testcase name="refunds"><skipped message="depends on pays"/></testcase>
+      <testcase name="prints"><skipped message="no printer here"/></testcase>
+    </testsuite>
+    """
+  ran = run_on([testsuites(before)], [testsuites(now)])
+  expect ran.exit_code == 1
+  expect ran.stdout == """
+    Your build has 1 new failure, from 1 likely cause.
+
+    NEW FAILURES (1)
+
+      1. the database is down
+         1 failed, blocking 4 more:
+           - User > setup  (not on main)
+
+    BLOCKED BY A FAILURE (4)
+      By User > setup  (the database is down)
+        - User.save > saves
+        - orders > pays
+        - orders > refunds
+        - User > loads
+
+    NEWLY SKIPPED (1)
+      - orders > prints
+
+    ALL TESTS (6: 5 on main, 5 in yours)
+      New failures            1
+      Blocked by a failure    4
+      Newly skipped           1
+
+    """
+}
+
+test "a Mocha hook is fixed if its test ran, but not if only a teardown hook did" with scenarios {
+  before = """
+    <testsuite name="orders ">
+      <testcase name='orders "before each" hook for "saves"' classname='"before each" hook for "saves"'><failure message="the port is in use"/></testcase>
+    </testsuite>
+    <testsuite name="users">
+      <testcase name='users "before all" hook for "signs in"' classname='"before all" hook for "signs in"'><failure message="the mail server is down"/></testcase>
+      <testcase name='users "after all" hook for "signs in"' classname='"after all" hook for "signs in"'><failure message="nothing to close"/></testcase>
+    </testsuite>
+    """
+  now = """
+    <testsuite name="orders">
+      <testcase name="orders saves" classname="saves"/>
+    </testsuite>
+    <testsuite name="users">
+      <testcase name="users signs in" classname="signs in"><skipped/></testcase>
+      <testcase name='users "after all" hook for "signs in"' classname='"after all" hook for "signs in"'><failure message="nothing to close"/></testcase>
+    </testsuite>
+    """
+  ran = run_on([testsuites(before)], [testsuites(now)])
+  expect ran.exit_code == 4
+  expect ran.stdout == """
+    No new failures, but 1 test needs a look.
+
+    DISAPPEARED (1)
+      - users > users "before all" hook for "signs in"  (failed on main)
+
+    NEWLY SKIPPED (1)
+      - users > users signs in  (not on main)
+
+    FIXED (1)
+      - orders > orders "before each" hook for "saves"  (no longer listed)
+
+    ALL TESTS (5: 3 on main, 3 in yours)
+      Disappeared             1
+      Newly skipped           1
+      Fixed                   1
+      Still failing           1
+      Newly passing           1
+
+    """
+}
