@@ -1,8 +1,8 @@
 // Decides which failures are likely to have the same cause.
+import ./gists { Gist }
 import ./names
 import ./results { Failure, Place, Test }
 import ./scrubbing
-import ./traces { Gist }
 import ./words { template_of, words_of }
 
 // Failures with equal causes are grouped. There's only a `scope` if the message says too little by
@@ -52,13 +52,13 @@ const bare_openings: List<Text> = [
   "An error is expected but got nil",
 ]
 
-pub fn cause_of(test: Test, failure: Failure) -> Cause { cause_in(test, traces.gist_of(failure)) }
+pub fn cause_of(test: Test, failure: Failure) -> Cause { cause_in(test, gists.gist_of(failure)) }
 
 fn cause_in(test: Test, gist: Gist) -> Cause {
   scrubbed = scrubbing.scrub(gist.line)
   if not says_little(scrubbed) { return Cause { kind: gist.kind, message: scrubbed } }
 
-  if traces.compares_http_statuses(gist.line) {
+  if gists.compares_http_statuses(gist.line) {
     return Cause { kind: gist.kind, message: gist.line }
   }
 
@@ -98,10 +98,10 @@ pub fn first_failure(test: Test) -> Failure {
 
 // Scopes aren't compared, since they change when a test or its code is moved.
 pub fn fails_the_same_way(main: Test, yours: Test) -> Bool {
-  now = traces.gist_of(first_failure(yours))
+  now = gists.gist_of(first_failure(yours))
   main.attempts.any(attempt => {
     :failed(failure) = attempt else return false
-    before = traces.gist_of(failure)
+    before = gists.gist_of(failure)
 
     // A temporary path may be a scratch file with a random name, or a file in a checkout.
     before.kind == now.kind and [true, false].any(keeps_temp_paths => {

@@ -1,9 +1,9 @@
 // Groups the new failures by their likely cause.
 import ./causes { Cause }
 import ./comparison { Comparison, Entry }
+import ./gists
 import ./leads { Changes, Lead }
 import ./results { Test }
-import ./traces
 
 // `example` is the first test's message, with its details left in. `blocked_count` is how many
 // more tests these failures kept from running.
@@ -41,7 +41,7 @@ pub fn group_new_failures(comparison: Comparison) -> List<Group> {
     cause = found[index]
     position = positions.get_or_insert(cause, groups.size)
     if position == groups.size {
-      example = traces.gist_of(causes.first_failure(comparison.test_of(entry))).line
+      example = gists.gist_of(causes.first_failure(comparison.test_of(entry))).line
       groups.push(Group { cause, example, failures: [] })
     }
 

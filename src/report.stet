@@ -4,10 +4,10 @@ import unicode
 import ./causes
 import ./comparison { Category, Comparison, Entry, status_at }
 import ./diffs { Change }
+import ./gists
 import ./groups { Group, LikelyCause }
 import ./leads { Changes, Lead }
 import ./results { Status, Test }
-import ./traces
 
 const short_list_size = 10
 const message_width = 200
@@ -242,7 +242,7 @@ fn former_name(main: Test, yours: Test) -> Text {
 }
 
 fn failure_title(test: Test) -> Text {
-  gist = traces.gist_of(causes.first_failure(test))
+  gist = gists.gist_of(causes.first_failure(test))
   title(gist.kind, gist.line)
 }
 
