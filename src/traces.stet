@@ -1,8 +1,17 @@
-// Reads the frames of a failure's trace.
+// Reads the frames of a failure's trace, for two purposes. `innermost_file` says where a test
+// failed, so that bare assertions can be grouped, and `frames_of` gives the lines to look for in a
+// diff. Both read a line by `frame_line`. They differ in these ways:
+// - Java's packages. A file has its package as its folders, which tells two ApiTest.java apart. A
+//   frame has only the file's name, since it's fitted to a diff's real folders.
+// - "Caused by". A file comes from the exception that gave the message, which is the innermost one.
+//   Frames come from all of them, since your line may be in a wrapper.
+// - Line numbers. A file needs none, but a frame with none can't be found in a diff, and is left
+//   out.
+// - Python's order. For a file, a trace is Python's only if it ends in a .py file, so one that ends
+//   in a template gives its outermost file. README.md lists that as a limit. For frames, any Python
+//   frame will do.
 import ./results { Failure }
 import ./scrubbing
-
-pub data Frame { path: Text, line: Int }
 
 const library_marks: List<Text> = [
   "node_modules",
@@ -25,6 +34,7 @@ const library_marks: List<Text> = [
   "at org.springframework.",
 ]
 
+const python_frame_start = "File \""
 const gradle_frame_start = "at app//"
 const jvm_extensions: List<Text> = [".java", ".kt", ".scala", ".groovy"]
 
@@ -49,19 +59,22 @@ pub fn nonblank_lines(text: Str) -> List<Str> {
   text.lines().map(line => line.trim()).filter(line => not line.is_empty())
 }
 
-// Python lists the innermost call last, and other languages list it first.
+// A line of a trace that names a file.
+data FrameLine { text: Str, path: Text, number: Int? }
+
+// Returns as much of a path as one exception's lines give, or an empty text.
 pub fn innermost_file(lines: [Str]) -> Text {
-  files = lines.filter_map(line => file_of_frame(line))
-  if files.last() is some(last) and last.ends_with(".py") { return last }
-  files.first() else ""
+  found = lines.filter_map(line => frame_line(line))
+
+  // Python lists the innermost call last, and other languages list it first.
+  if found.last()?.file() is some(last) and last.ends_with(".py") { return last }
+  found.first()?.file() else ""
 }
 
-// Returns none if the line isn't a stack frame, or is in a library.
-fn file_of_frame(line: Str) -> Text? {
-  if is_in_library(line) { return none }
-  if line.strip_prefix("File \"") is some(rest) { return rest.cut('"').0 }
-  path = try path_at(try location_in(line), line)
-  package_folders(line, path) + path
+// Python's file ends at the first quote, whether or not a line number follows.
+fn FrameLine.file(self) -> Text {
+  if @text.starts_with(python_frame_start) { return @path.cut('"').0 }
+  package_folders(@text, @path) + @path
 }
 
 // A Java frame gives only its file's name, but the package shows the folders. They're shop/cart/ in
@@ -74,21 +87,7 @@ fn package_folders(line: Str, name: Str) -> Text {
   "{package.replace(".", "/")}/"
 }
 
-fn is_in_library(line: Str) -> Bool { library_marks.any(mark => line.contains(mark)) }
-
-// Returns the word of a frame that gives its location.
-fn location_in(line: Str) -> Str? {
-  parts = line.split_in(location_ends)
-  candidates = if line.starts_with("at ") { parts[..] } else { parts.first_items(1) }
-  try candidates.last_where(part => is_location(part))
-}
-
-// Returns whether it's a location such as src/cart.js:12:5.
-pub fn is_location(word: Str) -> Bool {
-  (file, some(position)) = results.file_name(word).cut(':') else return false
-  has_extension = file.cut_last('.').1?.get(0) is some('a'..='z')
-  has_extension and not file.has(' ') and position.get(0) is some('0'..='9')
-}
+pub data Frame { path: Text, line: Int }
 
 // Returns the frames that aren't a library's, from the innermost to the outermost.
 pub fn frames_of(failure: Failure) -> List<Frame> {
@@ -105,10 +104,11 @@ pub fn frames_of(failure: Failure) -> List<Frame> {
 fn frames_of_exception(lines: [Str]) -> List<Frame> {
   var frames = List<Frame>(), has_python = false, ends_with_at = false
   for line in lines {
-    frame = frame_of(line) else continue
-    if line.starts_with("File \"") or frame.path.ends_with(".py") { has_python = true }
+    found = frame_line(line) else continue
+    number = found.number else continue
+    if line.starts_with(python_frame_start) or found.path.ends_with(".py") { has_python = true }
     ends_with_at = line.starts_with("at ")
-    frames.push(frame)
+    frames.push(Frame { path: found.path, line: number })
   }
 
   // Python's last frame may be in a template or in Cython. Another language's message may quote a
@@ -117,29 +117,36 @@ fn frames_of_exception(lines: [Str]) -> List<Frame> {
   frames
 }
 
-fn frame_of(line: Str) -> Frame? {
-  if is_in_library(line) { return none }
-  if line.strip_prefix("File \"") is some(rest) {
-    (path, some(position)) = rest.cut_text("\", line ") else return none
-    return Frame { path, line: try leading_number(position) }
+// Returns none if the line isn't a stack frame, or is in a library.
+fn frame_line(line: Str) -> FrameLine? {
+  if library_marks.any(mark => line.contains(mark)) { return none }
+  if line.strip_prefix(python_frame_start) is some(rest) {
+    (path, position) = rest.cut_text("\", line ")
+    return FrameLine { text: line, path, number: leading_number(position else "") }
   }
 
   location = try location_in(line)
-  position = try position_of(location)
-  Frame { path: try path_at(location, line), line: try leading_number(position) }
-}
-
-fn position_of(location: Str) -> Str? { results.file_name(location).cut(':').1 }
-
-// Returns the whole path of a location that's in this line.
-fn path_at(location: Str, line: Str) -> Text? {
-  position = try position_of(location)
+  position = try results.file_name(location).cut(':').1
   before = if line.starts_with("at ") { line.cut_last_text(location).0 } else { "" }
   path = start_of_path(before) + location.trim_suffix(":{position}")
 
   // Node gives a module's URL.
   decoded = if path.starts_with("file://") { path.percent_decode() } else { none }
-  decoded else path
+  FrameLine { text: line, path: decoded else path, number: leading_number(position) }
+}
+
+// Returns the word of a frame that gives its location.
+fn location_in(line: Str) -> Str? {
+  parts = line.split_in(location_ends)
+  candidates = if line.starts_with("at ") { parts[..] } else { parts.first_items(1) }
+  try candidates.last_where(part => is_location(part))
+}
+
+// Returns whether it's a location such as src/cart.js:12:5.
+pub fn is_location(word: Str) -> Bool {
+  (file, some(position)) = results.file_name(word).cut(':') else return false
+  has_extension = file.cut_last('.').1?.get(0) is some('a'..='z')
+  has_extension and not file.has(' ') and position.get(0) is some('0'..='9')
 }
 
 fn leading_number(text: Str) -> Int? { text[..text.bytes.skip(0, digits)].parse_digits(10) }

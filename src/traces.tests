@@ -60,6 +60,20 @@ test "each cause is further in than the frames above it" {
   expect frames(trace) == "D.java 4, E.java 5, C.java 3, A.java 1, B.java 2"
 }
 
+// Returns what each of the two readings makes of one trace.
+fn file_and_frames(trace: Str) -> Text {
+  "{gists.gist_of(Failure { trace }).file}; {frames(trace)}"
+}
+
+test file_and_frames {
+  "at shop.Cart.total(Cart.java:12)"               => "shop/Cart.java; Cart.java 12"
+  "at f (a.js:1)\nCaused by: x\nat g (b.js:2)"     => "b.js; b.js 2, a.js 1"
+  `File "a.py"`                                    => "a.py; "
+  "at f (a.js:99999999999999999999)"               => "a.js; "
+  "File \"a.py\", line 1\nFile \"b.html\", line 2" => "a.py; b.html 2, a.py 1"
+  `File "a"b.py", line 1`                          => `a; a"b.py 1`
+}
+
 test "any frame's line number is in its trace" (before: Text, after: Text) {
   for start in ["", "at ", "File \""] {
     trace = "{start}{before}.js:12{after}"
