@@ -1,55 +1,13 @@
-// Traces the tests that didn't run to the failure that kept them from running.
-import ./names
+// Traces each skipped test to the failure that kept it from running: a test that its reason names,
+// or else a setup step around it.
 import ./results { Place, Test, ever_failed }
 import ./words { template_of }
+import ./setup_steps
 
 const name_ends = ascii_set(" \t\r\n\"'`()[]<>,;:.#")
 
-// A build's failed setup steps, by the suite that each one prepares.
-pub type FailedSetups { by_suite: Map<Text, List<Size>> }
-
-pub spec fn FailedSetups.all_failed_in(self, tests: [Test]) -> Bool {
-  every _, steps in @by_suite {
-    every step in steps { ever_failed(tests, step) }
-  }
-}
-
-pub fn FailedSetups.new(tests: [Test]) -> FailedSetups {
-  claim result.all_failed_in(tests)
-
-  var by_suite = Map<Text, List<Size>>()
-  for position, test in tests {
-    if test.has_failed() and names.is_setup_step(test.name) {
-      by_suite.get_or_insert(dotted_path(test.place.suites), []).push(position)
-    }
-  }
-
-  FailedSetups { by_suite }
-}
-
-// Python and Java nest by dots, as in shop.cart.TestTotals, so those count as levels too.
-pub fn dotted_path(suites: [Text]) -> Text { suites.join(".") }
-
-// Returns the failed step of the nearest suite around this place. `tests` is what `new` was given.
-pub fn FailedSetups.around(self, tests: [Test], place: Place) -> Size? {
-  proved require @all_failed_in(tests)
-  claim result is none or ever_failed(tests, result)
-
-  var path = dotted_path(place.suites)
-  loop {
-    if @by_suite.get(path) is some(steps) {
-      for step in steps {
-        if tests[step].place.may_share_file(place) { return step }
-      }
-    }
-
-    if path.is_empty() { return none }
-    path.truncate(path.bytes.find_last('.') else 0)
-  }
-}
-
 // Returns, for each test that was skipped, the test whose failure is to blame, if there is one.
-pub fn trace_skips(tests: [Test], setups: FailedSetups) -> List<Size?> {
+pub fn trace_skips(tests: [Test], setups: setup_steps.FailedSetups) -> List<Size?> {
   proved require setups.all_failed_in(tests)
   claim result.size == tests.size
   claim every blocker in result { blocker is none or ever_failed(tests, blocker) }

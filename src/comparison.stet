@@ -1,6 +1,6 @@
 // Puts every test from either build in one category.
-import ./activity { Activity, Builds }
-import ./blockers { FailedSetups }
+import ./setup_steps { Activity, PairedTests }
+import ./blockers
 import ./causes
 import ./names
 import ./pairing
@@ -42,13 +42,13 @@ pub type Comparison {
   claim every at in 0..@main.size { @entries.count(entry => entry.main == at) == 1 }
   claim every at in 0..@yours.size { @entries.count(entry => entry.yours == at) == 1 }
   claim every entry in @entries {
-    keeps_the_rules(@main, @yours, entry, was_mended(@builds(), entry))
+    keeps_the_rules(@main, @yours, entry, was_mended(@paired_tests(), entry))
   }
   claim every entry in @entries { keeps_a_test_together(@main, @yours, entry) }
   claim every entry in @entries { is_in_pairs(@successors, entry) }
 
-pub spec fn Comparison.builds(self) -> Builds {
-  Builds { main: @main, yours: @yours, successors: @successors }
+pub spec fn Comparison.paired_tests(self) -> PairedTests {
+  PairedTests { main: @main, yours: @yours, successors: @successors }
 }
 
 spec fn is_in_pairs(successors: [Size?], entry: Entry) -> Bool {
@@ -85,15 +85,6 @@ spec fn is_in_range(tests: [Test], position: Size?) -> Bool {
   if position is some(at) { at < tests.size } else { true }
 }
 
-// Another test may have taken over its name, as a namesake, at its position or in another file.
-spec fn is_replaceable(tests: [Test], position: Size?) -> Bool {
-  position is some(at)
-    and at < tests.size
-    and (tests[at].number is not none
-      or results.is_named_by_position(tests[at])
-      or tests[at].doubtful_path is not none)
-}
-
 // Which messages count as the same is only tested.
 spec fn fails_as_before(main: [Test], yours: [Test], entry: Entry) -> Bool {
   entry.main is some(before)
@@ -106,19 +97,19 @@ spec fn fails_as_before(main: [Test], yours: [Test], entry: Entry) -> Bool {
 
 // It's a setup step that only failed on main, and something that it prepares ran in your build. If
 // it has a blocker, that has to be a pass.
-spec fn has_run_again(builds: Builds, before: Size?, blocker: Size?) -> Bool {
+spec fn has_run_again(paired: PairedTests, before: Size?, blocker: Size?) -> Bool {
   before is some(at)
-    and at < builds.main.size
-    and activity.is_surely_step(builds.main[at])
-    and ever_failed(builds.main, at)
-    and not ever_passed(builds.main, at)
-    and not is_replaceable(builds.main, at)
-    and (activity.passed_in(builds, builds.main[at].place)
-      or (activity.failed_in(builds, builds.main[at].place) and blocker is none))
+    and at < paired.main.size
+    and setup_steps.is_surely_step(paired.main[at])
+    and ever_failed(paired.main, at)
+    and not ever_passed(paired.main, at)
+    and not results.is_replaceable(paired.main, at)
+    and (setup_steps.passed_in(paired, paired.main[at].place)
+      or (setup_steps.failed_in(paired, paired.main[at].place) and blocker is none))
 }
 
-spec fn was_mended(builds: Builds, entry: Entry) -> Bool {
-  entry.yours is none and has_run_again(builds, entry.main, entry.blocker)
+spec fn was_mended(paired: PairedTests, entry: Entry) -> Bool {
+  entry.yours is none and has_run_again(paired, entry.main, entry.blocker)
 }
 
 spec fn keeps_the_rules(main: [Test], yours: [Test], entry: Entry, is_mended: Bool) -> Bool {
@@ -130,8 +121,8 @@ spec fn keeps_the_rules(main: [Test], yours: [Test], entry: Entry, is_mended: Bo
   skipped_before = entry.main is not none and not passed_before and not failed_before
   now_passes = failed_before and passed_now and not is_flaky
   is_surely_one_test = kept_its_name(main, yours, entry)
-    and not is_replaceable(main, entry.main)
-    and not is_replaceable(yours, entry.yours)
+    and not results.is_replaceable(main, entry.main)
+    and not results.is_replaceable(yours, entry.yours)
   is_unexplained =
     not passed_now and not failed_now and not is_flaky and not is_mended and entry.blocker is none
   fails_in_both = failed_before and failed_now and not is_flaky
@@ -262,14 +253,14 @@ pub fn compare(take main: List<Test>, take yours: List<Test>) -> Comparison {
   claim result.main == old main and result.yours == old yours
 
   pairs = pairing.pair_tests(main, yours)
-  spec builds = Builds { main, yours, successors: pairs.to_yours }
-  setups = FailedSetups(yours)
+  spec paired = PairedTests { main, yours, successors: pairs.to_yours }
+  setups = setup_steps.FailedSetups(yours)
   skip_blockers = blockers.trace_skips(yours, setups)
   var entries = List<Entry>()
   for position, partner in pairs.to_main {
     invariant every entry in entries { keeps_a_test_together(main, yours, entry) }
     invariant every entry in entries {
-      keeps_the_rules(main, yours, entry, was_mended(builds, entry))
+      keeps_the_rules(main, yours, entry, was_mended(paired, entry))
     }
 
     invariant every at in 0..yours.size {
@@ -294,7 +285,7 @@ pub fn compare(take main: List<Test>, take yours: List<Test>) -> Comparison {
   for position, partner in pairs.to_yours {
     invariant every entry in entries { keeps_a_test_together(main, yours, entry) }
     invariant every entry in entries {
-      keeps_the_rules(main, yours, entry, was_mended(builds, entry))
+      keeps_the_rules(main, yours, entry, was_mended(paired, entry))
     }
 
     invariant every at in 0..yours.size { entries.count(entry => entry.yours == at) == 1 }
@@ -335,10 +326,10 @@ pub fn Comparison.needs_a_look(self, entry: Entry) -> Bool {
 
 // Your build has the test, and it passes, fails just as it always did on main, or ran in neither.
 // Or it's a setup step that you mended.
-spec fn is_harmless(builds: Builds, entry: Entry) -> Bool {
-  if entry.yours is none { return was_mended(builds, entry) }
-  main = builds.main
-  yours = builds.yours
+spec fn is_harmless(paired: PairedTests, entry: Entry) -> Bool {
+  if entry.yours is none { return was_mended(paired, entry) }
+  main = paired.main
+  yours = paired.yours
   if ever_passed(yours, entry.yours) { return true }
   if ever_passed(main, entry.main) { return false }
   if not ever_failed(yours, entry.yours) { return not ever_failed(main, entry.main) }
@@ -350,12 +341,12 @@ pub fn Comparison.verdict(self) -> Verdict {
   // missing, unless it's a failed setup step whose tests have run.
   claim if result == :all_well {
     every entry in @entries {
-      (entry.yours is not none or was_mended(@builds(), entry))
+      (entry.yours is not none or was_mended(@paired_tests(), entry))
         and (ever_passed(@yours, entry.yours) or not ever_passed(@main, entry.main))
     }
   }
 
-  claim (result == :all_well) == every entry in @entries { is_harmless(@builds(), entry) }
+  claim (result == :all_well) == every entry in @entries { is_harmless(@paired_tests(), entry) }
   claim (result == :broken) == any entry in @entries { entry.category == :new_failure }
 
   if @entries.any(entry => entry.category == :new_failure) { return :broken }

@@ -6,7 +6,7 @@ part proofs/harms
 import cli
 import io
 import system
-import ./activity
+import ./setup_steps
 import ./builds
 import ./checkouts
 import ./comparison { Comparison, Verdict }

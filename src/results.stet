@@ -226,3 +226,12 @@ spec fn last_name(path: [u8]) -> [u8] {
 pub spec fn compared_part(path: [u8]) -> [u8] {
   if path is ['/', ..] | [_, ':', ..] { last_name(path) } else { path }
 }
+
+// Another test may have taken over its name, as a namesake, at its position or in another file.
+pub spec fn is_replaceable(tests: [Test], position: Size?) -> Bool {
+  position is some(at)
+    and at < tests.size
+    and (tests[at].number is not none
+      or is_named_by_position(tests[at])
+      or tests[at].doubtful_path is not none)
+}

@@ -86,7 +86,7 @@ pub proof fn removing_or_skipping_fixes_nothing(compared: Comparison, entry: com
   claim results.ever_passed(compared.yours, entry.yours)
     or (entry.yours is none
       and entry.main is some(at)
-      and activity.is_surely_step(compared.main[at]))
+      and setup_steps.is_surely_step(compared.main[at]))
 }
 
 // If all of your tests pass, and you lack only the setup steps that held some of them up on main,
@@ -94,18 +94,18 @@ pub proof fn removing_or_skipping_fixes_nothing(compared: Comparison, entry: com
 pub proof fn mending_a_step_holds_nothing_up(compared: Comparison) {
   require every test in compared.yours { passed(test) }
   require every before in compared.main {
-    is_surely_mended(before, compared.builds())
+    is_surely_mended(before, compared.paired_tests())
       or any now in compared.yours { results.is_one_test(before, now) }
   }
 
   claim if compared.verdict() returns verdict { verdict == :all_well }
 }
 
-spec fn is_surely_mended(step: Test, builds: activity.Builds) -> Bool {
-  activity.is_surely_step(step)
+spec fn is_surely_mended(step: Test, paired: setup_steps.PairedTests) -> Bool {
+  setup_steps.is_surely_step(step)
     and failed(step)
     and not passed(step)
-    and activity.passed_in(builds, step.place)
+    and setup_steps.passed_in(paired, step.place)
     and step.number is none
     and step.doubtful_path is none
     and not results.is_named_by_position(step)
