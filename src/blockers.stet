@@ -1,13 +1,13 @@
 // Traces each skipped test to the failure that kept it from running: a test that its reason names,
 // or else a setup step around it.
 import ./results { Place, Test, ever_failed }
+import ./setup_steps { FailedSetups }
 import ./words { template_of }
-import ./setup_steps
 
 const name_ends = ascii_set(" \t\r\n\"'`()[]<>,;:.#")
 
 // Returns, for each test that was skipped, the test whose failure is to blame, if there is one.
-pub fn trace_skips(tests: [Test], setups: setup_steps.FailedSetups) -> List<Size?> {
+pub fn trace_skips(tests: [Test], setups: FailedSetups) -> List<Size?> {
   proved require setups.all_failed_in(tests)
   claim result.size == tests.size
   claim every blocker in result { blocker is none or ever_failed(tests, blocker) }

@@ -1,10 +1,9 @@
 import ./results { Attempt }
 import ./samples { failed, namesake, sample }
-import ./setup_steps
 
 fn skipped(path: Str, reason: Str = "") -> Test { sample(path, [Attempt.skipped(reason)]) }
 
-fn blockers_of(tests: [Test]) -> List<Size?> { trace_skips(tests, setup_steps.FailedSetups(tests)) }
+fn blockers_of(tests: [Test]) -> List<Size?> { trace_skips(tests, FailedSetups(tests)) }
 
 test "a skip is traced to the nearest failed setup step around it" {
   expect blockers_of([

@@ -1,10 +1,9 @@
 // Puts every test from either build in one category.
-import ./setup_steps { Activity, PairedTests }
 import ./blockers
 import ./causes
-import ./names
 import ./pairing
 import ./results { Status, Test, ever_failed, ever_passed }
+import ./setup_steps { MendedSteps, PairedTests }
 
 // The report lists them in this order. It only counts the routine ones, unless it's asked for all.
 pub table Category     | title: Str               | is_routine: Bool {
@@ -95,21 +94,10 @@ spec fn fails_as_before(main: [Test], yours: [Test], entry: Entry) -> Bool {
     and causes.fails_the_same_way(main[before], yours[now])
 }
 
-// It's a setup step that only failed on main, and something that it prepares ran in your build. If
-// it has a blocker, that has to be a pass.
-spec fn has_run_again(paired: PairedTests, before: Size?, blocker: Size?) -> Bool {
-  before is some(at)
-    and at < paired.main.size
-    and setup_steps.is_surely_step(paired.main[at])
-    and ever_failed(paired.main, at)
-    and not ever_passed(paired.main, at)
-    and not results.is_replaceable(paired.main, at)
-    and (setup_steps.passed_in(paired, paired.main[at].place)
-      or (setup_steps.failed_in(paired, paired.main[at].place) and blocker is none))
-}
-
 spec fn was_mended(paired: PairedTests, entry: Entry) -> Bool {
-  entry.yours is none and has_run_again(paired, entry.main, entry.blocker)
+  entry.yours is none
+    and entry.main is some(at)
+    and setup_steps.is_mended(paired, at, entry.blocker is not none)
 }
 
 spec fn keeps_the_rules(main: [Test], yours: [Test], entry: Entry, is_mended: Bool) -> Bool {
@@ -185,7 +173,7 @@ table category_of(main: Status, yours: Status) -> Category {
 // test count as fixed, or pass off a different failure as an old one.
 fn category_of_pair(main: Test, yours: Test, is_guess: Bool) -> Category {
   category = category_of(main.status(), yours.status())
-  if category == :fixed and (is_guess or may_be_replaced(main) or may_be_replaced(yours)) {
+  if category == :fixed and (is_guess or main.may_be_replaced() or yours.may_be_replaced()) {
     return :passing_after_change
   }
 
@@ -196,22 +184,25 @@ fn category_of_pair(main: Test, yours: Test, is_guess: Bool) -> Category {
   category
 }
 
-// Namesakes and numbered cases are known by their order, which shifts when one is removed. A file
-// that was removed may be taken for another with its last name.
-fn may_be_replaced(test: Test) -> Bool {
-  test.number is not none or test.may_give_only_position() or test.doubtful_path is not none
-}
-
 pub fn status_at(tests: [Test], position: Size?) -> Status {
   if position is some(at) { tests[at].status() } else { :absent }
 }
 
 // `before` and `now` are a test's positions in main and in your build.
-fn entry_for(main: [Test], yours: [Test], before: Size?, now: Size?, blocker: Size?) -> Entry {
+fn entry_for(
+  main: [Test],
+  yours: [Test],
+  before: Size?,
+  now: Size?,
+  blocker: Size?,
+  is_mended_step: Bool,
+) -> Entry {
   proved require before is not none or now is not none
   proved require blocker is none or ever_failed(yours, blocker)
+  proved require not is_mended_step
+    or (now is none and ever_failed(main, before) and not ever_passed(main, before))
   claim result.main == before and result.yours == now
-  claim keeps_the_rules(main, yours, result, is_mended: false)
+  claim keeps_the_rules(main, yours, result, is_mended_step)
 
   var is_guess = false
   category = if before is some(main_at) and now is some(your_at) {
@@ -219,6 +210,8 @@ fn entry_for(main: [Test], yours: [Test], before: Size?, now: Size?, blocker: Si
     your_test = yours[your_at]
     is_guess = not main_test.is_same_as(your_test)
     category_of_pair(main_test, your_test, is_guess)
+  } else if is_mended_step {
+    :fixed
   } else {
     category_of(status_at(main, before), status_at(yours, now))
   }
@@ -230,21 +223,6 @@ fn entry_for(main: [Test], yours: [Test], before: Size?, now: Size?, blocker: Si
   }
 
   Entry { main: before, yours: now, is_guess, category }
-}
-
-// Many runners only list a setup step when it fails, so your build may have mended one that it
-// lacks. A guess at what's a step isn't enough, since it may be a test that you deleted.
-fn may_be_mended_step(test: Test) -> Bool {
-  test.status() == :failed
-    and names.is_surely_setup_step(test.name, test.place.suites)
-    and not may_be_replaced(test)
-}
-
-// It may also have been removed or skipped, so something that it prepares has to have run. A
-// blocker could explain a failure there, but not a pass.
-fn is_mended_step(test: Test, ran: Activity, is_blocked: Bool) -> Bool {
-  may_be_mended_step(test)
-    and (ran.has_pass_in(test.place) or (ran.has_failure_in(test.place) and not is_blocked))
 }
 
 // The entries are your tests in order, and then the tests that only main has.
@@ -272,16 +250,12 @@ pub fn compare(take main: List<Test>, take yours: List<Test>) -> Comparison {
         == Int(pairs.to_yours[at] is some(successor) and successor < position)
     }
 
-    entries.push(entry_for(main, yours, partner, position, skip_blockers[position]))
+    entries.push(
+      entry_for(main, yours, partner, position, skip_blockers[position], is_mended_step: false)
+    )
   }
 
-  // Most comparisons have no such step, and needn't spend time on this.
-  ran = if main.any(test => may_be_mended_step(test)) {
-    Activity(main, yours, pairs.to_yours)
-  } else {
-    Activity([], [], [])
-  }
-
+  mended = MendedSteps(main, yours, pairs.to_yours)
   for position, partner in pairs.to_yours {
     invariant every entry in entries { keeps_a_test_together(main, yours, entry) }
     invariant every entry in entries {
@@ -297,11 +271,8 @@ pub fn compare(take main: List<Test>, take yours: List<Test>) -> Comparison {
     if partner is none {
       // Some runners leave out the tests that a failed setup step kept from running.
       blocker = setups.around(yours, main[position].place)
-      if is_mended_step(main[position], ran, blocker is not none) {
-        entries.push(Entry { main: position, yours: none, is_guess: false, category: :fixed })
-      } else {
-        entries.push(entry_for(main, yours, position, none, blocker))
-      }
+      is_mended_step = mended.has(position, is_blocked: blocker is not none)
+      entries.push(entry_for(main, yours, position, none, blocker, is_mended_step))
     }
   }
 

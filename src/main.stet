@@ -6,7 +6,6 @@ part proofs/harms
 import cli
 import io
 import system
-import ./setup_steps
 import ./builds
 import ./checkouts
 import ./comparison { Comparison, Verdict }
@@ -15,6 +14,7 @@ import ./namesakes
 import ./pairing
 import ./report
 import ./results { Report, Test }
+import ./setup_steps
 
 // Compares your build's JUnit XML test results with the main build's, and says what yours broke.
 // Exits with 0 if all is well, 1 for new failures, 2 for input that can't be read, 3 if output was

@@ -174,8 +174,23 @@ pub fn file_name(path: Str) -> Str {
 // wasn't moved or renamed.
 pub fn Test.is_same_as(self, other: Test) -> Bool { @name == other.name and @place == other.place }
 
+// Namesakes and numbered cases are known by their order, which shifts when one is removed. A file
+// that was removed may be taken for another with its last name.
+pub fn Test.may_be_replaced(self) -> Bool {
+  @number is not none or @may_give_only_position() or @doubtful_path is not none
+}
+
+// Another test may have taken over its name, as a namesake, at its position or in another file.
+pub spec fn is_replaceable(tests: [Test], position: Size?) -> Bool {
+  position is some(at)
+    and at < tests.size
+    and (tests[at].number is not none
+      or is_named_by_position(tests[at])
+      or tests[at].doubtful_path is not none)
+}
+
 // A name such as add(int)[2] or Divides/0 goes to another case when an earlier one is deleted.
-pub fn Test.may_give_only_position(self) -> Bool {
+fn Test.may_give_only_position(self) -> Bool {
   claim result == is_named_by_position(self)
 
   if @has_added_parameter { return false }
@@ -225,13 +240,4 @@ spec fn last_name(path: [u8]) -> [u8] {
 // All of a relative path, or the last name of one that starts with a slash or a drive.
 pub spec fn compared_part(path: [u8]) -> [u8] {
   if path is ['/', ..] | [_, ':', ..] { last_name(path) } else { path }
-}
-
-// Another test may have taken over its name, as a namesake, at its position or in another file.
-pub spec fn is_replaceable(tests: [Test], position: Size?) -> Bool {
-  position is some(at)
-    and at < tests.size
-    and (tests[at].number is not none
-      or is_named_by_position(tests[at])
-      or tests[at].doubtful_path is not none)
 }

@@ -2,8 +2,8 @@
 //
 // A step that failed in your build blocks the tests that didn't run in its suite, or in one inside
 // it, unless they're in another file. A name that only looks like a step's is enough, and User.save
-// is inside User. That's generous, since a wrong guess only misplaces the blame. A blocked test
-// still needs a look.
+// is inside User. That's generous, since a wrong guess only misplaces the blame, and never hides
+// a break.
 //
 // Many runners only list a step when it fails. So one that failed on main, and that your build
 // lacks, was mended if something ran in its suite, or in one inside it, and not in another file.
@@ -63,17 +63,68 @@ pub fn FailedSetups.around(self, tests: [Test], place: Place) -> Size? {
 // Python and Java nest by dots, as in shop.cart.TestTotals, so those count as levels too.
 fn dotted_path(suites: [Text]) -> Text { suites.join(".") }
 
-pub type Activity { of_passes: SuitesPastSetup, of_failures: SuitesPastSetup }
+// The positions of main's failed steps whose suites have a pass in your build, and a failure.
+pub type MendedSteps { by_a_pass: Set<Size> = Set(), by_a_failure: Set<Size> = Set() }
 
-pub spec fn Activity.describes(self, paired: PairedTests) -> Bool {
+pub spec fn MendedSteps.are_those_of(self, paired: PairedTests) -> Bool {
+  every at in 0..paired.main.size {
+    @has(at, false) == is_mended(paired, at, false)
+      and @has(at, true) == is_mended(paired, at, true)
+  }
+}
+
+// `successors` has the position in your build of each of main's tests that has a pair.
+pub fn MendedSteps.new(main: [Test], yours: [Test], successors: [Size?]) -> MendedSteps {
+  spec paired = PairedTests { main, yours, successors }
+  claim result.are_those_of(paired)
+
+  var mended = MendedSteps {}
+
+  // Most comparisons have no such step, and needn't spend time on this.
+  if not main.any(test => may_have_been_mended(test)) { return mended }
+  activity = Activity(main, yours, successors)
+  for done, test in main {
+    invariant every at in 0..main.size {
+      mended.by_a_pass.has(at)
+        == (at < done and is_failed_step(main, at) and passed_in(paired, main[at].place))
+    }
+
+    invariant every at in 0..main.size {
+      mended.by_a_failure.has(at)
+        == (at < done and is_failed_step(main, at) and failed_in(paired, main[at].place))
+    }
+
+    if not may_have_been_mended(test) { continue }
+    if activity.has_pass_in(test.place) { mended.by_a_pass.add(done) }
+    if activity.has_failure_in(test.place) { mended.by_a_failure.add(done) }
+  }
+
+  mended
+}
+
+// Takes the position of a test that only main lists. A blocker could explain a failure, but not a
+// pass.
+pub fn MendedSteps.has(self, position: Size, is_blocked: Bool) -> Bool {
+  @by_a_pass.has(position) or (@by_a_failure.has(position) and not is_blocked)
+}
+
+fn may_have_been_mended(test: Test) -> Bool {
+  test.status() == :failed
+    and names.is_surely_setup_step(test.name, test.place.suites)
+    and not test.may_be_replaced()
+}
+
+// Where your build's passes, and its failures, show that a setup step has run.
+type Activity { of_passes: SuitesPastSetup, of_failures: SuitesPastSetup }
+
+spec fn Activity.describes(self, paired: PairedTests) -> Bool {
   every step: Place {
     @of_passes.holds(step) == passed_in(paired, step)
       and @of_failures.holds(step) == failed_in(paired, step)
   }
 }
 
-// `successors` has the position in your build of each of main's tests that has a pair.
-pub fn Activity.new(main: [Test], yours: [Test], successors: [Size?]) -> Activity {
+fn Activity.new(main: [Test], yours: [Test], successors: [Size?]) -> Activity {
   spec paired = PairedTests { main, yours, successors }
   claim result.describes(paired)
 
@@ -100,9 +151,9 @@ pub fn Activity.new(main: [Test], yours: [Test], successors: [Size?]) -> Activit
 }
 
 // These look at the tests that a setup step in this place would prepare.
-pub fn Activity.has_pass_in(self, step: Place) -> Bool { @of_passes.has(step) }
+fn Activity.has_pass_in(self, step: Place) -> Bool { @of_passes.has(step) }
 
-pub fn Activity.has_failure_in(self, step: Place) -> Bool { @of_failures.has(step) }
+fn Activity.has_failure_in(self, step: Place) -> Bool { @of_failures.has(step) }
 
 // A teardown may run, and one step may pass, though the rest of their suite is skipped.
 fn counts_as_pass(test: Test) -> Bool {

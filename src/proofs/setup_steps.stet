@@ -91,6 +91,22 @@ pub spec fn passed_in(paired: PairedTests, step: Place) -> Bool {
   any test in paired.yours { is_pass(test) and prepares(paired, step, test.place) }
 }
 
-pub spec fn failed_in(paired: PairedTests, step: Place) -> Bool {
+spec fn failed_in(paired: PairedTests, step: Place) -> Bool {
   any test in paired.yours { is_failure(test) and prepares(paired, step, test.place) }
+}
+
+// It's a setup step that only failed on main, and whose name is its own.
+spec fn is_failed_step(main: [Test], at: Size) -> Bool {
+  at < main.size
+    and is_surely_step(main[at])
+    and ever_failed(main, at)
+    and not results.ever_passed(main, at)
+    and not results.is_replaceable(main, at)
+}
+
+// Something that such a step prepares ran in your build. If it's blocked, that has to be a pass.
+pub spec fn is_mended(paired: PairedTests, at: Size, is_blocked: Bool) -> Bool {
+  is_failed_step(paired.main, at)
+    and (passed_in(paired, paired.main[at].place)
+      or (failed_in(paired, paired.main[at].place) and not is_blocked))
 }
