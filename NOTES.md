@@ -34,10 +34,10 @@
 - A word that more than 100 unpaired names share isn't enough to suggest a pair.
 - A test's first failure gives its cause, and the innermost "Caused by" is used if there is one.
 - A message that says little, such as "expected 3 but was 4", is only grouped within the file where it failed, by its whole path, though a heading gives only the file's name. A Java frame's package counts as its folders. If a Go trace gives only a file's name, the suite has to match too. If a trace gives no file, the suite and the test's own file have to match. A success status compared with an HTTP error status is grouped everywhere.
-- A setup step is known by its name (the list is in src/names.stet), by a title of only spaces, or by being a failure of a whole suite. It counts as a test. One that passed on a retry still blocks tests.
-- A setup step that only failed on main, and that your build doesn't list, is "Fixed" if something passed or failed where it would block tests: in its suite or one inside it, and not in another file. Another step's pass doesn't count, and nor does an unlisted failure or a teardown, which is known by its name (the list is in src/names.stet). If a step of its suite or one around it failed in your build, only a pass counts, and otherwise it's blocked.
+- A setup step is known by its name (the list is in src/step_names.stet), by a title of only spaces, or by being a failure of a whole suite. It counts as a test. One that passed on a retry still blocks tests.
+- A setup step that only failed on main, and that your build doesn't list, is "Fixed" if something passed or failed where it would block tests: in its suite or one inside it, and not in another file. Another step's pass doesn't count, and nor does an unlisted failure or a teardown, which is known by its name (the list is in src/step_names.stet). If a step of its suite or one around it failed in your build, only a pass counts, and otherwise it's blocked.
 - A suite that's inside a step's only by a dot, as `User.save` is inside `User`, doesn't count toward fixing it if any of its tests ran on main. Those include the tests in its nested suites, and any that were followed there from another name or place. The step still blocks tests there.
-- A step that's no longer listed is only "Fixed" if it's a whole suite's failure, or is named exactly as a runner writes it (that list is in src/names.stet too). It's never "Fixed" if it's a namesake, may be named by its position, or is in a file whose pairing is in doubt.
+- A step that's no longer listed is only "Fixed" if it's a whole suite's failure, or is named exactly as a runner writes it (that list is in src/step_names.stet too). It's never "Fixed" if it's a namesake, may be named by its position, or is in a file whose pairing is in doubt.
 - Node doesn't list a failed `before` hook, so the tests that it canceled are one group of new failures.
 - A test that has stopped running is blocked if a setup step of a suite around it failed, or if its skip reason says "depend" or "fail" and names a failed or blocked test. One that was also skipped on main isn't blocked. If the reason gives a shared name, the first of those tests that failed is blamed.
 - The line that names a blocker gives its file too, if it prints like another test.

@@ -1,7 +1,7 @@
 // Reads JUnit XML. It has no standard, so this accepts the common runners' dialects.
-import ./names { suite_setup_name }
+import ./mocha
 import ./results { Attempt, Failure, Place, Test }
-import ./words { words_of }
+import ./step_names { suite_setup_name }
 import ./xml_reader { Reader, Tag }
 
 // Returns each run of a test in the report, or none if it's some other kind of XML.
@@ -136,7 +136,8 @@ fn read_case(edit reader: Reader, tag: Tag, suite: Place, edit has_failing_todo:
   }
 
   // Jest and Mocha give the test's own title as its class, and Node always gives "test".
-  is_filler = name == class or is_title_after_suite(class, name, suite) or class == "test"
+  is_filler =
+    name == class or mocha.may_be_title_after_suite(class, name, suite.suites) or class == "test"
   full_name = with_parameters(title, tag)
   Test {
     place: inside(suite, if is_filler { "" } else { class }, tag.attribute("file")),
@@ -158,14 +159,6 @@ fn with_parameters(name: Str, case: Tag) -> Text {
   }
 
   full_name
-}
-
-// Mocha's name for a test is its suites and then its title. Its options change how a suite's own
-// name is joined, so only the last word is compared.
-fn is_title_after_suite(title: Str, name: Str, place: Place) -> Bool {
-  start = name.strip_suffix(" {title}") else return false
-  suite = place.suites.last() else return false
-  words_of(start).last() == words_of(suite).last()
 }
 
 // Reads to the end of a <testcase>. Maven lists a test's retries inside that one element.

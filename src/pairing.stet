@@ -7,6 +7,7 @@ part proofs/pairing
 import ./matching { Matching }
 import ./names
 import ./results { Place, Test, is_one_test }
+import ./step_names
 
 // The tests in a suite whose names differ only in their parameters. Most have just one case.
 data Family { suite: Size, pattern: Text, cases: List<Size> }
@@ -120,8 +121,8 @@ pub spec fn share_own_title(main: [Test], yours: [Test], before: Int, now: Int) 
 
 spec fn has_own_title(tests: [Test], at: Int) -> Bool {
   0 <= at < tests.size
-    and names.is_setup_step(tests[at].name) returns _
-    and not names.is_setup_step(tests[at].name)
+    and step_names.may_be_setup_step(tests[at].name) returns _
+    and not step_names.may_be_setup_step(tests[at].name)
     and every other, test in tests { other == at or test.name != tests[at].name }
 }
 
@@ -141,7 +142,7 @@ fn pair_titles(main: [Test], yours: [Test]) -> Matching {
 
 // A setup step only makes sense in its own suite.
 fn movable_title(test: Test) -> Text? {
-  if test.is_later_namesake() or names.is_setup_step(test.name) { none } else { test.name }
+  if test.is_later_namesake() or step_names.may_be_setup_step(test.name) { none } else { test.name }
 }
 
 // Pairs those of two families' cases that weren't followed by their titles.
@@ -239,7 +240,7 @@ fn Layout.suite_words(self, position: Size) -> Set<Text> {
 
 // A setup step has none. It only makes sense in its own suite, and is no test's new name.
 fn Family.key_words(self) -> List<Text> {
-  if names.is_setup_step(@pattern) { [] } else { names.key_words(@pattern) }
+  if step_names.may_be_setup_step(@pattern) { [] } else { names.key_words(@pattern) }
 }
 
 fn Family.movable_name(self) -> List<Text>? {

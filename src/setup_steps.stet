@@ -17,8 +17,8 @@
 // - A failure doesn't count if a step of that suite, or of one around it, failed in your build.
 part proofs/setup_steps
 
-import ./names
 import ./results { Place, Test, ever_failed }
+import ./step_names
 
 // A build's failed setup steps, by the suite that each one prepares.
 pub type FailedSetups { by_suite: Map<Text, List<Size>> }
@@ -34,7 +34,7 @@ pub fn FailedSetups.new(tests: [Test]) -> FailedSetups {
 
   var by_suite = Map<Text, List<Size>>()
   for position, test in tests {
-    if test.has_failed() and names.is_setup_step(test.name) {
+    if test.has_failed() and step_names.may_be_setup_step(test.name) {
       by_suite.get_or_insert(dotted_path(test.place.suites), []).push(position)
     }
   }
@@ -110,7 +110,7 @@ pub fn MendedSteps.has(self, position: Size, is_blocked: Bool) -> Bool {
 
 fn may_have_been_mended(test: Test) -> Bool {
   test.status() == :failed
-    and names.is_surely_setup_step(test.name, test.place.suites)
+    and step_names.is_surely_setup_step(test.name, test.place.suites)
     and not test.may_be_replaced()
 }
 
@@ -157,13 +157,15 @@ fn Activity.has_failure_in(self, step: Place) -> Bool { @of_failures.has(step) }
 
 // A teardown may run, and one step may pass, though the rest of their suite is skipped.
 fn counts_as_pass(test: Test) -> Bool {
-  test.has_passed() and not names.is_setup_step(test.name) and not names.is_teardown(test.name)
+  test.has_passed()
+    and not step_names.may_be_setup_step(test.name)
+    and not step_names.may_be_teardown(test.name)
 }
 
 fn counts_as_failure(test: Test) -> Bool {
   test.has_failed()
     and test.name != results.unlisted_failure_name
-    and not names.is_teardown(test.name)
+    and not step_names.may_be_teardown(test.name)
 }
 
 // The suites that got past their setup steps, going by the tests that were added.

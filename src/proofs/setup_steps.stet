@@ -3,16 +3,16 @@ part of setup_steps
 
 // Which names are those of setup steps and teardowns is only tested.
 spec fn is_step(test: Test) -> Bool {
-  names.is_setup_step(test.name) returns _ and names.is_setup_step(test.name)
+  step_names.may_be_setup_step(test.name) returns _ and step_names.may_be_setup_step(test.name)
 }
 
 pub spec fn is_surely_step(test: Test) -> Bool {
-  names.is_surely_setup_step(test.name, test.place.suites) returns _
-    and names.is_surely_setup_step(test.name, test.place.suites)
+  step_names.is_surely_setup_step(test.name, test.place.suites) returns _
+    and step_names.is_surely_setup_step(test.name, test.place.suites)
 }
 
 spec fn is_teardown(test: Test) -> Bool {
-  names.is_teardown(test.name) returns _ and names.is_teardown(test.name)
+  step_names.may_be_teardown(test.name) returns _ and step_names.may_be_teardown(test.name)
 }
 
 spec fn is_pass(test: Test) -> Bool {
