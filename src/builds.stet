@@ -2,6 +2,7 @@
 import cli
 import io
 import ./diffs { Diff }
+import ./encodings
 import ./junit
 import ./results { Report }
 
@@ -27,7 +28,7 @@ pub fn load_diff(source: cli.FileOrDash) -> Diff {
   }
 
   name = source.file()?.text() else "standard input"
-  diffs.parse(junit.decode(contents)) catch e { fail Unreadable { message: "{name}: {e}" } }
+  diffs.parse(encodings.decode(contents)) catch e { fail Unreadable { message: "{name}: {e}" } }
 }
 
 // The inner build's passes would look like the outer one's retries, and hide its failures.

@@ -1,6 +1,7 @@
 // Decides which failures are likely to have the same cause.
 import ./gists { Gist }
 import ./names
+import ./paths
 import ./results { Failure, Place, Test }
 import ./scrubbing
 import ./words { template_of, words_of }
@@ -14,7 +15,7 @@ pub type Scope = file(path: Text) | file_in_suite(name: Text, suites: List<Text>
 
 pub fn Scope.short_name(self) -> Text {
   match self {
-    :file(path) => results.file_name(path)
+    :file(path) => paths.file_name(path)
     :file_in_suite(name, _) => name
     :suite(place) => place.suites.join(" > ")
   }
@@ -24,7 +25,7 @@ fn scope_of(test: Test, path: Str) -> Scope {
   if path.is_empty() { return :suite(test.place) }
 
   // Go's log gives only a file's name, which other packages may have too. A package is a suite.
-  if path.ends_with(".go") and path == results.file_name(path) {
+  if path.ends_with(".go") and path == paths.file_name(path) {
     return :file_in_suite(path, test.place.suites)
   }
 

@@ -1,9 +1,8 @@
 // Two builds are seldom checked out in the same folder. This gives main's files the paths that they
 // have in your build, so that one file has one path from here on.
 import ./matching { Matching }
-import ./results { Report, Test, compared_part, is_absolute }
-
-const slashes = ascii_set("/\\")
+import ./paths { compared_part, is_absolute, portable_path, slashes }
+import ./results { Report, Test }
 
 pub fn adopt_paths(edit main: List<Report>, yours: [Report]) {
   // Nothing changes but the folders in paths, and the marks of what those were.
@@ -132,7 +131,7 @@ data Ending { folders: List<Text>, name: Text }
 fn ending(path: Str, depth: Size) -> Ending {
   claim result.name.bytes == compared_part(path)
 
-  Ending { folders: copy folders_of(path).last_items(depth), name: results.portable_path(path) }
+  Ending { folders: copy folders_of(path).last_items(depth), name: portable_path(path) }
 }
 
 fn ending_below(path: Str, checkout: [Text]) -> Ending? {
@@ -144,6 +143,6 @@ fn ending_below(path: Str, checkout: [Text]) -> Ending? {
 }
 
 fn folders_of(path: Str) -> List<Text> {
-  folder = path.trim_suffix(results.portable_path(path))
+  folder = path.trim_suffix(portable_path(path))
   folder.split_in(slashes).filter(name => not name.is_empty()).map(name => "{name}")
 }

@@ -1,6 +1,5 @@
 // Finds the file of a diff that a path in a report stands for.
-
-const slashes = ascii_set("/\\")
+import ./paths { slashes }
 
 // The files that end in certain names. An equal one has no other names.
 data Candidates { equal: List<Text> = [], longer: List<Text> = [] }

@@ -1,4 +1,5 @@
 // Reads JUnit XML. It has no standard, so this accepts the common runners' dialects.
+import ./encodings
 import ./mocha
 import ./results { Attempt, Failure, Place, Test }
 import ./step_names { suite_setup_name }
@@ -10,7 +11,7 @@ pub fn read(contents: [u8]) -> List<Test>? {
   claim if succeeds { Reader.next never failed }
   claim if succeeds and result is not none { last Reader.next returned none }
 
-  text = decode(contents)
+  text = encodings.decode(contents)
   var reader = Reader(text), runs = List<Test>()
   var places = List<Place>()  // There's one for each element that's open.
   var has_root = false, counts_failure = false, has_failing_todo = false
@@ -94,24 +95,6 @@ pub type NestedCase {}
 
 NestedCase is Shown {
   fn text(self) -> LogLine { "it has a <testcase> inside another, or inside a failure" }
-}
-
-// Bytes that aren't valid are replaced, since runners copy them from a test's output.
-pub fn decode(contents: [u8]) -> Text {
-  if contents.starts_with([0xff, 0xfe]) {  // PowerShell's `>` writes UTF-16.
-    return Text.from_utf16(contents[2..].chunks(2).filter_map(unit => unit.le16(0)))
-  }
-
-  if contents.starts_with([0xfe, 0xff]) {
-    return Text.from_utf16(contents[2..].chunks(2).filter_map(unit => unit.be16(0)))
-  }
-
-  declaration = contents.cut('>').0.lower_ascii()
-  if declaration.contains("iso-8859-1") and declaration.starts_with("<?xml") {
-    return Text.from_latin1(contents)
-  }
-
-  contents.utf8_lossy()
 }
 
 // Many runners repeat the suite's name as each test's class, which adds no level.

@@ -3,7 +3,8 @@
 part proofs/namesakes
 
 import ./pairing
-import ./results { Place, Report, Test, compared_part }
+import ./paths { compared_part }
+import ./results { Place, Report, Test }
 
 pub type Names = Set<(Place, Text)>
 

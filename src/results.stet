@@ -1,4 +1,5 @@
 // What one build says about its tests, whatever format it came in.
+import ./paths
 
 // `kind` is the exception's type. The runner may have left any of these empty.
 pub data Failure { kind: Text = "", message: Text = "", trace: Text = "" }
@@ -162,14 +163,6 @@ pub fn merge_retries(take runs: List<Test>) -> List<Test> {
   tests
 }
 
-// The path may come from another system, so both kinds of slash separate folders.
-pub fn file_name(path: Str) -> Str {
-  claim result.bytes == last_name(path)
-
-  after_slash = path.cut_last('/').1 else path
-  after_slash.cut_last('\\').1 else after_slash
-}
-
 // Returns whether two builds list a test in the same place under the same name, so that it
 // wasn't moved or renamed.
 pub fn Test.is_same_as(self, other: Test) -> Bool { @name == other.name and @place == other.place }
@@ -221,23 +214,4 @@ pub fn Place.may_share_file(self, other: Place) -> Bool {
   @file.is_empty() or other.file.is_empty() or @file == other.file
 }
 
-pub fn Place.without_checkout(self) -> Place { Place { ..self, file: portable_path(@file) } }
-
-// The part of a path that's sure to be the same in another checkout. Other files may have it too.
-pub fn portable_path(path: Str) -> Str {
-  claim result.bytes == compared_part(path)
-
-  if is_absolute(path) { file_name(path) } else { path }
-}
-
-pub fn is_absolute(path: Str) -> Bool { path.starts_with("/") or path.get(1) == ':' }
-
-spec fn last_name(path: [u8]) -> [u8] {
-  slash = path.find_last_where(byte => byte is '/' | '\\') else return path
-  path[slash + 1..]
-}
-
-// All of a relative path, or the last name of one that starts with a slash or a drive.
-pub spec fn compared_part(path: [u8]) -> [u8] {
-  if path is ['/', ..] | [_, ':', ..] { last_name(path) } else { path }
-}
+pub fn Place.without_checkout(self) -> Place { Place { ..self, file: paths.portable_path(@file) } }

@@ -1,7 +1,7 @@
 // Strips the details that change from run to run out of a failure's message.
 import scan
-import ./results
-import ./words { is_word_byte }
+import ./paths
+import ./words { digits, is_word_byte }
 
 const token_ends = ascii_set(" \t\r\n\"'`()[]\{}<>,;=")
 const trailing_marks = ascii_set(".:!?")
@@ -9,7 +9,6 @@ const hex_bytes = ascii_set("0123456789abcdefABCDEF")
 const color_code_bytes = ascii_set("0123456789;[")
 const uuid_shape = "xxxxxxxx-xxxx-xxxx-xxxx-xxxxxxxxxxxx"
 const number_joiners: List<Text> = [".", ":", "-", "+", "/"]
-const digits = ascii_set("0123456789")
 const temp_folders: List<Text> = ["/tmp/", "/var/folders/", "\\Temp\\", "/_temp/"]
 
 // A number after one of these words says what went wrong, so it stays.
@@ -97,10 +96,10 @@ pub fn without_folders(message: Str, keeps_temp_paths: Bool) -> Text {
     _ = input.eat_until_one_of(path_ends)
     token = input.text_since(start)
     is_cut = (is_file_url or has_drive or starts_at_root(gap, token))
-      and has_extension(results.file_name(token))
+      and has_extension(paths.file_name(token))
       and not (keeps_temp_paths and is_temp_path(token))
     shortened.add(gap)
-    shortened.add(if is_cut { results.file_name(token) } else { token })
+    shortened.add(if is_cut { paths.file_name(token) } else { token })
   }
 
   shortened

@@ -10,8 +10,10 @@
 // - Python's order. For a file, a trace is Python's only if it ends in a .py file, so one that ends
 //   in a template gives its outermost file. README.md lists that as a limit. For frames, any Python
 //   frame will do.
+import ./paths { slashes }
 import ./results { Failure }
 import ./scrubbing
+import ./words { digits }
 
 const library_marks: List<Text> = [
   "node_modules",
@@ -39,8 +41,6 @@ const gradle_frame_start = "at app//"
 const jvm_extensions: List<Text> = [".java", ".kt", ".scala", ".groovy"]
 
 const location_ends = ascii_set(" \t()")
-const slashes = ascii_set("/\\")
-const digits = ascii_set("0123456789")
 
 // Removes colors, and the name of the class loader that Gradle puts before a frame.
 pub fn plain_text(written: Str) -> Text {
@@ -126,7 +126,7 @@ fn frame_line(line: Str) -> FrameLine? {
   }
 
   location = try location_in(line)
-  position = try results.file_name(location).cut(':').1
+  position = try paths.file_name(location).cut(':').1
   before = if line.starts_with("at ") { line.cut_last_text(location).0 } else { "" }
   path = start_of_path(before) + location.trim_suffix(":{position}")
 
@@ -144,7 +144,7 @@ fn location_in(line: Str) -> Str? {
 
 // Returns whether it's a location such as src/cart.js:12:5.
 pub fn is_location(word: Str) -> Bool {
-  (file, some(position)) = results.file_name(word).cut(':') else return false
+  (file, some(position)) = paths.file_name(word).cut(':') else return false
   has_extension = file.cut_last('.').1?.get(0) is some('a'..='z')
   has_extension and not file.has(' ') and position.get(0) is some('0'..='9')
 }

@@ -1,5 +1,7 @@
 // Splits names and messages into words.
 
+pub const digits = ascii_set("0123456789")
+
 pub fn is_word_byte(byte: u8) -> Bool { byte.is_letter() or byte.is_digit() or byte >= 0x80 }
 
 // Returns the words in lower case, whether they were joined by spaces, punctuation or camelCase.
@@ -46,7 +48,6 @@ pub fn template_of(text: Str, placeholder: Str) -> Template {
 }
 
 const enclosing_marks = ascii_set("\"'`()[]\{}<>")
-const digits = ascii_set("0123456789")
 
 // Returns where the value that starts at `at` ends, if one starts there.
 fn value_end(text: Str, at: Size) -> Size? {
