@@ -2,7 +2,7 @@
 // have in your build, so that one file has one path from here on.
 import ./matching { Matching }
 import ./paths { compared_part, is_absolute, portable_path, slashes }
-import ./results { Report, Test }
+import ./results { MainPath, Report, Test }
 
 pub fn adopt_paths(edit main: List<Report>, yours: [Report]) {
   // Nothing changes but the folders in paths, and the marks of what those were.
@@ -29,9 +29,9 @@ fn replace_paths(edit report: Report, paths: Map<Text, Text>, doubtful: Set<Text
   claim differs_only_in_folders(report, old report)
 
   for edit listing in report {
-    if doubtful.has(listing.place.file) { listing.doubtful_path = listing.place.file }
     path = paths.get(listing.place.file) else continue
-    listing.reported_path = replace(edit listing.place.file, path)
+    is_in_doubt = doubtful.has(listing.place.file)
+    listing.main_path = MainPath { text: replace(edit listing.place.file, path), is_in_doubt }
   }
 }
 

@@ -1,5 +1,5 @@
 import ./checkouts
-import ./results { Report }
+import ./results { MainPath, Report }
 import ./samples { failed, in_file, namesake, sample }
 
 fn build_with(status: Status) -> List<Test> {
@@ -187,7 +187,10 @@ test "an unlisted step isn't fixed if it may have been replaced, and nor is any 
   gone = each(
     namesake("db > setUp", 1, [failed()]),
     sample(`db > "before each" hook: adds/2`, [failed()]),
-    Test { ..sample("db > setUp", [failed()]), doubtful_path: "/ci/cart/index.js" },
+    Test {
+      ..sample("db > setUp", [failed()]),
+      main_path: MainPath { text: "/ci/cart/index.js", is_in_doubt: true },
+    },
     sample("db > setUp", [:skipped("")]),
     sample("db > test_setup_wizard", [failed()]),
   )

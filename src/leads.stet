@@ -65,5 +65,5 @@ fn Changes.lead_among(self, frames: [Frame]) -> Lead? {
 // Says what the diff did to the test's file. If main's path was paired with one of yours, that may
 // be a new file that only has its last name.
 pub fn Changes.change_to_file(self, test: Test) -> Change? {
-  @diff[try @files.fit(test.reported_path else test.place.file)].change
+  @diff[try @files.fit(test.main_path?.text else test.place.file)].change
 }

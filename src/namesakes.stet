@@ -136,7 +136,7 @@ spec fn is_numbered(
     has_name(numbered[at], listing.place, listing.name)
       and numbered[at].attempts == listing.attempts
       and numbered[at].has_added_parameter == listing.has_added_parameter
-      and numbered[at].doubtful_path == listing.doubtful_path
+      and numbered[at].main_path == listing.main_path
       and numbered[at].number == number_of(listing, report[..at], build, other, followed)
   }
 }

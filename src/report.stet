@@ -195,8 +195,10 @@ fn describe(
     main = comparison.main[at]
     if entry.is_guess {
       notes.push("was {former_name(main, test)}")
-    } else if entry.category == :passing_after_change and main.doubtful_path is some(path) {
-      notes.push("was {main.numbered_name()} in {path}")
+    } else if entry.category == :passing_after_change
+        and main.main_path is some(path)
+        and path.is_in_doubt {
+      notes.push("was {main.numbered_name()} in {path.text}")
     }
 
     if entry.category == :failing_differently {

@@ -9,6 +9,10 @@ pub type Attempt = passed | failed(Failure) | skipped(reason: Text)
 // Where a test is. `suites` starts with the outermost, and `file` is empty if it wasn't reported.
 pub data Place { suites: List<Text>, file: Text = "" }
 
+// The path that main's report gave, kept when it's replaced by the path in your checkout. It's in
+// doubt if those two may be different files.
+pub data MainPath { text: Text, is_in_doubt: Bool }
+
 // A test that was retried has several attempts. If its name is shared, `number` says which of the
 // namesakes it is, from 1.
 pub data Test {
@@ -17,8 +21,7 @@ pub data Test {
   attempts: List<Attempt>,
   number: Int? = none,
   has_added_parameter: Bool = false,  // Its name ends in a parameter that was reported separately.
-  reported_path: Text? = none,  // Main's own path, if `place` was given your build's.
-  doubtful_path: Text? = none,  // Main's own path, if the one in `place` may be another file's.
+  main_path: MainPath? = none,
 }
 
 // The name of the test that stands for a failure that a report counts, but doesn't list.
@@ -116,9 +119,7 @@ pub spec fn are_merged_from(tests: [Test], runs: [Test]) -> Bool {
       any test in tests { is_one_test(run, test) }
     })
     and (every test in tests {
-      any run in runs {
-        is_one_test(run, test) and run.doubtful_path == test.doubtful_path
-      }
+      any run in runs { is_one_test(run, test) and run.main_path == test.main_path }
     })
     and (every test in tests { test.attempts == attempts_at(test, runs) })
     and (every test in tests { test.has_added_parameter == all_add_parameters(test, runs) })
@@ -142,7 +143,7 @@ pub fn merge_retries(take runs: List<Test>) -> List<Test> {
 
     invariant every test in tests {
       any earlier in (old runs) {
-        is_one_test(earlier, test) and earlier.doubtful_path == test.doubtful_path
+        is_one_test(earlier, test) and earlier.main_path == test.main_path
       }
     }
 
@@ -170,7 +171,7 @@ pub fn Test.is_same_as(self, other: Test) -> Bool { @name == other.name and @pla
 // Namesakes and numbered cases are known by their order, which shifts when one is removed. A file
 // that was removed may be taken for another with its last name.
 pub fn Test.may_be_replaced(self) -> Bool {
-  @number is not none or @may_give_only_position() or @doubtful_path is not none
+  @number is not none or @may_give_only_position() or @main_path?.is_in_doubt == true
 }
 
 // Another test may have taken over its name, as a namesake, at its position or in another file.
@@ -179,7 +180,7 @@ pub spec fn is_replaceable(tests: [Test], position: Size?) -> Bool {
     and at < tests.size
     and (tests[at].number is not none
       or is_named_by_position(tests[at])
-      or tests[at].doubtful_path is not none)
+      or tests[at].main_path?.is_in_doubt == true)
 }
 
 // A name such as add(int)[2] or Divides/0 goes to another case when an earlier one is deleted.

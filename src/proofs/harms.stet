@@ -107,7 +107,7 @@ spec fn is_surely_mended(step: Test, paired: setup_steps.PairedTests) -> Bool {
     and not passed(step)
     and setup_steps.passed_in(paired, step.place)
     and step.number is none
-    and step.doubtful_path is none
+    and step.main_path?.is_in_doubt != true
     and not results.is_named_by_position(step)
 }
 
