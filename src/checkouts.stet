@@ -2,7 +2,7 @@
 // have in your build, so that one file has one path from here on.
 import ./matching { Matching }
 import ./paths { compared_part, is_absolute, portable_path, slashes }
-import ./results { MainPath, Report, Test }
+import ./results { Listing, MainPath, Report }
 
 pub fn adopt_paths(edit main: List<Report>, yours: [Report]) {
   // Nothing changes but the folders in paths, and the marks of what those were.
@@ -14,7 +14,7 @@ pub fn adopt_paths(edit main: List<Report>, yours: [Report]) {
   for edit report in main { replace_paths(edit report, paths, doubtful) }
 }
 
-spec fn differs_only_in_folders(report: [Test], original: [Test]) -> Bool {
+spec fn differs_only_in_folders(report: [Listing], original: [Listing]) -> Bool {
   report.size == original.size and every at, listing in report {
     listing.name == original[at].name
       and listing.attempts == original[at].attempts

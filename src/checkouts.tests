@@ -1,6 +1,6 @@
-import ./samples { in_file, sample }
+import ./samples { listed }
 
-fn report_with(files: [Str]) -> Report { files.map(file => in_file(file, sample("a"))) }
+fn report_with(files: [Str]) -> Report { files.map(file => listed("a", file: file)) }
 
 // Takes and returns paths with spaces between them.
 fn adopted(main_files: Str, your_files: Str) -> Text {

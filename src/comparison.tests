@@ -1,6 +1,7 @@
 import ./checkouts
+import ./namesakes
 import ./results { MainPath, Report }
-import ./samples { failed, in_file, namesake, sample }
+import ./samples { failed, listed, namesake, sample }
 
 fn build_with(status: Status) -> List<Test> {
   match status {
@@ -121,11 +122,12 @@ test "a test that main skipped isn't blocked, even if your build leaves it out" 
 
 // A failing test passes in `your_file`, and both builds have a bystander in `other_file`.
 fn category_across(main_file: Str, your_file: Str, other_file: Str) -> Category {
-  other = in_file(other_file, sample("rounds"))
-  var main: List<Report> = [[in_file(main_file, sample("works", [failed()])), other]]
-  yours: Report = [in_file(your_file, sample("works")), other]
+  other = listed("rounds", file: other_file)
+  var main: List<Report> = [[listed("works", [failed()], main_file), other]]
+  yours: Report = [listed("works", file: your_file), other]
   checkouts.adopt_paths(edit main, [yours])
-  compare(main[0], yours).entries[0].category
+  tests = namesakes.tests_of(main, [yours])
+  compare(tests.0, tests.1).entries[0].category
 }
 
 test category_across {

@@ -1,18 +1,18 @@
 // Reads JUnit XML. It has no standard, so this accepts the common runners' dialects.
 import ./encodings
 import ./mocha
-import ./results { Attempt, Failure, Place, Test }
+import ./results { Attempt, Failure, Listing, Place, Report }
 import ./step_names { suite_setup_name }
 import ./xml_reader { Reader, Tag }
 
-// Returns each run of a test in the report, or none if it's some other kind of XML.
-pub fn read(contents: [u8]) -> List<Test>? {
+// Returns what the report lists, or none if it's some other kind of XML.
+pub fn read(contents: [u8]) -> Report? {
   // A report is only accepted if the XML reader got to its end, and found no fault on the way.
   claim if succeeds { Reader.next never failed }
   claim if succeeds and result is not none { last Reader.next returned none }
 
   text = encodings.decode(contents)
-  var reader = Reader(text), runs = List<Test>()
+  var reader = Reader(text), listings = Report()
   var places = List<Place>()  // There's one for each element that's open.
   var has_root = false, counts_failure = false, has_failing_todo = false
   while reader.next() is some(event) {
@@ -28,10 +28,10 @@ pub fn read(contents: [u8]) -> List<Test>? {
         if is_suite and suite_counts_failure(tag) { counts_failure = true }
         place = places.last() else Place { suites: [] }
         match tag.name {
-          "testcase" => runs.push(read_case(edit reader, tag, place, edit has_failing_todo))
+          "testcase" => listings.push(read_case(edit reader, tag, place, edit has_failing_todo))
           "failure" | "error" => {
             failure = read_failure(edit reader, tag)
-            runs.push(Test { place, name: suite_setup_name, attempts: [:failed(failure)] })
+            listings.push(Listing { place, name: suite_setup_name, attempts: [:failed(failure)] })
           }
           "testsuite" => places.push(inside(place, tag.attribute("name"), tag.attribute("file")))
           else => places.push(place)
@@ -44,11 +44,11 @@ pub fn read(contents: [u8]) -> List<Test>? {
 
   if not has_root { fail NoXml {} }
   if reader.comments.any(comment => comment_counts_failure(comment)) { counts_failure = true }
-  if counts_failure and not has_failing_todo and not runs.any(run => run.has_failed()) {
-    runs.push(unlisted_failure())
+  if counts_failure and not has_failing_todo and not listings.any(listing => listing.has_failed()) {
+    listings.push(unlisted_failure())
   }
 
-  runs
+  listings
 }
 
 fn suite_counts_failure(suite: Tag) -> Bool {
@@ -66,8 +66,8 @@ fn is_above_zero(count: Str) -> Bool {
   digits.all(digit => digit.is_digit()) and digits.any(digit => digit != '0')
 }
 
-fn unlisted_failure() -> Test {
-  Test {
+fn unlisted_failure() -> Listing {
+  Listing {
     place: Place { suites: [] },
     name: results.unlisted_failure_name,
     attempts: [:failed(Failure { message: "the report counts a failure that it doesn't list" })],
@@ -106,7 +106,7 @@ fn inside(outer: Place, suite: Str, file: Str) -> Place {
   place
 }
 
-fn read_case(edit reader: Reader, tag: Tag, suite: Place, edit has_failing_todo: Bool) -> Test {
+fn read_case(edit reader: Reader, tag: Tag, suite: Place, edit has_failing_todo: Bool) -> Listing {
   title = tag.attribute("name")  // Two tests' titles may differ only in the spaces at their ends.
   name = title.trim()
   class = tag.attribute("classname").trim()
@@ -115,14 +115,14 @@ fn read_case(edit reader: Reader, tag: Tag, suite: Place, edit has_failing_todo:
   // pytest gives the name of the module that it couldn't import, in place of a test's.
   if attempts is [:failed(failure)] and failure.message == "collection failure" {
     module = if class.is_empty() { "{name}" } else { "{class}.{name}" }
-    return Test { place: inside(suite, module, ""), name: suite_setup_name, attempts }
+    return Listing { place: inside(suite, module, ""), name: suite_setup_name, attempts }
   }
 
   // Jest and Mocha give the test's own title as its class, and Node always gives "test".
   is_filler =
     name == class or mocha.may_be_title_after_suite(class, name, suite.suites) or class == "test"
   full_name = with_parameters(title, tag)
-  Test {
+  Listing {
     place: inside(suite, if is_filler { "" } else { class }, tag.attribute("file")),
     name: if title.is_empty() { suite_setup_name } else { full_name },
     attempts,

@@ -1,10 +1,10 @@
 import scan
-import ./results { Status }
-import ./samples { failed, sample }
+import ./results { NumberedListing, Status }
+import ./samples { failed, listed }
 
 fn status_of_case(case: Str) -> Status {
-  some([test]) = read("<testsuite>{case}</testsuite>") else panic("expected one test")
-  test.status()
+  some([listing]) = read("<testsuite>{case}</testsuite>") else panic("expected one test")
+  results.merge_retries([NumberedListing { listing }])[0].status()
 }
 
 test status_of_case {
@@ -39,17 +39,17 @@ test "suites nest, and a class adds a level only if it says something new" {
     </testsuites>
     """
   expect read(report) == [
-    sample("shop > cart > a"),
-    sample("shop > cart > Totals > b", [failed("boom")]),
-    sample("shop > shop pays", [:skipped("no bank")]),
-    sample("top"),
+    listed("shop > cart > a"),
+    listed("shop > cart > Totals > b", [failed("boom")]),
+    listed("shop > shop pays", [:skipped("no bank")]),
+    listed("top"),
   ]
 }
 
 test "a test whose title ends in its class stays in that class" {
   expect read(
     `<testsuite name="shop"><testcase classname="cart" name="empties the cart"/></testsuite>`
-  ) == [sample("shop > cart > empties the cart")]
+  ) == [listed("shop > cart > empties the cart")]
 }
 
 type Word = cart | tax | the
@@ -64,13 +64,13 @@ test "a class is a level whatever the title, unless it's the title that Mocha pu
   report = "<testsuite name='{suite}'><testcase classname='{class.name}' name='{title}'/>"
     + "<testcase classname='{title}' name='api web shop {title}'/></testsuite>"
   expect read(report)
-    == [sample("{suite} > {class.name} > {title}"), sample("{suite} > api web shop {title}")]
+    == [listed("{suite} > {class.name} > {title}"), listed("{suite} > api web shop {title}")]
 }
 
 fn name_with(parameter: Str) -> Text {
-  some([test]) = read("<testsuite><testcase name='F/0' value_param='{parameter}'/></testsuite>")
+  some([listing]) = read("<testsuite><testcase name='F/0' value_param='{parameter}'/></testsuite>")
     else panic("expected one test")
-  test.name
+  listing.name
 }
 
 test name_with {
@@ -82,37 +82,37 @@ test name_with {
 test "a failure keeps its type, message and trace, and a test takes its suite's file" {
   report = `<testsuite file="a.js"><testcase name="a">`
     + `<error type="E" message="m"> at f </error></testcase></testsuite>`
-  some([test]) = read(report) else panic("expected one test")
-  expect test.place.file == "a.js"
-  expect test.attempts == [:failed(Failure { kind: "E", message: "m", trace: "at f" })]
+  some([listing]) = read(report) else panic("expected one test")
+  expect listing.place.file == "a.js"
+  expect listing.attempts == [:failed(Failure { kind: "E", message: "m", trace: "at f" })]
 }
 
 test "a failure of a whole suite is a setup step" {
   expect read(`<testsuite name="s"><error message="boom"/></testsuite>`)
-    == [sample("s > (suite setup)", [failed()])]
+    == [listed("s > (suite setup)", [failed()])]
   expect read(`<testsuite><testcase classname="s"><error message="boom"/></testcase></testsuite>`)
-    == [sample("s > (suite setup)", [failed()])]
+    == [listed("s > (suite setup)", [failed()])]
   expect read(
     `<testsuite><testcase name="a.b"><error message="collection failure"/></testcase></testsuite>`
-  ) == [sample("a.b > (suite setup)", [failed("collection failure")])]
+  ) == [listed("a.b > (suite setup)", [failed("collection failure")])]
 }
 
 test "UTF-16, Latin-1, a byte-order mark and damaged text are all read" {
   report = `<testsuite><testcase name="é"/></testsuite>`
   var utf16: List<u8> = [0xff, 0xfe]
   for unit in report.to_utf16() { utf16.put_le16(unit) }
-  expect read(utf16) == [sample("é")]
-  expect read("\u{feff}{report}") == [sample("é")]
+  expect read(utf16) == [listed("é")]
+  expect read("\u{feff}{report}") == [listed("é")]
 
   odd = concat([`<testsuite><testcase name="`, [0xe9], `"/></testsuite>`])
-  expect read(concat([`<?xml version="1.0" encoding="ISO-8859-1"?>`, odd])) == [sample("é")]
-  expect read(odd) == [sample("\u{fffd}")]
+  expect read(concat([`<?xml version="1.0" encoding="ISO-8859-1"?>`, odd])) == [listed("é")]
+  expect read(odd) == [listed("\u{fffd}")]
 }
 
 test "UTF-16 is read in the other byte order too" {
   var utf16: List<u8> = [0xfe, 0xff]
   for unit in `<testsuite><testcase name="é"/></testsuite>`.to_utf16() { utf16.put_be16(unit) }
-  expect read(utf16) == [sample("é")]
+  expect read(utf16) == [listed("é")]
 }
 
 test "other XML is told apart from a report that's damaged" {
@@ -151,13 +151,13 @@ test "a report is read whole or refused, whatever surrounds it" (
     + `<testsuite><testcase name="a"><failure message="boom"/></testcase></testsuite>`
     + after.map(stray => stray.text).join("")
   listings = read(contents) catch _ { return }
-  expect listings == [sample("a", [failed()])]
+  expect listings == [listed("a", [failed()])]
 }
 
 test "a title keeps the spaces at its ends, and is still known in Jest's and Mocha's class" {
   (class, name) = each((" pays ", " pays "), ("pays ", "shop pays "), ("", " "))
   expect read("<testsuite name='shop'><testcase classname='{class}' name='{name}'/></testsuite>")
-    == [sample("shop > {name}")]
+    == [listed("shop > {name}")]
 }
 
 // An element that a test may be found in. Only some of them are read for the tests that they hold.
@@ -179,7 +179,7 @@ test "a test is listed or its report is refused, whatever it's inside" (
   for wrapper in wrappers { xml = "<{wrapper.name}>{xml}</{wrapper.name}>" }
   report = "<testsuite>{xml}</testsuite>"
   if wrappers.all(wrapper => wrapper.can_hold_tests) {
-    expect read(report) is some([test]) and test.name == "a"
+    expect read(report) is some([listing]) and listing.name == "a"
   } else {
     expect read(report) fails _
   }
@@ -195,5 +195,5 @@ test "a test's output may quote a <testcase>" {
   output = each("<![CDATA[<testcase name='b'/>]]>", "&lt;testcase name='b'/>")
   expect read(
     "<testsuite><testcase name='a'><system-out>{output}</system-out></testcase></testsuite>"
-  ) == [sample("a")]
+  ) == [listed("a")]
 }

@@ -13,7 +13,7 @@ import ./leads { Changes }
 import ./namesakes
 import ./pairing
 import ./report
-import ./results { Report, Test }
+import ./results { Attempt, Listing, Report, Test }
 import ./setup_steps
 
 // Compares your build's JUnit XML test results with the main build's, and says what yours broke.

@@ -4,9 +4,11 @@ part proofs/namesakes
 
 import ./pairing
 import ./paths { compared_part }
-import ./results { Place, Report, Test }
+import ./results { Listing, NumberedListing, Place, Report, Test }
 
 pub type Names = Set<(Place, Text)>
+
+type NumberedReport = List<NumberedListing>
 
 // Returns main's tests and yours. It takes both builds, since a name that's shared in either one is
 // shared in both, even if it has changed between them.
@@ -53,7 +55,7 @@ fn follow_shared_names(
   for at, partner in pairing.pair_tests(main_names, your_names).to_yours {
     before = main_names[at]
     now = your_names[partner else continue]
-    match (either_has(shared, before), either_has(shared, now)) {
+    match (either_has(shared, before.place, before.name), either_has(shared, now.place, now.name)) {
       (true, false) => followed.add((now.place, now.name))
       (false, true) => followed.add((before.place, before.name))
       else => {}
@@ -63,8 +65,8 @@ fn follow_shared_names(
   followed
 }
 
-fn either_has(shared: (SharedNames, SharedNames), listing: Test) -> Bool {
-  shared.0.has(listing) or shared.1.has(listing)
+fn either_has(shared: (SharedNames, SharedNames), place: Place, name: Str) -> Bool {
+  shared.0.has(place, name) or shared.1.has(place, name)
 }
 
 // Returns whether any one report repeats a name that isn't shared, and that the other build lacks.
@@ -76,7 +78,7 @@ fn repeats_own_name(build: [Report], other: [Report], shared: (SharedNames, Shar
       name = borrowed_name(listing)
       if not seen.has(name) {
         seen.add(name)
-      } else if not either_has(shared, listing) {
+      } else if not either_has(shared, listing.place, listing.name) {
         repeated.add(name)
       }
     }
@@ -89,7 +91,7 @@ fn repeats_own_name(build: [Report], other: [Report], shared: (SharedNames, Shar
   not repeated.is_empty()
 }
 
-fn borrowed_name(listing: Test) -> ([Text], Str, Str) {
+fn borrowed_name(listing: Listing) -> ([Text], Str, Str) {
   (listing.place.suites[..], listing.place.file[..], listing.name[..])
 }
 
@@ -98,22 +100,24 @@ fn names_in(build: [Report]) -> List<Test> {
   claim results.is_well_numbered(result) and every test in result { test.number is none }
   claim every report in build {
     every listing in report {
-      any test in result { has_name(test, listing.place, listing.name) }
+      any test in result { test.place == listing.place and test.name == listing.name }
     }
   }
 
   results.merge_retries(build.flat_map(report => {
-    report.map(listing => Test { place: listing.place, name: listing.name, attempts: [] })
+    report.map(listing => NumberedListing {
+      listing: Listing { place: listing.place, name: listing.name, attempts: [] },
+    })
   }))
 }
 
 // The tests are what the build's listings merge into, once they're numbered.
 pub spec fn are_tests_of(tests: [Test], build: [Report], other: [Report], followed: Names) -> Bool {
-  any numbered: List<Report> { merge_into(numbered, tests, build, other, followed) }
+  any numbered: List<NumberedReport> { merge_into(numbered, tests, build, other, followed) }
 }
 
 spec fn merge_into(
-  numbered: [Report],
+  numbered: [NumberedReport],
   tests: [Test],
   build: [Report],
   other: [Report],
@@ -126,43 +130,46 @@ spec fn merge_into(
 
 // The listings of each shared name are numbered from 1, and nothing else about the report changes.
 spec fn is_numbered(
-  numbered: [Test],
-  report: [Test],
+  numbered: [NumberedListing],
+  report: [Listing],
   build: [Report],
   other: [Report],
   followed: Names,
 ) -> Bool {
   numbered.size == report.size and every at, listing in report {
-    has_name(numbered[at], listing.place, listing.name)
-      and numbered[at].attempts == listing.attempts
-      and numbered[at].has_added_parameter == listing.has_added_parameter
-      and numbered[at].main_path == listing.main_path
+    identical(numbered[at].listing, listing)
       and numbered[at].number == number_of(listing, report[..at], build, other, followed)
   }
 }
 
 spec fn number_of(
-  listing: Test,
-  earlier: [Test],
+  listing: Listing,
+  earlier: [Listing],
   build: [Report],
   other: [Report],
   followed: Names,
 ) -> Int? {
-  if not is_shared(listing, build, other, followed) { return none }
+  if not is_shared(listing.place, listing.name, build, other, followed) { return none }
   earlier.count(namesake => has_name(namesake, listing.place, listing.name)) + 1
 }
 
-spec fn is_shared(listing: Test, build: [Report], other: [Report], followed: Names) -> Bool {
-  is_shared_by(build, listing.place, listing.name)
-    or is_shared_by(other, listing.place, listing.name)
-    or followed.has((listing.place, listing.name))
+spec fn is_shared(
+  place: Place,
+  name: Str,
+  build: [Report],
+  other: [Report],
+  followed: Names,
+) -> Bool {
+  is_shared_by(build, place, name)
+    or is_shared_by(other, place, name)
+    or followed.has((place, name))
 }
 
-spec fn has_name(listing: Test, place: Place, name: Str) -> Bool {
+spec fn has_name(listing: Listing, place: Place, name: Str) -> Bool {
   listing.place == place and listing.name == name
 }
 
-spec fn follows_a_pass(report: [Test], at: Int) -> Bool {
+spec fn follows_a_pass(report: [Listing], at: Int) -> Bool {
   0 <= at < report.size and any earlier in 0..at {
     has_name(report[earlier], report[at].place, report[at].name)
       and any attempt in report[earlier].attempts { attempt is :passed }
@@ -189,7 +196,7 @@ spec fn relists(build: [Report], place: Place, name: Str) -> Bool {
   }
 }
 
-spec fn has_portable_name(listing: Test, suites: [Text], file: [u8], name: Str) -> Bool {
+spec fn has_portable_name(listing: Listing, suites: [Text], file: [u8], name: Str) -> Bool {
   listing.place.suites == suites
     and compared_part(listing.place.file) == file
     and listing.name == name
@@ -266,7 +273,7 @@ fn SharedNames.add(edit self, report: Report) {
 }
 
 // Returns the position of each listing whose name has already passed in this report.
-fn listings_after_a_pass(report: [Test]) -> List<Size> {
+fn listings_after_a_pass(report: [Listing]) -> List<Size> {
   claim every at in result { follows_a_pass(report, at) }
   claim every at in 0..report.size {
     if follows_a_pass(report, at) { result.has(at) }
@@ -291,12 +298,12 @@ fn listings_after_a_pass(report: [Test]) -> List<Size> {
 }
 
 // A path that this build doesn't have may be one of its files in another checkout.
-fn SharedNames.has(self, listing: Test) -> Bool {
-  claim result == is_shared_by(@build, listing.place, listing.name)
+fn SharedNames.has(self, place: Place, name: Str) -> Bool {
+  claim result == is_shared_by(@build, place, name)
 
   if @exact.is_empty() { return false }
-  if @files.has(listing.place.file) { return @exact.has((listing.place, listing.name)) }
-  @without_checkout.has((listing.place.without_checkout(), listing.name))
+  if @files.has(place.file) { return @exact.has((copy place, name)) }
+  @without_checkout.has((place.without_checkout(), name))
 }
 
 fn tests_of_build(
@@ -309,11 +316,12 @@ fn tests_of_build(
   claim are_tests_of(result, old build, other.build, followed)
   claim results.is_well_numbered(result)
 
-  for edit report in build { number_namesakes(edit report, own, other, followed) }
+  var reports = List<NumberedReport>()
+  for report in take build { reports.push(number_namesakes(report, own, other, followed)) }
 
-  spec numbered = build
-  var listings = List<Test>()
-  for done, report in take build {
+  spec numbered = reports
+  var listings = List<NumberedListing>()
+  for done, report in take reports {
     invariant identical(listings, numbered[..done].flat_map(each => each))
 
     listings.append(report)
@@ -324,11 +332,17 @@ fn tests_of_build(
   tests
 }
 
-fn number_namesakes(edit report: Report, own: SharedNames, other: SharedNames, followed: Names) {
-  claim is_numbered(report, old report, own.build, other.build, followed)
+fn number_namesakes(
+  take report: Report,
+  own: SharedNames,
+  other: SharedNames,
+  followed: Names,
+) -> NumberedReport {
+  claim is_numbered(result, old report, own.build, other.build, followed)
 
-  var counts = Map<(Place, Text), Int>()
-  for done, edit listing in report {
+  var counts = Map<(Place, Text), Int>(), numbered = NumberedReport()
+  numbered.reserve(report.size)
+  for done, listing in take report {
     invariant every key: (Place, Text) {
       if is_shared_by(own.build, key.0, key.1)
           or is_shared_by(other.build, key.0, key.1)
@@ -338,16 +352,20 @@ fn number_namesakes(edit report: Report, own: SharedNames, other: SharedNames, f
       }
     }
 
-    invariant every at in 0..done {
-      report[at].number
-        == number_of((old report)[at], (old report)[..at], own.build, other.build, followed)
+    invariant is_numbered(numbered, (old report)[..done], own.build, other.build, followed)
+
+    var number: Int? = none
+    is_followed = not followed.is_empty() and followed.has((listing.place, listing.name))
+    if is_followed
+        or own.has(listing.place, listing.name)
+        or other.has(listing.place, listing.name) {
+      edit count = counts.get_or_insert((listing.place, listing.name), 0)
+      count += 1
+      number = count
     }
 
-    listing.number = none
-    is_followed = not followed.is_empty() and followed.has((listing.place, listing.name))
-    if not is_followed and not own.has(listing) and not other.has(listing) { continue }
-    edit count = counts.get_or_insert((listing.place, listing.name), 0)
-    count += 1
-    listing.number = count
+    numbered.push(NumberedListing { listing, number })
   }
+
+  numbered
 }

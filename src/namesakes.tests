@@ -1,9 +1,9 @@
 import ./results { Attempt }
-import ./samples { failed, in_file, namesake, sample }
+import ./samples { failed, listed, namesake, sample }
 
 // Returns the tests of a build whose one report has a listing of "a" for each of these.
 fn tests_listed(listings: List<List<Attempt>>) -> List<Test> {
-  tests_of([listings.map(attempts => sample("a", attempts))], []).0
+  tests_of([listings.map(attempts => listed("a", attempts))], []).0
 }
 
 test "once a name is listed after a pass, its earlier listings are tests of their own too" {
@@ -23,21 +23,16 @@ test "listings that never follow a pass are retries" {
 
 test "a name that's shared in your build is shared on main, in each of its reports" {
   main = tests_of(
-    [[sample("a", [failed("x")]), sample("a", [failed("y")])], [sample("a")]],
-    [[sample("a"), sample("a")]],
+    [[listed("a", [failed("x")]), listed("a", [failed("y")])], [listed("a")]],
+    [[listed("a"), listed("a")]],
   ).0
   expect main == [namesake("a", 1, [failed("x"), :passed]), namesake("a", 2, [failed("y")])]
 }
 
 // Returns whether a failure and then a pass in your file are two tests.
 fn is_shared(shared_on_main: Str, also_on_main: Str, your_file: Str) -> Bool {
-  passing = sample("a")
-  main: Report = [
-    in_file(shared_on_main, passing),
-    in_file(shared_on_main, passing),
-    in_file(also_on_main, passing),
-  ]
-  yours: Report = [in_file(your_file, sample("a", [failed()])), in_file(your_file, passing)]
+  main = [shared_on_main, shared_on_main, also_on_main].map(file => listed("a", file: file))
+  yours: Report = [listed("a", [failed()], your_file), listed("a", file: your_file)]
   tests_of([main], [yours]).1.size == 2
 }
 

@@ -13,22 +13,38 @@ pub data Place { suites: List<Text>, file: Text = "" }
 // doubt if those two may be different files.
 pub data MainPath { text: Text, is_in_doubt: Bool }
 
-// A test that was retried has several attempts. If its name is shared, `number` says which of the
-// namesakes it is, from 1.
+// One appearance of a test in a report. It has several attempts if the runner put retries inside
+// it.
+pub data Listing {
+  place: Place,
+  name: Text,
+  attempts: List<Attempt>,
+  has_added_parameter: Bool = false,  // Its name ends in a parameter that was reported separately.
+  main_path: MainPath? = none,
+}
+
+pub fn Listing.has_passed(self) -> Bool { @attempts.any(attempt => attempt is :passed) }
+
+pub fn Listing.has_failed(self) -> Bool { @attempts.any(attempt => attempt is :failed(_)) }
+
+// What one report file lists, in order. It may list a name several times.
+pub type Report = List<Listing>
+
+// If a listing's name is shared, `number` says which of the namesakes it's for, from 1.
+pub data NumberedListing { listing: Listing, number: Int? = none }
+
+// All of a build's listings that have one place, name and number, merged into one.
 pub data Test {
   place: Place,
   name: Text,
   attempts: List<Attempt>,
   number: Int? = none,
-  has_added_parameter: Bool = false,  // Its name ends in a parameter that was reported separately.
+  has_added_parameter: Bool = false,
   main_path: MainPath? = none,
 }
 
 // The name of the test that stands for a failure that a report counts, but doesn't list.
 pub const unlisted_failure_name = "(unlisted failure)"
-
-// What one report file lists, in order. It may list a name several times.
-pub type Report = List<Test>
 
 // What a test's attempts add up to. It's absent from a build that doesn't list it.
 pub type Status = passed | failed | flaky | skipped | absent
@@ -104,60 +120,71 @@ pub spec fn is_well_numbered(tests: [Test]) -> Bool {
     }
 }
 
-spec fn attempts_at(test: Test, runs: [Test]) -> [Attempt] {
-  runs.flat_map(run => if is_one_test(run, test) { run.attempts } else { [] })
+pub spec fn NumberedListing.is_for(self, test: Test) -> Bool {
+  @listing.place == test.place and @listing.name == test.name and @number == test.number
 }
 
-spec fn all_add_parameters(test: Test, runs: [Test]) -> Bool {
-  every run in runs { run.has_added_parameter or not is_one_test(run, test) }
+spec fn attempts_at(test: Test, listings: [NumberedListing]) -> [Attempt] {
+  listings.flat_map(each => if each.is_for(test) { each.listing.attempts } else { [] })
 }
 
-// Each run counts toward exactly one test, and each test has just its runs' attempts, in order.
-pub spec fn are_merged_from(tests: [Test], runs: [Test]) -> Bool {
+spec fn all_add_parameters(test: Test, listings: [NumberedListing]) -> Bool {
+  every each in listings { each.listing.has_added_parameter or not each.is_for(test) }
+}
+
+// Each listing counts toward exactly one test, and each test has just its listings' attempts, in
+// order.
+pub spec fn are_merged_from(tests: [Test], listings: [NumberedListing]) -> Bool {
   are_distinct(tests)
-    and (every run in runs {
-      any test in tests { is_one_test(run, test) }
+    and (every each in listings {
+      any test in tests { each.is_for(test) }
     })
     and (every test in tests {
-      any run in runs { is_one_test(run, test) and run.main_path == test.main_path }
+      any each in listings {
+        each.is_for(test) and each.listing.main_path == test.main_path
+      }
     })
-    and (every test in tests { test.attempts == attempts_at(test, runs) })
-    and (every test in tests { test.has_added_parameter == all_add_parameters(test, runs) })
+    and (every test in tests { test.attempts == attempts_at(test, listings) })
+    and (every test in tests {
+      test.has_added_parameter == all_add_parameters(test, listings)
+    })
 }
 
-// Makes one test of all the runs that have the same place, name and number, since those are
+// Makes one test of all the listings that have the same place, name and number, since those are
 // retries.
-pub fn merge_retries(take runs: List<Test>) -> List<Test> {
-  claim are_merged_from(result, old runs)
+pub fn merge_retries(take listings: List<NumberedListing>) -> List<Test> {
+  claim are_merged_from(result, old listings)
 
   var tests = List<Test>(), positions = Map<(Place, Text, Int?), Size>()
-  for done, run in take runs {
+  for done, numbered in take listings {
     invariant every at, test in tests { positions.get((test.place, test.name, test.number)) == at }
     invariant every key, at in positions {
       at < tests.size and key == (tests[at].place, tests[at].name, tests[at].number)
     }
 
-    invariant every earlier in (old runs)[..done] {
-      positions.has((earlier.place, earlier.name, earlier.number))
+    invariant every earlier in (old listings)[..done] {
+      positions.has((earlier.listing.place, earlier.listing.name, earlier.number))
     }
 
     invariant every test in tests {
-      any earlier in (old runs) {
-        is_one_test(earlier, test) and earlier.main_path == test.main_path
+      any earlier in (old listings) {
+        earlier.is_for(test) and earlier.listing.main_path == test.main_path
       }
     }
 
-    invariant every test in tests { test.attempts == attempts_at(test, (old runs)[..done]) }
+    invariant every test in tests { test.attempts == attempts_at(test, (old listings)[..done]) }
     invariant every test in tests {
-      test.has_added_parameter == all_add_parameters(test, (old runs)[..done])
+      test.has_added_parameter == all_add_parameters(test, (old listings)[..done])
     }
 
-    position = positions.get_or_insert((run.place, run.name, run.number), tests.size)
+    NumberedListing { listing, number } = take numbered
+    Listing { place, name, attempts, has_added_parameter, main_path } = take listing
+    position = positions.get_or_insert((place, name, number), tests.size)
     if position == tests.size {
-      tests.push(run)
+      tests.push(Test { place, name, attempts, number, has_added_parameter, main_path })
     } else {
-      tests[position].attempts += run.attempts
-      if not run.has_added_parameter { tests[position].has_added_parameter = false }
+      tests[position].attempts += attempts
+      if not has_added_parameter { tests[position].has_added_parameter = false }
     }
   }
 

@@ -1,4 +1,4 @@
-import ./samples { failed, sample }
+import ./samples { failed, listed, sample }
 
 test "a test's status comes from all of its attempts, in any order" {
   expect sample("a", [:passed, :passed]).status() == :passed
@@ -10,13 +10,15 @@ test "a test's status comes from all of its attempts, in any order" {
   expect sample("a", [:skipped("")]).status() == :skipped
 }
 
-test "runs with the same place and name are retries of one test" {
-  expect merge_retries([sample("s > a", [failed()]), sample("t > a"), sample("s > a")])
+fn merged(listings: [Listing]) -> List<Test> {
+  merge_retries(listings.map(listing => NumberedListing { listing }))
+}
+
+test "listings with the same place and name are retries of one test" {
+  expect merged([listed("s > a", [failed()]), listed("t > a"), listed("s > a")])
     == [sample("s > a", [failed(), :passed]), sample("t > a")]
 }
 
 test "the same name in another file is another test" {
-  var other = sample("s > a", [failed()])
-  other.place.file = "other.js"
-  expect merge_retries([sample("s > a"), other]).size == 2
+  expect merged([listed("s > a"), listed("s > a", [failed()], "other.js")]).size == 2
 }

@@ -1,11 +1,17 @@
 // Short ways to write tests' results.
-import ./results { Attempt, Failure, Place, Test }
+import ./results { Attempt, Failure, Listing, Place, Test }
 
 // `path` is the suites and then the name, as in "shop > cart > adds an item".
 pub fn sample(path: Str, attempts: List<Attempt> = [:passed]) -> Test {
   var suites = path.split_text(" > ").map(part => "{part}")
   name = suites.pop() else panic("a split has at least one part")
   Test { place: Place { suites }, name, attempts }
+}
+
+// The same, as one report lists it.
+pub fn listed(path: Str, attempts: List<Attempt> = [:passed], file: Str = "") -> Listing {
+  test = in_file(file, sample(path, attempts))
+  Listing { place: test.place, name: test.name, attempts }
 }
 
 pub fn namesake(path: Str, number: Int, attempts: List<Attempt> = [:passed]) -> Test {
