@@ -11,7 +11,7 @@ import ./results { Status, Test }
 
 const short_list_size = 10
 const message_width = 200
-const title_width = 24
+const category_width = 24
 
 // What's printed for a test: its suites, name and number.
 data Label { suites: [Text], name: Str, number: Int }
@@ -43,23 +43,28 @@ fn Lookalikes.name_with_notes(self, test: Test, take notes: List<Text>) -> Text 
   if notes.is_empty() { test.full_name() } else { "{test.full_name()}  ({notes.join("; ")})" }
 }
 
-// With `shows_all`, no list is shortened or left out.
+// What it takes to write any test's line. With `shows_all`, no list is shortened or left out.
+data Writer {
+  comparison: read Comparison,
+  changes: read Changes,
+  lookalikes: Lookalikes,
+  shows_all: Bool,
+}
+
 pub fn write(comparison: Comparison, shows_all: Bool, changes: Changes = Changes()) -> Text {
   grouped = groups.join_by_lead(groups.group_new_failures(comparison), comparison, changes)
-  lookalikes = Lookalikes(comparison)
+  writer = Writer { comparison, changes, lookalikes: Lookalikes(comparison), shows_all }
   var lines: List<Text> = [headline(comparison, grouped)]
   for category in Category.all {
     entries = comparison.entries_in(category)
     if entries.is_empty() or (category.is_routine and not shows_all) { continue }
     lines += ["", "{category.title.upper_ascii()} ({entries.size.with_commas()})"]
     if category == :new_failure {
-      for index, likely in grouped {
-        lines += cause_lines(comparison, lookalikes, changes, index + 1, likely, shows_all)
-      }
+      for index, likely in grouped { lines += writer.cause_lines(index + 1, likely) }
     } else if category == :blocked {
-      lines += blocked_lines(comparison, lookalikes, changes, entries, shows_all)
+      lines += writer.blocked_lines(entries)
     } else {
-      lines += test_lines(comparison, lookalikes, changes, entries, "  ", shows_all)
+      lines += writer.test_lines(entries, "  ")
     }
   }
 
@@ -70,7 +75,7 @@ pub fn write(comparison: Comparison, shows_all: Bool, changes: Changes = Changes
       "",
       "OTHERS THAT WERE MOVED, RENAMED OR GIVEN NEW PARAMETERS ({guesses.size.with_commas()})",
     ]
-    lines += test_lines(comparison, lookalikes, changes, guesses, "  ", shows_all)
+    lines += writer.test_lines(guesses, "  ")
   }
 
   lines += [""] + totals(comparison)
@@ -93,14 +98,7 @@ fn headline(comparison: Comparison, grouped: [LikelyCause]) -> Text {
   }
 }
 
-fn cause_lines(
-  comparison: Comparison,
-  lookalikes: Lookalikes,
-  changes: Changes,
-  number: Int,
-  likely: LikelyCause,
-  shows_all: Bool,
-) -> List<Text> {
+fn Writer.cause_lines(self, number: Int, likely: LikelyCause) -> List<Text> {
   var lines: List<Text> = [""]
   for index, group in likely.parts {
     lines += heading_lines(if index == 0 { "  {number}." } else { "     Also:" }, group)
@@ -109,7 +107,7 @@ fn cause_lines(
     }
 
     lines.push(count_line(group))
-    lines += test_lines(comparison, lookalikes, changes, group.failures, "       ", shows_all)
+    lines += @test_lines(group.failures, "       ")
   }
 
   lines
@@ -118,7 +116,7 @@ fn cause_lines(
 fn heading_lines(start: Str, group: Group) -> List<Text> {
   // With one failure, there are no details to hide.
   message = if group.failures.size == 1 { group.example } else { group.cause.message }
-  var lines: List<Text> = ["{start} {title(group.cause.kind, message)}"]
+  var lines: List<Text> = ["{start} {heading(group.cause.kind, message)}"]
   if message != group.example { lines.push("     For example: {shortened(group.example)}") }
   lines
 }
@@ -139,40 +137,28 @@ fn share(count: Int, total: Int) -> Text {
   if count == total { "" } else { " ({count.with_commas()} of {total.with_commas()})" }
 }
 
-fn blocked_lines(
-  comparison: Comparison,
-  lookalikes: Lookalikes,
-  changes: Changes,
-  entries: [Entry],
-  shows_all: Bool,
-) -> List<Text> {
+fn Writer.blocked_lines(self, entries: [Entry]) -> List<Text> {
   var lines = List<Text>()
   for blocker, blocked in entries.group_by(entry => entry.blocker) {
-    test = comparison.yours[blocker else panic("a blocked test has a blocker")]
-    lines.push("  By {lookalikes.name_with_notes(test, [failure_title(test)])}")
-    lines += test_lines(comparison, lookalikes, changes, blocked, "    ", shows_all)
+    test = @comparison.yours[blocker else panic("a blocked test has a blocker")]
+    lines.push("  By {@lookalikes.name_with_notes(test, [failure_heading(test)])}")
+    lines += @test_lines(blocked, "    ")
   }
 
   lines
 }
 
-fn title(kind: Str, message: Str) -> Text {
+// What's printed for a failure: its kind and its message.
+fn heading(kind: Str, message: Str) -> Text {
   parts = [kind, message].filter(part => not part.is_empty())
   if parts.is_empty() { "(no message)" } else { shortened(parts.join(": ")) }
 }
 
 fn shortened(message: Str) -> Text { unicode.truncate(message, message_width) }
 
-fn test_lines(
-  comparison: Comparison,
-  lookalikes: Lookalikes,
-  changes: Changes,
-  entries: [Entry],
-  indent: Str,
-  shows_all: Bool,
-) -> List<Text> {
-  shown = if shows_all { entries } else { entries.first_items(short_list_size) }
-  var lines = shown.map(entry => "{indent}- {describe(comparison, lookalikes, changes, entry)}")
+fn Writer.test_lines(self, entries: [Entry], indent: Str) -> List<Text> {
+  shown = if @shows_all { entries } else { entries.first_items(short_list_size) }
+  var lines = shown.map(entry => "{indent}- {@describe(entry)}")
   if shown.size < entries.size {
     lines.push("{indent}  and {(entries.size - shown.size).with_commas()} more (--all lists them)")
   }
@@ -180,19 +166,14 @@ fn test_lines(
   lines
 }
 
-fn describe(
-  comparison: Comparison,
-  lookalikes: Lookalikes,
-  changes: Changes,
-  entry: Entry,
-) -> Text {
-  test = comparison.test_of(entry)
-  main_status = status_at(comparison.main, entry.main)
-  your_status = status_at(comparison.yours, entry.yours)
+fn Writer.describe(self, entry: Entry) -> Text {
+  test = @comparison.test_of(entry)
+  main_status = status_at(@comparison.main, entry.main)
+  your_status = status_at(@comparison.yours, entry.yours)
   var notes = List<Text>()
   if history(entry.category, main_status, your_status) is some(note) { notes.push(note) }
   if entry.main is some(at) {
-    main = comparison.main[at]
+    main = @comparison.main[at]
     if entry.is_guess {
       notes.push("was {former_name(main, test)}")
     } else if entry.category == :passing_after_change
@@ -202,12 +183,12 @@ fn describe(
     }
 
     if entry.category == :failing_differently {
-      notes += ["now {failure_title(test)}", "before {failure_title(main)}"]
+      notes += ["now {failure_heading(test)}", "before {failure_heading(main)}"]
     }
   }
 
-  if diff_note(changes, entry, test) is some(note) { notes.push(note) }
-  lookalikes.name_with_notes(test, notes)
+  if diff_note(@changes, entry, test) is some(note) { notes.push(note) }
+  @lookalikes.name_with_notes(test, notes)
 }
 
 fn diff_note(changes: Changes, entry: Entry, test: Test) -> Text? {
@@ -243,9 +224,9 @@ fn former_name(main: Test, yours: Test) -> Text {
   "{main.numbered_name()} in {main.place.file}"
 }
 
-fn failure_title(test: Test) -> Text {
+fn failure_heading(test: Test) -> Text {
   gist = gists.gist_of(causes.first_failure(test))
-  title(gist.kind, gist.line)
+  heading(gist.kind, gist.line)
 }
 
 // Says what the test did, where its category doesn't make that plain.
@@ -277,7 +258,7 @@ fn totals(comparison: Comparison) -> List<Text> {
     count = comparison.entries.count(entry => entry.category == category)
     if count > 0 {
       lines.push(
-        "  {category.title.pad_end(title_width)}{count.with_commas().pad_start(total.size)}"
+        "  {category.title.pad_end(category_width)}{count.with_commas().pad_start(total.size)}"
       )
     }
   }
