@@ -65,7 +65,7 @@ fn follow_shared_names(
   followed
 }
 
-fn either_has(shared: (SharedNames, SharedNames), place: Place, name: Str) -> Bool {
+fn either_has(shared: (SharedNames, SharedNames), place: Place, name: Text) -> Bool {
   shared.0.has(place, name) or shared.1.has(place, name)
 }
 
@@ -298,11 +298,11 @@ fn listings_after_a_pass(report: [Listing]) -> List<Size> {
 }
 
 // A path that this build doesn't have may be one of its files in another checkout.
-fn SharedNames.has(self, place: Place, name: Str) -> Bool {
+fn SharedNames.has(self, place: Place, name: Text) -> Bool {
   claim result == is_shared_by(@build, place, name)
 
   if @exact.is_empty() { return false }
-  if @files.has(place.file) { return @exact.has((copy place, name)) }
+  if @files.has(place.file) { return @exact.has((place, name)) }
   @without_checkout.has((place.without_checkout(), name))
 }
 

@@ -156,6 +156,8 @@ pub fn merge_retries(take listings: List<NumberedListing>) -> List<Test> {
   claim are_merged_from(result, old listings)
 
   var tests = List<Test>(), positions = Map<(Place, Text, Int?), Size>()
+  tests.reserve(listings.size)
+  positions.reserve(listings.size)
   for done, numbered in take listings {
     invariant every at, test in tests { positions.get((test.place, test.name, test.number)) == at }
     invariant every key, at in positions {
