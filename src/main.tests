@@ -164,6 +164,13 @@ test "the example with a diff gives its whole report" with scenarios {
   })
 }
 
+const readme: [u8] = embed "../README.md"
+
+test "README.md shows each example's whole report" {
+  shown = readme.utf8_lossy().replace("\n    ", "\n")
+  expect shown.contains(example_report.utf8_lossy()) and shown.contains(traced_report.utf8_lossy())
+}
+
 test "a shard that's cut short stops the run, in either build" with scenarios {
   whole = [testsuite("form", [accepts]), testsuite("form", [rejects])]
   damaged = [testsuite("form", [accepts]), "{whole[1].trim_suffix("</testsuite>")}"]
