@@ -25,7 +25,7 @@ pub type FailedSetups { by_suite: Map<Text, List<Size>> }
 
 pub spec fn FailedSetups.all_failed_in(self, tests: [Test]) -> Bool {
   every _, steps in @by_suite {
-    every step in steps { results.ever_failed(tests, step) }
+    every step in steps { ever_failed(tests, step) }
   }
 }
 
@@ -45,7 +45,7 @@ pub fn FailedSetups.new(tests: [Test]) -> FailedSetups {
 // Returns the failed step of the nearest suite around this place. `tests` is what `new` was given.
 pub fn FailedSetups.around(self, tests: [Test], place: Place) -> Size? {
   proved require @all_failed_in(tests)
-  claim result is none or results.ever_failed(tests, result)
+  claim result is none or ever_failed(tests, result)
 
   var path = dotted_path(place.suites)
   loop {
