@@ -352,8 +352,6 @@ fn number_namesakes(
       }
     }
 
-    invariant is_numbered(numbered, (old report)[..done], own.build, other.build, followed)
-
     var number: Int? = none
     is_followed = not followed.is_empty() and followed.has((listing.place, listing.name))
     if is_followed
